@@ -1,0 +1,66 @@
+const a = records.product("a")
+const b = records.product("b")
+const c = records.product("c")
+const d = records.product("d")
+
+fn Agenda.start_all(edit self, lane: Lane) -> List<Key> {
+  var items = List<Key>()
+  while @start(lane) is some(item) { items.push(item) }
+  items
+}
+
+test "each lane runs its own items in order, once each" {
+  var agenda = Agenda()
+  for item in [a, b, a] { agenda.add(item, :background) }
+  for item in [c, d, c] { agenda.add(item, :foreground) }
+  expect agenda.start_all(:foreground) == [c, d]
+  expect agenda.start_all(:background) == [a, b]
+}
+
+test "an item that both lanes ask for runs in the foreground" {
+  var agenda = Agenda()
+  for lane in each([Lane.foreground, Lane.background], [Lane.background, Lane.foreground]) {
+    agenda.add(a, lane)
+  }
+
+  expect agenda.start_all(:background).is_empty()
+  expect agenda.start_all(:foreground) == [a]
+}
+
+test "a running item isn't started again until it's requeued" {
+  var agenda = Agenda()
+  agenda.add(a, :background)
+  expect agenda.start(:background) == a
+  agenda.add(a, :foreground)
+  expect agenda.start(each(Lane.all)) is none
+  agenda.requeue(a)
+  expect agenda.start(:foreground) == a
+  agenda.finish(a)
+  expect agenda.slots.is_empty()
+}
+
+test "an item rests for longer after each failure, up to half a minute" {
+  var agenda = Agenda(), now = Clock.monotonic()
+  agenda.add(a, :foreground)
+  expect agenda.start(:foreground) == a
+  for rest in [250ms, 500ms, 1s, 2s, 4s, 8s, 16s, 30s, 30s] {
+    agenda.rest(a, now)
+    now = now + rest
+    agenda.wake(now - 1ms)
+    expect agenda.start(:foreground) is none
+    agenda.wake(now)
+    expect agenda.start(:foreground) == a
+  }
+}
+
+test "asking for a resting item wakes it, and its old alarm doesn't start it twice" {
+  var agenda = Agenda()
+  now = Clock.monotonic()
+  agenda.add(a, :foreground)
+  expect agenda.start(:foreground) == a
+  agenda.rest(a, now)
+  agenda.add(a, :foreground)
+  expect agenda.start(:foreground) == a
+  agenda.wake(now + 1m)
+  expect agenda.start(:foreground) is none
+}
