@@ -1,0 +1,87 @@
+import ./records { product }
+
+const policy = Policy { timing: bursts.Timing { quiet_time: 0s, max_length: 0s }, batch_size: 2 }
+
+// Delivers a change to each of these records, as one burst.
+fn Planner.change(edit self, changed: [Key]) {
+  changes =
+    List.filled_by(changed.size, i => Change { position: @cursor + i + 1, record: changed[i] })
+  expect @receive(FeedPage { changes, head: @cursor + changed.size }, Clock.monotonic())
+  @tick(Clock.monotonic())
+}
+
+fn Planner.expect_batch(edit self, lane: Lane, ids: List<Text>) -> Batch {
+  batch = @start_batch(lane) else panic("there's a batch")
+  expect batch.ids == ids
+  batch
+}
+
+fn Planner.confirm_all(edit self, batch: Batch) {
+  @finish_batch(batch, Set.of(batch.ids), Clock.monotonic())
+}
+
+test "a burst rebuilds each product once, in batches" {
+  var planner = Planner(policy)
+  planner.change([product("a"), product("b"), product("a"), product("c")])
+  first = planner.expect_batch(:foreground, ["a", "b"])
+  _ = planner.expect_batch(:foreground, ["c"])
+  expect planner.start_batch(:foreground) is none and planner.next_acks(9) is none
+
+  planner.confirm_all(first)
+  expect planner.next_acks(9) == [1, 3, 2]
+  planner.finish_acks(2)
+  expect planner.next_acks(9) == [2]
+}
+
+test "an entry that changes while it's being rebuilt is rebuilt again, afterward" {
+  var planner = Planner(policy)
+  planner.change([product("a")])
+  first = planner.expect_batch(:foreground, ["a"])
+  planner.change([product("a")])
+  expect planner.start_batch(:foreground) is none
+
+  planner.confirm_all(first)
+  expect planner.next_acks(9) == [1]
+  second = planner.expect_batch(:foreground, ["a"])
+  expect first.version == 1 and second.version == 2
+  planner.confirm_all(second)
+  expect planner.next_acks(9) == [1, 2]
+}
+
+test "only the rejected entry of a batch is tried again" {
+  var planner = Planner(policy)
+  planner.change([product("a"), product("b")])
+  planner.finish_batch(
+    planner.expect_batch(:foreground, ["a", "b"]),
+    Set.of(["b"]),
+    Clock.monotonic(),
+  )
+  expect planner.next_acks(9) == [2] and planner.start_batch(:foreground) is none
+
+  planner.tick(Clock.monotonic() + 1s)
+  _ = planner.expect_batch(:foreground, ["a"])
+}
+
+test "a change to another type of record is acknowledged with no rebuild" {
+  var planner = Planner(policy)
+  page = FeedPage { changes: [Change { position: 4, record: none }], head: 4 }
+  expect planner.receive(page, Clock.monotonic())
+  expect planner.next_acks(9) == [4] and planner.next_read() == 4
+}
+
+test "a feed that repeats itself, is out of order or goes backward is ignored" {
+  var planner = Planner(policy)
+  planner.change([product("a"), product("b")])
+  (positions, head): (List<Position>, Position) = each(([2], 9), ([4, 3], 9), ([4], 3), ([], 1))
+  changes = positions.map(position => Change { position, record: product("c") })
+  expect not planner.receive(FeedPage { changes, head }, Clock.monotonic())
+  expect planner.next_read() == 2 and planner.head == 2
+}
+
+test "the feed isn't read while the foreground has a long backlog" {
+  var planner = Planner(policy)
+  planner.change(List.filled_by(max_backlog, i => product("{i}")))
+  expect planner.next_read() is none
+  _ = planner.start_batch(:foreground)
+  expect planner.next_read() == max_backlog
+}
