@@ -5,14 +5,23 @@ import ./agenda { Agenda, Lane }
 import ./bursts { Burst }
 import ./ledger { Ledger }
 import ./records { Key, Position }
+import ./traces { Lookup, Page, Trace }
 
 // The feed isn't read while this many records wait for the foreground, so that a long backlog stays
 // in the shop and not in memory.
 const max_backlog = 10_000
 
-pub type Count = Int where it >= 1
+// A lane's cascades wait while it has this many batches queued. So a cascade is only followed as
+// fast as it's rebuilt, and never builds up a long queue for later work to wait behind.
+const batches_ahead = 4
 
-pub data Policy { timing: bursts.Timing, batch_size: Count }
+pub type Count = Size where it >= 1
+
+pub data Policy {
+  timing: bursts.Timing,
+  batch_size: Count,
+  cascade_size: Size,  // A cascade that reaches more records than this moves to the background.
+}
 
 // `record` is none for a type of record that entries aren't made from.
 pub data Change { position: Position, record: Key? }
@@ -23,6 +32,10 @@ pub data FeedPage { changes: List<Change>, head: Position }
 // Entries to rebuild. Their parts must all be read after the batch was handed out.
 pub data Batch { version: Position, ids: List<Text> }
 
+// The search for the entries that refer to a changed brand or category. If the record changes
+// again, those changes are `held` until the search ends, so a busy record doesn't pile up searches.
+type Cascade { job: Position, trace: Trace, held: List<Position> = [] }
+
 pub type Planner {
   policy: Policy,
   cursor: Position = 0,  // the last change that was read
@@ -31,6 +44,8 @@ pub type Planner {
   forgotten_before: Position = 0,
   burst: Burst = Burst(),
   ledger: Ledger = Ledger(),
+  cascades: Map<Key, Cascade> = Map(),
+  lookups: Agenda = Agenda(),  // has the keys of `cascades`
   rebuilds: Agenda = Agenda(),
 }
 
@@ -79,14 +94,22 @@ pub fn Planner.tick(edit self, now: MonotonicTime) {
     @released = @cursor
   }
 
+  @lookups.wake(now)
   @rebuilds.wake(now)
   @forget_old_versions()
 }
 
 fn Planner.release(edit self, record: Key, take changes: List<Position>) {
-  job = @ledger.open(changes)
-  if record.kind is :product { @mark(job, record.id, :foreground) }
-  @ledger.finish_marking(job)
+  if record.kind is :product {
+    job = @ledger.open(changes)
+    @mark(job, record.id, :foreground)
+    @ledger.finish_marking(job)
+  } else if edit @cascades.get(record) is some(cascade) {
+    cascade.held.append(changes)
+  } else {
+    @cascades[record] = Cascade { job: @ledger.open(changes), trace: Trace(record) }
+    @lookups.add(record, :foreground)
+  }
 }
 
 fn Planner.mark(edit self, job: Position, id: Str, lane: Lane) {
@@ -95,10 +118,39 @@ fn Planner.mark(edit self, job: Position, id: Str, lane: Lane) {
 
 // No job before `oldest` will mark another entry.
 fn Planner.forget_old_versions(edit self) {
-  oldest = @released
+  var oldest = @released
+  for _, cascade in @cascades { oldest = min(oldest, cascade.job) }
   if oldest == @forgotten_before { return }
   @ledger.forget_versions_before(oldest)
   @forgotten_before = oldest
+}
+
+// ## Following references
+
+// Returns a changed record, and the next question to ask the shop for its cascade.
+pub fn Planner.start_lookup(edit self, lane: Lane) -> (Key, Lookup)? {
+  if @rebuilds.backlog(lane) >= batches_ahead * @policy.batch_size { return none }
+  changed = try @lookups.start(lane)
+  (changed, @cascades[changed].trace.lookup())
+}
+
+// `answer` is none if the lookup failed.
+pub fn Planner.finish_lookup(edit self, changed: Key, answer: Page?, now: MonotonicTime) {
+  page = answer else return @lookups.rest(changed, now)
+  @lookups.finish(changed)
+
+  var cascade = @cascades.swap_remove(changed) else panic("a lookup belongs to a cascade")
+  products = cascade.trace.advance(page)
+  lane: Lane = if cascade.trace.reach > @policy.cascade_size { :background } else { :foreground }
+  for id in products { @mark(cascade.job, id, lane) }
+
+  if cascade.trace.is_done() {
+    @ledger.finish_marking(cascade.job)
+    if not cascade.held.is_empty() { @release(changed, cascade.held) }
+  } else {
+    @cascades[changed] = cascade
+    @lookups.add(changed, lane)
+  }
 }
 
 // ## Rebuilding

@@ -1,6 +1,10 @@
-import ./records { product }
+import ./records { brand, category, product }
 
-const policy = Policy { timing: bursts.Timing { quiet_time: 0s, max_length: 0s }, batch_size: 2 }
+const policy = Policy {
+  timing: bursts.Timing { quiet_time: 0s, max_length: 0s },
+  batch_size: 2,
+  cascade_size: 3,
+}
 
 // Delivers a change to each of these records, as one burst.
 fn Planner.change(edit self, changed: [Key]) {
@@ -84,4 +88,79 @@ test "the feed isn't read while the foreground has a long backlog" {
   expect planner.next_read() is none
   _ = planner.start_batch(:foreground)
   expect planner.next_read() == max_backlog
+}
+
+// Answers the lane's next lookup, which has to be about `target`.
+fn Planner.answer(edit self, lane: Lane, target: Key, ids: [Str], next: Text? = none) {
+  (changed, lookup) = @start_lookup(lane) else panic("there's a lookup")
+  expect lookup.target == target
+  @finish_lookup(changed, Page { referrers: ids.map(id => product(id)), next }, Clock.monotonic())
+}
+
+test "a small cascade stays in the foreground" {
+  var planner = Planner(policy)
+  planner.change([brand("acme")])
+  planner.answer(:foreground, brand("acme"), ["a", "b", "c"])
+  planner.confirm_all(planner.expect_batch(:foreground, ["a", "b"]))
+  expect planner.next_acks(9) is none
+  planner.confirm_all(planner.expect_batch(:foreground, ["c"]))
+  expect planner.next_acks(9) == [1]
+}
+
+test "an edit overtakes a large cascade, even for one of its own entries" {
+  var planner = Planner(policy)
+  planner.change([brand("acme")])
+  planner.answer(:foreground, brand("acme"), ["a", "b", "c", "d"])
+  planner.change([product("c")])
+  planner.confirm_all(planner.expect_batch(:foreground, ["c"]))
+  expect planner.next_acks(9) == [2]
+
+  planner.confirm_all(planner.expect_batch(:background, ["a", "b"]))
+  planner.confirm_all(planner.expect_batch(:background, ["d"]))
+  expect planner.next_acks(9) == [2, 1]
+}
+
+test "a cascade is followed only as fast as it's rebuilt" {
+  var planner = Planner(policy)
+  planner.change([brand("acme")])
+  planner.answer(:foreground, brand("acme"), ["a", "b", "c", "d", "e", "f", "g", "h"], next: "h")
+  expect planner.start_lookup(each(Lane.all)) is none
+  _ = planner.start_batch(:background)
+  planner.answer(:background, brand("acme"), [])
+}
+
+test "an entry that two changes of a burst reach at different times is rebuilt once" {
+  var planner = Planner(policy)
+  planner.change([category("tea"), product("a")])
+  planner.confirm_all(planner.expect_batch(:foreground, ["a"]))
+  planner.change([product("z")])
+  planner.answer(:foreground, category("tea"), ["a"])
+  _ = planner.expect_batch(:foreground, ["z"])
+  expect planner.next_acks(9) == [2, 1]
+}
+
+test "a record that changes during its cascade gets one more, for the entries that missed it" {
+  var planner = Planner(policy)
+  planner.change([brand("acme")])
+  planner.answer(:foreground, brand("acme"), ["a"], next: "a")
+  planner.confirm_all(planner.expect_batch(:foreground, ["a"]))
+  planner.change([brand("acme")])
+  planner.change([brand("acme")])
+  planner.answer(:foreground, brand("acme"), ["b"])
+  planner.confirm_all(planner.expect_batch(:foreground, ["b"]))
+  expect planner.next_acks(9) == [1]
+
+  planner.answer(:foreground, brand("acme"), ["a", "b"])
+  planner.confirm_all(planner.expect_batch(:foreground, ["a"]))
+  expect planner.next_acks(9) == [1, 2, 3] and planner.start_lookup(:foreground) is none
+}
+
+test "a lookup that failed is asked again" {
+  var planner = Planner(policy)
+  planner.change([brand("acme")])
+  (changed, lookup) = planner.start_lookup(:foreground) else panic("there's a lookup")
+  planner.finish_lookup(changed, none, Clock.monotonic())
+  expect planner.start_lookup(:foreground) is none and planner.next_acks(9) is none
+  planner.tick(Clock.monotonic() + 1s)
+  expect planner.start_lookup(:foreground) == (changed, lookup)
 }
