@@ -1,0 +1,239 @@
+// Runs the planner in a small world, one step at a time and in a random order. The shop changes
+// between any two reads, the index gets calls late or never, and the worker crashes. The rules are
+// checked against the shop's own history.
+import random
+import ./agenda { Lane }
+import ./bursts
+import ./planner { Batch, Change, FeedPage, Planner, Policy }
+import ./records { Key, brand, category, product }
+import ./traces { Lookup, Page }
+
+const products: List<Key> = List.filled_by(5, i => product("p{i}"))
+const brands: List<Key> = List.filled_by(2, i => brand("b{i}"))
+const categories: List<Key> = List.filled_by(3, i => category("c{i}"))
+const all_records: List<Key> = products + brands + categories
+
+const policy = Policy {
+  timing: bursts.Timing { quiet_time: 100ms, max_length: 1s },
+  batch_size: 2,
+  cascade_size: 2,
+}
+
+// One state of a record. A deleted record is one with no references.
+data Edit { record: Key, references: List<Key> }
+
+// An entry's contents: for each of its parts, the position of the last change that it shows.
+type Contents = Map<Key, Int>
+
+data Write { id: Text, version: Int, contents: Contents }
+data Build { batch: Batch, reads: Map<Key, Int> = Map() }
+
+type World {
+  rng: random.Rng,
+  now: MonotonicTime,
+  history: List<Edit> = [],  // The change at position p is history[p - 1].
+  acked: Set<Int> = Set(),
+  index: Map<Text, Write> = Map(),
+  late_writes: List<Write> = [],
+  planner: Planner = Planner(policy),
+  lookups: List<(Key, Lookup)> = [],
+  builds: List<Build> = [],
+}
+
+// ## The shop
+
+fn World.revision(self, record: Key) -> Int {
+  (@history.find_last_where(change => change.record == record) else -1) + 1
+}
+
+fn World.references_at(self, revision: Int) -> List<Key> {
+  if revision == 0 { [] } else { @history[revision - 1].references }
+}
+
+// The records that can be reached from `start`, including itself.
+fn reachable(start: Key, references: fn(Key) -> List<Key>) -> List<Key> {
+  var found: List<Key> = [start], done = 0
+  while done < found.size {
+    for next in references(found[done]) { found.push_unique(next) }
+    done += 1
+  }
+
+  found
+}
+
+fn World.change_record(edit self) {
+  record = all_records[@rng.below(all_records.size)]
+  var references = List<Key>()
+  if record.kind is :product and @rng.below(4) > 0 { references.push(brands[@rng.below(2)]) }
+  if record.kind is not :brand {
+    for _ in 0..@rng.below(if record.kind is :product { 3 } else { 2 }) {
+      references.push(categories[@rng.below(3)])
+    }
+  }
+
+  @history.push(Edit { record, references })
+}
+
+// ## The rules
+
+fn World.apply(edit self, write: Write) {
+  if @index.get(write.id) is some(stored) {
+    if stored.version >= write.version { return }
+
+    // No part of an entry ever goes back to an older state.
+    expect write.contents.all((part, revision) => revision >= (stored.contents.get(part) else 0))
+  }
+
+  @index[write.id] = write
+}
+
+// A change's entries are those that reach its record by references that haven't changed since.
+fn World.check_is_current(self, position: Int) {
+  changed = @history[position - 1].record
+  for entry in products {
+    parts = reachable(entry, part => {
+      revision = @revision(part)
+      if revision <= position { @references_at(revision) } else { [] }
+    })
+
+    if parts.has(changed) { expect @index[entry.id].contents[changed] >= position }
+  }
+}
+
+// Whether the entry has referred to a record at some time since an unacknowledged change to it.
+fn World.has_cause(self, id: Str) -> Bool {
+  for at, change in @history {
+    if @acked.has(at + 1) { continue }
+    parts = reachable(product(id), part => {
+      first = @history[..at].find_last_where(earlier => earlier.record == part) else 0
+      @history[first..].filter(later => later.record == part).flat_map(later => later.references)
+    })
+
+    if parts.has(change.record) { return true }
+  }
+
+  false
+}
+
+// ## The worker's steps
+
+fn World.read_feed(edit self) {
+  after = @planner.next_read() else return
+  var changes = List<Change>()
+  for at in after..@history.size {
+    if changes.size < 3 and not @acked.has(at + 1) {
+      changes.push(Change { position: at + 1, record: @history[at].record })
+    }
+  }
+
+  expect @planner.receive(FeedPage { changes, head: @history.size }, @now)
+}
+
+fn World.start_work(edit self, lane: Lane) {
+  if @planner.start_lookup(lane) is some(lookup) { @lookups.push(lookup) }
+  batch = @planner.start_batch(lane) else return
+  expect batch.ids.all(id => @has_cause(id))
+  @builds.push(Build { batch })
+}
+
+fn World.answer_lookup(edit self, is_failure: Bool) {
+  if @lookups.is_empty() { return }
+  (changed, lookup) = @lookups.remove(@rng.below(@lookups.size))
+  rest = all_records.sorted_by(record => record.id[..]).filter(record => {
+    record.id > (lookup.cursor else "") and @references_at(@revision(record)).has(lookup.target)
+  })
+
+  page = Page {
+    referrers: rest.first_items(2),
+    next: if rest.size > 2 { rest[1].id } else { none },
+  }
+
+  @planner.finish_lookup(changed, if is_failure { none } else { page }, @now)
+}
+
+// Reads one more part for a batch, or submits the batch if it has them all.
+fn World.continue_build(edit self, is_failure: Bool) {
+  if @builds.is_empty() { return }
+  var build = @builds.remove(@rng.below(@builds.size)), writes = List<Write>()
+  for id in copy build.batch.ids {
+    parts = reachable(product(id), part => @references_at(build.reads.get(part) else 0))
+    if parts.first_where(part => not build.reads.has(part)) is some(unread) {
+      build.reads[unread] = @revision(unread)
+      return @builds.push(build)
+    }
+
+    contents = Map.of(parts, part => (part, build.reads[part]))
+    writes.push(Write { id, version: build.batch.version, contents })
+  }
+
+  var confirmed = Set<Text>()
+  for write in writes {
+    if is_failure and @rng.below(2) == 0 {
+      @late_writes.push(write)
+    } else {
+      @apply(write)
+      confirmed.add(write.id)
+    }
+  }
+
+  @planner.finish_batch(build.batch, confirmed, @now)
+}
+
+fn World.acknowledge(edit self) {
+  positions = @planner.next_acks(3) else return
+  for position in positions {
+    @check_is_current(position)
+    expect @acked.add(position)
+  }
+
+  @planner.finish_acks(positions.size)
+}
+
+fn World.work(edit self, is_failure: Bool) {
+  match @rng.below(12) {
+    0 => @read_feed()
+    1 => {
+      @now = @now + 200ms
+      @planner.tick(@now)
+    }
+    2 => @start_work(:foreground)
+    3 => @start_work(:background)
+    4 => @answer_lookup(is_failure)
+    5 => @acknowledge()
+    else => @continue_build(is_failure)
+  }
+}
+
+fn World.crash(edit self) {
+  @planner = Planner(policy)
+  @lookups.clear()
+  @builds.clear()
+}
+
+test "the rules hold in any order of changes, reads, failures and crashes" (seed: u64) {
+  var world = World { rng: random.new(seed), now: Clock.monotonic() }
+  for _ in 0..1500 {
+    match world.rng.below(200) {
+      0 => world.crash()
+      1..=8 => world.change_record()
+      9..=11 => if not world.late_writes.is_empty() {
+        world.apply(world.late_writes.remove(world.rng.below(world.late_writes.size)))
+      }
+      12..=50 => world.work(is_failure: true)
+      else => world.work(is_failure: false)
+    }
+  }
+
+  // Once nothing fails, every change is acknowledged and every entry matches the shop.
+  for _ in 0..20_000 {
+    if world.acked.size == world.history.size { break }
+    world.work(is_failure: false)
+  }
+
+  expect world.acked.size == world.history.size
+  while world.late_writes.pop() is some(write) { world.apply(write) }
+  for entry in products.filter(entry => world.revision(entry) > 0) {
+    parts = reachable(entry, part => world.references_at(world.revision(part)))
+    expect world.index[entry.id].contents == Map.of(parts, part => (part, world.revision(part)))
+  }
+}
