@@ -1,0 +1,68 @@
+// The shop's API: its feed of changes, its records, and which records refer to which. README.md
+// gives the calls. Ids go in the query, where any text arrives as itself.
+import json { Json }
+import system
+import web
+import ./entries { Part }
+import ./planner { Change, FeedPage }
+import ./records { Key, Kind, Position }
+import ./traces { Lookup, Page }
+
+const page_size = 500
+
+pub type Shop { api: web.Client }
+
+// Each call is tried once. The worker decides when to try again.
+pub fn at(url: Url) -> Shop {
+  Shop { api: web.Client { site: web.site(url), timeout: 10s } }
+}
+
+data FeedReply is Json { head: Position, changes: List<FeedItem> }
+data FeedItem is Json { position: Position, kind: Text, id: Text }
+data ReferrersReply is Json { referrers: List<Referrer>, next: Text? }
+data Referrer is Json { kind: Text, id: Text }
+data RecordReply is Json { record: json.RawJson }
+data Acks is Json { positions: List<Position> }
+
+// Returns none for a kind of record that entries aren't made from, such as an order.
+fn known_key(kind: Str, id: Str) -> Key? { Key { kind: try Kind.from_name(kind), id } }
+
+fn Shop.get<T: Json + Owned>(self, path: Url) -> T {
+  @api.request(path, web.Request { max_body: system.no_limit }).parse_json<T>()
+}
+
+// Returns the first changes after this position that haven't been acknowledged.
+pub fn Shop.changes_after(self, position: Position) -> FeedPage {
+  reply = @get<FeedReply>("/changes?after={position}&limit={page_size}")
+  changes = reply.changes.map(item => {
+    Change { position: item.position, record: known_key(item.kind, item.id) }
+  })
+
+  FeedPage { changes, head: reply.head }
+}
+
+pub fn Shop.referrers(self, lookup: Lookup) -> Page {
+  first: Url = "/referrers?kind={lookup.target.kind.name}&id={lookup.target.id}&limit={page_size}"
+  reply = @get<ReferrersReply>(
+    if lookup.cursor is some(cursor) { "{first}&after={cursor}" } else { first }
+  )
+  Page {
+    referrers: reply.referrers.filter_map(each => known_key(each.kind, each.id)),
+    next: reply.next,
+  }
+}
+
+// Only an explicit null means that there's no such record. A 404 is a failure, or a wrong address
+// or a confused proxy would empty the index.
+pub fn Shop.fetch(self, key: Key) -> Part {
+  reply = @get<RecordReply>("/record?kind={key.kind.name}&id={key.id}")
+  if reply.record.text() == "null" {
+    :absent
+  } else {
+    :found(records.parse(key.kind, reply.record))
+  }
+}
+
+pub fn Shop.acknowledge(self, positions: [Position]) {
+  _ = @api.post("/acks", :json(json.encode(Acks { positions })), effect: :repeatable)
+}

@@ -1,0 +1,44 @@
+import ./records { brand, category, product }
+
+fn test_shop() -> Shop { at("https://shop.example/api") }
+
+test "the feed's changes are read, including those to other kinds of record" {
+  body = `{"head":9,"changes":[{"position":4,"kind":"brand","id":"acme"},`
+    + `{"position":6,"kind":"order","id":"1"}]}`
+  var http = web.FakeHttp { replies: [web.reply(200, body)] }
+  page = with Http = edit http { test_shop().changes_after(3) }
+  expect http.sent[0].url == "https://shop.example/api/changes?after=3&limit=500"
+  expect page.head == 9
+  expect page.changes
+    == [Change { position: 4, record: brand("acme") }, Change { position: 6, record: none }]
+}
+
+test "referrers are asked for by any id and cursor" {
+  body = `{"referrers":[{"kind":"product","id":"a"},{"kind":"order","id":"1"}],"next":"z"}`
+  var http = web.FakeHttp { replies: [web.reply(200, body)] }
+  lookup = Lookup { target: category("../a&b"), cursor: "x=y" }
+  page = with Http = edit http { test_shop().referrers(lookup) }
+  expect http.sent[0].url.ends_with("/referrers?kind=category&id=..%2Fa%26b&limit=500&after=x%3Dy")
+  expect page == Page { referrers: [product("a")], next: "z" }
+}
+
+fn fetch_with_reply(status: u16, body: Str) -> Part {
+  var http = web.FakeHttp { replies: [web.reply(status, body)] }
+  with Http = edit http { test_shop().fetch(product("a")) }
+}
+
+test "a record is absent only if the shop says null" {
+  expect fetch_with_reply(200, `{"record": null }`) is :absent
+  expect fetch_with_reply(200, `{"record":{"brand":"b"}}`) is :found(record)
+    and record.references == [brand("b")]
+
+  (status, body): (u16, Str) =
+    each((404, `{"record":null}`), (200, "\{}"), (200, ""), (200, `{"record":{"brand":1}}`))
+  expect fetch_with_reply(status, body) fails _
+}
+
+test "acknowledgments are sent together" {
+  var http = web.FakeHttp { replies: [web.reply(204)] }
+  with Http = edit http { test_shop().acknowledge([3, 1]) }
+  expect http.sent[0].body == `{"positions":[3,1]}`.bytes
+}
