@@ -1,0 +1,85 @@
+// The search index, which speaks Elasticsearch's bulk protocol. Every write has an external
+// version, so the index itself refuses one that arrives after a later write or deletion.
+import error
+import json { Json }
+import system
+import web
+import ./entries { Update }
+import ./records { Position }
+
+pub type Index { api: web.Client }
+
+// Each call is tried once. The worker decides when to try again.
+pub fn at(url: Url) -> Index {
+  Index { api: web.Client { site: web.site(url), timeout: 30s } }
+}
+
+pub data Write { id: Text, update: Update }
+
+// `current` means that the index has the version that was sent, or a later one.
+pub type Verdict = current | busy | rejected(reason: Text)
+
+data Target { id: Text, version: Position, version_type: Text = "external" }
+Target is Json { id as "_id" }
+
+data BulkReply is Json { items: List<BulkItem> }
+data BulkItem is Json { index: Outcome?, delete: Outcome? }
+data Outcome { id: Text, status: Int, result: Text?, error: json.RawJson? }
+Outcome is Json { id as "_id" }
+
+fn bulk_body(version: Position, writes: [Write]) -> Text {
+  var body = ""
+  for write in writes {
+    action = if write.update is :delete { "delete" } else { "index" }
+    body.add(json.object().put(action, Target { id: write.id, version }).finish() + "\n")
+
+    // The shop's JSON may span lines, but a document can't. JSON only has line breaks as spacing.
+    if write.update is :put(document) {
+      body.add(document.replace("\n", " ").replace("\r", " ") + "\n")
+    }
+  }
+
+  body
+}
+
+fn verdict(update: Update, outcome: Outcome) -> Verdict {
+  match outcome.status {
+    200 | 201 | 409 => :current  // A conflict means that the index's version is as high or higher.
+    404 if update is :delete and outcome.result == "not_found" => :current
+    429 | 500..=599 => :busy
+    else => :rejected("status {outcome.status}: {outcome.error?.text() else "no reason given"}")
+  }
+}
+
+// Returns a verdict for each write, in order.
+pub fn Index.submit(self, version: Position, writes: [Write]) -> List<Verdict> {
+  body = bulk_body(version, writes)
+  call = web.Request {
+    method: "POST",
+    body: :bytes("application/x-ndjson", body),
+    effect: :repeatable,
+    max_body: system.no_limit,
+  }
+
+  response = @api.request("/_bulk", call) catch e {
+    if e.code != "400" and e.code != "413" { fail e }
+
+    // One entry can get the whole call refused, by its size or its id. Halving the call finds that
+    // entry, and gets the others through.
+    if writes.size <= 1 { return writes.map(_ => Verdict.rejected("status {e.code}")) }
+    middle = writes.size / 2
+    return @submit(version, writes[..middle]) + @submit(version, writes[middle..])
+  }
+
+  read_verdicts(writes, response.parse_json<BulkReply>())
+}
+
+fn read_verdicts(writes: [Write], reply: BulkReply) -> List<Verdict> {
+  error.check(reply.items.size == writes.size, "the index didn't answer for each entry")
+  List.filled_by(writes.size, at => {
+    write = writes[at]
+    outcome = if write.update is :delete { reply.items[at].delete } else { reply.items[at].index }
+    if outcome is some(found) and found.id == write.id { return verdict(write.update, found) }
+    fail error.other("the index answered for the wrong entry")
+  })
+}

@@ -1,0 +1,61 @@
+fn put(id: Str, document: Str = "\{}") -> Write { Write { id, update: :put(document) } }
+fn delete(id: Str) -> Write { Write { id, update: :delete } }
+
+fn bulk_reply(items: [Str]) -> Text { `{"items":[` + items.join(",") + "]}" }
+
+fn submit_to(edit http: web.FakeHttp, writes: [Write]) -> List<Verdict> {
+  with Http = edit http { at("https://search.example/products").submit(7, writes) }
+}
+
+test "each write carries its version, and each document is on one line" {
+  body = bulk_reply([`{"index":{"_id":"a\"","status":201}}`, `{"delete":{"_id":"b","status":200}}`])
+  var http = web.FakeHttp { replies: [web.reply(200, body)] }
+  expect submit_to(edit http, [put(`a"`, "\{\r\n}"), delete("b")]) == [:current, :current]
+  expect http.sent[0].url == "https://search.example/products/_bulk"
+  expect http.sent[0].body.utf8_lossy().split('\n').list() == [
+    `{"index":{"_id":"a\"","version":7,"version_type":"external"}}`,
+    `{  }`,
+    `{"delete":{"_id":"b","version":7,"version_type":"external"}}`,
+    "",
+  ]
+}
+
+test "each entry has its own verdict" {
+  body = bulk_reply([
+    `{"index":{"_id":"newer","status":409,"error":{"type":"version_conflict_engine_exception"}}}`,
+    `{"index":{"_id":"later","status":429}}`,
+    `{"index":{"_id":"bad","status":400,"error":{"type":"mapper_parsing_exception"}}}`,
+    `{"delete":{"_id":"gone","status":404,"result":"not_found"}}`,
+    `{"delete":{"_id":"lost","status":404,"error":{"type":"index_not_found_exception"}}}`,
+  ])
+  var http = web.FakeHttp { replies: [web.reply(200, body)] }
+  writes = [put("newer"), put("later"), put("bad"), delete("gone"), delete("lost")]
+  expect submit_to(edit http, writes) == [
+    :current,
+    :busy,
+    :rejected(`status 400: {"type":"mapper_parsing_exception"}`),
+    :current,
+    :rejected(`status 404: {"type":"index_not_found_exception"}`),
+  ]
+}
+
+test "an entry that gets the whole call refused doesn't keep the others out" {
+  status: u16 = each(400, 413)
+  stored = bulk_reply([`{"index":{"_id":"b","status":200}}`])
+  var http = web.FakeHttp {
+    replies: [web.reply(status), web.reply(status), web.reply(200, stored)],
+  }
+
+  expect submit_to(edit http, [put("huge"), put("b")]) == [:rejected("status {status}"), :current]
+}
+
+test "a reply that doesn't match the call confirms nothing" {
+  body = each(
+    "<html>",
+    bulk_reply([]),
+    bulk_reply([`{"index":{"_id":"other","status":200}}`]),
+    bulk_reply([`{"delete":{"_id":"a","status":200}}`]),
+  )
+  var http = web.FakeHttp { replies: [web.reply(200, body)] }
+  expect submit_to(edit http, [put("a")]) fails _
+}
