@@ -1,0 +1,78 @@
+// Rebuilds one batch: fetches its parts, assembles its entries and submits them in one call.
+import tasks
+import ./entries { Part, Parts }
+import ./index { Index, Write }
+import ./planner { Batch, Count }
+import ./records { Key }
+import ./shop { Shop }
+
+pub data Builder { shop: Shop, index: Index, max_fetches: Count }
+
+pub data Report {
+  confirmed: Set<Text> = Set(),  // the entries that are current in the index
+  is_index_busy: Bool = false,   // The index is down, or had no room for any of them.
+}
+
+type Fetch = fetched(Part) | failed(reason: Text)
+
+// Parts are never kept from one batch to the next, since they have to be as new as its version.
+pub fn Builder.rebuild(self, batch: Batch) -> Report {
+  parts = @fetch_parts(batch.ids)
+  writes = batch.ids.filter_map(id => Write { id, update: try entries.assemble(id, parts) })
+  if writes.is_empty() { return Report {} }
+
+  verdicts = @index.submit(batch.version, writes) catch e {
+    warn("can't submit {writes.size.with_noun("entry", "entries")}: {e}")
+    return Report { is_index_busy: true }
+  }
+
+  var confirmed = Set<Text>()
+  for at, verdict in verdicts {
+    match verdict {
+      :current => confirmed.add(writes[at].id)
+      :busy => {}
+      :rejected(reason) => warn("the index rejected {writes[at].id}: {reason}")
+    }
+  }
+
+  busy = verdicts.count(verdict => verdict is :busy)
+  if busy > 0 {
+    warn("the index was too busy for {busy} of {writes.size} entries")
+  }
+
+  Report { confirmed, is_index_busy: busy == writes.size }
+}
+
+// Fetches the products, then the records that those refer to, and so on, each of them once.
+fn Builder.fetch_parts(self, ids: [Text]) -> Parts {
+  var parts: Parts = Map(), failures = List<(Key, Text)>()
+  var wanted = Set.of(ids.map(id => records.product(id))), done = 0
+  while done < wanted.size {
+    keys = List.filled_by(wanted.size - done, at => copy wanted.key_at(done + at))
+    done = wanted.size
+    for at, fetch in take tasks.map(keys, max_tasks: @max_fetches, key => @fetch(key)) {
+      match take fetch {
+        :fetched(part) => {
+          if part is :found(record) { wanted.extend(record.references) }
+          parts[keys[at]] = part
+        }
+        :failed(reason) => failures.push((keys[at], reason))
+      }
+    }
+  }
+
+  if failures.first() is some((key, reason)) {
+    warn("can't fetch {key.kind} {key.id}, and {failures.size - 1} more: {reason}")
+  }
+
+  parts
+}
+
+fn Builder.fetch(self, key: Key) -> Fetch {
+  Fetch.fetched(@shop.fetch(key)) catch e { :failed("{e}") }
+}
+
+// Logs a failure, unless it only comes from the worker's stopping.
+pub fn warn(message: LogLine) {
+  if not tasks.is_canceled() { Log.line(message) }
+}

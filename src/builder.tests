@@ -1,0 +1,39 @@
+import web
+
+const product_json = `{"record":{"brand":"acme"}}`
+
+fn rebuild_with(edit http: web.FakeHttp, ids: List<Text>) -> Report {
+  builder = Builder {
+    shop: shop.at("https://shop.example"),
+    index: index.at("https://search.example"),
+    max_fetches: 1,
+  }
+
+  with Http = edit http { builder.rebuild(Batch { version: 3, ids }) }
+}
+
+test "a shared part is fetched once, and only the accepted entries are confirmed" {
+  items = `{"items":[{"index":{"_id":"a","status":429}},{"index":{"_id":"b","status":200}}]}`
+  bodies = [product_json, product_json, `{"record":{"name":"Acme"}}`, items]
+  var http = web.FakeHttp { replies: bodies.map(body => web.reply(200, body)) }
+  expect rebuild_with(edit http, ["a", "b"]) == Report { confirmed: Set.of(["b"]) }
+  expect http.sent.size == 4 and http.sent[3].body.utf8_lossy().count("Acme") == 2
+}
+
+test "a part that can't be fetched holds back only the entries that need it" {
+  var http = web.FakeHttp {
+    replies: [
+      web.reply(200, product_json),
+      web.reply(200, `{"record":{}}`),
+      web.reply(500),
+      web.reply(200, `{"items":[{"index":{"_id":"b","status":200}}]}`),
+    ],
+  }
+
+  expect rebuild_with(edit http, ["a", "b"]) == Report { confirmed: Set.of(["b"]) }
+}
+
+test "an index that's down confirms nothing" {
+  var http = web.FakeHttp { replies: [web.reply(200, `{"record":null}`), web.reply(503)] }
+  expect rebuild_with(edit http, ["a"]) == Report { is_index_busy: true }
+}
