@@ -1,0 +1,190 @@
+// A fake shop and a fake index for the scenes in main.tests. They're one value, so that the rules
+// about what the worker may send can be checked at every call.
+import json { Json }
+import server/scenarios { FakeResponse, PeerRequest, Peers }
+
+// A record is named like "brand/acme". Its `revision` is the position of its last change.
+pub data Row is Json {
+  name: Text,
+  revision: Int = 0,
+  brand: Text? = none,
+  categories: List<Text> = [],
+  parent: Text? = none,
+}
+
+data Document is Json { product: Row, brand: Row?, categories: List<Row> }
+data Stored { version: Int, parts: List<Row> }  // A deleted entry has no parts.
+
+pub shared type Services {
+  rows: Map<Text, Row> = Map(),
+  feed: List<Text> = [],  // The change at position p is to feed[p - 1].
+  pub acked: Set<Int> = Set(),
+  index: Map<Text, Stored> = Map(),
+
+  pub submitted: List<Text> = [],  // the id of each write that the index was sent
+  pub refusals: Map<Text, Int> = Map(),  // the status with which the index refuses an id
+  pub fetch_ms: Int = 0,  // how long the shop takes to send a record, once it has read it
+}
+
+pub fn Services.new() -> Services { Services {} }
+
+// ## What the tests do
+
+// Adds a record without a change in the feed.
+pub fn Services.seed(edit self, take row: Row) { @rows[row.name] = row }
+
+// Saves a record, and returns the position of the change.
+pub fn Services.save(edit self, take row: Row) -> Int {
+  @feed.push(row.name)
+  @rows[row.name] = Row { ..row, revision: @feed.size }
+  @feed.size
+}
+
+pub fn Services.touch(edit self, name: Str) -> Int { @save(copy @rows[name]) }
+
+pub fn Services.delete(edit self, name: Str) -> Int {
+  @rows.swap_remove(name)
+  @feed.push(name)
+  @feed.size
+}
+
+pub fn Services.is_settled(self) -> Bool { @acked.size == @feed.size }
+
+// The names of the records in an entry, after checking that it shows their latest changes.
+pub fn Services.current_parts(self, id: Str) -> List<Text> {
+  expect @index[id].parts == @parts_of("product/{id}")
+  @index[id].parts.map(row => copy row.name)
+}
+
+// ## The shop
+
+fn Row.references(self) -> List<Text> {
+  var names = List<Text>()
+  if @brand is some(id) { names.push("brand/{id}") }
+  for id in @categories { names.push("category/{id}") }
+  if @parent is some(id) { names.push("category/{id}") }
+  names
+}
+
+fn Services.parts_of(self, name: Str) -> List<Row> {
+  var names: List<Text> = [name], done = 0
+  while done < names.size {
+    for next in @rows.get(names[done])?.references() else [] { names.push_unique(next) }
+    done += 1
+  }
+
+  names.filter_map(found => copy @rows.get(found))
+}
+
+fn describe(name: Str) -> json.Writer {
+  (kind, id) = name.cut('/')
+  json.object().put("kind", kind).put("id", id)
+}
+
+fn Services.changes(self, after: Int) -> Text {
+  var changes = List<Text>()
+  for at, name in @feed {
+    if at >= after and not @acked.has(at + 1) {
+      changes.push(describe(name).put("position", at + 1).finish())
+    }
+  }
+
+  json.object().put("head", @feed.size).raw_list("changes", changes.first_items(20)).finish()
+}
+
+fn Services.referrers(self, target: Str, after: Str) -> Text {
+  names =
+    @rows.keys().filter(name => name > after and @rows[name].references().has(target)).sorted()
+  json.object()
+    .raw_list("referrers", names.first_items(20).map(name => describe(name).finish()))
+    .opt_text("next", if names.size > 20 { names[19] } else { none })
+    .finish()
+}
+
+// A change is only acknowledged once its entries are current. Those that have had a later change to
+// another part may only just have come to refer to the record, so they're let off.
+fn Services.acknowledge(edit self, position: Int) {
+  changed = copy @feed[position - 1]
+  if changed.strip_prefix("product/") is some(id) { expect @index[id].version >= position }
+  for name, _ in @rows {
+    id = name.strip_prefix("product/") else continue
+    parts = @parts_of(name)
+    if parts.any(row => row.name == changed) and parts.all(row => row.revision <= position) {
+      expect @index[id].parts.has(@rows[changed])
+    }
+  }
+
+  @acked.add(position)
+}
+
+// ## The index
+
+// Returns the status for one write.
+fn Services.store(edit self, id: Str, take write: Stored) -> Int {
+  @submitted.push(id)
+  if @refusals.get(id) is some(status) { return status }
+  if @index.get(id) is some(stored) {
+    if stored.version >= write.version { return 409 }
+
+    // No part goes back to an older state, and a deleted entry only returns if its product has.
+    for row in write.parts {
+      expect stored.parts.all(had => had.name != row.name or had.revision <= row.revision)
+    }
+
+    if stored.parts.is_empty() and not write.parts.is_empty() { expect @rows.has("product/{id}") }
+  }
+
+  @index[id] = write
+  200
+}
+
+fn Services.bulk(edit self, body: Str) -> Text fails json.Error {
+  var lines = Deque.of(body.lines()), items = List<Text>()
+  while lines.pop_front() is some(line) {
+    header = json.parse(line)
+    action = if header.at("delete").has_value() { "delete" } else { "index" }
+    id = header.at(action).at("_id").text()
+    expect header.at(action).at("version_type").text() == "external"
+
+    var parts = List<Row>()
+    if action == "index" {
+      document = json.decode<Document>(lines.pop_front() else panic("a document follows"))
+      parts.push(document.product)
+      if document.brand is some(brand) { parts.push(brand) }
+      parts.extend(document.categories)
+    }
+
+    status = @store(id, Stored { version: header.at(action).at("version").int(), parts })
+    items.push(
+      json.object().object(action, json.object().put("_id", id).put("status", status)).finish()
+    )
+  }
+
+  json.object().raw_list("items", items).finish()
+}
+
+pub Services is Peers {
+  fn respond(edit self, request: PeerRequest) -> FakeResponse {
+    name = "{request.query.get("kind") else ""}/{request.query.get("id") else ""}"
+    after = request.query.get("after") else ""
+    match request.route {
+      ["GET", "changes"] => FakeResponse { body: @changes(after.to_int() else panic("a position")) }
+      ["GET", "referrers"] => FakeResponse { body: @referrers(name, after) }
+      ["GET", "record"] => FakeResponse {
+        body: json.object().put("record", copy @rows.get(name)).finish(),
+        delay_ms: @fetch_ms,
+      }
+      ["POST", "acks"] => {
+        for at in 0..request.int_at("positions.size") {
+          @acknowledge(request.int_at("positions.{at}"))
+        }
+
+        FakeResponse { status: 204 }
+      }
+      ["POST", "_bulk"] => FakeResponse {
+        body: @bulk(request.body) catch e { panic("the bulk call is malformed") },
+      }
+      else => FakeResponse { status: 404 }
+    }
+  }
+}

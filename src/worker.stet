@@ -1,0 +1,113 @@
+// The tasks that run side by side. Each one asks the planner for work, calls a service, and tells
+// the planner what happened. None of them gives up, so they run until they're canceled.
+import backoff
+import tasks
+import ./agenda { Lane }
+import ./builder { Builder, warn }
+import ./planner { Planner, Policy }
+import ./shop { Shop }
+
+const poll_interval = 100ms
+const tick_interval = 50ms
+const pause_for_busy_index = 500ms
+const longest_retry_delay = 5s
+const max_acks_per_call = 1000
+
+// With two, one slow call doesn't stop a lane.
+const tasks_per_lane = 2
+
+shared port Plan = Planner {
+  next_read,
+  receive,
+  tick,
+  start_lookup,
+  finish_lookup,
+  start_batch,
+  finish_batch,
+  next_acks,
+  finish_acks,
+}
+
+// Woken whenever the plan may have new work.
+const replanned = tasks.Notify.new()
+
+pub fn run(builder: Builder, policy: Policy) {
+  with Plan = Planner(policy) {
+    _ = tasks.all(
+      () => read_feed(builder.shop),
+      () => keep_time(),
+      () => in_each_lane(lane => follow_references(builder.shop, lane)),
+      () => in_each_lane(lane => rebuild_entries(builder, lane)),
+      () => acknowledge_changes(builder.shop),
+    )
+  }
+}
+
+// Each lane has tasks of its own, so the foreground never waits for the background to free one.
+fn in_each_lane(work: concurrent fn(Lane)) {
+  tasks.each_index(tasks_per_lane * Lane.all.size, task => work(Lane.all[task / tasks_per_lane]))
+}
+
+fn read_feed(shop: Shop) {
+  var retries = backoff.Backoff.new(max_delay: longest_retry_delay)
+  while replanned.wait_for_item(() => Plan.next_read()) is :ok(position) {
+    page = shop.changes_after(position) catch e {
+      warn("can't read the feed: {e}")
+      _ = tasks.sleep(retries.next_delay())
+      continue
+    }
+
+    if not Plan.receive(page, Clock.monotonic()) {
+      warn("the feed after {position} is out of order or has gone backward")
+      _ = tasks.sleep(retries.next_delay())
+      continue
+    }
+
+    retries.reset()
+    has_more = page.changes.last() is some(last) and last.position < page.head
+    if not has_more { _ = tasks.sleep(poll_interval) }
+  }
+}
+
+fn keep_time() {
+  while tasks.sleep(tick_interval) is :woke {
+    Plan.tick(Clock.monotonic())
+    replanned.wake_all()
+  }
+}
+
+fn follow_references(shop: Shop, lane: Lane) {
+  while replanned.wait_for_item(() => Plan.start_lookup(lane)) is :ok((changed, lookup)) {
+    page = some(shop.referrers(lookup)) catch e {
+      warn("can't find what refers to {lookup.target.kind} {lookup.target.id}: {e}")
+      none
+    }
+
+    Plan.finish_lookup(changed, page, Clock.monotonic())
+    replanned.wake_all()
+  }
+}
+
+fn rebuild_entries(builder: Builder, lane: Lane) {
+  while replanned.wait_for_item(() => Plan.start_batch(lane)) is :ok(batch) {
+    replanned.wake_all()  // The shorter queue may let a cascade or the feed go on.
+    report = builder.rebuild(batch)
+    Plan.finish_batch(batch, report.confirmed, Clock.monotonic())
+    replanned.wake_all()
+    if report.is_index_busy { _ = tasks.sleep(pause_for_busy_index) }
+  }
+}
+
+fn acknowledge_changes(shop: Shop) {
+  var retries = backoff.Backoff.new(max_delay: longest_retry_delay)
+  while replanned.wait_for_item(() => Plan.next_acks(max_acks_per_call)) is :ok(positions) {
+    shop.acknowledge(positions) catch e {
+      warn("can't acknowledge {positions.size.with_noun("change", "changes")}: {e}")
+      _ = tasks.sleep(retries.next_delay())
+      continue
+    }
+
+    retries.reset()
+    Plan.finish_acks(positions.size)
+  }
+}
