@@ -1,6 +1,8 @@
 // These tests run the real main on a simulated network and clock, against the fakes in
 // services.tests, which check the rules at every call.
-import server/scenarios { Peers, becomes_true, peer_address, run_command, start_command }
+import server/scenarios {
+  Peers, becomes_true, checkpoint, peer_address, run_command, set_peer, start_command, wait,
+}
 import ./services { Row, Services }
 
 with scenarios, Peers = Services()
@@ -44,5 +46,117 @@ test "a bad option or a missing address is refused" {
     expect missing.exit_code == 2 and missing.stderr == "feeder: SHOP_URL isn't set\n"
     zero = run_command("--batch-size 0")
     expect zero.exit_code == 2 and zero.stderr.contains("--batch-size")
+  })
+}
+
+test "a burst rebuilds each entry once, in one bulk call" {
+  with_shop(() => {
+    _ = start_command("")
+    since = checkpoint()
+    for name in ["product/kettle", "product/mug", "product/kettle", "product/mug"] {
+      _ = Peers.touch(name)
+      wait(150ms)
+    }
+
+    settle()
+    expect Peers.submitted == ["kettle", "mug"] and since.outgoing_calls("POST /_bulk").size == 1
+  })
+}
+
+test "a burst that reaches an entry by several of its parts rebuilds it once" {
+  with_shop(() => {
+    _ = start_command("")
+    for name in ["brand/acme", "category/home", "product/kettle", "category/tea", "brand/acme"] {
+      _ = Peers.touch(name)
+      wait(150ms)
+    }
+
+    settle()
+    expect Peers.submitted.sorted() == ["kettle", "mug"]
+  })
+}
+
+test "an entry that changes while it's being rebuilt is rebuilt again" {
+  with_shop(() => {
+    Peers.fetch_ms = 2000
+    _ = start_command("")
+    since = checkpoint()
+    _ = Peers.touch("product/mug")
+    expect becomes_true(5s, () => since.outgoing_calls("GET /record").size == 2)
+    _ = Peers.save(Row { name: "product/mug", brand: "delve" })
+    settle(20s)
+    expect Peers.submitted == ["mug", "mug"]
+    expect Peers.current_parts("mug") == ["product/mug", "brand/delve"]
+  })
+}
+
+test "a write that arrives late doesn't undo a later change or a deletion" {
+  with_shop(() => {
+    _ = start_command("")
+    set_peer("index", :late(10s))
+    _ = Peers.touch("brand/acme")
+    wait(1s)
+    set_peer("index", :ok)
+    _ = Peers.delete("product/kettle")
+    _ = Peers.touch("product/mug")
+    settle()
+
+    before = Peers.submitted.size
+    wait(10s)
+    expect Peers.submitted.size > before
+    expect Peers.current_parts("kettle").is_empty()
+    expect Peers.current_parts("mug") == ["product/mug", "brand/acme"]
+  })
+}
+
+test "a rejected entry holds back only its own changes, until it's accepted" {
+  with_shop(() => {
+    Peers.refusals["mug"] = each(400, 429)
+    worker = start_command("")
+    _ = Peers.touch("brand/acme")
+    edit_position = Peers.touch("product/kettle")
+    wait(5s)
+    expect Peers.acked.keys() == [edit_position]
+    expect Peers.submitted.count(id => id == "kettle") == 1
+    expect worker.stderr()
+      .contains(if Peers.refusals["mug"] == 400 { "rejected mug: " } else { "too busy" })
+
+    // The brand's next change still reaches its other entries.
+    _ = Peers.touch("brand/acme")
+    wait(2s)
+    expect Peers.current_parts("kettle").has("brand/acme") and Peers.acked.size == 1
+
+    Peers.refusals.clear()
+    settle(35s)
+  })
+}
+
+test "an edit is acknowledged promptly during a large cascade" {
+  with_shop(() => {
+    for i in 0..200 {
+      Peers.seed(Row { name: "product/{i.zero_pad(3)}", brand: "acme" })
+    }
+
+    Peers.fetch_ms = 200
+    _ = start_command("--batch-size 5 --fetches 2 --cascade-size 10")
+    cascade = Peers.touch("brand/acme")
+    wait(2s)
+
+    // These are another brand's product, a small cascade, and one of the large cascade's entries.
+    small = Peers.touch(each("product/spade", "category/garden", "product/mug"))
+    expect becomes_true(1500ms, () => Peers.acked.has(small))
+    expect not Peers.acked.has(cascade) and Peers.submitted.size < 100
+
+    settle(1m)
+    expect Peers.submitted.count(id => id != "spade") == 202
+  })
+}
+
+test "an entry's parts are fetched at the same time" {
+  with_shop(() => {
+    Peers.fetch_ms = 2000
+    _ = start_command("")
+    _ = Peers.save(Row { name: "product/mug", brand: "acme", categories: ["home", "garden"] })
+    settle(5s)  // One after another, the four fetches would take 8 s.
   })
 }
