@@ -1,7 +1,9 @@
 // These tests run the real main on a simulated network and clock, against the fakes in
 // services.tests, which check the rules at every call.
+import tasks
 import server/scenarios {
-  Peers, becomes_true, checkpoint, peer_address, run_command, set_peer, start_command, wait,
+  PeerResponse, Peers, becomes_true, checkpoint, peer_address, run_command, set_peer, start_command,
+  wait,
 }
 import ./services { Row, Services }
 
@@ -158,5 +160,74 @@ test "an entry's parts are fetched at the same time" {
     _ = start_command("")
     _ = Peers.save(Row { name: "product/mug", brand: "acme", categories: ["home", "garden"] })
     settle(5s)  // One after another, the four fetches would take 8 s.
+  })
+}
+
+// Makes two bursts of changes, the second while the first is being rebuilt.
+fn rearrange_shop() {
+  Peers.fetch_ms = 100
+  _ = Peers.touch("brand/acme")
+  _ = Peers.save(Row { name: "category/garden", parent: "home" })
+  wait(600ms)
+  _ = Peers.delete("product/kettle")
+  _ = Peers.touch("category/home")
+  _ = Peers.save(Row { name: "product/mug", brand: "delve" })
+  wait(1500ms)
+}
+
+fn expect_rearranged() {
+  settle(3m)
+  expect Peers.current_parts("kettle").is_empty()
+  expect Peers.current_parts("mug") == ["product/mug", "brand/delve"]
+  expect Peers.current_parts("spade")
+    == ["product/spade", "brand/delve", "category/garden", "category/home"]
+}
+
+test "whatever fails, the index comes to match the shop" {
+  set_time_limit(120s)
+  with_shop(() => {
+    var worker = start_command("--cascade-size 1")
+    simulate(rearrange_shop)
+    if worker.exit_code() is not none { worker = start_command("") }
+    expect_rearranged()
+  })
+}
+
+test "a worker that's stopped at any time leaves the rest to the next one" {
+  with_shop(() => {
+    first = start_command("--cascade-size 1")
+    delay = 100ms * each(0..20)
+    _ = tasks.all(rearrange_shop, () => {
+      wait(delay)
+      first.signal(:kill)
+      _ = start_command("")
+    })
+
+    expect_rearranged()
+  })
+}
+
+test "the worker outlasts flaky services" (_seed: u8) {
+  set_time_limit(120s)
+  with_shop(() => {
+    _ = start_command("--cascade-size 1 --batch-size 2")
+    for peer in ["shop", "index"] { set_peer(peer, :flaky(30)) }
+    rearrange_shop()
+    wait(5s)
+    for peer in ["shop", "index"] { set_peer(peer, :ok) }
+    expect_rearranged()
+  })
+}
+
+test "an outage is logged, and loses and acknowledges nothing" {
+  with_shop(() => {
+    worker = start_command("")
+    peer = each("shop", "index")
+    set_peer(peer, each(PeerResponse.down, :stall, :status(404), :status(503)))
+    rearrange_shop()
+    wait(1m)
+    expect Peers.acked.is_empty() and worker.stderr().contains("can't ")
+    set_peer(peer, :ok)
+    expect_rearranged()
   })
 }
