@@ -1,0 +1,130 @@
+"""A shop and a search index in memory, for the demo and for cascade.py.
+
+    python3 test/services.py PORT PRODUCTS
+
+The shop is at /shop and the index at /index. To try them by hand, PUT or DELETE /shop/record to
+change a record, GET /index/entry?id=ID to see an entry, and GET /status for the totals.
+"""
+import asyncio
+import bisect
+import collections
+import json
+import sys
+import urllib.parse
+
+
+def references(record):
+    found = [("category", id) for id in record.get("categories", [])]
+    for field, kind in [("brand", "brand"), ("parent", "category")]:
+        if field in record:
+            found.append((kind, record[field]))
+    return set(found)
+
+
+class Services:
+    def __init__(self, products):
+        self.records = {}
+        self.referrers = collections.defaultdict(list)  # Each list is sorted.
+        self.feed = []  # The change at position p is feed[p - 1].
+        self.acked = set()
+        self.index = {}
+        self.writes = 0
+        self.store(("brand", "acme"), {"name": "Acme"})
+        self.store(("category", "home"), {"name": "Home"})
+        self.store(("category", "tea"), {"name": "Tea", "parent": "home"})
+        for n in range(products):
+            product = {"name": f"Kettle {n}", "brand": "acme", "categories": ["tea"]}
+            self.store(("product", f"{n:07}"), product)
+
+    def store(self, key, record):
+        for target in references(self.records.pop(key, {})):
+            del self.referrers[target][bisect.bisect_left(self.referrers[target], key)]
+        if record is not None:
+            self.records[key] = record
+            for target in references(record):
+                bisect.insort(self.referrers[target], key)
+
+    def change(self, key, record):
+        self.store(key, record)
+        self.feed.append(key)
+        return len(self.feed)
+
+    def changes(self, after, limit):
+        found = []
+        for position in range(after + 1, len(self.feed) + 1):
+            if len(found) == limit:
+                break
+            if position not in self.acked:
+                kind, id = self.feed[position - 1]
+                found.append({"position": position, "kind": kind, "id": id})
+        return {"head": len(self.feed), "changes": found}
+
+    def referrer_page(self, target, after, limit):
+        keys = self.referrers[target]
+        start = bisect.bisect_right(keys, tuple(after.split("/", 1))) if after else 0
+        page = keys[start:start + limit]
+        return {
+            "referrers": [{"kind": kind, "id": id} for kind, id in page],
+            "next": "/".join(page[-1]) if start + limit < len(keys) else None,
+        }
+
+    def bulk(self, body):
+        lines, items = iter(body.splitlines()), []
+        for line in lines:
+            [(action, target)] = json.loads(line).items()
+            document = json.loads(next(lines)) if action == "index" else None
+            id, version = target["_id"], target["version"]
+            is_newer = id not in self.index or self.index[id]["version"] < version
+            if is_newer:
+                self.index[id] = {"version": version, "document": document}
+            self.writes += 1
+            items.append({action: {"_id": id, "status": 200 if is_newer else 409}})
+        return {"items": items}
+
+    def respond(self, method, path, query, body):
+        key = (query.get("kind"), query.get("id"))
+        match method, path:
+            case "GET", "/shop/changes":
+                return self.changes(int(query["after"]), int(query["limit"]))
+            case "GET", "/shop/referrers":
+                return self.referrer_page(key, query.get("after"), int(query["limit"]))
+            case "GET", "/shop/record":
+                return {"record": self.records.get(key)}
+            case "PUT" | "DELETE", "/shop/record":
+                return {"position": self.change(key, json.loads(body) if body else None)}
+            case "POST", "/shop/acks":
+                self.acked.update(json.loads(body)["positions"])
+                return {}
+            case "POST", "/index/_bulk":
+                return self.bulk(body)
+            case "GET", "/index/entry":
+                return self.index.get(query["id"])
+            case "GET", "/status":
+                return {"changes": len(self.feed), "acked": len(self.acked), "writes": self.writes}
+
+    async def serve_connection(self, reader, writer):
+        try:
+            while True:
+                request, *headers = (await reader.readuntil(b"\r\n\r\n")).decode().split("\r\n")
+                method, target, _ = request.split(" ")
+                sizes = [h.split(":")[1] for h in headers if h.lower().startswith("content-length:")]
+                body = await reader.readexactly(int(sizes[0])) if sizes else b""
+                path, _, query = target.partition("?")
+                answer = self.respond(method, path, dict(urllib.parse.parse_qsl(query)), body)
+                status = b"404 Not Found" if answer is None else b"200 OK"
+                reply = json.dumps(answer).encode() + b"\n"
+                writer.write(b"HTTP/1.1 %b\r\ncontent-length: %d\r\n\r\n%b" % (status, len(reply), reply))
+        except (asyncio.IncompleteReadError, ConnectionError):
+            writer.close()
+
+    async def listen(self, port):
+        return await asyncio.start_server(self.serve_connection, "127.0.0.1", port)
+
+
+async def run_demo(port, products):
+    async with await Services(products).listen(port):
+        await asyncio.sleep(3600)  # A demo that's forgotten stops by itself.
+
+
+if __name__ == "__main__":
+    asyncio.run(run_demo(int(sys.argv[1]), int(sys.argv[2])))
