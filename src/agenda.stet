@@ -28,6 +28,8 @@ pub fn Agenda.backlog(self, lane: Lane) -> Size { @queues[Int(lane)].size }
 // Asks for an item to be run. The foreground wins if it was asked for in both lanes. An item that's
 // resting is woken, since whatever asks for it may have mended it.
 pub fn Agenda.add(edit self, item: Key, lane: Lane) {
+  claim every key: Key { @is_running(key) == (old self).is_running(key) }
+
   edit slot = @slots.get(item) else {
     @slots[item] = Slot { lane }
     return @enqueue(item)
@@ -56,6 +58,9 @@ pub fn Agenda.is_running(self, item: Key) -> Bool {
 pub fn Agenda.start(edit self, lane: Lane) -> Key? {
   // An item is never given to a second worker while the first still has it.
   claim if result is some(item) { not (old self).is_running(item) and @is_running(item) }
+  claim every key: Key {
+    result == key or @is_running(key) == (old self).is_running(key)
+  }
 
   while @queues[Int(lane)].pop_front() is some(item) {
     if edit @slots.get(item) is some(slot) and slot.phase is :queued and slot.lane == lane {
@@ -69,6 +74,9 @@ pub fn Agenda.start(edit self, lane: Lane) -> Key? {
 
 pub fn Agenda.finish(edit self, item: Key) {
   require @is_running(item)
+  claim every key: Key {
+    @is_running(key) == (key != item and (old self).is_running(key))
+  }
 
   @slots.swap_remove(item)
 }
@@ -76,6 +84,9 @@ pub fn Agenda.finish(edit self, item: Key) {
 // Sends an item that made progress, but has more to do, to the back of its lane.
 pub fn Agenda.requeue(edit self, item: Key) {
   require @is_running(item)
+  claim every key: Key {
+    @is_running(key) == (key != item and (old self).is_running(key))
+  }
 
   @slots[item].failures = 0
   @enqueue(item)
@@ -84,6 +95,9 @@ pub fn Agenda.requeue(edit self, item: Key) {
 // Sets aside an item that failed, for longer each time.
 pub fn Agenda.rest(edit self, item: Key, now: MonotonicTime) {
   require @is_running(item)
+  claim every key: Key {
+    @is_running(key) == (key != item and (old self).is_running(key))
+  }
 
   edit slot = @slots[item]
   slot.failures += 1
@@ -94,6 +108,8 @@ pub fn Agenda.rest(edit self, item: Key, now: MonotonicTime) {
 
 // Queues the items whose rest is over.
 pub fn Agenda.wake(edit self, now: MonotonicTime) {
+  claim every key: Key { @is_running(key) == (old self).is_running(key) }
+
   while @alarms.peek() is some(next) and next.at <= now {
     alarm = @alarms.pop(is_earlier) else panic("the heap has an alarm")
     if @slots.get(alarm.item) is some(slot) and slot.phase == :resting(alarm.at) {

@@ -48,6 +48,8 @@ pub type Planner {
   lookups: Agenda = Agenda(),  // has the keys of `cascades`
   rebuilds: Agenda = Agenda(),
 }
+  // The head never goes back, so neither do the versions that are taken from it.
+  claim every method { @head >= old @head }
 
 pub fn Planner.new(policy: Policy) -> Planner { Planner { policy } }
 
@@ -156,6 +158,8 @@ pub fn Planner.finish_lookup(edit self, changed: Key, answer: Page?, now: Monoto
 // ## Rebuilding
 
 pub fn Planner.start_batch(edit self, lane: Lane) -> Batch? {
+  claim if result is some(batch) { batch.version == @head }
+
   var ids = List<Text>()
   while ids.size < @policy.batch_size and @rebuilds.start(lane) is some(entry) {
     ids.push(entry.id)
