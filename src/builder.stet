@@ -22,7 +22,7 @@ pub fn Builder.rebuild(self, batch: Batch) -> Report {
   if writes.is_empty() { return Report {} }
 
   verdicts = @index.submit(batch.version, writes) catch e {
-    warn("can't submit {writes.size.with_noun("entry", "entries")}: {e}")
+    Log.line("can't submit {writes.size.with_noun("entry", "entries")}: {e}")
     return Report { is_index_busy: true }
   }
 
@@ -31,13 +31,13 @@ pub fn Builder.rebuild(self, batch: Batch) -> Report {
     match verdict {
       :current => confirmed.add(writes[at].id)
       :busy => {}
-      :rejected(reason) => warn("the index rejected {writes[at].id}: {reason}")
+      :rejected(reason) => Log.line("the index rejected {writes[at].id}: {reason}")
     }
   }
 
   busy = verdicts.count(verdict => verdict is :busy)
   if busy > 0 {
-    warn("the index was too busy for {busy} of {writes.size} entries")
+    Log.line("the index was too busy for {busy} of {writes.size} entries")
   }
 
   Report { confirmed, is_index_busy: busy == writes.size }
@@ -62,7 +62,7 @@ fn Builder.fetch_parts(self, ids: [Text]) -> Parts {
   }
 
   if failures.first() is some((key, reason)) {
-    warn("can't fetch {key.kind} {key.id}, and {failures.size - 1} more: {reason}")
+    Log.line("can't fetch {key.kind} {key.id}, and {failures.size - 1} more: {reason}")
   }
 
   parts
@@ -70,9 +70,4 @@ fn Builder.fetch_parts(self, ids: [Text]) -> Parts {
 
 fn Builder.fetch(self, key: Key) -> Fetch {
   Fetch.fetched(@shop.fetch(key)) catch e { :failed("{e}") }
-}
-
-// Logs a failure, unless it only comes from the worker's stopping.
-pub fn warn(message: LogLine) {
-  if not tasks.is_canceled() { Log.line(message) }
 }

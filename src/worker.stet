@@ -1,9 +1,9 @@
 // The tasks that run side by side. Each one asks the planner for work, calls a service, and tells
-// the planner what happened. None of them gives up, so they run until they're canceled.
+// the planner what happened. None of them gives up, so they run until the process ends.
 import backoff
 import tasks
 import ./agenda { Lane }
-import ./builder { Builder, warn }
+import ./builder { Builder }
 import ./planner { Planner, Policy }
 import ./shop { Shop }
 
@@ -52,13 +52,13 @@ fn read_feed(shop: Shop) {
   var retries = backoff.Backoff.new(max_delay: longest_retry_delay)
   while replanned.wait_for_item(() => Plan.next_read()) is :ok(position) {
     page = shop.changes_after(position) catch e {
-      warn("can't read the feed: {e}")
+      Log.line("can't read the feed: {e}")
       _ = tasks.sleep(retries.next_delay())
       continue
     }
 
     if not Plan.receive(page, Clock.monotonic()) {
-      warn("the feed after {position} is out of order or has gone backward")
+      Log.line("the feed after {position} is out of order or has gone backward")
       _ = tasks.sleep(retries.next_delay())
       continue
     }
@@ -79,7 +79,7 @@ fn keep_time() {
 fn follow_references(shop: Shop, lane: Lane) {
   while replanned.wait_for_item(() => Plan.start_lookup(lane)) is :ok((changed, lookup)) {
     page = some(shop.referrers(lookup)) catch e {
-      warn("can't find what refers to {lookup.target.kind} {lookup.target.id}: {e}")
+      Log.line("can't find what refers to {lookup.target.kind} {lookup.target.id}: {e}")
       none
     }
 
@@ -102,7 +102,7 @@ fn acknowledge_changes(shop: Shop) {
   var retries = backoff.Backoff.new(max_delay: longest_retry_delay)
   while replanned.wait_for_item(() => Plan.next_acks(max_acks_per_call)) is :ok(positions) {
     shop.acknowledge(positions) catch e {
-      warn("can't acknowledge {positions.size.with_noun("change", "changes")}: {e}")
+      Log.line("can't acknowledge {positions.size.with_noun("change", "changes")}: {e}")
       _ = tasks.sleep(retries.next_delay())
       continue
     }
