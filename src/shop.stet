@@ -1,5 +1,6 @@
 // The shop's API: its feed of changes, its records, and which records refer to which. README.md
 // gives the calls. Ids go in the query, where any text arrives as itself.
+import error
 import json { Json }
 import system
 import web
@@ -45,6 +46,12 @@ pub fn Shop.referrers(self, lookup: Lookup) -> Page {
   first: Url = "/referrers?kind={lookup.target.kind.name}&id={lookup.target.id}&limit={page_size}"
   reply = @get<ReferrersReply>(
     if lookup.cursor is some(cursor) { "{first}&after={cursor}" } else { first }
+  )
+
+  // A shop that ignored the cursor would otherwise be asked for the same page without a pause.
+  error.check(
+    reply.next is none or reply.next != lookup.cursor,
+    "the shop sent the same page again",
   )
   Page {
     referrers: reply.referrers.filter_map(each => known_key(each.kind, each.id)),

@@ -42,3 +42,10 @@ test "acknowledgments are sent together" {
   with Http = edit http { test_shop().acknowledge([3, 1]) }
   expect http.sent[0].body == `{"positions":[3,1]}`.bytes
 }
+
+test "a page of referrers that doesn't move on is refused" {
+  var http = web.FakeHttp { replies: [web.reply(200, `{"referrers":[],"next":"a"}`)] }
+  with Http = edit http {
+    expect test_shop().referrers(Lookup { target: brand("acme"), cursor: "a" }) fails _
+  }
+}
