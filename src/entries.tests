@@ -41,3 +41,10 @@ test "a part that couldn't be read isn't taken for a deleted one" {
   expect assemble("p", parts_of([])) is none
   expect assemble("p", parts_of([(product("p"), `{"brand":"b"}`)])) is none
 }
+
+test "a record's own fields are passed on, however deep or odd" {
+  field = each("[".repeat(100_000) + "]".repeat(100_000), `"\ud800"`, "1e999999")
+  record = `{"specs":` + field + "}"
+  expect assemble("p", parts_of([(product("p"), record)]))
+    == :put(`{"product":` + record + `,"categories":[]}`)
+}
