@@ -15,7 +15,7 @@ const max_backlog = 10_000
 // fast as it's rebuilt, and never builds up a long queue for later work to wait behind.
 const batches_ahead = 4
 
-pub type Count = Size where it >= 1
+pub type Count = Int where it >= 1
 
 pub data Policy {
   timing: bursts.Timing,
@@ -131,7 +131,7 @@ fn Planner.forget_old_versions(edit self) {
 
 // Returns a changed record, and the next question to ask the shop for its cascade.
 pub fn Planner.start_lookup(edit self, lane: Lane) -> (Key, Lookup)? {
-  if @rebuilds.backlog(lane) >= batches_ahead * @policy.batch_size { return none }
+  if @rebuilds.backlog(lane) / @policy.batch_size >= batches_ahead { return none }
   changed = try @lookups.start(lane)
   (changed, @cascades[changed].trace.lookup())
 }
