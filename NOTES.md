@@ -18,3 +18,19 @@ SPEC.md is a brief, so these were decided here. The owner may want them otherwis
 4. Only entries that refer to the changed record, directly or through others, are rebuilt.
 5. A burst of changes rebuilds each entry once.
 6. A small edit doesn't wait for a large cascade.
+
+## Other rules
+- A deleted brand or category is left out of its entries, along with the ancestors that only it led
+  to. A cycle of categories is followed once.
+- A change to any other kind of record is acknowledged at once.
+- Only `{"record":null}` deletes an entry. After a 404 or a malformed record, the entries that need
+  that record are retried.
+- An entry or a lookup that fails is retried after 250 ms, doubling up to 30 s. A new change to the
+  entry ends its wait. A bulk call that gets a 400 or a 413 is halved, to find the entry at fault.
+- A product that stops referring to a changed record before it's found isn't one of that change's
+  entries. The change that moved it rebuilds it.
+- If a brand or category changes during its own cascade, one more cascade follows, for the entries
+  that missed the change. After a restart, an unfinished cascade begins again.
+- The feed isn't read while 10,000 records wait for the foreground, so a larger burst is split. While
+  four batches wait there, changes to products go ahead of new changes to brands and categories.
+- A page of the feed that's out of order, or whose head has gone back, is logged and asked for again.
