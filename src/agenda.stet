@@ -17,8 +17,29 @@ fn is_earlier(one: Alarm, other: Alarm) -> Bool { one.at < other.at }
 // `slots` says where each item is. The queues and alarms may still name an item that has since
 // moved, and those are skipped as they come up.
 pub type Agenda { slots: Map<Key, Slot>, queues: [Deque<Key>; 2], alarms: Heap<Alarm> }
+  // No item is stranded. One that isn't running is in its lane's queue, or has an alarm set.
+  claim every item, slot in @slots {
+    if slot.phase is :queued { @queues[Int(slot.lane)].has(item) }
+  }
+  claim every item, slot in @slots {
+    if slot.phase is :resting(until) { @alarms.items().has(Alarm { at: until, item }) }
+  }
+  claim is_heap(@alarms.items(), is_earlier)
+
+// Whether the item is queued, running or resting.
+pub spec fn Agenda.has(self, item: Key) -> Bool { @slots.has(item) }
+
+pub spec fn Agenda.is_in(self, item: Key, lane: Lane) -> Bool {
+  @slots.get(item) is some(slot) and slot.lane == lane
+}
+
+pub spec fn Agenda.is_queued(self, item: Key, lane: Lane) -> Bool {
+  @slots.get(item) is some(slot) and slot.lane == lane and slot.phase is :queued
+}
 
 pub fn Agenda.new() -> Agenda {
+  claim every key: Key { not result.has(key) }
+
   Agenda { slots: Map(), queues: [Deque(), Deque()], alarms: Heap() }
 }
 
@@ -28,26 +49,31 @@ pub fn Agenda.backlog(self, lane: Lane) -> Size { @queues[Int(lane)].size }
 // Asks for an item to be run. The foreground wins if it was asked for in both lanes. An item that's
 // resting is woken, since whatever asks for it may have mended it.
 pub fn Agenda.add(edit self, item: Key, lane: Lane) {
+  claim every key: Key { @has(key) == (key == item or (old self).has(key)) }
+  claim every key: Key {
+    @is_in(key, :foreground)
+      == ((key == item and lane is :foreground) or (old self).is_in(key, :foreground))
+  }
+
   claim every key: Key { @is_running(key) == (old self).is_running(key) }
 
   edit slot = @slots.get(item) else {
     @slots[item] = Slot { lane }
-    return @enqueue(item)
+    return @queues[Int(lane)].push_back(item)
   }
 
   is_promoted = lane is :foreground and slot.lane is :background
   if is_promoted { slot.lane = :foreground }
   match slot.phase {
     :running => {}
-    :queued => if is_promoted { @enqueue(item) }
-    :resting(_) => @enqueue(item)
+    :queued => if is_promoted { enqueue(edit @queues, edit slot, item) }
+    :resting(_) => enqueue(edit @queues, edit slot, item)
   }
 }
 
-fn Agenda.enqueue(edit self, item: Key) {
-  edit slot = @slots[item]
+fn enqueue(edit queues: [Deque<Key>; 2], edit slot: Slot, item: Key) {
   slot.phase = :queued
-  @queues[Int(slot.lane)].push_back(item)
+  queues[Int(slot.lane)].push_back(item)
 }
 
 pub fn Agenda.is_running(self, item: Key) -> Bool {
@@ -61,6 +87,15 @@ pub fn Agenda.start(edit self, lane: Lane) -> Key? {
   claim every key: Key {
     result == key or @is_running(key) == (old self).is_running(key)
   }
+
+  // A lane only goes idle when nothing is queued in it, whatever the other lane holds.
+  claim if result is some(item) {
+    (old self).is_queued(item, lane)
+  } else {
+    every key: Key { not (old self).is_queued(key, lane) }
+  }
+
+  claim every key: Key { @has(key) == (old self).has(key) }
 
   while @queues[Int(lane)].pop_front() is some(item) {
     if edit @slots.get(item) is some(slot) and slot.phase is :queued and slot.lane == lane {
@@ -78,6 +113,8 @@ pub fn Agenda.finish(edit self, item: Key) {
     @is_running(key) == (key != item and (old self).is_running(key))
   }
 
+  claim every key: Key { @has(key) == (key != item and (old self).has(key)) }
+
   @slots.swap_remove(item)
 }
 
@@ -88,8 +125,11 @@ pub fn Agenda.requeue(edit self, item: Key) {
     @is_running(key) == (key != item and (old self).is_running(key))
   }
 
-  @slots[item].failures = 0
-  @enqueue(item)
+  claim every key: Key { @has(key) == (old self).has(key) }
+
+  edit slot = @slots[item]
+  slot.failures = 0
+  enqueue(edit @queues, edit slot, item)
 }
 
 // Sets aside an item that failed, for longer each time.
@@ -98,6 +138,8 @@ pub fn Agenda.rest(edit self, item: Key, now: MonotonicTime) {
   claim every key: Key {
     @is_running(key) == (key != item and (old self).is_running(key))
   }
+
+  claim every key: Key { @has(key) == (old self).has(key) }
 
   edit slot = @slots[item]
   slot.failures += 1
@@ -109,11 +151,15 @@ pub fn Agenda.rest(edit self, item: Key, now: MonotonicTime) {
 // Queues the items whose rest is over.
 pub fn Agenda.wake(edit self, now: MonotonicTime) {
   claim every key: Key { @is_running(key) == (old self).is_running(key) }
+  claim every key: Key { @has(key) == (old self).has(key) }
+  claim every _, slot in @slots {
+    if slot.phase is :resting(until) { until > now }
+  }
 
   while @alarms.peek() is some(next) and next.at <= now {
     alarm = @alarms.pop(is_earlier) else panic("the heap has an alarm")
-    if @slots.get(alarm.item) is some(slot) and slot.phase == :resting(alarm.at) {
-      @enqueue(alarm.item)
+    if edit @slots.get(alarm.item) is some(slot) and slot.phase == :resting(alarm.at) {
+      enqueue(edit @queues, edit slot, alarm.item)
     }
   }
 }
