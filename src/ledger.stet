@@ -2,10 +2,11 @@
 //
 // An entry's version is the head of the feed from before any of its parts were read. So version v
 // includes every change up to position v, and perhaps none after it.
-import ./records { Position }
+import ./records { Key, Position }
 
 // The changes that one record had in a burst. A job is known by the last of them.
 type Job {
+  record: ProofOnly<Key?>,
   changes: List<Position>,
   is_traced: Bool = false,  // All of its entries have been marked.
   stale: Set<Text> = Set(),
@@ -24,6 +25,14 @@ spec fn is_complete(job: Job, receipts: [Receipt]) -> Bool {
     and every change in job.changes, id in job.marked { is_confirmed(receipts, id, change) }
 }
 
+spec fn waits_for_the_rest(job: Job, position: Int, receipts: [Receipt]) -> Bool {
+  every id in job.marked { job.stale.has(id) or is_confirmed(receipts, id, position) }
+}
+
+spec fn is_closed(closed: [Job], change: Position) -> Bool {
+  any job in closed { job.changes.has(change) }
+}
+
 pub type Ledger {
   jobs: Map<Position, Job> = Map(),
 
@@ -39,37 +48,73 @@ pub type Ledger {
 
   receipts: ProofOnly<List<Receipt>> = proof_only([]),  // every call of `confirm`
   closed: ProofOnly<List<Job>> = proof_only([]),
+  acknowledged: ProofOnly<List<Position>> = proof_only([]),  // all that `forget_due` has dropped
 }
   // A change is only due when its job has found all of its entries, and the index has confirmed
   // each of them at a version that includes the change.
-  claim every change in @due {
-    any job in @closed { job.changes.has(change) }
-  }
+  claim every change in @due { is_closed(@closed, change) }
   claim every job in @closed { is_complete(job, @receipts) }
 
   // Until then, the job waits for each entry that hasn't been confirmed at such a version.
-  claim every position, job in @jobs {
-    every id in job.marked { job.stale.has(id) or is_confirmed(@receipts, id, position) }
-  }
-
+  claim every position, job in @jobs { waits_for_the_rest(job, position, @receipts) }
   claim every position, job in @jobs {
     every change in job.changes { change <= position }
   }
   claim every id, version in @indexed { is_confirmed(@receipts, id, version) }
 
+  // No job is stuck. Once it has found its entries, it's only open while one of them is stale, and
+  // it's listed under each of those. Once it's closed, its changes are due until they're dropped.
+  claim every _, job in @jobs { not job.is_traced or not job.stale.is_empty() }
+  claim every position, job in @jobs {
+    every id in job.stale {
+      @waiting.get(id) is some(positions) and positions.has(position)
+    }
+  }
+  claim every job in @closed, change in job.changes {
+    @due.has(change) or @acknowledged.has(change)
+  }
+
+  // No change is lost or made up, and only `forget_due` drops one that's due.
+  claim every method except [open] {
+    every record: Key?, change: Position { @has(record, change) == (old self).has(record, change) }
+  }
+  claim every method except [forget_due] { @acknowledged == old @acknowledged }
+
+// Whether a job, open or closed, has this change to this record.
+pub spec fn Ledger.has(self, record: Key?, change: Position) -> Bool {
+  is_in_a_job(@jobs, @closed, record, change)
+}
+
+spec fn is_in_a_job(
+  jobs: Map<Position, Job>,
+  closed: [Job],
+  record: Key?,
+  change: Position,
+) -> Bool {
+  (any _, job in jobs { job.record == record and job.changes.has(change) })
+    or any job in closed { job.record == record and job.changes.has(change) }
+}
+
 pub fn Ledger.new() -> Ledger { Ledger {} }
 
 // Starts a job for these changes, and returns its position.
-pub fn Ledger.open(edit self, take changes: List<Position>) -> Position {
+pub fn Ledger.open(edit self, record: Key?, take changes: List<Position>) -> Position {
+  claim every key: Key?, change: Position {
+    @has(key, change) == ((old self).has(key, change) or (key == record and changes.has(change)))
+  }
+
   position = changes.max() else panic("a job has a change")
   if @jobs.has(position) { panic("a change is in only one job") }
-  @jobs[position] = Job { changes }
+  @jobs[position] = Job { record: proof_only(record), changes }
   position
 }
 
 // Notes that the job touches this entry. Returns whether the entry has to be rebuilt for it.
 pub fn Ledger.mark(edit self, position: Position, id: Str) -> Bool {
   claim @jobs[position].marked.has(id)
+  claim every other: Text {
+    @is_stale(other) == ((old self).is_stale(other) or (result and other == id))
+  }
 
   @jobs[position].marked = proof_only(@jobs[position].marked + [id])
   if @indexed.get(id) is some(version) and version >= position { return false }
@@ -80,12 +125,16 @@ pub fn Ledger.mark(edit self, position: Position, id: Str) -> Bool {
 
 pub fn Ledger.finish_marking(edit self, position: Position) {
   @jobs[position].is_traced = true
-  @close_if_done(position)
+  close_if_done(edit @jobs, edit @due, edit @closed, position)
 }
 
 // Notes that the index has this version of the entry, or a later one.
 pub fn Ledger.confirm(edit self, id: Str, version: Position) {
   claim @receipts == old @receipts + [Receipt { id, version }]
+  claim every position, job in @jobs { position > version or not job.stale.has(id) }
+  claim every other: Text {
+    other == id or @is_stale(other) == (old self).is_stale(other)
+  }
 
   @receipts = proof_only(@receipts + [Receipt { id, version }])
   @indexed[id] = version
@@ -93,27 +142,74 @@ pub fn Ledger.confirm(edit self, id: Str, version: Position) {
   later = positions.filter(position => position > version)
   if not later.is_empty() { @waiting[id] = later }
 
-  for position in positions {
+  for at, position in positions {
+    invariant every change in @due { is_closed(@closed, change) }
+    invariant every job in @closed { is_complete(job, @receipts) }
+    invariant every open, job in @jobs { waits_for_the_rest(job, open, @receipts) }
+    invariant every open, job in @jobs {
+      every change in job.changes { change <= open }
+    }
+
+    invariant every record: Key?, change: Position {
+      @has(record, change) == (old self).has(record, change)
+    }
+
+    invariant every open, job in @jobs {
+      every other in job.stale {
+        (@waiting.get(other) is some(listed) and listed.has(open))
+          or (other == id and open <= version and positions[at..].has(open))
+      }
+    }
+
     if position <= version {
       @jobs[position].stale.swap_remove(id)
-      @close_if_done(position)
+      close_if_done(edit @jobs, edit @due, edit @closed, position)
     }
   }
 }
 
 pub fn Ledger.is_stale(self, id: Str) -> Bool { @waiting.has(id) }
 
-fn Ledger.close_if_done(edit self, position: Position) {
-  if not @jobs[position].is_traced or not @jobs[position].stale.is_empty() { return }
-  @closed = proof_only(@closed + [@jobs[position]])
-  for change in @jobs[position].changes { @due.push_back(change) }
-  @jobs.swap_remove(position)
+fn close_if_done(
+  edit jobs: Map<Position, Job>,
+  edit due: Deque<Position>,
+  edit closed: ProofOnly<List<Job>>,
+  position: Position,
+) {
+  spec job = (old jobs)[position]
+  claim if job.is_traced and job.stale.is_empty() {
+    not jobs.has(position)
+      and identical(closed, old closed + [job])
+      and due.items() == (old due).items() + job.changes
+  } else {
+    identical(jobs, old jobs) and identical(closed, old closed) and identical(due, old due)
+  }
+
+  claim every other: Position {
+    other == position or identical(jobs.get(other), (old jobs).get(other))
+  }
+
+  claim every record: Key?, change: Position {
+    is_in_a_job(jobs, closed, record, change) == is_in_a_job(old jobs, old closed, record, change)
+  }
+
+  claim every change in due { (old due).has(change) or is_closed(closed, change) }
+  claim every change: Position {
+    if is_closed(old closed, change) { is_closed(closed, change) }
+  }
+
+  if not jobs[position].is_traced or not jobs[position].stale.is_empty() { return }
+  closed = proof_only(closed + [jobs[position]])
+  for change in jobs[position].changes { due.push_back(change) }
+  jobs.swap_remove(position)
 }
 
 // Drops the first changes in `due`, once the shop has their acknowledgment.
 pub fn Ledger.forget_due(edit self, count: Size) {
   require count <= @due.size
+  claim @acknowledged == old @acknowledged + (old @due).items()[..count]
 
+  @acknowledged = proof_only(@acknowledged + @due.items()[..count])
   for _ in 0..count { @due.pop_front() }
 }
 

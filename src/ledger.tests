@@ -1,8 +1,10 @@
+const acme = records.brand("acme")
+
 fn Ledger.due_list(self) -> List<Position> { @due.map(change => change) }
 
 test "a change is due when all of its entries are found and current" {
   var ledger = Ledger()
-  job = ledger.open([1, 2])
+  job = ledger.open(acme, [1, 2])
   expect ledger.mark(job, "a")
   ledger.confirm("a", 2)
   expect ledger.due.is_empty()  // More entries may yet be found.
@@ -19,14 +21,14 @@ test "a change is due when all of its entries are found and current" {
 
 test "a change that touches no entry is due at once" {
   var ledger = Ledger()
-  ledger.finish_marking(ledger.open([7]))
+  ledger.finish_marking(ledger.open(acme, [7]))
   expect ledger.due_list() == [7]
 }
 
 test "a rebuild that began before a change doesn't count for it" {
   var ledger = Ledger()
   for change in 1..=2 {
-    job = ledger.open([change])
+    job = ledger.open(acme, [change])
     expect ledger.mark(job, "a")
     ledger.finish_marking(job)
   }
@@ -43,13 +45,13 @@ test "a rebuild that began after a change counts, even if it ended before the en
   ledger.confirm("b", 4)
   ledger.forget_versions_before(5)
   expect ledger.remembered_versions() == 1
-  expect not ledger.mark(ledger.open([5]), "a")
-  expect ledger.mark(ledger.open([6]), "a")
+  expect not ledger.mark(ledger.open(acme, [5]), "a")
+  expect ledger.mark(ledger.open(acme, [6]), "a")
 }
 
 test "an entry that's reached by two paths is waited for once" {
   var ledger = Ledger()
-  job = ledger.open([1])
+  job = ledger.open(acme, [1])
   expect ledger.mark(job, "a") and not ledger.mark(job, "a")
   ledger.finish_marking(job)
   ledger.confirm("a", 1)

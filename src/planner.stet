@@ -72,7 +72,7 @@ pub fn Planner.receive(edit self, page: FeedPage, now: MonotonicTime) -> Bool {
     if change.record is some(record) {
       @burst.add(record, change.position, now)
     } else {
-      @ledger.finish_marking(@ledger.open([change.position]))
+      @ledger.finish_marking(@ledger.open(none, [change.position]))
     }
   }
 
@@ -103,13 +103,13 @@ pub fn Planner.tick(edit self, now: MonotonicTime) {
 
 fn Planner.release(edit self, record: Key, take changes: List<Position>) {
   if record.kind is :product {
-    job = @ledger.open(changes)
+    job = @ledger.open(record, changes)
     @mark(job, record.id, :foreground)
     @ledger.finish_marking(job)
   } else if edit @cascades.get(record) is some(cascade) {
     cascade.held.append(changes)
   } else {
-    @cascades[record] = Cascade { job: @ledger.open(changes), trace: Trace(record) }
+    @cascades[record] = Cascade { job: @ledger.open(record, changes), trace: Trace(record) }
     @lookups.add(record, :foreground)
   }
 }
