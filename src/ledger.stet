@@ -80,6 +80,20 @@ pub type Ledger {
   }
   claim every method except [forget_due] { @acknowledged == old @acknowledged }
 
+  claim every method except [open, finish_marking] {
+    every job: Position, record: Key? {
+      @is_marking(job, record) == (old self).is_marking(job, record)
+    }
+  }
+  claim every method except [mark, confirm] {
+    every entry: Text { @is_stale(entry) == (old self).is_stale(entry) }
+  }
+
+// Whether there's a job for this record at this position, which may yet mark more entries.
+pub spec fn Ledger.is_marking(self, position: Position, record: Key?) -> Bool {
+  @jobs.get(position) is some(job) and not job.is_traced and job.record == record
+}
+
 // Whether a job, open or closed, has this change to this record.
 pub spec fn Ledger.has(self, record: Key?, change: Position) -> Bool {
   is_in_a_job(@jobs, @closed, record, change)
@@ -102,6 +116,12 @@ pub fn Ledger.open(edit self, record: Key?, take changes: List<Position>) -> Pos
   claim every key: Key?, change: Position {
     @has(key, change) == ((old self).has(key, change) or (key == record and changes.has(change)))
   }
+
+  claim every job: Position, key: Key? {
+    @is_marking(job, key) == ((old self).is_marking(job, key) or (job == result and key == record))
+  }
+
+  claim every key: Key? { not (old self).is_marking(result, key) }
 
   position = changes.max() else panic("a job has a change")
   if @jobs.has(position) { panic("a change is in only one job") }

@@ -51,12 +51,46 @@ pub type Planner {
   // The head never goes back, so neither do the versions that are taken from it.
   claim every method { @head >= old @head }
 
+  // No change is skipped, lost or made up.
+  claim every method except [receive] { @cursor == old @cursor }
+  claim every method except [receive, release] {
+    every key: Key?, change: Position { @has(key, change) == (old self).has(key, change) }
+  }
+
+  // Whatever a job waits for is queued, running or resting: each of its stale entries, and the next
+  // lookup if it has more to find. Nothing else is.
+  claim rebuilds_the_stale(@rebuilds, @ledger)
+  claim every record: Key { @lookups.has(record) == @cascades.has(record) }
+  claim every job: Position, key: Key? {
+    if @ledger.is_marking(job, key) {
+      key is some(record) and @cascades.get(record) is some(cascade) and cascade.job == job
+    }
+  }
+  claim every record, cascade in @cascades {
+    @ledger.is_marking(cascade.job, record) and not cascade.trace.is_done()
+  }
+
+// Whether the change is in the burst, is held for its record's next cascade, or has had a job.
+spec fn Planner.has(self, key: Key?, change: Position) -> Bool {
+  @ledger.has(key, change)
+    or (key is some(record) and @burst.has(record, change))
+    or (key is some(record) and @cascades.get(record) is some(cascade) and cascade.held.has(change))
+}
+
+spec fn rebuilds_the_stale(rebuilds: Agenda, ledger: Ledger) -> Bool {
+  every entry: Key {
+    rebuilds.has(entry) == (entry.kind is :product and ledger.is_stale(entry.id))
+  }
+}
+
 pub fn Planner.new(policy: Policy) -> Planner { Planner { policy } }
 
 // ## Changes
 
 // Returns the position to read on from, or none if there's enough to do.
 pub fn Planner.next_read(self) -> Position? {
+  claim result is none or result == @cursor
+
   backlog = @burst.record_count() + @rebuilds.backlog(:foreground)
   if backlog < max_backlog { @cursor } else { none }
 }
@@ -65,9 +99,25 @@ pub fn Planner.next_read(self) -> Position? {
 // gone backward or is out of order, since versions that came from it could put old contents over
 // new.
 pub fn Planner.receive(edit self, page: FeedPage, now: MonotonicTime) -> Bool {
+  claim result == (page.head >= old @head and is_in_order(page, old @cursor))
+  claim @cursor
+    == if result and page.changes.last() is some(last) { last.position } else { old @cursor }
+  claim every key: Key?, position: Position {
+    @has(key, position)
+      == ((old self).has(key, position)
+        or (result and page.changes.has(Change { position, record: key })))
+  }
+
   if page.head < @head or not is_in_order(page, @cursor) { return false }
   @head = page.head
-  for change in page.changes {
+  for at, change in page.changes {
+    invariant @cursor == if at > 0 { page.changes[at - 1].position } else { old @cursor }
+    invariant every key: Key?, position: Position {
+      @has(key, position)
+        == ((old self).has(key, position)
+          or page.changes[..at].has(Change { position, record: key }))
+    }
+
     @cursor = change.position
     if change.record is some(record) {
       @burst.add(record, change.position, now)
@@ -80,8 +130,15 @@ pub fn Planner.receive(edit self, page: FeedPage, now: MonotonicTime) -> Bool {
 }
 
 fn is_in_order(page: FeedPage, after: Position) -> Bool {
+  spec positions = [after] + page.changes.map(change => change.position)
+  claim result
+    == (positions[page.changes.size] <= page.head
+      and every i in 0..page.changes.size { positions[i] < positions[i + 1] })
+
   var previous = after
-  for change in page.changes {
+  for at, change in page.changes {
+    invariant previous == positions[at]
+
     if change.position <= previous { return false }
     previous = change.position
   }
@@ -92,7 +149,16 @@ fn is_in_order(page: FeedPage, after: Position) -> Bool {
 // Does whatever was waiting for time to pass.
 pub fn Planner.tick(edit self, now: MonotonicTime) {
   if @burst.take_if_over(@policy.timing, now) is some(changes) {
-    for record, positions in changes { @release(record, positions) }
+    for record, positions in changes {
+      invariant every key: Key?, change: Position {
+        (old self).has(key, change)
+          == (@has(key, change)
+            or (key is some(later) and _rest.has(later) and _rest[later].has(change)))
+      }
+
+      @release(record, positions)
+    }
+
     @released = @cursor
   }
 
@@ -102,9 +168,13 @@ pub fn Planner.tick(edit self, now: MonotonicTime) {
 }
 
 fn Planner.release(edit self, record: Key, take changes: List<Position>) {
+  claim every key: Key?, change: Position {
+    @has(key, change) == ((old self).has(key, change) or (key == record and changes.has(change)))
+  }
+
   if record.kind is :product {
     job = @ledger.open(record, changes)
-    @mark(job, record.id, :foreground)
+    mark(edit @ledger, edit @rebuilds, job, [record.id], :foreground)
     @ledger.finish_marking(job)
   } else if edit @cascades.get(record) is some(cascade) {
     cascade.held.append(changes)
@@ -114,8 +184,20 @@ fn Planner.release(edit self, record: Key, take changes: List<Position>) {
   }
 }
 
-fn Planner.mark(edit self, job: Position, id: Str, lane: Lane) {
-  if @ledger.mark(job, id) { @rebuilds.add(records.product(id), lane) }
+fn mark(edit ledger: Ledger, edit rebuilds: Agenda, job: Position, ids: [Text], lane: Lane) {
+  proved require rebuilds_the_stale(rebuilds, ledger)
+  claim rebuilds_the_stale(rebuilds, ledger)
+  claim every key: Key?, change: Position {
+    ledger.has(key, change) == (old ledger).has(key, change)
+  }
+
+  claim every other: Position, key: Key? {
+    ledger.is_marking(other, key) == (old ledger).is_marking(other, key)
+  }
+
+  for id in ids {
+    if ledger.mark(job, id) { rebuilds.add(records.product(id), lane) }
+  }
 }
 
 // No job before `oldest` will mark another entry.
@@ -144,7 +226,7 @@ pub fn Planner.finish_lookup(edit self, changed: Key, answer: Page?, now: Monoto
   var cascade = @cascades.swap_remove(changed) else panic("a lookup belongs to a cascade")
   products = cascade.trace.advance(page)
   lane: Lane = if cascade.trace.reach > @policy.cascade_size { :background } else { :foreground }
-  for id in products { @mark(cascade.job, id, lane) }
+  mark(edit @ledger, edit @rebuilds, cascade.job, products, lane)
 
   if cascade.trace.is_done() {
     @ledger.finish_marking(cascade.job)
