@@ -3,6 +3,7 @@
 // An entry's version is the head of the feed from before any of its parts were read. So version v
 // includes every change up to position v, and perhaps none after it.
 import ./records { Key, Position }
+import ./traces { Answer, Trace }
 
 // The changes that one record had in a burst. A job is known by the last of them.
 type Job {
@@ -10,11 +11,37 @@ type Job {
   changes: List<Position>,
   is_traced: Bool = false,  // All of its entries have been marked.
   stale: Set<Text> = Set(),
-  marked: ProofOnly<List<Text>> = proof_only([]),  // every entry that was ever marked for it
+  marked: ProofOnly<List<Text>> = proof_only([]),     // every entry that was ever marked for it
+  answers: ProofOnly<List<Answer>> = proof_only([]),  // the pages that were read to find those
+}
+
+spec fn answers_of(trace: Trace?) -> [Answer] {
+  if trace is some(search) { search.answers } else { [] }
+}
+
+// A product's only entry is its own. Those of a brand or a category are the ones that the shop
+// listed.
+spec fn is_entry_of(record: Key?, answers: [Answer], id: Str) -> Bool {
+  record is some(key)
+    and if key.kind is :product { key.id == id } else { traces.lists_product(answers, id) }
+}
+
+spec fn is_search_over(record: Key?, answers: [Answer]) -> Bool {
+  if record is some(key) and key.kind is not :product {
+    traces.is_exhaustive(answers, key)
+  } else {
+    true
+  }
+}
+
+spec fn are_all_entries(record: Key?, answers: [Answer], marked: [Text]) -> Bool {
+  opaque
+  is_search_over(record, answers)
+    and every id: Text { marked.has(id) == is_entry_of(record, answers, id) }
 }
 
 // The index's word that it has this version of an entry, or a later one.
-data Receipt { id: Text, version: Position }
+pub data Receipt { id: Text, version: Position }
 
 spec fn is_confirmed(receipts: [Receipt], id: Str, position: Int) -> Bool {
   any receipt in receipts { receipt.id == id and receipt.version >= position }
@@ -46,14 +73,18 @@ pub type Ledger {
   // The changes that may be acknowledged, in the order that they became so.
   pub readonly due: Deque<Position> = Deque(),
 
-  receipts: ProofOnly<List<Receipt>> = proof_only([]),  // every call of `confirm`
+  pub readonly receipts: ProofOnly<List<Receipt>> = proof_only([]),  // every call of `confirm`
   closed: ProofOnly<List<Job>> = proof_only([]),
-  acknowledged: ProofOnly<List<Position>> = proof_only([]),  // all that `forget_due` has dropped
+  pub readonly acknowledged: ProofOnly<List<Position>> = proof_only([]),  // all that has left `due`
 }
   // A change is only due when its job has found all of its entries, and the index has confirmed
   // each of them at a version that includes the change.
   claim every change in @due { is_closed(@closed, change) }
   claim every job in @closed { is_complete(job, @receipts) }
+  claim every job in @closed { are_all_entries(job.record, job.answers, job.marked) }
+  claim every _, job in @jobs {
+    not job.is_traced or are_all_entries(job.record, job.answers, job.marked)
+  }
 
   // Until then, the job waits for each entry that hasn't been confirmed at such a version.
   claim every position, job in @jobs { waits_for_the_rest(job, position, @receipts) }
@@ -80,9 +111,16 @@ pub type Ledger {
   }
   claim every method except [forget_due] { @acknowledged == old @acknowledged }
 
+  // What each method leaves alone.
   claim every method except [open, finish_marking] {
     every job: Position, record: Key? {
       @is_marking(job, record) == (old self).is_marking(job, record)
+    }
+  }
+  claim every method except [confirm] { @receipts == old @receipts }
+  claim every method except [mark, finish_marking] {
+    every job: Position, entry: Text {
+      @has_marked(job, entry) == (old self).has_marked(job, entry)
     }
   }
   claim every method except [mark, confirm] {
@@ -92,6 +130,11 @@ pub type Ledger {
 // Whether there's a job for this record at this position, which may yet mark more entries.
 pub spec fn Ledger.is_marking(self, position: Position, record: Key?) -> Bool {
   @jobs.get(position) is some(job) and not job.is_traced and job.record == record
+}
+
+// Whether a job that's still marking has marked this entry.
+pub spec fn Ledger.has_marked(self, position: Position, id: Str) -> Bool {
+  @jobs.get(position) is some(job) and not job.is_traced and job.marked.has(id)
 }
 
 // Whether a job, open or closed, has this change to this record.
@@ -131,7 +174,13 @@ pub fn Ledger.open(edit self, record: Key?, take changes: List<Position>) -> Pos
 
 // Notes that the job touches this entry. Returns whether the entry has to be rebuilt for it.
 pub fn Ledger.mark(edit self, position: Position, id: Str) -> Bool {
+  proved require any record: Key? { @is_marking(position, record) }
   claim @jobs[position].marked.has(id)
+  claim every job: Position, entry: Text {
+    @has_marked(job, entry)
+      == ((old self).has_marked(job, entry) or (job == position and entry == id))
+  }
+
   claim every other: Text {
     @is_stale(other) == ((old self).is_stale(other) or (result and other == id))
   }
@@ -143,7 +192,24 @@ pub fn Ledger.mark(edit self, position: Position, id: Str) -> Bool {
   true
 }
 
-pub fn Ledger.finish_marking(edit self, position: Position) {
+// `trace` is the search that found the entries of a brand or a category. Only the proof reads it.
+pub fn Ledger.finish_marking(edit self, position: Position, trace: Trace? = none) {
+  // Marking only ends after the last page, and with exactly the record's entries marked.
+  proved require any record: Key? {
+    @is_marking(position, record) and is_search_over(record, answers_of(trace)) and every id: Text {
+      @has_marked(position, id) == is_entry_of(record, answers_of(trace), id)
+    }
+  }
+
+  claim every job: Position, record: Key? {
+    @is_marking(job, record) == (job != position and (old self).is_marking(job, record))
+  }
+
+  claim every job: Position, id: Text {
+    @has_marked(job, id) == (job != position and (old self).has_marked(job, id))
+  }
+
+  @jobs[position].answers = proof_only(answers_of(trace))
   @jobs[position].is_traced = true
   close_if_done(edit @jobs, edit @due, edit @closed, position)
 }
@@ -165,6 +231,11 @@ pub fn Ledger.confirm(edit self, id: Str, version: Position) {
   for at, position in positions {
     invariant every change in @due { is_closed(@closed, change) }
     invariant every job in @closed { is_complete(job, @receipts) }
+    invariant every job in @closed { are_all_entries(job.record, job.answers, job.marked) }
+    invariant every _, job in @jobs {
+      not job.is_traced or are_all_entries(job.record, job.answers, job.marked)
+    }
+
     invariant every open, job in @jobs { waits_for_the_rest(job, open, @receipts) }
     invariant every open, job in @jobs {
       every change in job.changes { change <= open }

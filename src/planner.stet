@@ -3,7 +3,7 @@
 // the changes that weren't acknowledged.
 import ./agenda { Agenda, Lane }
 import ./bursts { Burst }
-import ./ledger { Ledger }
+import ./ledger { Ledger, Receipt }
 import ./records { Key, Position }
 import ./traces { Lookup, Page, Trace }
 
@@ -67,8 +67,22 @@ pub type Planner {
     }
   }
   claim every record, cascade in @cascades {
-    @ledger.is_marking(cascade.job, record) and not cascade.trace.is_done()
+    record.kind is not :product
+      and @ledger.is_marking(cascade.job, record)
+      and not cascade.trace.is_done()
   }
+
+  // A cascade has marked exactly the products that its pages have listed.
+  claim every record, cascade in @cascades {
+    cascade.trace.changed == record and every id: Text {
+      @ledger.has_marked(cascade.job, id) == traces.lists_product(cascade.trace.answers, id)
+    }
+  }
+
+  // Only the end of a batch confirms an entry, and only the shop's answer drops a change that's
+  // due.
+  claim every method except [finish_batch] { @ledger.receipts == old @ledger.receipts }
+  claim every method except [finish_acks] { @ledger.acknowledged == old @ledger.acknowledged }
 
 // Whether the change is in the burst, is held for its record's next cascade, or has had a job.
 spec fn Planner.has(self, key: Key?, change: Position) -> Bool {
@@ -186,7 +200,14 @@ fn Planner.release(edit self, record: Key, take changes: List<Position>) {
 
 fn mark(edit ledger: Ledger, edit rebuilds: Agenda, job: Position, ids: [Text], lane: Lane) {
   proved require rebuilds_the_stale(rebuilds, ledger)
+  proved require any record: Key? { ledger.is_marking(job, record) }
   claim rebuilds_the_stale(rebuilds, ledger)
+  claim every other: Position, id: Text {
+    ledger.has_marked(other, id)
+      == ((old ledger).has_marked(other, id) or (other == job and ids.has(id)))
+  }
+
+  claim ledger.receipts == old ledger.receipts and ledger.acknowledged == old ledger.acknowledged
   claim every key: Key?, change: Position {
     ledger.has(key, change) == (old ledger).has(key, change)
   }
@@ -195,7 +216,16 @@ fn mark(edit ledger: Ledger, edit rebuilds: Agenda, job: Position, ids: [Text], 
     ledger.is_marking(other, key) == (old ledger).is_marking(other, key)
   }
 
-  for id in ids {
+  for at, id in ids {
+    invariant every other: Position, entry: Text {
+      ledger.has_marked(other, entry)
+        == ((old ledger).has_marked(other, entry) or (other == job and ids[..at].has(entry)))
+    }
+
+    invariant every other: Position, key: Key? {
+      ledger.is_marking(other, key) == (old ledger).is_marking(other, key)
+    }
+
     if ledger.mark(job, id) { rebuilds.add(records.product(id), lane) }
   }
 }
@@ -213,6 +243,8 @@ fn Planner.forget_old_versions(edit self) {
 
 // Returns a changed record, and the next question to ask the shop for its cascade.
 pub fn Planner.start_lookup(edit self, lane: Lane) -> (Key, Lookup)? {
+  claim if result is some((record, lookup)) { lookup == @cascades[record].trace.lookup() }
+
   if @rebuilds.backlog(lane) / @policy.batch_size >= batches_ahead { return none }
   changed = try @lookups.start(lane)
   (changed, @cascades[changed].trace.lookup())
@@ -220,6 +252,13 @@ pub fn Planner.start_lookup(edit self, lane: Lane) -> (Key, Lookup)? {
 
 // `answer` is none if the lookup failed.
 pub fn Planner.finish_lookup(edit self, changed: Key, answer: Page?, now: MonotonicTime) {
+  // A trace only moves on by the page that the shop sent for it, and never by a failure.
+  claim before Trace.advance(trace, given) {
+    answer == given and (old @cascades).get(changed) is some(was) and identical(trace, was.trace)
+  }
+
+  claim Trace.advance.calls.size <= 1
+
   page = answer else return @lookups.rest(changed, now)
   @lookups.finish(changed)
 
@@ -229,7 +268,7 @@ pub fn Planner.finish_lookup(edit self, changed: Key, answer: Page?, now: Monoto
   mark(edit @ledger, edit @rebuilds, cascade.job, products, lane)
 
   if cascade.trace.is_done() {
-    @ledger.finish_marking(cascade.job)
+    @ledger.finish_marking(cascade.job, cascade.trace)
     if not cascade.held.is_empty() { @release(changed, cascade.held) }
   } else {
     @cascades[changed] = cascade
@@ -250,9 +289,18 @@ pub fn Planner.start_batch(edit self, lane: Lane) -> Batch? {
   if ids.is_empty() { none } else { Batch { version: @head, ids } }
 }
 
+spec fn receipts_for(ids: [Text], confirmed: Set<Text>, version: Position) -> [Receipt] {
+  ids.filter(id => confirmed.has(id)).map(id => Receipt { id, version })
+}
+
 // `confirmed` has the entries that the index now holds at the batch's version or a later one.
 pub fn Planner.finish_batch(edit self, batch: Batch, confirmed: Set<Text>, now: MonotonicTime) {
-  for id in batch.ids {
+  claim @ledger.receipts == old @ledger.receipts + receipts_for(batch.ids, confirmed, batch.version)
+
+  for at, id in batch.ids {
+    invariant @ledger.receipts
+      == old @ledger.receipts + receipts_for(batch.ids[..at], confirmed, batch.version)
+
     entry = records.product(id)
     if not confirmed.has(id) {
       @rebuilds.rest(entry, now)
@@ -268,8 +316,17 @@ pub fn Planner.finish_batch(edit self, batch: Batch, confirmed: Set<Text>, now: 
 
 // Returns the first changes that may be acknowledged, and keeps them until `finish_acks`.
 pub fn Planner.next_acks(self, max_count: Count) -> List<Position>? {
+  claim (result is none) == @ledger.due.is_empty()
+  claim if result is some(positions) {
+    positions == @ledger.due.items()[..min(max_count, @ledger.due.size)]
+  }
+
   if @ledger.due.is_empty() { return none }
   List.filled_by(min(max_count, @ledger.due.size), at => @ledger.due[at])
 }
 
-pub fn Planner.finish_acks(edit self, count: Size) { @ledger.forget_due(count) }
+pub fn Planner.finish_acks(edit self, count: Size) {
+  claim @ledger.acknowledged == old @ledger.acknowledged + (old @ledger.due).items()[..count]
+
+  @ledger.forget_due(count)
+}

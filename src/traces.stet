@@ -14,6 +14,12 @@ pub spec fn was_asked(answers: [Answer], lookup: Lookup) -> Bool {
   any answer in answers { answer.lookup == lookup }
 }
 
+pub spec fn lists_product(answers: [Answer], id: Str) -> Bool {
+  any answer in answers, referrer in answer.page.referrers {
+    referrer.kind is :product and referrer.id == id
+  }
+}
+
 // Whether these answers leave nothing to ask. They have the first page for the changed record and
 // for each category that they list, and the page after each one that wasn't the last.
 pub spec fn is_exhaustive(answers: [Answer], changed: Key) -> Bool {
@@ -74,6 +80,10 @@ pub fn Trace.advance(edit self, page: Page) -> List<Text> {
   require not @is_done()
   claim @answers == old @answers + [Answer { lookup: (old self).lookup(), page }]
   claim @changed == old @changed and @reach == old @reach + page.referrers.size
+  claim every id: Text {
+    lists_product(@answers, id) == (lists_product(old @answers, id) or result.has(id))
+  }
+
   claim every referrer in page.referrers {
     if referrer.kind is :product { result.has(referrer.id) }
   }
