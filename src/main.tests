@@ -111,6 +111,47 @@ test "a write that arrives late doesn't undo a later change or a deletion" {
   })
 }
 
+test "a deleted brand or category leaves its entries, and returns if it's saved again" {
+  with_shop(() => {
+    (row, left): (Row, List<Text>) = each(
+      (Row { name: "brand/acme" }, ["product/kettle", "category/tea", "category/home"]),
+      (Row { name: "category/home" }, ["product/kettle", "brand/acme", "category/tea"]),
+      (Row { name: "category/tea", parent: "home" }, ["product/kettle", "brand/acme"]),
+    )
+    Peers.fetch_ms = 100
+    _ = start_command("")
+    _ = Peers.touch("product/kettle")
+    settle()
+
+    _ = Peers.delete(row.name)
+    settle()
+    expect Peers.current_parts("kettle") == left
+
+    _ = Peers.save(row)
+    settle()
+    expect Peers.current_parts("kettle").size == 4 and not Peers.submitted.has("spade")
+  })
+}
+
+test "a killed worker's late write doesn't bring back a deleted record" {
+  with_shop(() => {
+    first = start_command("")
+    set_peer("index", :late(10s))
+    _ = Peers.touch("product/kettle")
+    wait(1s)
+    first.signal(:kill)
+    set_peer("index", :ok)
+    deleted = each("product/kettle", "brand/acme", "category/tea", "category/home")
+    _ = Peers.delete(deleted)
+    _ = start_command("")
+    settle()
+
+    before = Peers.submitted.size
+    wait(10s)
+    expect Peers.submitted.size > before and not Peers.current_parts("kettle").has(deleted)
+  })
+}
+
 test "a rejected entry holds back only its own changes, until it's accepted" {
   with_shop(() => {
     Peers.refusals["mug"] = each(400, 429)
@@ -166,17 +207,21 @@ test "an entry's parts are fetched at the same time" {
 // Makes two bursts of changes, the second while the first is being rebuilt.
 fn rearrange_shop() {
   Peers.fetch_ms = 100
+  Peers.seed(Row { name: "product/pot", brand: "acme", categories: ["tea"] })
   _ = Peers.touch("brand/acme")
   _ = Peers.save(Row { name: "category/garden", parent: "home" })
   wait(600ms)
   _ = Peers.delete("product/kettle")
   _ = Peers.touch("category/home")
   _ = Peers.save(Row { name: "product/mug", brand: "delve" })
+  _ = Peers.delete("brand/acme")
+  _ = Peers.delete("category/tea")
   wait(1500ms)
 }
 
 fn expect_rearranged() {
   settle(3m)
+  expect Peers.current_parts("pot") == ["product/pot"]
   expect Peers.current_parts("kettle").is_empty()
   expect Peers.current_parts("mug") == ["product/mug", "brand/delve"]
   expect Peers.current_parts("spade")

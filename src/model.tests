@@ -1,11 +1,13 @@
 // Runs the planner in a small world, one step at a time and in a random order. The shop changes
 // between any two reads, the index gets calls late or never, and the worker crashes. The rules are
 // checked against the shop's own history.
+import json { Json }
 import random
 import ./agenda { Lane }
 import ./bursts
+import ./entries { Part, Update }
 import ./planner { Batch, Change, FeedPage, Planner, Policy }
-import ./records { Key, brand, category, product }
+import ./records { Key, Record, brand, category, product }
 import ./traces { Lookup, Page }
 
 const products: List<Key> = List.filled_by(5, i => product("p{i}"))
@@ -19,13 +21,17 @@ const policy = Policy {
   cascade_size: 2,
 }
 
-// One state of a record. A deleted record is one with no references.
-data Edit { record: Key, references: List<Key> }
+// One state of a record. A deleted record has no references, but others may still refer to it.
+data Edit { record: Key, references: List<Key> = [], is_deleted: Bool = false }
 
 // An entry's contents: for each of its parts, the position of the last change that it shows.
 type Contents = Map<Key, Int>
 
-data Write { id: Text, version: Int, contents: Contents }
+data Write { id: Text, version: Int, contents: Contents, update: Update }
+
+// Here a record's JSON is just its revision.
+data Document is Json { product: Int, brand: Int?, categories: List<Int> }
+
 data Build { batch: Batch, reads: Map<Key, Int> = Map() }
 
 type World {
@@ -50,6 +56,15 @@ fn World.references_at(self, revision: Int) -> List<Key> {
   if revision == 0 { [] } else { @history[revision - 1].references }
 }
 
+fn World.exists_at(self, revision: Int) -> Bool {
+  revision > 0 and not @history[revision - 1].is_deleted
+}
+
+fn World.part_at(self, revision: Int) -> Part {
+  if not @exists_at(revision) { return :absent }
+  :found(Record { contents: json.encode_raw(revision), references: @references_at(revision) })
+}
+
 // The records that can be reached from `start`, including itself.
 fn reachable(start: Key, references: fn(Key) -> List<Key>) -> List<Key> {
   var found: List<Key> = [start], done = 0
@@ -63,6 +78,8 @@ fn reachable(start: Key, references: fn(Key) -> List<Key>) -> List<Key> {
 
 fn World.change_record(edit self) {
   record = all_records[@rng.below(all_records.size)]
+  if @rng.below(4) == 0 { return @history.push(Edit { record, is_deleted: true }) }
+
   var references = List<Key>()
   if record.kind is :product and @rng.below(4) > 0 { references.push(brands[@rng.below(2)]) }
   if record.kind is not :brand {
@@ -76,12 +93,29 @@ fn World.change_record(edit self) {
 
 // ## The rules
 
+// The revisions of the records that a searcher would see.
+fn shown_revisions(update: Update) -> List<Int> {
+  :put(text) = update else return []
+  document = json.try_decode<Document>(text) else panic("an entry is well formed")
+  var shown = document.categories + [document.product]
+  if document.brand is some(revision) { shown.push(revision) }
+  shown.sorted()
+}
+
 fn World.apply(edit self, write: Write) {
+  expect shown_revisions(write.update)
+    == write.contents.values().filter(revision => @exists_at(revision)).sorted()
   if @index.get(write.id) is some(stored) {
     if stored.version >= write.version { return }
 
     // No part of an entry ever goes back to an older state.
     expect write.contents.all((part, revision) => revision >= (stored.contents.get(part) else 0))
+
+    // A deleted entry only returns with a product that was saved after the deletion.
+    if stored.update is :delete and write.update is :put(_) {
+      revision = write.contents[product(write.id)]
+      expect revision > stored.contents[product(write.id)] and @exists_at(revision)
+    }
   }
 
   @index[write.id] = write
@@ -163,7 +197,9 @@ fn World.continue_build(edit self, is_failure: Bool) {
     }
 
     contents = Map.of(parts, part => (part, build.reads[part]))
-    writes.push(Write { id, version: build.batch.version, contents })
+    fetched = Map.of(build.reads.keys(), part => (part, @part_at(build.reads[part])))
+    update = entries.assemble(id, fetched) else panic("all of its parts were read")
+    writes.push(Write { id, version: build.batch.version, contents, update })
   }
 
   var confirmed = Set<Text>()
@@ -235,5 +271,6 @@ test "the rules hold in any order of changes, reads, failures and crashes" (seed
   for entry in products.filter(entry => world.revision(entry) > 0) {
     parts = reachable(entry, part => world.references_at(world.revision(part)))
     expect world.index[entry.id].contents == Map.of(parts, part => (part, world.revision(part)))
+    expect (world.index[entry.id].update is :put(_)) == world.exists_at(world.revision(entry))
   }
 }

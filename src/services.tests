@@ -66,14 +66,19 @@ fn Row.references(self) -> List<Text> {
   names
 }
 
-fn Services.parts_of(self, name: Str) -> List<Row> {
+// This record and all that it refers to, directly or through others, even those that are deleted.
+fn Services.names_reached(self, name: Str) -> List<Text> {
   var names: List<Text> = [name], done = 0
   while done < names.size {
     for next in @rows.get(names[done])?.references() else [] { names.push_unique(next) }
     done += 1
   }
 
-  names.filter_map(found => copy @rows.get(found))
+  names
+}
+
+fn Services.parts_of(self, name: Str) -> List<Row> {
+  @names_reached(name).filter_map(found => copy @rows.get(found))
 }
 
 fn describe(name: Str) -> json.Writer {
@@ -101,16 +106,16 @@ fn Services.referrers(self, target: Str, after: Str) -> Text {
     .finish()
 }
 
-// A change is only acknowledged once its entries are current. Those that have had a later change to
-// another part may only just have come to refer to the record, so they're let off.
+// A change is only acknowledged once its entries show it, or have lost the record if it's deleted.
+// Those that have had a later change may only just have come to refer to it, so they're let off.
 fn Services.acknowledge(edit self, position: Int) {
   changed = copy @feed[position - 1]
   if changed.strip_prefix("product/") is some(id) { expect @index[id].version >= position }
   for name, _ in @rows {
     id = name.strip_prefix("product/") else continue
-    parts = @parts_of(name)
-    if parts.any(row => row.name == changed) and parts.all(row => row.revision <= position) {
-      expect @index[id].parts.has(@rows[changed])
+    names = @names_reached(name)
+    if names.has(changed) and not names.any(part => @feed[position..].has(part)) {
+      expect @index[id].parts.first_where(row => row.name == changed) == @rows.get(changed)
     }
   }
 
