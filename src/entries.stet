@@ -17,21 +17,74 @@ data Document is Json {
   categories: List<json.RawJson> = [],
 }
 
-// Returns none if a part couldn't be read, as the entry would then be wrong.
-pub fn assemble(id: Str, parts: Parts) -> Update? {
-  // An entry is deleted exactly when the shop said that it has no such product.
-  claim (result is some(:delete)) == (parts.get(records.product(id)) is some(:absent))
+spec fn refers_to(parts: Parts, source: Key, target: Key) -> Bool {
+  parts.get(source) is some(:found(record)) and record.references.has(target)
+}
 
-  :found(product) = try parts.get(records.product(id)) else return :delete
-  var document = Document { product: product.contents }
+// The records that a product refers to, directly or through others, nearest first. It's a set so
+// that a cycle of categories comes to an end.
+fn reached_from(product: Record, parts: Parts) -> Set<Key> {
+  // None is left out.
+  claim every key in product.references { result.has(key) }
+  claim every source in result {
+    every key: Key {
+      if refers_to(parts, source, key) { result.has(key) }
+    }
+  }
 
-  // This grows as parents are found. It's a set so that a cycle of categories comes to an end.
+  // Each is there because the product or an earlier one refers to it.
+  claim every at in 0..result.size {
+    product.references.has(result.key_at(at))
+      or any earlier in 0..at { refers_to(parts, result.key_at(earlier), result.key_at(at)) }
+  }
+
   var reached = Set.of(product.references), done = 0
   while done < reached.size {
-    key = copy reached.key_at(done)
+    invariant 0 <= done <= reached.size
+    invariant every at in 0..done {
+      every key: Key {
+        if refers_to(parts, reached.key_at(at), key) { reached.has(key) }
+      }
+    }
+
+    invariant every at in 0..reached.size {
+      product.references.has(reached.key_at(at)) or any earlier in 0..at {
+        refers_to(parts, reached.key_at(earlier), reached.key_at(at))
+      }
+    }
+
+    if parts.get(reached.key_at(done)) is some(:found(record)) { reached.extend(record.references) }
     done += 1
+  }
+
+  reached
+}
+
+// The shop's JSON for those of these records that exist and are of this kind.
+spec fn contents_of(keys: [Key], kind: records.Kind, parts: Parts) -> [json.RawJson] {
+  key = keys.last() else return []
+  earlier = contents_of(keys[..keys.size - 1], kind, parts)
+  if key.kind == kind and parts.get(key) is some(:found(record)) {
+    earlier + [record.contents]
+  } else {
+    earlier
+  }
+}
+
+fn document_of(product: Record, keys: [Key], parts: Parts) -> Document? {
+  claim (result is not none) == every key in keys { parts.has(key) }
+  claim if result is some(document) {
+    identical(document.product, product.contents)
+      and identical(document.brand, contents_of(keys, :brand, parts).last())
+      and identical(document.categories[..], contents_of(keys, :category, parts))
+  }
+
+  var document = Document { product: product.contents }
+  for at, key in keys {
+    invariant identical(document.brand, contents_of(keys[..at], :brand, parts).last())
+    invariant identical(document.categories[..], contents_of(keys[..at], :category, parts))
+
     :found(record) = try parts.get(key) else continue
-    reached.extend(record.references)
     match key.kind {
       :brand => document.brand = record.contents
       :category => document.categories.push(record.contents)
@@ -39,5 +92,24 @@ pub fn assemble(id: Str, parts: Parts) -> Update? {
     }
   }
 
-  :put(json.encode(document))
+  document
+}
+
+// Returns none if a part couldn't be read, as the entry would then be wrong.
+pub fn assemble(id: Str, parts: Parts) -> Update? {
+  // An entry is deleted exactly when the shop said that it has no such product.
+  claim (result is some(:delete)) == (parts.get(records.product(id)) is some(:absent))
+  claim parts.has(records.product(id)) or result is none
+
+  // Otherwise it holds the product and all that the product reaches.
+  claim if parts.get(records.product(id)) is some(:found(record)) {
+    if document_of(record, reached_from(record, parts).into_list(), parts) is some(document) {
+      result is some(:put(text)) and text == json.encode(document)
+    } else {
+      result is none
+    }
+  }
+
+  :found(product) = try parts.get(records.product(id)) else return :delete
+  :put(json.encode(try document_of(product, reached_from(product, parts).into_list(), parts)))
 }
