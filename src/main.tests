@@ -195,6 +195,37 @@ test "an edit is acknowledged promptly during a large cascade" {
   })
 }
 
+test "edits are acknowledged promptly during several large cascades, which share their rebuilds" {
+  with_shop(() => {
+    for i in 0..300 {
+      Peers.seed(Row {
+        name: "product/{i.zero_pad(3)}",
+        brand: if i % 2 == 0 { "acme" } else { "delve" },
+        categories: [if i % 3 == 0 { "home" } else { "tea" }],
+      })
+    }
+
+    // There are more cascades than the background has tasks.
+    Peers.fetch_ms = 200
+    _ = start_command("--batch-size 5 --fetches 2 --cascade-size 10")
+    cascades =
+      ["brand/acme", "brand/delve", "category/home", "category/tea"].map(name => Peers.touch(name))
+    wait(each(0s, 2s))
+
+    for name in ["product/spade", "category/garden", "product/299"] {
+      small = Peers.touch(name)
+      expect becomes_true(1500ms, () => Peers.acked.has(small))
+    }
+
+    expect not cascades.any(cascade => Peers.acked.has(cascade)) and Peers.submitted.size < 100
+
+    // Only the spade was edited after it was rebuilt.
+    settle(2m)
+    rebuilt = Peers.submitted.filter(id => id != "spade")
+    expect rebuilt.size == 302 and Set.of(rebuilt).size == 302 and Peers.submitted.size == 304
+  })
+}
+
 test "an entry's parts are fetched at the same time" {
   with_shop(() => {
     Peers.fetch_ms = 2000

@@ -10,10 +10,8 @@ import ./planner { Batch, Change, FeedPage, Planner, Policy }
 import ./records { Key, Record, brand, category, product }
 import ./traces { Lookup, Page }
 
-const products: List<Key> = List.filled_by(5, i => product("p{i}"))
 const brands: List<Key> = List.filled_by(2, i => brand("b{i}"))
 const categories: List<Key> = List.filled_by(3, i => category("c{i}"))
-const all_records: List<Key> = products + brands + categories
 
 const policy = Policy {
   timing: bursts.Timing { quiet_time: 100ms, max_length: 1s },
@@ -37,6 +35,7 @@ data Build { batch: Batch, reads: Map<Key, Int> = Map() }
 type World {
   rng: random.Rng,
   now: MonotonicTime,
+  products: List<Key>,
   history: List<Edit> = [],  // The change at position p is history[p - 1].
   acked: Set<Int> = Set(),
   index: Map<Text, Write> = Map(),
@@ -44,9 +43,18 @@ type World {
   planner: Planner = Planner(policy),
   lookups: List<(Key, Lookup)> = [],
   builds: List<Build> = [],
+  started: List<(Lane, Text)> = [],  // each entry that was put in a batch
+  is_background_stalled: Bool = false,
+}
+
+fn World.new(seed: u64, product_count: Size) -> World {
+  products = List.filled_by(product_count, i => product("p{i}"))
+  World { rng: random.new(seed), now: Clock.monotonic(), products }
 }
 
 // ## The shop
+
+fn World.all_records(self) -> List<Key> { @products + brands + categories }
 
 fn World.revision(self, record: Key) -> Int {
   (@history.find_last_where(change => change.record == record) else -1) + 1
@@ -76,8 +84,9 @@ fn reachable(start: Key, references: fn(Key) -> List<Key>) -> List<Key> {
   found
 }
 
-fn World.change_record(edit self) {
-  record = all_records[@rng.below(all_records.size)]
+fn World.pick(edit self, choices: [Key]) -> Key { choices[@rng.below(choices.size)] }
+
+fn World.change_record(edit self, record: Key) {
   if @rng.below(4) == 0 { return @history.push(Edit { record, is_deleted: true }) }
 
   var references = List<Key>()
@@ -124,7 +133,7 @@ fn World.apply(edit self, write: Write) {
 // A change's entries are those that reach its record by references that haven't changed since.
 fn World.check_is_current(self, position: Int) {
   changed = @history[position - 1].record
-  for entry in products {
+  for entry in @products {
     parts = reachable(entry, part => {
       revision = @revision(part)
       if revision <= position { @references_at(revision) } else { [] }
@@ -164,16 +173,18 @@ fn World.read_feed(edit self) {
 }
 
 fn World.start_work(edit self, lane: Lane) {
+  if lane is :background and @is_background_stalled { return }
   if @planner.start_lookup(lane) is some(lookup) { @lookups.push(lookup) }
   batch = @planner.start_batch(lane) else return
   expect batch.ids.all(id => @has_cause(id))
+  for id in batch.ids { @started.push((lane, id)) }
   @builds.push(Build { batch })
 }
 
 fn World.answer_lookup(edit self, is_failure: Bool) {
   if @lookups.is_empty() { return }
   (changed, lookup) = @lookups.remove(@rng.below(@lookups.size))
-  rest = all_records.sorted_by(record => record.id[..]).filter(record => {
+  rest = @all_records().sorted_by(record => record.id[..]).filter(record => {
     record.id > (lookup.cursor else "") and @references_at(@revision(record)).has(lookup.target)
   })
 
@@ -240,6 +251,17 @@ fn World.work(edit self, is_failure: Bool) {
   }
 }
 
+fn World.work_until(edit self, is_done: fn(World) -> Bool) {
+  for _ in 0..20_000 {
+    if is_done(self) { break }
+    @work(is_failure: false)
+  }
+
+  expect is_done(self)
+}
+
+fn World.settle(edit self) { @work_until(world => world.acked.size == world.history.size) }
+
 fn World.crash(edit self) {
   @planner = Planner(policy)
   @lookups.clear()
@@ -247,11 +269,11 @@ fn World.crash(edit self) {
 }
 
 test "the rules hold in any order of changes, reads, failures and crashes" (seed: u64) {
-  var world = World { rng: random.new(seed), now: Clock.monotonic() }
+  var world = World(seed, product_count: 5)
   for _ in 0..1500 {
     match world.rng.below(200) {
       0 => world.crash()
-      1..=8 => world.change_record()
+      1..=8 => world.change_record(world.pick(world.all_records()))
       9..=11 => if not world.late_writes.is_empty() {
         world.apply(world.late_writes.remove(world.rng.below(world.late_writes.size)))
       }
@@ -261,16 +283,71 @@ test "the rules hold in any order of changes, reads, failures and crashes" (seed
   }
 
   // Once nothing fails, every change is acknowledged and every entry matches the shop.
-  for _ in 0..20_000 {
-    if world.acked.size == world.history.size { break }
-    world.work(is_failure: false)
-  }
-
-  expect world.acked.size == world.history.size
+  world.settle()
   while world.late_writes.pop() is some(write) { world.apply(write) }
-  for entry in products.filter(entry => world.revision(entry) > 0) {
+  for entry in world.products.filter(entry => world.revision(entry) > 0) {
     parts = reachable(entry, part => world.references_at(world.revision(part)))
     expect world.index[entry.id].contents == Map.of(parts, part => (part, world.revision(part)))
     expect (world.index[entry.id].update is :put(_)) == world.exists_at(world.revision(entry))
   }
+}
+
+// A drawn shop whose entries are all current.
+fn settled_world(seed: u64, product_count: Size) -> World {
+  var world = World(seed, product_count)
+  for record in world.all_records() { world.change_record(record) }
+  world.settle()
+  world
+}
+
+test "any burst rebuilds the entries that it touches once each, and no others" (seed: u64) {
+  var world = settled_world(seed, product_count: 10)
+  for _ in 0..4 {
+    world.started.clear()
+    first = world.history.size
+
+    // The changes come in clumps, with pauses that are too short to end the burst. A clump may not
+    // fit in a page, so the last of them may be read after the burst has ended.
+    for _ in 0..=world.rng.below(4) {
+      for _ in 0..=world.rng.below(5) { world.change_record(world.pick(world.all_records())) }
+      world.read_feed()
+      world.now = world.now + 1ms * world.rng.below(100)
+      world.planner.tick(world.now)
+      world.start_work(:foreground)
+    }
+
+    world.settle()
+    touched = world.products.filter(entry => {
+      parts = reachable(entry, part => world.references_at(world.revision(part)))
+      world.history[first..].any(change => parts.has(change.record))
+    })
+
+    expect world.started.map(((_, id)) => copy id).sorted()
+      == touched.map(entry => copy entry.id).sorted()
+  }
+}
+
+test "a small edit is acknowledged while any cascades are stalled in the background" (seed: u64) {
+  var world = settled_world(seed, product_count: 16)
+  niche = brand("niche")
+  for entry in copy world.products[..policy.cascade_size] {
+    world.history.push(Edit { record: entry, references: [niche, world.pick(categories)] })
+  }
+
+  world.settle()
+  world.started.clear()
+  cascades = 2 + world.rng.below(4)
+  for _ in 0..cascades { world.change_record(world.pick(brands + categories)) }
+  for _ in 0..world.rng.below(150) { world.work(is_failure: false) }
+
+  world.is_background_stalled = true
+  world.change_record(if world.rng.below(2) == 0 { niche } else { world.pick(world.products) })
+  world.work_until(now => now.acked.has(now.history.size))
+
+  // Nor did it wait behind a cascade's entries in the foreground, beyond the first few of each.
+  expect world.started.count(((lane, _)) => lane is :foreground)
+    <= (cascades + 1) * policy.cascade_size
+
+  world.is_background_stalled = false
+  world.settle()
 }
