@@ -17,6 +17,14 @@ type Fetch = fetched(Part) | failed(reason: Text)
 
 // Parts are never kept from one batch to the next, since they have to be as new as its version.
 pub fn Builder.rebuild(self, batch: Batch) -> Report {
+  // An entry is only confirmed if the index called it current, when it was sent at this version.
+  claim before Index.submit(_, version, _) { version == batch.version }
+  claim every id in result.confirmed {
+    any Index.submit(_, _, sent) returned replies {
+      any i in 0..min(sent.size, replies.size) { sent[i].id == id and replies[i] is :current }
+    }
+  }
+
   parts = @fetch_parts(batch.ids)
   writes = batch.ids.filter_map(id => Write { id, update: try entries.assemble(id, parts) })
   if writes.is_empty() { return Report {} }

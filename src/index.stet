@@ -53,6 +53,8 @@ fn verdict(update: Update, outcome: Outcome) -> Verdict {
 
 // Returns a verdict for each write, in order.
 pub fn Index.submit(self, version: Position, writes: [Write]) -> List<Verdict> {
+  claim before Index.submit(_, retried, _) { retried == version }
+
   body = bulk_body(version, writes)
   call = web.Request {
     method: "POST",
@@ -74,7 +76,22 @@ pub fn Index.submit(self, version: Position, writes: [Write]) -> List<Verdict> {
   read_verdicts(writes, response.parse_json<BulkReply>())
 }
 
+// Whether the item says that this very write was stored, is outdated or had nothing to delete.
+spec fn is_accepted(write: Write, item: BulkItem) -> Bool {
+  is_deletion = write.update is :delete
+  outcome = (if is_deletion { item.delete } else { item.index }) else return false
+  outcome.id == write.id
+    and (outcome.status is 200 | 201 | 409
+      or (is_deletion and outcome.status == 404 and outcome.result == "not_found"))
+}
+
 fn read_verdicts(writes: [Write], reply: BulkReply) -> List<Verdict> {
+  claim if succeeds {
+    result.size == writes.size and reply.items.size == writes.size and every at, write in writes {
+      (result[at] is :current) == is_accepted(write, reply.items[at])
+    }
+  }
+
   error.check(reply.items.size == writes.size, "the index didn't answer for each entry")
   List.filled_by(writes.size, at => {
     write = writes[at]

@@ -4,8 +4,10 @@ import backoff
 import tasks
 import ./agenda { Lane }
 import ./builder { Builder }
+import ./index { Index }
 import ./planner { Planner, Policy }
 import ./shop { Shop }
+import ./traces { Trace }
 
 const poll_interval = 100ms
 const tick_interval = 50ms
@@ -32,6 +34,11 @@ shared port Plan = Planner {
 const replanned = tasks.Notify.new()
 
 pub fn run(builder: Builder, policy: Policy) {
+  // The claims on these functions can't be bypassed.
+  claim never uses Shop.acknowledge except [acknowledge_changes]
+  claim never uses Index.submit except [Builder.rebuild]
+  claim never uses Trace.advance except [Planner.finish_lookup]
+
   with Plan = Planner(policy) {
     _ = tasks.all(
       () => read_feed(builder.shop),
@@ -77,6 +84,15 @@ fn keep_time() {
 }
 
 fn follow_references(shop: Shop, lane: Lane) {
+  // The shop is asked what the planner wanted, and the planner is given the shop's answer.
+  claim before Shop.referrers(_, asked) {
+    any Plan.start_lookup(_) returned work { work is some((_, wanted)) and wanted == asked }
+  }
+
+  claim before Plan.finish_lookup(_, answer, _) {
+    answer is none or (last Shop.referrers returned sent and answer == sent)
+  }
+
   while replanned.wait_for_item(() => Plan.start_lookup(lane)) is :ok((changed, lookup)) {
     page = some(shop.referrers(lookup)) catch e {
       Log.line("can't find what refers to {lookup.target.kind} {lookup.target.id}: {e}")
@@ -89,6 +105,13 @@ fn follow_references(shop: Shop, lane: Lane) {
 }
 
 fn rebuild_entries(builder: Builder, lane: Lane) {
+  // The planner is only told of the entries that this batch's own rebuild confirmed.
+  claim before Plan.finish_batch(finished, confirmed, _) {
+    last Builder.rebuild(_, rebuilt) returned outcome
+      and rebuilt == finished
+      and identical(outcome.confirmed, confirmed)
+  }
+
   while replanned.wait_for_item(() => Plan.start_batch(lane)) is :ok(batch) {
     replanned.wake_all()  // The shorter queue may let a cascade or the feed go on.
     report = builder.rebuild(batch)
@@ -99,6 +122,15 @@ fn rebuild_entries(builder: Builder, lane: Lane) {
 }
 
 fn acknowledge_changes(shop: Shop) {
+  // Only changes that are due are acknowledged, and they're kept until the shop has answered.
+  claim before Shop.acknowledge(_, sent) {
+    any Plan.next_acks(_) returned due { due is some(listed) and listed == sent }
+  }
+
+  claim before Plan.finish_acks(count) {
+    last Shop.acknowledge(_, sent) returned _ and sent.size == count
+  }
+
   var retries = backoff.Backoff.new(max_delay: longest_retry_delay)
   while replanned.wait_for_item(() => Plan.next_acks(max_acks_per_call)) is :ok(positions) {
     shop.acknowledge(positions) catch e {
