@@ -33,4 +33,6 @@ SPEC.md is a brief, so these were decided here. The owner may want them otherwis
   that missed the change. After a restart, an unfinished cascade begins again.
 - The feed isn't read while 10,000 records wait for the foreground, so a larger burst is split. While
   four batches wait there, changes to products go ahead of new changes to brands and categories.
+- A large cascade starts in the foreground, so an edit may queue behind its first entries, up to
+  `--cascade-size` of them. An edit to an entry that's being rebuilt waits for that one batch.
 - A page of the feed that's out of order, or whose head has gone back, is logged and asked for again.

@@ -50,20 +50,47 @@ The index has to refuse a version that isn't above the one it has, even for a de
 Elasticsearch, set `index.gc_deletes` to longer than a call could be delayed.
 
 ## What's proved, and what's tested
-Proved:
-- A change is only cleared for acknowledgment when its search for entries has ended, and each entry
-  that was marked for it has been confirmed at a version that includes the change. Finding the
-  entries, reading the index's replies and sending the acknowledgment are only tested.
-- The queue doesn't hand out an entry again until it's told that the last rebuild has ended, and
-  within a run, a batch's version is never below an earlier batch's. That older contents therefore
-  never replace newer ones, or revive a deleted entry, is only tested.
-- An entry is assembled as a deletion exactly when its product was fetched as absent.
+The numbers are those of the rules in NOTES.md. The proofs cover calls that return, so they don't
+rule out a panic. They take the services at their word, and the HTTP calls and their JSON are only
+tested.
 
-Only tested: that no change is lost, that an entry which changes during its rebuild is rebuilt again,
-that only affected entries are rebuilt, once for each burst, and that edits overtake cascades.
-src/model.tests runs the planner in random orders with crashes and late writes, src/main.tests runs
-the whole program with simulated faults, and test/cascade.py runs the built program. The index in
-all of them is a fake, so it hasn't been tried against a real Elasticsearch.
+1. **Acknowledged only when current.** Proved: the worker only acknowledges changes that the planner
+   has made due. A change is only due when each of its entries has been confirmed at a version that
+   includes it. Its entries are the product's own, or every product that the shop listed in a search
+   that read the last page for the record, and for each category found below it. An entry is only
+   confirmed, at its own batch's version, if the bulk call gave it as current, and a reply's item is
+   read as current exactly when it accepts that write.
+   Only tested: that a task hands a page back to the search that asked for it, that a halved bulk
+   call keeps its verdicts in order, and that what's sent is assembled from freshly fetched parts.
+2. **No change is lost.** Proved: a page that's in order is taken, and the next read is from its last
+   change. Each change is then in the burst, held for its record's next cascade, waiting for its
+   entries, due or acknowledged. Whatever it waits for, a lookup or a stale entry, is queued, running
+   or resting with an alarm set. Bursts and rests end at the first check after their time is up, a
+   lane's queue hands out an item if it has one, and a change with nothing left to wait for is due.
+   Only tested: that the tasks keep asking for work and reporting it, so that it all comes to an
+   end, and that a restart picks up the rest.
+3. **Never older, never revived.** Proved: the queue doesn't hand out an entry again until it's told
+   that the last rebuild has ended, and within a run, a batch's version is never below an earlier
+   batch's. That older contents therefore never replace newer ones, or bring back a deleted product,
+   brand or category, is only tested.
+4. **Only affected entries.** Proved: a change only marks its own product or those that the shop
+   listed in its search, and only stale entries are scheduled. That a search asks about no unrelated
+   record, and that an entry stops being stale once it's current, are only tested.
+5. **Once for each burst** is only tested, on drawn shops and bursts as well as fixed scenes.
+6. **Edits don't wait for cascades** is only tested: on drawn shops whose background has stalled, and
+   on the whole program with one large cascade and with four at once.
+
+It's also proved that an entry is assembled as a deletion exactly when its product was fetched as
+absent. Otherwise it holds the fetched product, its brand and each category that it reaches, once,
+apart from those that are absent, and no others. It isn't assembled if one of those couldn't be
+read. Reading a record's references from its JSON is only tested.
+
+Checked at run time, by a panic: that only running work is reported as finished, and that no two
+open jobs have the same position.
+
+src/model.tests runs the planner in random orders with deletions, crashes and late writes,
+src/main.tests runs the whole program with simulated faults, and test/cascade.py runs the built
+program. The index in all of them is a fake, so it hasn't been tried against a real Elasticsearch.
 
 With the demo's services, a cascade of 500,000 entries took 50 s and under 50 MB, and an edit made
 during it was acknowledged in 0.45 s.
