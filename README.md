@@ -66,7 +66,7 @@ tested.
    change. Each change is then in the burst, held for its record's next cascade, waiting for its
    entries, due or acknowledged. Whatever it waits for, a lookup or a stale entry, is queued, running
    or resting with an alarm set. Bursts and rests end at the first check after their time is up, a
-   lane's queue hands out an item if it has one, and a change with nothing left to wait for is due.
+   lane gives a batch if it has an entry queued, and a change with nothing left to wait for is due.
    Only tested: that the tasks keep asking for work and reporting it, so that it all comes to an
    end, and that a restart picks up the rest.
 3. **Never older, never revived.** Proved: the queue doesn't hand out an entry again until it's told

@@ -37,6 +37,10 @@ pub spec fn Agenda.is_queued(self, item: Key, lane: Lane) -> Bool {
   @slots.get(item) is some(slot) and slot.lane == lane and slot.phase is :queued
 }
 
+pub spec fn Agenda.has_overslept(self, now: MonotonicTime) -> Bool {
+  any _, slot in @slots { slot.phase is :resting(until) and until <= now }
+}
+
 pub fn Agenda.new() -> Agenda {
   claim every key: Key { not result.has(key) }
 
@@ -152,9 +156,7 @@ pub fn Agenda.rest(edit self, item: Key, now: MonotonicTime) {
 pub fn Agenda.wake(edit self, now: MonotonicTime) {
   claim every key: Key { @is_running(key) == (old self).is_running(key) }
   claim every key: Key { @has(key) == (old self).has(key) }
-  claim every _, slot in @slots {
-    if slot.phase is :resting(until) { until > now }
-  }
+  claim not @has_overslept(now)
 
   while @alarms.peek() is some(next) and next.at <= now {
     alarm = @alarms.pop(is_earlier) else panic("the heap has an alarm")

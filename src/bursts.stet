@@ -18,6 +18,11 @@ pub spec fn Burst.has(self, record: Key, position: Position) -> Bool {
   @changes.get(record) is some(positions) and positions.has(position)
 }
 
+pub spec fn Burst.is_over(self, timing: Timing, now: MonotonicTime) -> Bool {
+  @span is some(span)
+    and (now - span.last >= timing.quiet_time or now - span.first >= timing.max_length)
+}
+
 pub fn Burst.new() -> Burst { Burst {} }
 
 pub fn Burst.record_count(self) -> Size { @changes.size }
@@ -26,6 +31,9 @@ pub fn Burst.add(edit self, record: Key, position: Position, now: MonotonicTime)
   claim every key: Key, change: Position {
     @has(key, change) == ((old self).has(key, change) or (key == record and change == position))
   }
+
+  // A new change puts off the quiet time, but not the end of the longest burst.
+  claim @span is some(span) and span.last == now and span.first == ((old @span)?.first else now)
 
   @changes.get_or_insert(record, []).push(position)
   @span = Span { first: @span?.first else now, last: now }
@@ -42,8 +50,8 @@ pub fn Burst.take_if_over(edit self, timing: Timing, now: MonotonicTime) -> Chan
     identical(self, old self)
   }
 
-  // No change is held back for longer than a burst may last.
-  claim if @span is some(span) { now - span.first < timing.max_length }
+  claim (result is not none) == (old self).is_over(timing, now)
+  claim not @is_over(timing, now)
 
   span = try @span
   if now - span.last < timing.quiet_time and now - span.first < timing.max_length { return none }

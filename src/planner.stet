@@ -162,6 +162,9 @@ fn is_in_order(page: FeedPage, after: Position) -> Bool {
 
 // Does whatever was waiting for time to pass.
 pub fn Planner.tick(edit self, now: MonotonicTime) {
+  claim not @burst.is_over(@policy.timing, now)
+  claim not @lookups.has_overslept(now) and not @rebuilds.has_overslept(now)
+
   if @burst.take_if_over(@policy.timing, now) is some(changes) {
     for record, positions in changes {
       invariant every key: Key?, change: Position {
@@ -278,11 +281,30 @@ pub fn Planner.finish_lookup(edit self, changed: Key, answer: Page?, now: Monoto
 
 // ## Rebuilding
 
+spec fn has_started(before: Agenda, after: Agenda, id: Text) -> Bool {
+  entry = Key { kind: :product, id }
+  after.is_running(entry) and not before.is_running(entry)
+}
+
 pub fn Planner.start_batch(edit self, lane: Lane) -> Batch? {
   claim if result is some(batch) { batch.version == @head }
 
+  // A batch has exactly the entries that it starts, and there is one if any is queued in the lane.
+  claim every id: Text {
+    (result is some(batch) and batch.ids.has(id)) == has_started(old @rebuilds, @rebuilds, id)
+  }
+
+  claim result is not none or every entry: Key { not (old @rebuilds).is_queued(entry, lane) }
+
   var ids = List<Text>()
   while ids.size < @policy.batch_size and @rebuilds.start(lane) is some(entry) {
+    invariant every id: Text { ids.has(id) == has_started(old @rebuilds, @rebuilds, id) }
+    invariant every key: Key {
+      if (old @rebuilds).is_running(key) { @rebuilds.is_running(key) }
+    }
+
+    invariant not ids.is_empty() or identical(@rebuilds, old @rebuilds)
+
     ids.push(entry.id)
   }
 
