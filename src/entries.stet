@@ -82,6 +82,8 @@ fn document_of(product: Record, keys: [Key], parts: Parts) -> Document? {
   var document = Document { product: product.contents }
   for at, key in keys {
     invariant identical(document.brand, contents_of(keys[..at], :brand, parts).last())
+
+    // The categories keep the order of their keys.
     invariant identical(document.categories[..], contents_of(keys[..at], :category, parts))
 
     :found(record) = try parts.get(key) else continue

@@ -150,9 +150,7 @@ fn is_in_order(page: FeedPage, after: Position) -> Bool {
       and every i in 0..page.changes.size { positions[i] < positions[i + 1] })
 
   var previous = after
-  for at, change in page.changes {
-    invariant previous == positions[at]
-
+  for change in page.changes {
     if change.position <= previous { return false }
     previous = change.position
   }
@@ -219,16 +217,7 @@ fn mark(edit ledger: Ledger, edit rebuilds: Agenda, job: Position, ids: [Text], 
     ledger.is_marking(other, key) == (old ledger).is_marking(other, key)
   }
 
-  for at, id in ids {
-    invariant every other: Position, entry: Text {
-      ledger.has_marked(other, entry)
-        == ((old ledger).has_marked(other, entry) or (other == job and ids[..at].has(entry)))
-    }
-
-    invariant every other: Position, key: Key? {
-      ledger.is_marking(other, key) == (old ledger).is_marking(other, key)
-    }
-
+  for id in ids {
     if ledger.mark(job, id) { rebuilds.add(records.product(id), lane) }
   }
 }
@@ -298,7 +287,6 @@ pub fn Planner.start_batch(edit self, lane: Lane) -> Batch? {
 
   var ids = List<Text>()
   while ids.size < @policy.batch_size and @rebuilds.start(lane) is some(entry) {
-    invariant every id: Text { ids.has(id) == has_started(old @rebuilds, @rebuilds, id) }
     invariant every key: Key {
       if (old @rebuilds).is_running(key) { @rebuilds.is_running(key) }
     }
