@@ -174,6 +174,22 @@ test "a rejected entry holds back only its own changes, until it's accepted" {
   })
 }
 
+test "an import that the index rejects doesn't hold up later changes" {
+  with_shop(() => {
+    // It takes longer to try them all than any of them rests.
+    Peers.fetch_ms = 1000
+    _ = start_command("--batch-size 2 --fetches 1")
+    for i in 0..100 {
+      Peers.refusals["{i}"] = 400
+      _ = Peers.save(Row { name: "product/{i}" })
+    }
+
+    wait(2m)
+    later = Peers.touch(each("brand/delve", "product/spade"))
+    expect becomes_true(5s, () => Peers.acked.has(later))
+  })
+}
+
 test "an edit is acknowledged promptly during a large cascade" {
   with_shop(() => {
     for i in 0..200 {
