@@ -190,6 +190,54 @@ test "an import that the index rejects doesn't hold up later changes" {
   })
 }
 
+type Trouble = rejected_write | busy_write | stalled_fetch | stalled_lookup
+
+// Makes changes whose work never succeeds, either many small ones or a few large cascades.
+fn start_trouble(trouble: Trouble, is_large: Bool) {
+  for i in 0..100 {
+    name = "{if trouble is :stalled_lookup { "category" } else { "product" }}/bad{i}"
+    match trouble {
+      :rejected_write => Peers.refusals["bad{i}"] = 400
+      :busy_write => Peers.refusals["bad{i}"] = 429
+      :stalled_fetch | :stalled_lookup => Peers.stalled.add(name)
+    }
+
+    group = "group{i % 8}"
+    Peers.seed(
+      if trouble is :stalled_lookup {
+        Row { name, parent: group }
+      } else {
+        Row { name, categories: [group] }
+      }
+    )
+
+    _ = if is_large { Peers.save(Row { name: "category/{group}" }) } else { Peers.touch(name) }
+  }
+}
+
+fn time_to_acknowledge(name: Str) -> Duration {
+  start = Clock.monotonic()
+  change = Peers.touch(name)
+  expect becomes_true(20s, () => Peers.acked.has(change))
+  Clock.monotonic() - start
+}
+
+test "work that keeps failing doesn't slow an edit or a cascade of any size" {
+  set_time_limit(120s)
+  with_shop(() => {
+    for i in 0..25 { Peers.seed(Row { name: "product/{i}", brand: "acme" }) }
+    Peers.fetch_ms = 1000
+    _ = start_command("--batch-size 5 --fetches 5 --cascade-size 10")
+    names: List<Text> = ["product/spade", "brand/delve", "brand/acme"]
+    usual = names.map(name => time_to_acknowledge(name))
+
+    trouble = each(Trouble.all)
+    start_trouble(trouble, is_large: each(false, true))
+    wait(if trouble is :stalled_lookup { 9m } else { 2m })  // All of it has been tried by now.
+    for at, name in names { expect time_to_acknowledge(name) <= usual[at] + 500ms }
+  })
+}
+
 test "an edit is acknowledged promptly during a large cascade" {
   with_shop(() => {
     for i in 0..200 {

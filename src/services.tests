@@ -23,6 +23,7 @@ pub shared type Services {
 
   pub submitted: List<Text> = [],  // the id of each write that the index was sent
   pub refusals: Map<Text, Int> = Map(),  // the status with which the index refuses an id
+  pub stalled: Set<Text> = Set(),  // the records about which the shop doesn't answer in time
   pub fetch_ms: Int = 0,  // how long the shop takes to send a record, once it has read it
 }
 
@@ -172,6 +173,8 @@ pub Services is Peers {
   fn respond(edit self, request: PeerRequest) -> FakeResponse {
     name = "{request.query.get("kind") else ""}/{request.query.get("id") else ""}"
     after = request.query.get("after") else ""
+    if @stalled.has(name) { return FakeResponse { status: 504, delay_ms: 60_000 } }
+
     match request.route {
       ["GET", "changes"] => FakeResponse { body: @changes(after.to_int() else panic("a position")) }
       ["GET", "referrers"] => FakeResponse { body: @referrers(name, after) }
