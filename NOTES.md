@@ -27,12 +27,15 @@ SPEC.md is a brief, so these were decided here. The owner may want them otherwis
   that record are retried.
 - An entry or a lookup that fails is retried after 250 ms, doubling up to 30 s. A new change to the
   entry ends its wait. A bulk call that gets a 400 or a 413 is halved, to find the entry at fault.
+- Each lane's retries have their own tasks, so they wait only for each other. A new change gives an
+  entry a fresh start, unless it's a large cascade that reaches an entry in the foreground.
 - A product that stops referring to a changed record before it's found isn't one of that change's
   entries. The change that moved it rebuilds it.
 - If a brand or category changes during its own cascade, one more cascade follows, for the entries
   that missed the change. After a restart, an unfinished cascade begins again.
 - The feed isn't read while 10,000 records wait for the foreground, so a larger burst is split. While
   four batches wait there, changes to products go ahead of new changes to brands and categories.
+  Retries count toward neither limit, so while the index is down, stale entries gather in memory.
 - A large cascade starts in the foreground, so an edit may queue behind its first entries, up to
   `--cascade-size` of them. An edit to an entry that's being rebuilt waits for that one batch.
 - A page of the feed that's out of order, or whose head has gone back, is logged and asked for again.

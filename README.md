@@ -9,7 +9,7 @@ rejects, and acknowledges each change when its entries are current. A cascade of
 moves to a background lane with its own tasks, so small edits don't wait for it.
 
 It saves nothing, so stop it in any way: the next run picks up the unacknowledged changes. Run one
-worker for each feed. Failures are logged to standard error and retried.
+worker for each feed. Failures are logged to standard error, and retried by tasks of their own.
 
 ## Try it
 Build it with `stet build`, which writes tmp/main and a TLS helper that has to stay beside it. Then

@@ -1,9 +1,11 @@
 // Decides what to work on next. An item waits in one of two lanes, which have their own workers. It
-// runs in one place at a time, and rests for a while after a failure.
+// runs in one place at a time, and rests for a while after a failure. Each lane's retries have a
+// queue and workers of their own too, so that work which keeps failing can't crowd out the rest.
 import backoff
 import ./records { Key }
 
 pub type Lane = foreground | background
+pub type Attempt = first | retry
 
 const first_rest = 250ms
 const longest_rest = 30s
@@ -12,14 +14,24 @@ type Phase = queued | running | resting(until: MonotonicTime)
 type Slot { lane: Lane, phase: Phase = :queued, failures: Size = 0 }
 type Alarm { at: MonotonicTime, item: Key }
 
+type Queues = [[Deque<Key>; 2]; 2]  // by lane, and then by attempt
+
+fn Slot.attempt(self) -> Attempt {
+  if @failures == 0 { :first } else { :retry }
+}
+
+fn Slot.is_queued(self, lane: Lane, attempt: Attempt) -> Bool {
+  @phase is :queued and @lane == lane and @attempt() == attempt
+}
+
 fn is_earlier(one: Alarm, other: Alarm) -> Bool { one.at < other.at }
 
 // `slots` says where each item is. The queues and alarms may still name an item that has since
 // moved, and those are skipped as they come up.
-pub type Agenda { slots: Map<Key, Slot>, queues: [Deque<Key>; 2], alarms: Heap<Alarm> }
-  // No item is stranded. One that isn't running is in its lane's queue, or has an alarm set.
+pub type Agenda { slots: Map<Key, Slot>, queues: Queues, alarms: Heap<Alarm> }
+  // No item is stranded. One that isn't running is in its queue, or has an alarm set.
   claim every item, slot in @slots {
-    if slot.phase is :queued { @queues[Int(slot.lane)].has(item) }
+    if slot.phase is :queued { @queues[Int(slot.lane)][Int(slot.attempt())].has(item) }
   }
   claim every item, slot in @slots {
     if slot.phase is :resting(until) { @alarms.items().has(Alarm { at: until, item }) }
@@ -33,8 +45,12 @@ pub spec fn Agenda.is_in(self, item: Key, lane: Lane) -> Bool {
   @slots.get(item) is some(slot) and slot.lane == lane
 }
 
-pub spec fn Agenda.is_queued(self, item: Key, lane: Lane) -> Bool {
-  @slots.get(item) is some(slot) and slot.lane == lane and slot.phase is :queued
+pub spec fn Agenda.is_queued(self, item: Key, lane: Lane, attempt: Attempt) -> Bool {
+  @slots.get(item) is some(slot) and slot.is_queued(lane, attempt)
+}
+
+spec fn Agenda.is_failing(self, item: Key) -> Bool {
+  @slots.get(item) is some(slot) and slot.failures > 0
 }
 
 pub spec fn Agenda.has_overslept(self, now: MonotonicTime) -> Bool {
@@ -44,14 +60,16 @@ pub spec fn Agenda.has_overslept(self, now: MonotonicTime) -> Bool {
 pub fn Agenda.new() -> Agenda {
   claim every key: Key { not result.has(key) }
 
-  Agenda { slots: Map(), queues: [Deque(), Deque()], alarms: Heap() }
+  Agenda { slots: Map(), queues: [[Deque(), Deque()], [Deque(), Deque()]], alarms: Heap() }
 }
 
-// At least as many as the items that are queued in the lane.
-pub fn Agenda.backlog(self, lane: Lane) -> Size { @queues[Int(lane)].size }
+// At least as many as the items that are queued in the lane for a first attempt. Retries aren't
+// counted, since they may never end.
+pub fn Agenda.backlog(self, lane: Lane) -> Size { @queues[Int(lane)][Int(Attempt.first)].size }
 
 // Asks for an item to be run. The foreground wins if it was asked for in both lanes. An item that's
-// resting is woken, since whatever asks for it may have mended it.
+// resting is woken, since whatever asks for it may have mended it. Only its own lane can give it a
+// first attempt again, or a large cascade could fill the foreground with items that failed there.
 pub fn Agenda.add(edit self, item: Key, lane: Lane) {
   claim every key: Key { @has(key) == (key == item or (old self).has(key)) }
   claim every key: Key {
@@ -63,46 +81,50 @@ pub fn Agenda.add(edit self, item: Key, lane: Lane) {
 
   edit slot = @slots.get(item) else {
     @slots[item] = Slot { lane }
-    return @queues[Int(lane)].push_back(item)
+    return @queues[Int(lane)][Int(Attempt.first)].push_back(item)
   }
 
-  is_promoted = lane is :foreground and slot.lane is :background
-  if is_promoted { slot.lane = :foreground }
+  before = slot
+  if lane is :foreground { slot.lane = :foreground }
+  if lane == slot.lane { slot.failures = 0 }
   match slot.phase {
     :running => {}
-    :queued => if is_promoted { enqueue(edit @queues, edit slot, item) }
+    :queued => if slot != before { enqueue(edit @queues, edit slot, item) }
     :resting(_) => enqueue(edit @queues, edit slot, item)
   }
 }
 
-fn enqueue(edit queues: [Deque<Key>; 2], edit slot: Slot, item: Key) {
+fn enqueue(edit queues: Queues, edit slot: Slot, item: Key) {
   slot.phase = :queued
-  queues[Int(slot.lane)].push_back(item)
+  queues[Int(slot.lane)][Int(slot.attempt())].push_back(item)
 }
 
 pub fn Agenda.is_running(self, item: Key) -> Bool {
   @slots.get(item) is some(slot) and slot.phase is :running
 }
 
-// Returns the lane's next item, which then runs until `finish`, `requeue` or `rest` is called.
-pub fn Agenda.start(edit self, lane: Lane) -> Key? {
+// Returns a queue's next item, which then runs until `finish`, `requeue` or `rest` is called.
+pub fn Agenda.start(edit self, lane: Lane, attempt: Attempt) -> Key? {
   // An item is never given to a second worker while the first still has it.
   claim if result is some(item) { not (old self).is_running(item) and @is_running(item) }
   claim every key: Key {
     result == key or @is_running(key) == (old self).is_running(key)
   }
 
-  // A lane only goes idle when nothing is queued in it, whatever the other lane holds.
+  // An item that keeps failing never takes a worker from those that haven't failed.
+  claim if result is some(item) { (old self).is_failing(item) == (attempt is :retry) }
+
+  // A worker only goes idle when nothing is in its queue, whatever the others hold.
   claim if result is some(item) {
-    (old self).is_queued(item, lane)
+    (old self).is_queued(item, lane, attempt)
   } else {
-    every key: Key { not (old self).is_queued(key, lane) }
+    every key: Key { not (old self).is_queued(key, lane, attempt) }
   }
 
   claim every key: Key { @has(key) == (old self).has(key) }
 
-  while @queues[Int(lane)].pop_front() is some(item) {
-    if edit @slots.get(item) is some(slot) and slot.phase is :queued and slot.lane == lane {
+  while @queues[Int(lane)][Int(attempt)].pop_front() is some(item) {
+    if edit @slots.get(item) is some(slot) and slot.is_queued(lane, attempt) {
       slot.phase = :running
       return item
     }

@@ -5,7 +5,7 @@ const d = records.product("d")
 
 fn Agenda.start_all(edit self, lane: Lane) -> List<Key> {
   var items = List<Key>()
-  while @start(lane) is some(item) { items.push(item) }
+  while @start(lane, :first) is some(item) { items.push(item) }
   items
 }
 
@@ -30,11 +30,11 @@ test "an item that both lanes ask for runs in the foreground" {
 test "a running item isn't started again until it's requeued" {
   var agenda = Agenda()
   agenda.add(a, :background)
-  expect agenda.start(:background) == a
+  expect agenda.start(:background, :first) == a
   agenda.add(a, :foreground)
-  expect agenda.start(each(Lane.all)) is none
+  expect agenda.start(each(Lane.all), each(Attempt.all)) is none
   agenda.requeue(a)
-  expect agenda.start(:foreground) == a
+  expect agenda.start(:foreground, :first) == a
   agenda.finish(a)
   expect agenda.slots.is_empty()
 }
@@ -42,14 +42,14 @@ test "a running item isn't started again until it's requeued" {
 test "an item rests for longer after each failure, up to half a minute" {
   var agenda = Agenda(), now = Clock.monotonic()
   agenda.add(a, :foreground)
-  expect agenda.start(:foreground) == a
+  expect agenda.start(:foreground, :first) == a
   for rest in [250ms, 500ms, 1s, 2s, 4s, 8s, 16s, 30s, 30s] {
     agenda.rest(a, now)
     now = now + rest
     agenda.wake(now - 1ms)
-    expect agenda.start(:foreground) is none
+    for attempt in Attempt.all { expect agenda.start(:foreground, attempt) is none }
     agenda.wake(now)
-    expect agenda.start(:foreground) == a
+    expect agenda.start(:foreground, :retry) == a
   }
 }
 
@@ -57,10 +57,20 @@ test "asking for a resting item wakes it, and its old alarm doesn't start it twi
   var agenda = Agenda()
   now = Clock.monotonic()
   agenda.add(a, :foreground)
-  expect agenda.start(:foreground) == a
+  expect agenda.start(:foreground, :first) == a
   agenda.rest(a, now)
   agenda.add(a, :foreground)
-  expect agenda.start(:foreground) == a
+  expect agenda.start(:foreground, :first) == a
   agenda.wake(now + 1m)
-  expect agenda.start(:foreground) is none
+  expect agenda.start(:foreground, each(Attempt.all)) is none
+}
+
+test "the background wakes an item that failed in the foreground, but only as a retry" {
+  var agenda = Agenda()
+  agenda.add(a, :foreground)
+  expect agenda.start(:foreground, :first) == a
+  agenda.rest(a, Clock.monotonic())
+  agenda.add(a, :background)
+  expect agenda.start(each(Lane.all), :first) is none
+  expect agenda.start(:foreground, :retry) == a
 }

@@ -3,7 +3,7 @@
 // checked against the shop's own history.
 import json { Json }
 import random
-import ./agenda { Lane }
+import ./agenda { Attempt, Lane }
 import ./bursts
 import ./entries { Part, Update }
 import ./planner { Batch, Change, FeedPage, Planner, Policy }
@@ -174,11 +174,13 @@ fn World.read_feed(edit self) {
 
 fn World.start_work(edit self, lane: Lane) {
   if lane is :background and @is_background_stalled { return }
-  if @planner.start_lookup(lane) is some(lookup) { @lookups.push(lookup) }
-  batch = @planner.start_batch(lane) else return
-  expect batch.ids.all(id => @has_cause(id))
-  for id in batch.ids { @started.push((lane, id)) }
-  @builds.push(Build { batch })
+  for attempt in Attempt.all {
+    if @planner.start_lookup(lane, attempt) is some(lookup) { @lookups.push(lookup) }
+    batch = @planner.start_batch(lane, attempt) else continue
+    expect batch.ids.all(id => @has_cause(id))
+    for id in batch.ids { @started.push((lane, id)) }
+    @builds.push(Build { batch })
+  }
 }
 
 fn World.answer_lookup(edit self, is_failure: Bool) {

@@ -1,7 +1,7 @@
 // All of the worker's state, and its decisions. The tasks in worker.stet ask it for work and tell
 // it what happened. It uses no ports, and keeps nothing on disk: after a restart, the shop delivers
 // the changes that weren't acknowledged.
-import ./agenda { Agenda, Lane }
+import ./agenda { Agenda, Attempt, Lane }
 import ./bursts { Burst }
 import ./ledger { Ledger, Receipt }
 import ./records { Key, Position }
@@ -234,11 +234,11 @@ fn Planner.forget_old_versions(edit self) {
 // ## Following references
 
 // Returns a changed record, and the next question to ask the shop for its cascade.
-pub fn Planner.start_lookup(edit self, lane: Lane) -> (Key, Lookup)? {
+pub fn Planner.start_lookup(edit self, lane: Lane, attempt: Attempt) -> (Key, Lookup)? {
   claim if result is some((record, lookup)) { lookup == @cascades[record].trace.lookup() }
 
   if @rebuilds.backlog(lane) / @policy.batch_size >= batches_ahead { return none }
-  changed = try @lookups.start(lane)
+  changed = try @lookups.start(lane, attempt)
   (changed, @cascades[changed].trace.lookup())
 }
 
@@ -275,18 +275,19 @@ spec fn has_started(before: Agenda, after: Agenda, id: Text) -> Bool {
   after.is_running(entry) and not before.is_running(entry)
 }
 
-pub fn Planner.start_batch(edit self, lane: Lane) -> Batch? {
+pub fn Planner.start_batch(edit self, lane: Lane, attempt: Attempt) -> Batch? {
   claim if result is some(batch) { batch.version == @head }
 
-  // A batch has exactly the entries that it starts, and there is one if any is queued in the lane.
+  // A batch has exactly the entries that it starts, and there is one if any is in its queue.
   claim every id: Text {
     (result is some(batch) and batch.ids.has(id)) == has_started(old @rebuilds, @rebuilds, id)
   }
 
-  claim result is not none or every entry: Key { not (old @rebuilds).is_queued(entry, lane) }
+  claim result is not none
+    or every entry: Key { not (old @rebuilds).is_queued(entry, lane, attempt) }
 
   var ids = List<Text>()
-  while ids.size < @policy.batch_size and @rebuilds.start(lane) is some(entry) {
+  while ids.size < @policy.batch_size and @rebuilds.start(lane, attempt) is some(entry) {
     invariant every key: Key {
       if (old @rebuilds).is_running(key) { @rebuilds.is_running(key) }
     }

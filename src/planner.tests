@@ -15,7 +15,7 @@ fn Planner.change(edit self, changed: [Key]) {
 }
 
 fn Planner.expect_batch(edit self, lane: Lane, ids: List<Text>) -> Batch {
-  batch = @start_batch(lane) else panic("there's a batch")
+  batch = @start_batch(lane, :first) else panic("there's a batch")
   expect batch.ids == ids
   batch
 }
@@ -29,7 +29,8 @@ test "a burst rebuilds each product once, in batches" {
   planner.change([product("a"), product("b"), product("a"), product("c")])
   first = planner.expect_batch(:foreground, ["a", "b"])
   _ = planner.expect_batch(:foreground, ["c"])
-  expect planner.start_batch(:foreground) is none and planner.next_acks(9) is none
+  expect planner.start_batch(:foreground, each(Attempt.all)) is none
+    and planner.next_acks(9) is none
 
   planner.confirm_all(first)
   expect planner.next_acks(9) == [1, 3, 2]
@@ -42,7 +43,7 @@ test "an entry that changes while it's being rebuilt is rebuilt again, afterward
   planner.change([product("a")])
   first = planner.expect_batch(:foreground, ["a"])
   planner.change([product("a")])
-  expect planner.start_batch(:foreground) is none
+  expect planner.start_batch(:foreground, each(Attempt.all)) is none
 
   planner.confirm_all(first)
   expect planner.next_acks(9) == [1]
@@ -60,10 +61,10 @@ test "only the rejected entry of a batch is tried again" {
     Set.of(["b"]),
     Clock.monotonic(),
   )
-  expect planner.next_acks(9) == [2] and planner.start_batch(:foreground) is none
+  expect planner.next_acks(9) == [2] and planner.start_batch(:foreground, each(Attempt.all)) is none
 
   planner.tick(Clock.monotonic() + 1s)
-  _ = planner.expect_batch(:foreground, ["a"])
+  expect planner.start_batch(:foreground, :retry) == Batch { version: 2, ids: ["a"] }
 }
 
 test "a change to another type of record is acknowledged with no rebuild" {
@@ -86,13 +87,24 @@ test "the feed isn't read while the foreground has a long backlog" {
   var planner = Planner(policy)
   planner.change(List.filled_by(max_backlog, i => product("{i}")))
   expect planner.next_read() is none
-  _ = planner.start_batch(:foreground)
+  _ = planner.start_batch(:foreground, :first)
+  expect planner.next_read() == max_backlog
+}
+
+test "the feed is read however many entries wait for a retry" {
+  var planner = Planner(policy)
+  planner.change(List.filled_by(max_backlog, i => product("{i}")))
+  while planner.start_batch(:foreground, :first) is some(batch) {
+    planner.finish_batch(batch, Set(), Clock.monotonic())
+  }
+
+  planner.tick(Clock.monotonic() + 1s)
   expect planner.next_read() == max_backlog
 }
 
 // Answers the lane's next lookup, which has to be about `target`.
 fn Planner.answer(edit self, lane: Lane, target: Key, ids: [Str], next: Text? = none) {
-  (changed, lookup) = @start_lookup(lane) else panic("there's a lookup")
+  (changed, lookup) = @start_lookup(lane, :first) else panic("there's a lookup")
   expect lookup.target == target
   @finish_lookup(changed, Page { referrers: ids.map(id => product(id)), next }, Clock.monotonic())
 }
@@ -124,8 +136,8 @@ test "a cascade is followed only as fast as it's rebuilt" {
   var planner = Planner(policy)
   planner.change([brand("acme")])
   planner.answer(:foreground, brand("acme"), ["a", "b", "c", "d", "e", "f", "g", "h"], next: "h")
-  expect planner.start_lookup(each(Lane.all)) is none
-  _ = planner.start_batch(:background)
+  expect planner.start_lookup(each(Lane.all), each(Attempt.all)) is none
+  _ = planner.start_batch(:background, :first)
   planner.answer(:background, brand("acme"), [])
 }
 
@@ -152,15 +164,17 @@ test "a record that changes during its cascade gets one more, for the entries th
 
   planner.answer(:foreground, brand("acme"), ["a", "b"])
   planner.confirm_all(planner.expect_batch(:foreground, ["a"]))
-  expect planner.next_acks(9) == [1, 2, 3] and planner.start_lookup(:foreground) is none
+  expect planner.next_acks(9) == [1, 2, 3]
+    and planner.start_lookup(:foreground, each(Attempt.all)) is none
 }
 
 test "a lookup that failed is asked again" {
   var planner = Planner(policy)
   planner.change([brand("acme")])
-  (changed, lookup) = planner.start_lookup(:foreground) else panic("there's a lookup")
+  (changed, lookup) = planner.start_lookup(:foreground, :first) else panic("there's a lookup")
   planner.finish_lookup(changed, none, Clock.monotonic())
-  expect planner.start_lookup(:foreground) is none and planner.next_acks(9) is none
+  expect planner.start_lookup(:foreground, each(Attempt.all)) is none
+    and planner.next_acks(9) is none
   planner.tick(Clock.monotonic() + 1s)
-  expect planner.start_lookup(:foreground) == (changed, lookup)
+  expect planner.start_lookup(:foreground, :retry) == (changed, lookup)
 }

@@ -2,7 +2,7 @@
 // the planner what happened. None of them gives up, so they run until the process ends.
 import backoff
 import tasks
-import ./agenda { Lane }
+import ./agenda { Attempt, Lane }
 import ./builder { Builder }
 import ./index { Index }
 import ./planner { Planner, Policy }
@@ -15,8 +15,8 @@ const pause_for_busy_index = 500ms
 const longest_retry_delay = 5s
 const max_acks_per_call = 1000
 
-// With two, one slow call doesn't stop a lane.
-const tasks_per_lane = 2
+// With two, one slow call doesn't stop a queue.
+const tasks_per_queue = 2
 
 shared port Plan = Planner {
   next_read,
@@ -43,16 +43,21 @@ pub fn run(builder: Builder, policy: Policy) {
     _ = tasks.all(
       () => read_feed(builder.shop),
       () => keep_time(),
-      () => in_each_lane(lane => follow_references(builder.shop, lane)),
-      () => in_each_lane(lane => rebuild_entries(builder, lane)),
+      () => for_each_queue((lane, attempt) => follow_references(builder.shop, lane, attempt)),
+      () => for_each_queue((lane, attempt) => rebuild_entries(builder, lane, attempt)),
       () => acknowledge_changes(builder.shop),
     )
   }
 }
 
-// Each lane has tasks of its own, so the foreground never waits for the background to free one.
-fn in_each_lane(work: concurrent fn(Lane)) {
-  tasks.each_index(tasks_per_lane * Lane.all.size, task => work(Lane.all[task / tasks_per_lane]))
+// Each queue has tasks of its own, so the foreground never waits for the background to free one,
+// nor a first attempt for a retry.
+fn for_each_queue(work: concurrent fn(Lane, Attempt)) {
+  queues = Lane.all.flat_map(lane => Attempt.all.map(attempt => (lane, attempt)))
+  tasks.each_index(tasks_per_queue * queues.size, task => {
+    (lane, attempt) = queues[task / tasks_per_queue]
+    work(lane, attempt)
+  })
 }
 
 fn read_feed(shop: Shop) {
@@ -83,17 +88,17 @@ fn keep_time() {
   }
 }
 
-fn follow_references(shop: Shop, lane: Lane) {
+fn follow_references(shop: Shop, lane: Lane, attempt: Attempt) {
   // The shop is asked what the planner wanted, and the planner is given the shop's answer.
   claim before Shop.referrers(_, asked) {
-    any Plan.start_lookup(_) returned work { work is some((_, wanted)) and wanted == asked }
+    any Plan.start_lookup(_, _) returned work { work is some((_, wanted)) and wanted == asked }
   }
 
   claim before Plan.finish_lookup(_, answer, _) {
     answer is none or (last Shop.referrers returned sent and answer == sent)
   }
 
-  while replanned.wait_for_item(() => Plan.start_lookup(lane)) is :ok((changed, lookup)) {
+  while replanned.wait_for_item(() => Plan.start_lookup(lane, attempt)) is :ok((changed, lookup)) {
     page = some(shop.referrers(lookup)) catch e {
       Log.line("can't find what refers to {lookup.target.kind} {lookup.target.id}: {e}")
       none
@@ -104,7 +109,7 @@ fn follow_references(shop: Shop, lane: Lane) {
   }
 }
 
-fn rebuild_entries(builder: Builder, lane: Lane) {
+fn rebuild_entries(builder: Builder, lane: Lane, attempt: Attempt) {
   // The planner is only told of the entries that this batch's own rebuild confirmed.
   claim before Plan.finish_batch(finished, confirmed, _) {
     last Builder.rebuild(_, rebuilt) returned outcome
@@ -112,7 +117,7 @@ fn rebuild_entries(builder: Builder, lane: Lane) {
       and identical(outcome.confirmed, confirmed)
   }
 
-  while replanned.wait_for_item(() => Plan.start_batch(lane)) is :ok(batch) {
+  while replanned.wait_for_item(() => Plan.start_batch(lane, attempt)) is :ok(batch) {
     replanned.wake_all()  // The shorter queue may let a cascade or the feed go on.
     report = builder.rebuild(batch)
     Plan.finish_batch(batch, report.confirmed, Clock.monotonic())
