@@ -174,6 +174,17 @@ test "a rejected entry holds back only its own changes, until it's accepted" {
   })
 }
 
+test "an entry that a firewall blocks doesn't hold up the rest of its batch" {
+  with_shop(() => {
+    Peers.blocked["mug"] = 403
+    _ = start_command("")
+    _ = Peers.touch("product/mug")
+    other = Peers.touch("product/spade")
+    wait(2m)
+    expect Peers.acked.keys() == [other]
+  })
+}
+
 test "an import that the index rejects doesn't hold up later changes" {
   with_shop(() => {
     // It takes longer to try them all than any of them rests.

@@ -23,6 +23,7 @@ pub shared type Services {
 
   pub submitted: List<Text> = [],  // the id of each write that the index was sent
   pub refusals: Map<Text, Int> = Map(),  // the status with which the index refuses an id
+  pub blocked: Map<Text, Int> = Map(),  // the status for a whole bulk call that has this id
   pub stalled: Set<Text> = Set(),  // the records about which the shop doesn't answer in time
   pub fetch_ms: Int = 0,  // how long the shop takes to send a record, once it has read it
 }
@@ -189,8 +190,12 @@ pub Services is Peers {
 
         FakeResponse { status: 204 }
       }
-      ["POST", "_bulk"] => FakeResponse {
-        body: @bulk(request.body) catch e { panic("the bulk call is malformed") },
+      ["POST", "_bulk"] => {
+        for id, status in @blocked {
+          if request.body.contains(json.quote(id)) { return FakeResponse { status } }
+        }
+
+        FakeResponse { body: @bulk(request.body) catch e { panic("the bulk call is malformed") } }
       }
       else => FakeResponse { status: 404 }
     }
