@@ -185,6 +185,24 @@ test "an entry that a firewall blocks doesn't hold up the rest of its batch" {
   })
 }
 
+test "whichever entries get a call refused, exactly the others are acknowledged" {
+  set_time_limit(120s)
+  with_shop(() => {
+    status = each(400, 403, 406, 413, 422, 500)
+    _ = start_command("")
+    var others = Set<Int>()
+    for i in 0..4 {
+      change = Peers.save(Row { name: "product/{i}" })
+      if each(false, true) { Peers.blocked["{i}"] = status } else { others.add(change) }
+    }
+
+    wait(1s)
+    expect Peers.acked == others
+    Peers.blocked.clear()
+    settle()
+  })
+}
+
 test "an import that the index rejects doesn't hold up later changes" {
   with_shop(() => {
     // It takes longer to try them all than any of them rests.
