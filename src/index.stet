@@ -51,6 +51,13 @@ fn verdict(update: Update, outcome: Outcome) -> Verdict {
   }
 }
 
+// One entry can get a whole call refused, by its size, its id or text that a firewall dislikes.
+table may_blame_an_entry(status: Int) -> Bool {
+  401 or 404 or 408 or 429 => false  // These are about the caller, the address or the load.
+  400..=500                => true
+  else                     => false
+}
+
 // Returns a verdict for each write, in order.
 pub fn Index.submit(self, version: Position, writes: [Write]) -> List<Verdict> {
   claim before Index.submit(_, retried, _) { retried == version }
@@ -64,11 +71,15 @@ pub fn Index.submit(self, version: Position, writes: [Write]) -> List<Verdict> {
   }
 
   response = @api.request("/_bulk", call) catch e {
-    if e.code != "400" and e.code != "413" { fail e }
+    status = e.code.to_int() else fail e
+    if not may_blame_an_entry(status) { fail e }
 
-    // One entry can get the whole call refused, by its size or its id. Halving the call finds that
-    // entry, and gets the others through.
-    if writes.size <= 1 { return writes.map(_ => Verdict.rejected("status {e.code}")) }
+    // Halving the call finds that entry, and gets the others through.
+    if writes.size <= 1 {
+      refusal: Verdict = if status >= 500 { :busy } else { :rejected("status {status}") }
+      return List.filled(writes.size, refusal)
+    }
+
     middle = writes.size / 2
     return @submit(version, writes[..middle]) + @submit(version, writes[middle..])
   }

@@ -49,6 +49,12 @@ test "an entry that gets the whole call refused doesn't keep the others out" {
   expect submit_to(edit http, [put("huge"), put("b")]) == [:rejected("status {status}"), :current]
 }
 
+test "an index that's overloaded or out of reach is only called once" {
+  var http = web.FakeHttp { replies: [web.reply(each(301, 401, 404, 408, 429, 502, 503, 504))] }
+  expect submit_to(edit http, [put("a"), put("b")]) fails _
+  expect http.sent.size == 1
+}
+
 test "a reply that doesn't match the call confirms nothing" {
   body = each(
     "<html>",
