@@ -13,6 +13,15 @@ test "the feed's changes are read, including those to other kinds of record" {
     == [Change { position: 4, record: brand("acme") }, Change { position: 6, record: none }]
 }
 
+test "an order with a numeric id doesn't stop the feed" {
+  body = `{"head":2,"changes":[{"position":1,"kind":"order","id":17},`
+    + `{"position":2,"kind":"product","id":"mug"}]}`
+  var http = web.FakeHttp { replies: [web.reply(200, body)] }
+  page = with Http = edit http { test_shop().changes_after(0) }
+  expect page.changes
+    == [Change { position: 1, record: none }, Change { position: 2, record: product("mug") }]
+}
+
 test "referrers are asked for by any id and cursor" {
   body = `{"referrers":[{"kind":"product","id":"a"},{"kind":"order","id":"1"}],"next":"z"}`
   var http = web.FakeHttp { replies: [web.reply(200, body)] }
