@@ -22,6 +22,25 @@ test "an order with a numeric id doesn't stop the feed" {
     == [Change { position: 1, record: none }, Change { position: 2, record: product("mug") }]
 }
 
+test "an id has to be a string exactly when entries are made from its kind of record" {
+  kind = each("product", "brand", "category", "order")
+  id = each(`,"id":"a"`, `,"id":17`, `,"id":null`, `,"id":[1,"a"]`, `,"id":{"n":1}`, "")
+  item = `{"position":1,"kind":` + json.quote(kind) + id + "}"
+  reply = web.reply(200, "\{\"head\":1,\"changes\":[{item}],\"referrers\":[{item}]}")
+  with Http = web.FakeHttp { replies: [reply, reply] } {
+    lookup = Lookup { target: brand("acme") }
+    if kind == "order" or id == `,"id":"a"` {
+      record = Kind.from_name(kind).map(known => Key { kind: known, id: "a" })
+      expect test_shop().changes_after(0).changes == [Change { position: 1, record }]
+      expect test_shop().referrers(lookup).referrers.first() == record
+    } else {
+      // To skip it would lose a change.
+      expect test_shop().changes_after(0) fails _
+      expect test_shop().referrers(lookup) fails _
+    }
+  }
+}
+
 test "referrers are asked for by any id and cursor" {
   body = `{"referrers":[{"kind":"product","id":"a"},{"kind":"order","id":"1"}],"next":"z"}`
   var http = web.FakeHttp { replies: [web.reply(200, body)] }
