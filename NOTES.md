@@ -22,7 +22,8 @@ SPEC.md is a brief, so these were decided here. The owner may want them otherwis
 ## Other rules
 - A deleted brand or category is left out of its entries, along with the ancestors that only it led
   to. A cycle of categories is followed once.
-- A change to any other kind of record is acknowledged at once.
+- A change to any other kind of record is acknowledged at once, whatever its id. A page that gives
+  a product, a brand or a category an id that isn't a string is logged and asked for again.
 - Only `{"record":null}` deletes an entry. After a 404 or a malformed record, the entries that need
   that record are retried.
 - An entry or a lookup that fails is retried after 250 ms, doubling up to 30 s. A new change to the

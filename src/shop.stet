@@ -19,14 +19,22 @@ pub fn at(url: Url) -> Shop {
 }
 
 data FeedReply is Json { head: Position, changes: List<FeedItem> }
-data FeedItem is Json { position: Position, kind: Text, id: Text }
+data FeedItem is Json { position: Position, kind: Text, id: json.RawJson? }
 data ReferrersReply is Json { referrers: List<Referrer>, next: Text? }
-data Referrer is Json { kind: Text, id: Text }
+data Referrer is Json { kind: Text, id: json.RawJson? }
 data RecordReply is Json { record: json.RawJson }
 data Acks is Json { positions: List<Position> }
 
-// Returns none for a kind of record that entries aren't made from, such as an order.
-fn known_key(kind: Str, id: Str) -> Key? { Key { kind: try Kind.from_name(kind), id } }
+// Returns none for a kind of record that entries aren't made from, such as an order, whatever its
+// id.
+fn known_key(kind_name: Str, raw_id: json.RawJson?) -> Key? {
+  kind = try Kind.from_name(kind_name)
+  if raw_id is some(raw) and json.try_decode<Text>(raw.text()) is some(id) {
+    return Key { kind, id }
+  }
+
+  fail error.other("a {kind.name}'s id isn't a string")
+}
 
 fn Shop.get<T: Json + Owned>(self, path: Url) -> T {
   @api.request(path, web.Request { max_body: system.no_limit }).parse_json<T>()
