@@ -67,6 +67,15 @@ test "only the rejected entry of a batch is tried again" {
   expect planner.start_batch(:foreground, :retry) == Batch { version: 2, ids: ["a"] }
 }
 
+test "an entry that's mended while it's being rejected is rebuilt at once" {
+  var planner = Planner(policy)
+  planner.change([product("a")])
+  rejected = planner.expect_batch(:foreground, ["a"])
+  planner.change([product("a")])
+  planner.finish_batch(rejected, Set(), Clock.monotonic())
+  expect planner.start_batch(:foreground, :first) == Batch { version: 2, ids: ["a"] }
+}
+
 test "a change to another type of record is acknowledged with no rebuild" {
   var planner = Planner(policy)
   page = FeedPage { changes: [Change { position: 4, record: none }], head: 4 }
