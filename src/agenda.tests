@@ -74,3 +74,36 @@ test "the background wakes an item that failed in the foreground, but only as a 
   expect agenda.start(each(Lane.all), :first) is none
   expect agenda.start(:foreground, :retry) == a
 }
+
+test "whenever a failing item is asked for, it then runs without a rest" {
+  var agenda = Agenda(), now = Clock.monotonic()
+  failed_in = each(Lane.all)
+  asked_in = each(Lane.all)
+  agenda.add(a, failed_in)
+
+  // It's queued, running and resting in turn.
+  steps = each(2..9)
+  for step in 0..steps {
+    match step % 3 {
+      0 => expect agenda.start(failed_in, if step == 0 { :first } else { :retry }) == a
+      1 => agenda.rest(a, now)
+      else => {
+        now = now + 1m
+        agenda.wake(now)
+      }
+    }
+  }
+
+  agenda.add(a, asked_in)
+  if agenda.is_running(a) { agenda.rest(a, now) }
+  (lane, attempt): (Lane, Attempt) = match (failed_in, asked_in) {
+    (:foreground, :background) => (:foreground, :retry)
+    else => (asked_in, :first)
+  }
+
+  expect agenda.start(lane, attempt) == a
+
+  // That only spares it one rest.
+  agenda.rest(a, now)
+  for next in Attempt.all { expect agenda.start(lane, next) is none }
+}
