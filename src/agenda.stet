@@ -10,7 +10,7 @@ pub type Attempt = first | retry
 const first_rest = 250ms
 const longest_rest = 30s
 
-type Phase = queued | running | resting(until: MonotonicTime)
+type Phase = queued | running(is_asked_again: Bool) | resting(until: MonotonicTime)
 type Slot { lane: Lane, phase: Phase = :queued, failures: Size = 0 }
 type Alarm { at: MonotonicTime, item: Key }
 
@@ -88,7 +88,7 @@ pub fn Agenda.add(edit self, item: Key, lane: Lane) {
   if lane is :foreground { slot.lane = :foreground }
   if lane == slot.lane { slot.failures = 0 }
   match slot.phase {
-    :running => {}
+    :running(_) => slot.phase = :running(is_asked_again: true)
     :queued => if slot != before { enqueue(edit @queues, edit slot, item) }
     :resting(_) => enqueue(edit @queues, edit slot, item)
   }
@@ -100,7 +100,7 @@ fn enqueue(edit queues: Queues, edit slot: Slot, item: Key) {
 }
 
 pub fn Agenda.is_running(self, item: Key) -> Bool {
-  @slots.get(item) is some(slot) and slot.phase is :running
+  @slots.get(item) is some(slot) and slot.phase is :running(_)
 }
 
 // Returns a queue's next item, which then runs until `finish`, `requeue` or `rest` is called.
@@ -125,7 +125,7 @@ pub fn Agenda.start(edit self, lane: Lane, attempt: Attempt) -> Key? {
 
   while @queues[Int(lane)][Int(attempt)].pop_front() is some(item) {
     if edit @slots.get(item) is some(slot) and slot.is_queued(lane, attempt) {
-      slot.phase = :running
+      slot.phase = :running(is_asked_again: false)
       return item
     }
   }
@@ -158,7 +158,8 @@ pub fn Agenda.requeue(edit self, item: Key) {
   enqueue(edit @queues, edit slot, item)
 }
 
-// Sets aside an item that failed, for longer each time.
+// Sets aside an item that failed, for longer each time. One that was asked for while it ran may
+// have been mended, so it's queued at once.
 pub fn Agenda.rest(edit self, item: Key, now: MonotonicTime) {
   require @is_running(item)
   claim every key: Key {
@@ -168,6 +169,7 @@ pub fn Agenda.rest(edit self, item: Key, now: MonotonicTime) {
   claim every key: Key { @has(key) == (old self).has(key) }
 
   edit slot = @slots[item]
+  if slot.phase is :running(true) { return enqueue(edit @queues, edit slot, item) }
   slot.failures += 1
   until = now + backoff.delay_after(slot.failures, first_rest, longest_rest)
   slot.phase = :resting(until)
