@@ -50,6 +50,7 @@ pub type Planner {
 }
   // The head never goes back, so neither do the versions that are taken from it.
   claim every method { @head >= old @head }
+  claim every method except [receive] { @head == old @head }
 
   // No change is skipped, lost or made up.
   claim every method except [receive] { @cursor == old @cursor }
@@ -114,6 +115,7 @@ pub fn Planner.next_read(self) -> Position? {
 // new.
 pub fn Planner.receive(edit self, page: FeedPage, now: MonotonicTime) -> Bool {
   claim result == (page.head >= old @head and is_in_order(page, old @cursor))
+  claim @head == if result { page.head } else { old @head }
   claim @cursor
     == if result and page.changes.last() is some(last) { last.position } else { old @cursor }
   claim every key: Key?, position: Position {
@@ -244,12 +246,12 @@ pub fn Planner.start_lookup(edit self, lane: Lane, attempt: Attempt) -> (Key, Lo
 
 // `answer` is none if the lookup failed.
 pub fn Planner.finish_lookup(edit self, changed: Key, answer: Page?, now: MonotonicTime) {
-  // A trace only moves on by the page that the shop sent for it, and never by a failure.
+  // A trace moves on by the page that the shop sent for it, and never by a failure.
   claim before Trace.advance(trace, given) {
     answer == given and (old @cascades).get(changed) is some(was) and identical(trace, was.trace)
   }
 
-  claim Trace.advance.calls.size <= 1
+  claim Trace.advance.calls.size == if answer is none { 0 } else { 1 }
 
   page = answer else return @lookups.rest(changed, now)
   @lookups.finish(changed)

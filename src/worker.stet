@@ -61,6 +61,13 @@ fn for_each_queue(work: concurrent fn(Lane, Attempt)) {
 }
 
 fn read_feed(shop: Shop) {
+  // The feed is read from where the planner asked, and the planner is given the shop's page.
+  claim before Shop.changes_after(_, asked) {
+    any Plan.next_read() returned wanted { wanted == asked }
+  }
+
+  claim before Plan.receive(given, _) { last Shop.changes_after returned sent and given == sent }
+
   var retries = backoff.Backoff.new(max_delay: longest_retry_delay)
   while replanned.wait_for_item(() => Plan.next_read()) is :ok(position) {
     page = shop.changes_after(position) catch e {
