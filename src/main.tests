@@ -185,22 +185,32 @@ test "an entry that a firewall blocks doesn't hold up the rest of its batch" {
   })
 }
 
+// Edits four products together, of which any subset gets its bulk calls this status.
+fn expect_only_blocked_entries_wait(status: Int, limit: Duration) {
+  _ = start_command("")
+  var others = Set<Int>()
+  for i in 0..4 {
+    change = Peers.save(Row { name: "product/{i}" })
+    if each(false, true) { Peers.blocked["{i}"] = status } else { others.add(change) }
+  }
+
+  wait(limit)
+  expect Peers.acked == others
+}
+
 test "whichever entries get a call refused, exactly the others are acknowledged" {
   set_time_limit(120s)
   with_shop(() => {
-    status = each(400, 403, 406, 413, 422, 500)
-    _ = start_command("")
-    var others = Set<Int>()
-    for i in 0..4 {
-      change = Peers.save(Row { name: "product/{i}" })
-      if each(false, true) { Peers.blocked["{i}"] = status } else { others.add(change) }
-    }
-
-    wait(1s)
-    expect Peers.acked == others
+    expect_only_blocked_entries_wait(each(400, 403, 406, 413, 422, 500), limit: 1s)
     Peers.blocked.clear()
     settle()
   })
+}
+
+test "whichever entries make the index look down, exactly the others are acknowledged" {
+  set_time_limit(120s)
+  dropped = 0
+  with_shop(() => expect_only_blocked_entries_wait(each(dropped, 429, 504), limit: 20s))
 }
 
 test "an import that the index rejects doesn't hold up later changes" {
