@@ -29,7 +29,8 @@ SPEC.md is a brief, so these were decided here. The owner may want them otherwis
 - An entry or a lookup that fails is retried after 250 ms, doubling up to 30 s. A new change to the
   entry ends its wait.
 - A bulk call that gets a 500, or a 4xx other than 401, 404, 408 or 429, is halved to find the entry
-  at fault.
+  at fault. If a retry's call fails in any other way, its task halves the size of its batches, and
+  doubles it again as calls succeed.
 - Each lane's retries have their own tasks, so they wait only for each other. A new change gives an
   entry a fresh start, unless it's a large cascade that reaches an entry in the foreground.
 - A product that stops referring to a changed record before it's found isn't one of that change's

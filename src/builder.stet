@@ -9,8 +9,9 @@ import ./shop { Shop }
 pub data Builder { shop: Shop, index: Index, max_fetches: Count }
 
 pub data Report {
-  confirmed: Set<Text> = Set(),  // the entries that are current in the index
-  is_index_busy: Bool = false,   // The index is down, or had no room for any of them.
+  confirmed: Set<Text> = Set(),   // the entries that are current in the index
+  is_index_busy: Bool = false,    // The index is down, or had no room for any of them.
+  has_call_failed: Bool = false,  // The bulk call gave no verdicts.
 }
 
 type Fetch = fetched(Part) | failed(reason: Text)
@@ -31,7 +32,7 @@ pub fn Builder.rebuild(self, batch: Batch) -> Report {
 
   verdicts = @index.submit(batch.version, writes) catch e {
     Log.line("can't submit {writes.size.with_noun("entry", "entries")}: {e}")
-    return Report { is_index_busy: true }
+    return Report { is_index_busy: true, has_call_failed: true }
   }
 
   var confirmed = Set<Text>()

@@ -35,5 +35,5 @@ test "a part that can't be fetched holds back only the entries that need it" {
 
 test "an index that's down confirms nothing" {
   var http = web.FakeHttp { replies: [web.reply(200, `{"record":null}`), web.reply(503)] }
-  expect rebuild_with(edit http, ["a"]) == Report { is_index_busy: true }
+  expect rebuild_with(edit http, ["a"]) == Report { is_index_busy: true, has_call_failed: true }
 }

@@ -213,6 +213,19 @@ test "whichever entries make the index look down, exactly the others are acknowl
   with_shop(() => expect_only_blocked_entries_wait(each(dropped, 429, 504), limit: 20s))
 }
 
+test "retries go back to large batches after an outage" {
+  with_shop(() => {
+    _ = start_command("")
+    set_peer("index", :status(503))
+    for i in 0..100 { _ = Peers.save(Row { name: "product/{i}" }) }
+    wait(10s)
+    since = checkpoint()
+    set_peer("index", :ok)
+    settle(35s)
+    expect since.outgoing_calls("POST /_bulk").size <= 20
+  })
+}
+
 test "an import that the index rejects doesn't hold up later changes" {
   with_shop(() => {
     // It takes longer to try them all than any of them rests.

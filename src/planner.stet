@@ -277,7 +277,13 @@ spec fn has_started(before: Agenda, after: Agenda, id: Text) -> Bool {
   after.is_running(entry) and not before.is_running(entry)
 }
 
-pub fn Planner.start_batch(edit self, lane: Lane, attempt: Attempt) -> Batch? {
+// `limit` asks for a smaller batch than the policy's.
+pub fn Planner.start_batch(
+  edit self,
+  lane: Lane,
+  attempt: Attempt,
+  limit: Count = Int.max_value(),
+) -> Batch? {
   claim if result is some(batch) { batch.version == @head }
 
   // A batch has exactly the entries that it starts, and there is one if any is in its queue.
@@ -289,7 +295,8 @@ pub fn Planner.start_batch(edit self, lane: Lane, attempt: Attempt) -> Batch? {
     or every entry: Key { not (old @rebuilds).is_queued(entry, lane, attempt) }
 
   var ids = List<Text>()
-  while ids.size < @policy.batch_size and @rebuilds.start(lane, attempt) is some(entry) {
+  while ids.size < min(limit, @policy.batch_size)
+      and @rebuilds.start(lane, attempt) is some(entry) {
     invariant every key: Key {
       if (old @rebuilds).is_running(key) { @rebuilds.is_running(key) }
     }

@@ -5,7 +5,7 @@ import tasks
 import ./agenda { Attempt, Lane }
 import ./builder { Builder }
 import ./index { Index }
-import ./planner { Planner, Policy }
+import ./planner { Count, Planner, Policy }
 import ./shop { Shop }
 import ./traces { Trace }
 
@@ -124,12 +124,20 @@ fn rebuild_entries(builder: Builder, lane: Lane, attempt: Attempt) {
       and identical(outcome.confirmed, confirmed)
   }
 
-  while replanned.wait_for_item(() => Plan.start_batch(lane, attempt)) is :ok(batch) {
+  var limit: Count = Int.max_value()
+  while replanned.wait_for_item(() => Plan.start_batch(lane, attempt, limit)) is :ok(batch) {
     replanned.wake_all()  // The shorter queue may let a cascade or the feed go on.
     report = builder.rebuild(batch)
     Plan.finish_batch(batch, report.confirmed, Clock.monotonic())
     replanned.wake_all()
     if report.is_index_busy { _ = tasks.sleep(pause_for_busy_index) }
+
+    // What looks like an outage may be one entry's doing. Smaller retries get the others through.
+    if attempt is :retry and report.has_call_failed {
+      limit = max(batch.ids.size / 2, 1)
+    } else {
+      limit = max(limit, batch.ids.size * 2)
+    }
   }
 }
 
