@@ -3,15 +3,25 @@
 ## Open questions
 SPEC.md is a brief, so these were decided here. The owner may want them otherwise.
 
+- **May a move let a category's change be acknowledged early?** Today it does, against rule 1. If a
+  product or a subcategory moves, during the cascade, from a branch that hasn't been searched to one
+  that has, the search misses it. Its entries stay stale until the move's own change rebuilds them.
+  The alternative is to hold each category's acknowledgment for all changes made during its search,
+  so that one unrelated rejected entry or large cascade would hold it up.
+- **Should an import of products count as a cascade?** Today each one is an edit, so a later edit or
+  a small cascade waits for all of them. The alternative is to move a large burst to the background,
+  along with any edit that happens to be in it.
 - **Which services?** It names none. The shop is taken to have a small HTTP API, and the index to
   speak Elasticsearch's bulk protocol. README.md gives both. Neither call carries a credential.
 - **What if the index never accepts an entry?** Its changes are never acknowledged, since the entry
-  isn't current. It's logged and retried for ever, and holds up no other change.
+  isn't current. It's logged and retried for ever, apart from other work. If it makes whole calls
+  fail as an outage would, the rest of its first batch may wait some minutes to be parted from it.
 - **May several workers share a feed?** It's taken to be one at a time. With two, the index still
   ends up right, but an entry could go back to older contents for a moment.
 
 ## Rules that must always hold
-1. A change is acknowledged only when all of its entries are current in the index.
+1. A change is acknowledged only when all of its entries are current in the index. The first
+   open question has the one known exception.
 2. No change is lost. Once the services work, every entry comes to match the shop's records, even if
    it changed while it was being rebuilt, the index rejected it or the worker was killed.
 3. An older version of an entry never replaces a newer one, or revives a deleted entry.

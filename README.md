@@ -60,19 +60,22 @@ tested.
    that read the last page for the record, and for each category found below it. An entry is only
    confirmed, at its own batch's version, if the bulk call gave it as current, and a reply's item is
    read as current exactly when it accepts that write.
-   Only tested: that a task hands a page back to the search that asked for it, that a halved bulk
-   call keeps its verdicts in order, and that what's sent is assembled from freshly fetched parts.
+   Only tested: that a task hands a page back to the search that asked for it, that a bulk call,
+   halved or not, passes on its replies' verdicts, and that what's sent is assembled from freshly
+   fetched parts.
+   Not kept: a search can miss a product that moves between a category's branches while it runs, so
+   the category's change may be acknowledged before that entry is current (see NOTES.md).
 2. **No change is lost.** Proved: a page that's in order is taken, and the next read is from its last
    change. Each change is then in the burst, held for its record's next cascade, waiting for its
    entries, due or acknowledged. Whatever it waits for, a lookup or a stale entry, is queued, running
    or resting with an alarm set. Bursts and rests end at the first check after their time is up, a
-   lane gives a batch if it has an entry queued, and a change with nothing left to wait for is due.
-   Only tested: that the tasks keep asking for work and reporting it, so that it all comes to an
-   end, and that a restart picks up the rest.
+   queue gives a batch if it has an entry, and a change with nothing left to wait for is due.
+   Only tested: that the feed and the lookups get their turn, that work which keeps failing doesn't
+   hold up the rest, that it all comes to an end, and that a restart picks up what's left.
 3. **Never older, never revived.** Proved: the queue doesn't hand out an entry again until it's told
-   that the last rebuild has ended, and within a run, a batch's version is never below an earlier
-   batch's. That older contents therefore never replace newer ones, or bring back a deleted product,
-   brand or category, is only tested.
+   that the last rebuild has ended. A batch's version is the head of the last page taken from the
+   feed, which never goes back within a run. That older contents therefore never replace newer ones,
+   or bring back a deleted product, brand or category, is only tested.
 4. **Only affected entries.** Proved: a change only marks its own product or those that the shop
    listed in its search, and only stale entries are scheduled. That a search asks about no unrelated
    record, and that an entry stops being stale once it's current, are only tested.
