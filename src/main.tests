@@ -342,6 +342,45 @@ test "edits are acknowledged promptly during several large cascades, which share
   })
 }
 
+// Renames a category whose branches are a and b, and moves a record from b to a between their
+// lookups. Returns the position of the rename.
+fn rename_root_and_move(moved: Row) -> Int {
+  Peers.seed(Row { name: "category/root" })
+  for id in ["a", "b"] { Peers.seed(Row { name: "category/{id}", parent: "root" }) }
+  Peers.lookup_ms = 1000
+  Peers.fetch_ms = 2000
+  rename = Peers.touch("category/root")
+  expect becomes_true(5s, () => Peers.listed.has("category/a"))
+  expect not Peers.listed.has("category/b")
+  _ = Peers.save(moved)
+  rename
+}
+
+test "a category's change waits for a product that moves between its branches" {
+  with_shop(() => {
+    Peers.seed(Row { name: "product/moved", categories: ["b"] })
+    _ = start_command("")
+    rename = rename_root_and_move(Row { name: "product/moved", categories: ["a"] })
+    expect becomes_true(20s, () => Peers.acked.has(rename))
+    expect Peers.submitted == ["moved"] and Peers.current_parts("moved").has("category/root")
+  })
+}
+
+test "a category's change waits for a subcategory that moves between its branches" {
+  with_shop(() => {
+    Peers.seed(Row { name: "category/moved", parent: "b" })
+    for i in 0..300 {
+      Peers.seed(Row { name: "product/{i}", categories: ["moved"] })
+    }
+
+    _ = start_command("")
+    rename = rename_root_and_move(Row { name: "category/moved", parent: "a" })
+    expect becomes_true(2m, () => Peers.acked.has(rename))
+    expect Peers.submitted.size == 300
+    for i in 0..300 { expect Peers.current_parts("{i}").has("category/root") }
+  })
+}
+
 test "an entry's parts are fetched at the same time" {
   with_shop(() => {
     Peers.fetch_ms = 2000

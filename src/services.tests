@@ -22,10 +22,12 @@ pub shared type Services {
   index: Map<Text, Stored> = Map(),
 
   pub submitted: List<Text> = [],  // the id of each write that the index was sent
+  pub listed: List<Text> = [],  // each record whose referrers the shop was asked for
   pub refusals: Map<Text, Int> = Map(),  // the status with which the index refuses an id
   pub blocked: Map<Text, Int> = Map(),  // the status for a whole bulk call that has this id
   pub stalled: Set<Text> = Set(),  // the records about which the shop doesn't answer in time
   pub fetch_ms: Int = 0,  // how long the shop takes to send a record, once it has read it
+  pub lookup_ms: Int = 0,  // the same for a page of referrers
 }
 
 pub fn Services.new() -> Services { Services {} }
@@ -178,7 +180,10 @@ pub Services is Peers {
 
     match request.route {
       ["GET", "changes"] => FakeResponse { body: @changes(after.to_int() else panic("a position")) }
-      ["GET", "referrers"] => FakeResponse { body: @referrers(name, after) }
+      ["GET", "referrers"] => {
+        @listed.push(name)
+        FakeResponse { body: @referrers(name, after), delay_ms: @lookup_ms }
+      }
       ["GET", "record"] => FakeResponse {
         body: json.object().put("record", copy @rows.get(name)).finish(),
         delay_ms: @fetch_ms,
