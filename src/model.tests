@@ -11,7 +11,6 @@ import ./records { Key, Record, brand, category, product }
 import ./traces { Lookup, Page }
 
 const brands: List<Key> = List.filled_by(2, i => brand("b{i}"))
-const categories: List<Key> = List.filled_by(3, i => category("c{i}"))
 
 const policy = Policy {
   timing: bursts.Timing { quiet_time: 100ms, max_length: 1s },
@@ -36,28 +35,33 @@ type World {
   rng: random.Rng,
   now: MonotonicTime,
   products: List<Key>,
+  categories: List<Key>,
   history: List<Edit> = [],  // The change at position p is history[p - 1].
   acked: Set<Int> = Set(),
   index: Map<Text, Write> = Map(),
   late_writes: List<Write> = [],
   planner: Planner = Planner(policy),
+  feed_reply: FeedPage? = none,  // a page that's on its way to the worker
   lookups: List<(Key, Lookup)> = [],
   builds: List<Build> = [],
   started: List<(Lane, Text)> = [],  // each entry that was put in a batch
   is_background_stalled: Bool = false,
 }
 
-fn World.new(seed: u64, product_count: Size) -> World {
+fn World.new(seed: u64, product_count: Size, category_count: Size = 3) -> World {
   products = List.filled_by(product_count, i => product("p{i}"))
-  World { rng: random.new(seed), now: Clock.monotonic(), products }
+  categories = List.filled_by(category_count, i => category("c{i}"))
+  World { rng: random.new(seed), now: Clock.monotonic(), products, categories }
 }
 
 // ## The shop
 
-fn World.all_records(self) -> List<Key> { @products + brands + categories }
+fn World.all_records(self) -> List<Key> { @products + brands + @categories }
 
-fn World.revision(self, record: Key) -> Int {
-  (@history.find_last_where(change => change.record == record) else -1) + 1
+fn World.revision(self, record: Key) -> Int { @revision_as_of(record, @history.size) }
+
+fn World.revision_as_of(self, record: Key, position: Int) -> Int {
+  (@history[..position].find_last_where(change => change.record == record) else -1) + 1
 }
 
 fn World.references_at(self, revision: Int) -> List<Key> {
@@ -93,7 +97,7 @@ fn World.change_record(edit self, record: Key) {
   if record.kind is :product and @rng.below(4) > 0 { references.push(brands[@rng.below(2)]) }
   if record.kind is not :brand {
     for _ in 0..@rng.below(if record.kind is :product { 3 } else { 2 }) {
-      references.push(categories[@rng.below(3)])
+      references.push(@categories[@rng.below(@categories.size)])
     }
   }
 
@@ -130,16 +134,32 @@ fn World.apply(edit self, write: Write) {
   @index[write.id] = write
 }
 
-// A change's entries are those that reach its record by references that haven't changed since.
+// Whether the entry has referred to the change's record ever since the change, by whatever paths.
+fn World.is_entry_of(self, entry: Key, position: Int) -> Bool {
+  for later in position..=@history.size {
+    parts = reachable(entry, part => @references_at(@revision_as_of(part, later)))
+    if not parts.has(@history[position - 1].record) { return false }
+  }
+
+  true
+}
+
+// Each of the change's entries was built after it, and shows it. One whose parts were read between
+// moves may lack the record altogether, but not if it has a path that hasn't changed.
 fn World.check_is_current(self, position: Int) {
   changed = @history[position - 1].record
-  for entry in @products {
-    parts = reachable(entry, part => {
+  for entry in @products.filter(entry => @is_entry_of(entry, position)) {
+    unmoved_parts = reachable(entry, part => {
       revision = @revision(part)
       if revision <= position { @references_at(revision) } else { [] }
     })
 
-    if parts.has(changed) { expect @index[entry.id].contents[changed] >= position }
+    stored = @index[entry.id]
+    if stored.contents.has(changed) or unmoved_parts.has(changed) {
+      expect stored.contents[changed] >= position
+    } else {
+      expect stored.version >= position
+    }
   }
 }
 
@@ -160,7 +180,13 @@ fn World.has_cause(self, id: Str) -> Bool {
 
 // ## The worker's steps
 
-fn World.read_feed(edit self) {
+// Asks for a page of the feed, or receives the one that was asked for.
+fn World.continue_read(edit self) {
+  if @feed_reply.take() is some(page) {
+    expect @planner.receive(page, @now)
+    return
+  }
+
   after = @planner.next_read() else return
   var changes = List<Change>()
   for at in after..@history.size {
@@ -169,7 +195,13 @@ fn World.read_feed(edit self) {
     }
   }
 
-  expect @planner.receive(FeedPage { changes, head: @history.size }, @now)
+  @feed_reply = FeedPage { changes, head: @history.size }
+}
+
+// Reads a page of the feed as it is now.
+fn World.read_feed(edit self) {
+  if @feed_reply is not none { @continue_read() }
+  for _ in 0..2 { @continue_read() }
 }
 
 fn World.start_work(edit self, lane: Lane) {
@@ -238,9 +270,11 @@ fn World.acknowledge(edit self) {
   @planner.finish_acks(positions.size)
 }
 
-fn World.work(edit self, is_failure: Bool) {
-  match @rng.below(12) {
-    0 => @read_feed()
+fn World.work(edit self, is_failure: Bool) { @take_step(@rng.below(12), is_failure) }
+
+fn World.take_step(edit self, step: Int, is_failure: Bool) {
+  match step {
+    0 => @continue_read()
     1 => {
       @now = @now + 200ms
       @planner.tick(@now)
@@ -266,6 +300,7 @@ fn World.settle(edit self) { @work_until(world => world.acked.size == world.hist
 
 fn World.crash(edit self) {
   @planner = Planner(policy)
+  @feed_reply = none
   @lookups.clear()
   @builds.clear()
 }
@@ -291,6 +326,40 @@ test "the rules hold in any order of changes, reads, failures and crashes" (seed
     parts = reachable(entry, part => world.references_at(world.revision(part)))
     expect world.index[entry.id].contents == Map.of(parts, part => (part, world.revision(part)))
     expect (world.index[entry.id].update is :put(_)) == world.exists_at(world.revision(entry))
+  }
+}
+
+// Puts a product under any category, or a category under an earlier one, so that all of them stay
+// under the first.
+fn World.move(edit self, record: Key) {
+  choices = @categories.find(record) else @categories.size
+  references: List<Key> = if choices == 0 { [] } else { [@categories[@rng.below(choices)]] }
+  @history.push(Edit { record, references })
+}
+
+// Moves the product, or one of the categories above it.
+fn World.move_along_path(edit self) {
+  path = reachable(@products[0], part => @references_at(@revision(part)))
+  @move(@pick(path[..path.size - 1]))
+}
+
+test "a category's change waits for all of its entries, however they move" (seed: u64) {
+  set_time_limit(120s)
+  for round in 0..100 {
+    var world = World(seed *% 100 +% u64(round), product_count: 1, category_count: 6)
+    for record in world.categories + world.products { world.move(record) }
+    world.settle()
+
+    // A move's own change mends what the search missed, so here no rebuild ends until the moves
+    // have. Each other kind of step runs at a pace of its own.
+    steps = List.filled_by(6, step => List.filled(1 << world.rng.below(3), step)).join([])
+    world.move(world.categories[0])
+    for _ in 0..200 {
+      if not world.lookups.is_empty() and world.rng.below(12) == 0 { world.move_along_path() }
+      world.take_step(steps[world.rng.below(steps.size)], is_failure: false)
+    }
+
+    world.settle()
   }
 }
 
@@ -333,13 +402,13 @@ test "a small edit is acknowledged while any cascades are stalled in the backgro
   var world = settled_world(seed, product_count: 16)
   niche = brand("niche")
   for entry in copy world.products[..policy.cascade_size] {
-    world.history.push(Edit { record: entry, references: [niche, world.pick(categories)] })
+    world.history.push(Edit { record: entry, references: [niche, world.pick(world.categories)] })
   }
 
   world.settle()
   world.started.clear()
   cascades = 2 + world.rng.below(4)
-  for _ in 0..cascades { world.change_record(world.pick(brands + categories)) }
+  for _ in 0..cascades { world.change_record(world.pick(brands + world.categories)) }
   for _ in 0..world.rng.below(150) { world.work(is_failure: false) }
 
   world.is_background_stalled = true
