@@ -3,11 +3,12 @@
 ## Open questions
 SPEC.md is a brief, so these were decided here. The owner may want them otherwise.
 
-- **May a move let a category's change be acknowledged early?** Today it does, against rule 1. If a
-  product or a subcategory moves, during the cascade, from a branch that hasn't been searched to one
-  that has, the search misses it. Its entries stay stale until the move's own change rebuilds them.
-  The alternative is to hold each category's acknowledgment for all changes made during its search,
-  so that one unrelated rejected entry or large cascade would hold it up.
+- **May a category wait for a change that was made between two searches?** It does. If a subcategory
+  moves during the category's search, a product may move out of it before its own search starts. The
+  acknowledgment would be early unless it waited for that change too.
+- **Is an entry current if its parts were read between two moves?** It's taken to be, since it shows
+  nothing older than its version. But if a product leaves a subcategory, and that leaves its parent,
+  between the reads of the two, the entry lacks that parent until the product's change rebuilds it.
 - **Should an import of products count as a cascade?** Today each one is an edit, so a later edit or
   a small cascade waits for all of them. The alternative is to move a large burst to the background,
   along with any edit that happens to be in it.
@@ -20,8 +21,9 @@ SPEC.md is a brief, so these were decided here. The owner may want them otherwis
   ends up right, but an entry could go back to older contents for a moment.
 
 ## Rules that must always hold
-1. A change is acknowledged only when all of its entries are current in the index. The first
-   open question has the one known exception.
+1. A change is acknowledged only when all of its entries are current in the index, whatever
+   moves meanwhile. A category's entries include every product that has referred to it ever since
+   the change, by whatever path, however often the path changed.
 2. No change is lost. Once the services work, every entry comes to match the shop's records, even if
    it changed while it was being rebuilt, the index rejected it or the worker was killed.
 3. An older version of an entry never replaces a newer one, or revives a deleted entry.

@@ -8,6 +8,13 @@ entries. It fetches their parts concurrently, submits them in bulk, retries thos
 rejects, and acknowledges each change when its entries are current. A cascade of over 100 records
 moves to a background lane with its own tasks, so small edits don't wait for it.
 
+A product can move between a category's branches while they're searched, and the feed doesn't say
+which changes are moves. So a category's acknowledgment also waits for the entries of all changes to
+products and categories that were made while its search ran, even unrelated or rejected ones. For
+each category among those, it waits in turn for the changes up to the end of that one's search. It
+does that only once for each category, so neither a stream of edits nor a category that keeps
+changing holds it for ever. The rebuilding of its entries doesn't wait.
+
 It saves nothing, so stop it in any way: the next run picks up the unacknowledged changes. Run one
 worker for each feed. Failures are logged to standard error, and retried by tasks of their own.
 
@@ -39,7 +46,8 @@ kill $worker $demo
 
 Positions start at 1, become visible in order, and are never used again. A read shows every change
 up to a `head` that was already sent, so it mustn't come from a lagging replica. Paging mustn't skip
-a referrer that was there throughout, so page by key and not by offset.
+a referrer that was there throughout, so page by key and not by offset. Once any read has shown a
+change, the feed's `head` includes it.
 
 ## The index, at INDEX_URL
 `POST /_bulk` is Elasticsearch's bulk call, so INDEX_URL ends with the index's name. An entry is
@@ -63,8 +71,7 @@ tested.
    Only tested: that a task hands a page back to the search that asked for it, that a bulk call,
    halved or not, passes on its replies' verdicts, and that what's sent is assembled from freshly
    fetched parts.
-   Not kept: a search can miss a product that moves between a category's branches while it runs, so
-   the category's change may be acknowledged before that entry is current (see NOTES.md).
+   That a category's change waits for whatever moved during its search is only tested.
 2. **No change is lost.** Proved: a page that's in order is taken, and the next read is from its last
    change. Each change is then in the burst, held for its record's next cascade, waiting for its
    entries, due or acknowledged. Whatever it waits for, a lookup or a stale entry, is queued, running

@@ -1,4 +1,4 @@
-// Keeps track of which entries each change is waiting for, and so decides when to acknowledge it.
+// Keeps track of which entries each change is waiting for, and so says when it's finished.
 //
 // An entry's version is the head of the feed from before any of its parts were read. So version v
 // includes every change up to position v, and perhaps none after it.
@@ -70,16 +70,16 @@ pub type Ledger {
   // change of the same burst reaches it later.
   indexed: Map<Text, Position> = Map(),
 
-  // The changes that may be acknowledged, in the order that they became so.
-  pub readonly due: Deque<Position> = Deque(),
+  // The changes whose entries are all current, in the order that they became so.
+  pub readonly finished: List<Position> = [],
 
   pub readonly receipts: ProofOnly<List<Receipt>> = proof_only([]),  // every call of `confirm`
   closed: ProofOnly<List<Job>> = proof_only([]),
-  pub readonly acknowledged: ProofOnly<List<Position>> = proof_only([]),  // all that has left `due`
+  pub readonly taken: ProofOnly<List<Position>> = proof_only([]),  // all that has left `finished`
 }
-  // A change is only due when its job has found all of its entries, and the index has confirmed
-  // each of them at a version that includes the change.
-  claim every change in @due { is_closed(@closed, change) }
+  // A change is only finished when its job has found all of its entries, and the index has
+  // confirmed each of them at a version that includes the change.
+  claim every change in @finished { is_closed(@closed, change) }
   claim every job in @closed { is_complete(job, @receipts) }
   claim every job in @closed { are_all_entries(job.record, job.answers, job.marked) }
   claim every _, job in @jobs {
@@ -94,22 +94,20 @@ pub type Ledger {
   claim every id, version in @indexed { is_confirmed(@receipts, id, version) }
 
   // No job is stuck. Once it has found its entries, it's only open while one of them is stale, and
-  // it's listed under each of those. Once it's closed, its changes are due until they're dropped.
+  // it's listed under each of those. Once it's closed, its changes are kept until they're taken.
   claim every _, job in @jobs { not job.is_traced or not job.stale.is_empty() }
   claim every position, job in @jobs {
     every id in job.stale {
       @waiting.get(id) is some(positions) and positions.has(position)
     }
   }
-  claim every job in @closed, change in job.changes {
-    @due.has(change) or @acknowledged.has(change)
-  }
+  claim every job in @closed, change in job.changes { @finished.has(change) or @taken.has(change) }
 
-  // No change is lost or made up, and only `forget_due` drops one that's due.
+  // No change is lost or made up, and only `take_finished` drops one that's finished.
   claim every method except [open] {
     every record: Key?, change: Position { @has(record, change) == (old self).has(record, change) }
   }
-  claim every method except [forget_due] { @acknowledged == old @acknowledged }
+  claim every method except [take_finished] { @taken == old @taken }
 
   // What each method leaves alone.
   claim every method except [open, finish_marking] {
@@ -211,7 +209,7 @@ pub fn Ledger.finish_marking(edit self, position: Position, trace: Trace? = none
 
   @jobs[position].answers = proof_only(answers_of(trace))
   @jobs[position].is_traced = true
-  close_if_done(edit @jobs, edit @due, edit @closed, position)
+  close_if_done(edit @jobs, edit @finished, edit @closed, position)
 }
 
 // Notes that the index has this version of the entry, or a later one.
@@ -229,7 +227,7 @@ pub fn Ledger.confirm(edit self, id: Str, version: Position) {
   if not later.is_empty() { @waiting[id] = later }
 
   for at, position in positions {
-    invariant every change in @due { is_closed(@closed, change) }
+    invariant every change in @finished { is_closed(@closed, change) }
     invariant every job in @closed { is_complete(job, @receipts) }
     invariant every job in @closed { are_all_entries(job.record, job.answers, job.marked) }
     invariant every _, job in @jobs {
@@ -254,16 +252,18 @@ pub fn Ledger.confirm(edit self, id: Str, version: Position) {
 
     if position <= version {
       @jobs[position].stale.swap_remove(id)
-      close_if_done(edit @jobs, edit @due, edit @closed, position)
+      close_if_done(edit @jobs, edit @finished, edit @closed, position)
     }
   }
 }
+
+pub fn Ledger.changes_in(self, position: Position) -> List<Position> { @jobs[position].changes }
 
 pub fn Ledger.is_stale(self, id: Str) -> Bool { @waiting.has(id) }
 
 fn close_if_done(
   edit jobs: Map<Position, Job>,
-  edit due: Deque<Position>,
+  edit finished: List<Position>,
   edit closed: ProofOnly<List<Job>>,
   position: Position,
 ) {
@@ -271,9 +271,11 @@ fn close_if_done(
   claim if job.is_traced and job.stale.is_empty() {
     not jobs.has(position)
       and identical(closed, old closed + [job])
-      and due.items() == (old due).items() + job.changes
+      and finished == old finished + job.changes
   } else {
-    identical(jobs, old jobs) and identical(closed, old closed) and identical(due, old due)
+    identical(jobs, old jobs)
+      and identical(closed, old closed)
+      and identical(finished, old finished)
   }
 
   claim every other: Position {
@@ -284,24 +286,22 @@ fn close_if_done(
     is_in_a_job(jobs, closed, record, change) == is_in_a_job(old jobs, old closed, record, change)
   }
 
-  claim every change in due { (old due).has(change) or is_closed(closed, change) }
+  claim every change in finished { (old finished).has(change) or is_closed(closed, change) }
   claim every change: Position {
     if is_closed(old closed, change) { is_closed(closed, change) }
   }
 
   if not jobs[position].is_traced or not jobs[position].stale.is_empty() { return }
   closed = proof_only(closed + [jobs[position]])
-  for change in jobs[position].changes { due.push_back(change) }
+  finished.extend(jobs[position].changes)
   jobs.swap_remove(position)
 }
 
-// Drops the first changes in `due`, once the shop has their acknowledgment.
-pub fn Ledger.forget_due(edit self, count: Size) {
-  require count <= @due.size
-  claim @acknowledged == old @acknowledged + (old @due).items()[..count]
+pub fn Ledger.take_finished(edit self) -> List<Position> {
+  claim result == old @finished and @finished.is_empty() and @taken == old @taken + result
 
-  @acknowledged = proof_only(@acknowledged + @due.items()[..count])
-  for _ in 0..count { @due.pop_front() }
+  @taken = proof_only(@taken + @finished)
+  replace(edit @finished, [])
 }
 
 // Frees the versions that can't spare a rebuild for any job at `position` or later.

@@ -1,28 +1,25 @@
 const acme = records.brand("acme")
 
-fn Ledger.due_list(self) -> List<Position> { @due.map(change => change) }
-
-test "a change is due when all of its entries are found and current" {
+test "a change is finished when all of its entries are found and current" {
   var ledger = Ledger()
   job = ledger.open(acme, [1, 2])
   expect ledger.mark(job, "a")
   ledger.confirm("a", 2)
-  expect ledger.due.is_empty()  // More entries may yet be found.
+  expect ledger.finished.is_empty()  // More entries may yet be found.
 
   expect ledger.mark(job, "b")
   ledger.finish_marking(job)
-  expect ledger.due.is_empty()
+  expect ledger.finished.is_empty()
 
   ledger.confirm("b", 2)
-  expect ledger.due_list() == [1, 2]
-  ledger.forget_due(1)
-  expect ledger.due_list() == [2]
+  expect ledger.take_finished() == [1, 2]
+  expect ledger.finished.is_empty()
 }
 
-test "a change that touches no entry is due at once" {
+test "a change that touches no entry is finished at once" {
   var ledger = Ledger()
   ledger.finish_marking(ledger.open(acme, [7]))
-  expect ledger.due_list() == [7]
+  expect ledger.finished == [7]
 }
 
 test "a rebuild that began before a change doesn't count for it" {
@@ -34,9 +31,9 @@ test "a rebuild that began before a change doesn't count for it" {
   }
 
   ledger.confirm("a", 1)
-  expect ledger.due_list() == [1] and ledger.is_stale("a")
+  expect ledger.finished == [1] and ledger.is_stale("a")
   ledger.confirm("a", 2)
-  expect ledger.due_list() == [1, 2] and not ledger.is_stale("a")
+  expect ledger.finished == [1, 2] and not ledger.is_stale("a")
 }
 
 test "a rebuild that began after a change counts, even if it ended before the entry was marked" {
@@ -55,5 +52,5 @@ test "an entry that's reached by two paths is waited for once" {
   expect ledger.mark(job, "a") and not ledger.mark(job, "a")
   ledger.finish_marking(job)
   ledger.confirm("a", 1)
-  expect ledger.due_list() == [1]
+  expect ledger.finished == [1]
 }

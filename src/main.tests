@@ -381,6 +381,50 @@ test "a category's change waits for a subcategory that moves between its branche
   })
 }
 
+// Changes these records in turn, one every 100 ms, until `is_done`.
+fn keep_changing(names: [Str], limit: Duration, is_done: fn() -> Bool) {
+  for step in 0..limit.ms() / 100 {
+    if is_done() { return }
+    _ = Peers.touch(names[step % names.size])
+    wait(100ms)
+  }
+
+  expect is_done()
+}
+
+test "categories that change during each other's searches are acknowledged while changes go on" {
+  with_shop(() => {
+    Peers.lookup_ms = 1000
+    _ = start_command("")
+    names: [Str] = ["category/home", "category/garden"]
+    var renames = names.map(name => Peers.touch(name))
+    keep_changing(["product/mug"], 5s, () => names.all(name => Peers.listed.has(name)))
+    renames.append(names.map(name => Peers.touch(name)))
+
+    busy: [Str] = if each(false, true) { names } else { ["product/mug"] }
+    keep_changing(busy, 20s, () => renames.all(rename => Peers.acked.has(rename)))
+  })
+}
+
+test "a rejected entry only holds up a category if it changed during the search" {
+  with_shop(() => {
+    Peers.refusals["spade"] = 400
+    Peers.lookup_ms = 1000
+    _ = start_command("")
+    rename = Peers.touch("category/home")
+    (pause, is_held) = each((0s, false), (1s, true), (3s, false))
+    Peers.fetch_ms = 1000  // So the rename's own entry isn't current until after any of these.
+    wait(pause)
+    _ = Peers.touch("product/spade")
+    wait(20s)
+    expect Peers.acked.has(rename) != is_held
+    expect Peers.current_parts("kettle").has("category/home")
+
+    Peers.refusals.clear()
+    settle(35s)
+  })
+}
+
 test "an entry's parts are fetched at the same time" {
   with_shop(() => {
     Peers.fetch_ms = 2000

@@ -3,6 +3,7 @@
 // the changes that weren't acknowledged.
 import ./agenda { Agenda, Attempt, Lane }
 import ./bursts { Burst }
+import ./gate { Gate }
 import ./ledger { Ledger, Receipt }
 import ./records { Key, Position }
 import ./traces { Lookup, Page, Trace }
@@ -34,7 +35,12 @@ pub data Batch { version: Position, ids: List<Text> }
 
 // The search for the entries that refer to a changed brand or category. If the record changes
 // again, those changes are `held` until the search ends, so a busy record doesn't pile up searches.
-type Cascade { job: Position, trace: Trace, held: List<Position> = [] }
+type Cascade {
+  job: Position,
+  trace: Trace,
+  start: Position? = none,  // the feed's head when its first lookup was handed out
+  held: List<Position> = [],
+}
 
 pub type Planner {
   policy: Policy,
@@ -44,6 +50,7 @@ pub type Planner {
   forgotten_before: Position = 0,
   burst: Burst = Burst(),
   ledger: Ledger = Ledger(),
+  gate: Gate = Gate(),
   cascades: Map<Key, Cascade> = Map(),
   lookups: Agenda = Agenda(),  // has the keys of `cascades`
   rebuilds: Agenda = Agenda(),
@@ -83,7 +90,7 @@ pub type Planner {
   // Only the end of a batch confirms an entry, and only the shop's answer drops a change that's
   // due.
   claim every method except [finish_batch] { @ledger.receipts == old @ledger.receipts }
-  claim every method except [finish_acks] { @ledger.acknowledged == old @ledger.acknowledged }
+  claim every method except [finish_acks] { @gate.acknowledged == old @gate.acknowledged }
 
 // Whether the change is in the burst, is held for its record's next cascade, or has had a job.
 spec fn Planner.has(self, key: Key?, change: Position) -> Bool {
@@ -102,12 +109,15 @@ pub fn Planner.new(policy: Policy) -> Planner { Planner { policy } }
 
 // ## Changes
 
-// Returns the position to read on from, or none if there's enough to do.
-pub fn Planner.next_read(self) -> Position? {
+// Returns the position to read on from, or none if there's enough to do. The read has to start
+// after this call.
+pub fn Planner.next_read(edit self) -> Position? {
   claim result is none or result == @cursor
 
   backlog = @burst.record_count() + @rebuilds.backlog(:foreground)
-  if backlog < max_backlog { @cursor } else { none }
+  if backlog >= max_backlog { return none }
+  @gate.start_read()
+  @cursor
 }
 
 // Takes the page that follows `next_read`. Returns false, and ignores the page, if the feed has
@@ -126,6 +136,7 @@ pub fn Planner.receive(edit self, page: FeedPage, now: MonotonicTime) -> Bool {
 
   if page.head < @head or not is_in_order(page, @cursor) { return false }
   @head = page.head
+  @gate.finish_read(page.head)
   for at, change in page.changes {
     invariant @cursor == if at > 0 { page.changes[at - 1].position } else { old @cursor }
     invariant every key: Key?, position: Position {
@@ -137,6 +148,7 @@ pub fn Planner.receive(edit self, page: FeedPage, now: MonotonicTime) -> Bool {
     @cursor = change.position
     if change.record is some(record) {
       @burst.add(record, change.position, now)
+      @gate.add(record, change.position)
     } else {
       @ledger.finish_marking(@ledger.open(none, [change.position]))
     }
@@ -181,6 +193,7 @@ pub fn Planner.tick(edit self, now: MonotonicTime) {
 
   @lookups.wake(now)
   @rebuilds.wake(now)
+  @gate.close_windows(@cursor)
   @forget_old_versions()
 }
 
@@ -210,7 +223,7 @@ fn mark(edit ledger: Ledger, edit rebuilds: Agenda, job: Position, ids: [Text], 
       == ((old ledger).has_marked(other, id) or (other == job and ids.has(id)))
   }
 
-  claim ledger.receipts == old ledger.receipts and ledger.acknowledged == old ledger.acknowledged
+  claim ledger.receipts == old ledger.receipts and ledger.taken == old ledger.taken
   claim every key: Key?, change: Position {
     ledger.has(key, change) == (old ledger).has(key, change)
   }
@@ -241,7 +254,9 @@ pub fn Planner.start_lookup(edit self, lane: Lane, attempt: Attempt) -> (Key, Lo
 
   if @rebuilds.backlog(lane) / @policy.batch_size >= batches_ahead { return none }
   changed = try @lookups.start(lane, attempt)
-  (changed, @cascades[changed].trace.lookup())
+  edit cascade = @cascades[changed]
+  if cascade.start is none { cascade.start = @head }
+  (changed, cascade.trace.lookup())
 }
 
 // `answer` is none if the lookup failed.
@@ -262,6 +277,11 @@ pub fn Planner.finish_lookup(edit self, changed: Key, answer: Page?, now: Monoto
   mark(edit @ledger, edit @rebuilds, cascade.job, products, lane)
 
   if cascade.trace.is_done() {
+    if changed.kind is :category {
+      start = cascade.start else panic("its first lookup was handed out")
+      @gate.end_search(@ledger.changes_in(cascade.job), start)
+    }
+
     @ledger.finish_marking(cascade.job, cascade.trace)
     if not cascade.held.is_empty() { @release(changed, cascade.held) }
   } else {
@@ -335,18 +355,19 @@ pub fn Planner.finish_batch(edit self, batch: Batch, confirmed: Set<Text>, now: 
 // ## Acknowledging
 
 // Returns the first changes that may be acknowledged, and keeps them until `finish_acks`.
-pub fn Planner.next_acks(self, max_count: Count) -> List<Position>? {
-  claim (result is none) == @ledger.due.is_empty()
+pub fn Planner.next_acks(edit self, max_count: Count) -> List<Position>? {
+  claim (result is none) == @gate.due.is_empty()
   claim if result is some(positions) {
-    positions == @ledger.due.items()[..min(max_count, @ledger.due.size)]
+    positions == @gate.due.items()[..min(max_count, @gate.due.size)]
   }
 
-  if @ledger.due.is_empty() { return none }
-  List.filled_by(min(max_count, @ledger.due.size), at => @ledger.due[at])
+  for change in @ledger.take_finished() { @gate.finish(change) }
+  if @gate.due.is_empty() { return none }
+  List.filled_by(min(max_count, @gate.due.size), at => @gate.due[at])
 }
 
 pub fn Planner.finish_acks(edit self, count: Size) {
-  claim @ledger.acknowledged == old @ledger.acknowledged + (old @ledger.due).items()[..count]
+  claim @gate.acknowledged == old @gate.acknowledged + (old @gate.due).items()[..count]
 
-  @ledger.forget_due(count)
+  @gate.forget_due(count)
 }

@@ -10,6 +10,7 @@ const policy = Policy {
 fn Planner.change(edit self, changed: [Key]) {
   changes =
     List.filled_by(changed.size, i => Change { position: @cursor + i + 1, record: changed[i] })
+  expect @next_read() == @cursor
   expect @receive(FeedPage { changes, head: @cursor + changed.size }, Clock.monotonic())
   @tick(Clock.monotonic())
 }
@@ -157,6 +158,7 @@ test "an entry that two changes of a burst reach at different times is rebuilt o
   planner.change([product("z")])
   planner.answer(:foreground, category("tea"), ["a"])
   _ = planner.expect_batch(:foreground, ["z"])
+  planner.change([])  // This read shows that nothing moved during the search.
   expect planner.next_acks(9) == [2, 1]
 }
 

@@ -1,0 +1,126 @@
+// Decides when a change may be acknowledged. For most, that's once it's finished, which means that
+// the entries that were found for it are current. But a category's search reads one branch at a
+// time, so it can miss a product or a subcategory that moves meanwhile. The move's own change
+// rebuilds those entries, and so the category's change is held until that one has finished too.
+//
+// The feed doesn't say which changes are moves. So it's held for a window of the feed: all changes
+// to products and categories that were made while its search ran. A moved subcategory's search can
+// miss a move in turn, so the window grows to the end of the first search of each category in it.
+//
+// That's enough. Take a product's path to the category at the start of the window, and the first
+// record on it that changed in the window, or else the category itself. The path up to that record
+// stood throughout one of its searches, which therefore found the product.
+//
+// It also comes to an end. Only a category's first change makes the window grow, and a change
+// finishes whether or not it's held, so two changes can't hold each other.
+import sorted { SortedMap, SortedSet }
+import ./records { Key, Position }
+
+// The changes after `start`, up to and including `end`.
+data Window { start: Position, end: Position }
+
+// A search that was made for these changes. `start` is the feed's head from before it began.
+data Search { changes: List<Position>, start: Position }
+
+// `search_end` is the feed's head from after its search had ended.
+data CategoryChange { id: Text, search_end: Position? = none }
+
+pub type Gate {
+  unfinished: SortedSet<Position> = SortedSet(),  // only the changes to products and categories
+  held: Set<Position> = Set(),  // the changes to categories whose windows haven't closed
+  categories: SortedMap<Position, CategoryChange> = SortedMap(),  // from the first held change on
+
+  // A page that was already on its way may not show a move that a search missed. So a search that
+  // has ended waits for the next read to start, and gets its window from that read's page.
+  before_read: List<Search> = [],
+  during_read: List<Search> = [],
+  windows: Map<Window, List<Position>> = Map(),
+
+  // The changes that may be acknowledged, in the order that they became so.
+  pub readonly due: Deque<Position> = Deque(),
+  pub readonly acknowledged: ProofOnly<List<Position>> = proof_only([]),  // all that has left `due`
+}
+  claim every method except [forget_due] { @acknowledged == old @acknowledged }
+
+pub fn Gate.new() -> Gate { Gate {} }
+
+// Notes a change that was read from the feed.
+pub fn Gate.add(edit self, record: Key, change: Position) {
+  if record.kind is :brand { return }  // A brand refers to nothing, so it can't move.
+  _ = @unfinished.add(change)
+  if record.kind is :category {
+    @held.add(change)
+    _ = @categories.put(change, CategoryChange { id: record.id })
+  }
+}
+
+// Notes that the search for these changes to a category has read its last page.
+pub fn Gate.end_search(edit self, take changes: List<Position>, start: Position) {
+  @before_read.push(Search { changes, start })
+}
+
+pub fn Gate.start_read(edit self) { @during_read.append(replace(edit @before_read, [])) }
+
+pub fn Gate.finish_read(edit self, head: Position) {
+  for search in replace(edit @during_read, []) {
+    for change in search.changes {
+      edit known = @categories.get(change) else panic("a held change is remembered")
+      known.search_end = head
+    }
+
+    @windows.get_or_insert(Window { start: search.start, end: head }, []).extend(search.changes)
+  }
+}
+
+// Notes that the entries that were found for this change are current.
+pub fn Gate.finish(edit self, change: Position) {
+  _ = @unfinished.remove(change)
+  if not @held.has(change) { @due.push_back(change) }
+}
+
+// Closes each window that has nothing left to wait for. `cursor` is the last change that was read.
+pub fn Gate.close_windows(edit self, cursor: Position) {
+  for window, changes in replace(edit @windows, Map()) {
+    end = @end_of_searches(window, cursor)
+    if end == window.end {
+      for change in changes { @let_go(change) }
+    } else {
+      @windows.get_or_insert(Window { ..window, end: end else window.end }, []).extend(changes)
+    }
+  }
+
+  // A window starts after its own change, so none can hold the changes before the first held one.
+  while @categories.first() is some(first) and not @held.has(first.key) {
+    _ = @categories.pop_first()
+  }
+}
+
+// Returns how far the window has to reach, to cover the first search of each category in it.
+// Returns none until all of its changes have been read and have finished.
+fn Gate.end_of_searches(self, window: Window, cursor: Position) -> Position? {
+  if window.start < window.end and cursor < window.end { return none }
+  if @unfinished.iter().greater_than(window.start).any(change => change <= window.end) {
+    return none
+  }
+
+  var end = window.end, seen = Set<Str>()
+  for change in @categories.iter().greater_than(window.start).at_most(window.end) {
+    if seen.add(change.value.id) { end = max(end, try change.value.search_end) }
+  }
+
+  end
+}
+
+fn Gate.let_go(edit self, change: Position) {
+  @held.swap_remove(change)
+  if not @unfinished.has(change) { @due.push_back(change) }
+}
+
+// Drops the first changes in `due`, once the shop has their acknowledgment.
+pub fn Gate.forget_due(edit self, count: Size) {
+  require count <= @due.size
+  claim @acknowledged == old @acknowledged + (old @due).items()[..count]
+
+  @acknowledged = proof_only(@acknowledged + @due.items()[..count])
+  for _ in 0..count { @due.pop_front() }
+}
