@@ -342,6 +342,36 @@ test "edits are acknowledged promptly during several large cascades, which share
   })
 }
 
+// Starts a worker that takes over half a second for each batch of five.
+fn start_slow_worker() {
+  Peers.fetch_ms = 200
+  _ = start_command("--batch-size 5 --fetches 2")
+}
+
+test "an edit doesn't wait for an import of products, even if its own is waiting in it" {
+  with_shop(() => {
+    start_slow_worker()
+    for i in 0..200 { _ = Peers.save(Row { name: "product/{i}" }) }
+    wait(1s)
+    expect not Peers.submitted.has("199")
+    expect time_to_acknowledge("product/199") <= 1500ms and Peers.acked.size < 50
+
+    settle(1m)
+    expect Peers.current_parts("199") == ["product/199"]
+    expect Peers.submitted.size == 200 and Set.of(Peers.submitted).size == 200
+  })
+}
+
+test "a small cascade doesn't wait for an import of brands" {
+  with_shop(() => {
+    for i in 0..400 { Peers.seed(Row { name: "product/{i}", brand: "{i / 2}" }) }
+    start_slow_worker()
+    for i in 0..200 { _ = Peers.save(Row { name: "brand/{i}" }) }
+    wait(1s)
+    expect time_to_acknowledge("brand/delve") <= 1500ms and Peers.acked.size < 50
+  })
+}
+
 // Renames a category whose branches are a and b, and moves a record from b to a between their
 // lookups. Returns the position of the rename.
 fn rename_root_and_move(moved: Row) -> Int {
