@@ -372,6 +372,35 @@ test "a small cascade doesn't wait for an import of brands" {
   })
 }
 
+test "no small change waits for an earlier import, whichever kinds of record they're to" {
+  set_time_limit(120s)
+  with_shop(() => {
+    for i in 0..120 {
+      Peers.seed(Row { name: "brand/{i}" })
+      Peers.seed(Row { name: "category/{i}" })
+      Peers.seed(Row { name: "product/{i}", brand: "{i}", categories: ["{i}"] })
+    }
+
+    start_slow_worker()
+    kinds: List<Text> = ["product", "brand", "category"]
+    imported = each(kinds[0..1], kinds[1..2], kinds[2..3], kinds[..])
+    for i in 0..120 { _ = Peers.touch("{imported[i % imported.size]}/{i}") }
+    wait(1s)
+
+    // The last three reach an entry at the end of the import, by the same record or another.
+    later = each(
+      "product/spade",
+      "brand/delve",
+      "category/garden",
+      "product/119",
+      "brand/119",
+      "category/119",
+    )
+    expect time_to_acknowledge(later) <= 1500ms and Peers.acked.size < 30
+    settle(1m)
+  })
+}
+
 // Renames a category whose branches are a and b, and moves a record from b to a between their
 // lookups. Returns the position of the rename.
 fn rename_root_and_move(moved: Row) -> Int {
