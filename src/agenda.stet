@@ -1,10 +1,13 @@
-// Decides what to work on next. An item waits in one of two lanes, which have their own workers. It
-// runs in one place at a time, and rests for a while after a failure. Each lane's retries have a
-// queue and workers of their own too, so that work which keeps failing can't crowd out the rest.
+// Decides what to work on next. An item waits in one of three lanes. It runs in one place at a
+// time, and rests for a while after a failure. Each lane's retries have a queue of their own, with
+// other workers, so that work which keeps failing can't crowd out the rest.
 import backoff
 import ./records { Key }
 
-pub type Lane = foreground | background
+// The last two are the background. An item that several lanes ask for goes in the first of them,
+// which has the shorter queue.
+pub type Lane = foreground | cascades | imports
+
 pub type Attempt = first | retry
 
 const first_rest = 250ms
@@ -14,7 +17,7 @@ type Phase = queued | running(is_asked_again: Bool) | resting(until: MonotonicTi
 type Slot { lane: Lane, phase: Phase = :queued, failures: Size = 0 }
 type Alarm { at: MonotonicTime, item: Key }
 
-type Queues = [[Deque<Key>; 2]; 2]  // by lane, and then by attempt
+type Queues = [[Deque<Key>; 2]; 3]  // by lane, and then by attempt
 
 fn Slot.attempt(self) -> Attempt {
   if @failures == 0 { :first } else { :retry }
@@ -41,8 +44,9 @@ pub type Agenda { slots: Map<Key, Slot>, queues: Queues, alarms: Heap<Alarm> }
 // Whether the item is queued, running or resting.
 pub spec fn Agenda.has(self, item: Key) -> Bool { @slots.has(item) }
 
-pub spec fn Agenda.is_in(self, item: Key, lane: Lane) -> Bool {
-  @slots.get(item) is some(slot) and slot.lane == lane
+// Whether the item is in this lane or an earlier one.
+pub spec fn Agenda.is_within(self, item: Key, last: Lane) -> Bool {
+  @slots.get(item) is some(slot) and Int(slot.lane) <= Int(last)
 }
 
 pub spec fn Agenda.is_queued(self, item: Key, lane: Lane, attempt: Attempt) -> Bool {
@@ -60,21 +64,25 @@ pub spec fn Agenda.has_overslept(self, now: MonotonicTime) -> Bool {
 pub fn Agenda.new() -> Agenda {
   claim every key: Key { not result.has(key) }
 
-  Agenda { slots: Map(), queues: [[Deque(), Deque()], [Deque(), Deque()]], alarms: Heap() }
+  Agenda {
+    slots: Map(),
+    queues: [[Deque(), Deque()], [Deque(), Deque()], [Deque(), Deque()]],
+    alarms: Heap(),
+  }
 }
 
 // At least as many as the items that are queued in the lane for a first attempt. Retries aren't
 // counted, since they may never end.
 pub fn Agenda.backlog(self, lane: Lane) -> Size { @queues[Int(lane)][Int(Attempt.first)].size }
 
-// Asks for an item to be run. The foreground wins if it was asked for in both lanes. An item that's
-// resting is woken, since whatever asks for it may have mended it. Only its own lane can give it a
-// first attempt again, or a large cascade could fill the foreground with items that failed there.
+// Asks for an item to be run. An item that's resting is woken, since whatever asks for it may have
+// mended it. A later lane than its own can't give it a first attempt again, or a large cascade
+// could fill the foreground with items that failed there.
 pub fn Agenda.add(edit self, item: Key, lane: Lane) {
   claim every key: Key { @has(key) == (key == item or (old self).has(key)) }
-  claim every key: Key {
-    @is_in(key, :foreground)
-      == ((key == item and lane is :foreground) or (old self).is_in(key, :foreground))
+  claim every key: Key, last: Lane {
+    @is_within(key, last)
+      == ((key == item and Int(lane) <= Int(last)) or (old self).is_within(key, last))
   }
 
   claim every key: Key { @is_running(key) == (old self).is_running(key) }
@@ -85,7 +93,7 @@ pub fn Agenda.add(edit self, item: Key, lane: Lane) {
   }
 
   before = slot
-  if lane is :foreground { slot.lane = :foreground }
+  if Int(lane) < Int(slot.lane) { slot.lane = lane }
   if lane == slot.lane { slot.failures = 0 }
   match slot.phase {
     :running(_) => slot.phase = :running(is_asked_again: true)

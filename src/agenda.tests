@@ -11,26 +11,25 @@ fn Agenda.start_all(edit self, lane: Lane) -> List<Key> {
 
 test "each lane runs its own items in order, once each" {
   var agenda = Agenda()
-  for item in [a, b, a] { agenda.add(item, :background) }
+  for item in [a, b, a] { agenda.add(item, :cascades) }
   for item in [c, d, c] { agenda.add(item, :foreground) }
   expect agenda.start_all(:foreground) == [c, d]
-  expect agenda.start_all(:background) == [a, b]
+  expect agenda.start_all(:cascades) == [a, b]
 }
 
-test "an item that both lanes ask for runs in the foreground" {
+test "an item that two lanes ask for runs in the earlier one" {
   var agenda = Agenda()
-  for lane in each([Lane.foreground, Lane.background], [Lane.background, Lane.foreground]) {
-    agenda.add(a, lane)
-  }
-
-  expect agenda.start_all(:background).is_empty()
-  expect agenda.start_all(:foreground) == [a]
+  (earlier, later): (Lane, Lane) =
+    each((:foreground, :cascades), (:foreground, :imports), (:cascades, :imports))
+  for lane in each([earlier, later], [later, earlier]) { agenda.add(a, lane) }
+  expect agenda.start_all(later).is_empty()
+  expect agenda.start_all(earlier) == [a]
 }
 
 test "a running item isn't started again until it's requeued" {
   var agenda = Agenda()
-  agenda.add(a, :background)
-  expect agenda.start(:background, :first) == a
+  agenda.add(a, :cascades)
+  expect agenda.start(:cascades, :first) == a
   agenda.add(a, :foreground)
   expect agenda.start(each(Lane.all), each(Attempt.all)) is none
   agenda.requeue(a)
@@ -70,7 +69,7 @@ test "the background wakes an item that failed in the foreground, but only as a 
   agenda.add(a, :foreground)
   expect agenda.start(:foreground, :first) == a
   agenda.rest(a, Clock.monotonic())
-  agenda.add(a, :background)
+  agenda.add(a, :cascades)
   expect agenda.start(each(Lane.all), :first) is none
   expect agenda.start(:foreground, :retry) == a
 }
@@ -97,7 +96,7 @@ test "whenever a failing item is asked for, it then runs without a rest" {
   agenda.add(a, asked_in)
   if agenda.is_running(a) { agenda.rest(a, now) }
   (lane, attempt): (Lane, Attempt) = match (failed_in, asked_in) {
-    (:foreground, :background) => (:foreground, :retry)
+    (:foreground, :cascades | :imports) | (:cascades, :imports) => (failed_in, :retry)
     else => (asked_in, :first)
   }
 

@@ -205,7 +205,7 @@ fn World.read_feed(edit self) {
 }
 
 fn World.start_work(edit self, lane: Lane) {
-  if lane is :background and @is_background_stalled { return }
+  if lane is :cascades and @is_background_stalled { return }
   for attempt in Attempt.all {
     if @planner.start_lookup(lane, attempt) is some(lookup) { @lookups.push(lookup) }
     batch = @planner.start_batch(lane, attempt) else continue
@@ -280,7 +280,7 @@ fn World.take_step(edit self, step: Int, is_failure: Bool) {
       @planner.tick(@now)
     }
     2 => @start_work(:foreground)
-    3 => @start_work(:background)
+    3 => @start_work(:cascades)
     4 => @answer_lookup(is_failure)
     5 => @acknowledge()
     else => @continue_build(is_failure)

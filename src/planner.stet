@@ -273,7 +273,7 @@ pub fn Planner.finish_lookup(edit self, changed: Key, answer: Page?, now: Monoto
 
   var cascade = @cascades.swap_remove(changed) else panic("a lookup belongs to a cascade")
   products = cascade.trace.advance(page)
-  lane: Lane = if cascade.trace.reach > @policy.cascade_size { :background } else { :foreground }
+  lane: Lane = if cascade.trace.reach > @policy.cascade_size { :cascades } else { :foreground }
   mark(edit @ledger, edit @rebuilds, cascade.job, products, lane)
 
   if cascade.trace.is_done() {

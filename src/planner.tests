@@ -137,8 +137,8 @@ test "an edit overtakes a large cascade, even for one of its own entries" {
   planner.confirm_all(planner.expect_batch(:foreground, ["c"]))
   expect planner.next_acks(9) == [2]
 
-  planner.confirm_all(planner.expect_batch(:background, ["a", "b"]))
-  planner.confirm_all(planner.expect_batch(:background, ["d"]))
+  planner.confirm_all(planner.expect_batch(:cascades, ["a", "b"]))
+  planner.confirm_all(planner.expect_batch(:cascades, ["d"]))
   expect planner.next_acks(9) == [2, 1]
 }
 
@@ -147,8 +147,8 @@ test "a cascade is followed only as fast as it's rebuilt" {
   planner.change([brand("acme")])
   planner.answer(:foreground, brand("acme"), ["a", "b", "c", "d", "e", "f", "g", "h"], next: "h")
   expect planner.start_lookup(each(Lane.all), each(Attempt.all)) is none
-  _ = planner.start_batch(:background, :first)
-  planner.answer(:background, brand("acme"), [])
+  _ = planner.start_batch(:cascades, :first)
+  planner.answer(:cascades, brand("acme"), [])
 }
 
 test "an entry that two changes of a burst reach at different times is rebuilt once" {

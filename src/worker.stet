@@ -15,8 +15,15 @@ const pause_for_busy_index = 500ms
 const longest_retry_delay = 5s
 const max_acks_per_call = 1000
 
-// With two, one slow call doesn't stop a queue.
-const tasks_per_queue = 2
+// For each task, the lanes that it takes work from, in the order that it tries them. The foreground
+// never waits for the background to free a task, and has two so that one slow call doesn't stop it.
+// Large cascades and imports have one each, which helps the other when it has nothing else to do.
+const task_lanes: List<List<Lane>> = [
+  [:foreground],
+  [:foreground],
+  [:cascades, :imports],
+  [:imports, :cascades],
+]
 
 shared port Plan = Planner {
   next_read,
@@ -43,21 +50,26 @@ pub fn run(builder: Builder, policy: Policy) {
     _ = tasks.all(
       () => read_feed(builder.shop),
       () => keep_time(),
-      () => for_each_queue((lane, attempt) => follow_references(builder.shop, lane, attempt)),
-      () => for_each_queue((lane, attempt) => rebuild_entries(builder, lane, attempt)),
+      () => for_each_task((lanes, attempt) => follow_references(builder.shop, lanes, attempt)),
+      () => for_each_task((lanes, attempt) => rebuild_entries(builder, lanes, attempt)),
       () => acknowledge_changes(builder.shop),
     )
   }
 }
 
-// Each queue has tasks of its own, so the foreground never waits for the background to free one,
-// nor a first attempt for a retry.
-fn for_each_queue(work: concurrent fn(Lane, Attempt)) {
-  queues = Lane.all.flat_map(lane => Attempt.all.map(attempt => (lane, attempt)))
-  tasks.each_index(tasks_per_queue * queues.size, task => {
-    (lane, attempt) = queues[task / tasks_per_queue]
-    work(lane, attempt)
+// Retries have a second set of tasks, so a first attempt never waits for one.
+fn for_each_task(work: concurrent fn([Lane], Attempt)) {
+  tasks.each_index(task_lanes.size * Attempt.all.size, task => {
+    work(task_lanes[task / Attempt.all.size], Attempt.all[task % Attempt.all.size])
   })
+}
+
+fn first_work<T: Owned>(lanes: [Lane], start: fn(Lane) -> T?) -> T? {
+  for lane in lanes {
+    if start(lane) is some(work) { return work }
+  }
+
+  none
 }
 
 fn read_feed(shop: Shop) {
@@ -95,7 +107,7 @@ fn keep_time() {
   }
 }
 
-fn follow_references(shop: Shop, lane: Lane, attempt: Attempt) {
+fn follow_references(shop: Shop, lanes: [Lane], attempt: Attempt) {
   // The shop is asked what the planner wanted, and the planner is given the shop's answer.
   claim before Shop.referrers(_, asked) {
     any Plan.start_lookup(_, _) returned work { work is some((_, wanted)) and wanted == asked }
@@ -105,7 +117,8 @@ fn follow_references(shop: Shop, lane: Lane, attempt: Attempt) {
     answer is none or (last Shop.referrers returned sent and answer == sent)
   }
 
-  while replanned.wait_for_item(() => Plan.start_lookup(lane, attempt)) is :ok((changed, lookup)) {
+  while replanned.wait_for_item(() => first_work(lanes, lane => Plan.start_lookup(lane, attempt)))
+      is :ok((changed, lookup)) {
     page = some(shop.referrers(lookup)) catch e {
       Log.line("can't find what refers to {lookup.target.kind} {lookup.target.id}: {e}")
       none
@@ -116,7 +129,7 @@ fn follow_references(shop: Shop, lane: Lane, attempt: Attempt) {
   }
 }
 
-fn rebuild_entries(builder: Builder, lane: Lane, attempt: Attempt) {
+fn rebuild_entries(builder: Builder, lanes: [Lane], attempt: Attempt) {
   // The planner is only told of the entries that this batch's own rebuild confirmed.
   claim before Plan.finish_batch(finished, confirmed, _) {
     last Builder.rebuild(_, rebuilt) returned outcome
@@ -125,7 +138,9 @@ fn rebuild_entries(builder: Builder, lane: Lane, attempt: Attempt) {
   }
 
   var limit: Count = Int.max_value()
-  while replanned.wait_for_item(() => Plan.start_batch(lane, attempt, limit)) is :ok(batch) {
+  while replanned.wait_for_item(
+    () => first_work(lanes, lane => Plan.start_batch(lane, attempt, limit))
+  ) is :ok(batch) {
     replanned.wake_all()  // The shorter queue may let a cascade or the feed go on.
     report = builder.rebuild(batch)
     Plan.finish_batch(batch, report.confirmed, Clock.monotonic())
