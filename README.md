@@ -6,7 +6,16 @@ from the product, its brand, its categories and their ancestors.
 It reads the shop's changes, waits for a burst to end, and follows references backward to the stale
 entries. It fetches their parts concurrently, submits them in bulk, retries those that the index
 rejects, and acknowledges each change when its entries are current. A cascade of over 100 records
-moves to a background lane with its own tasks, so small edits don't wait for it.
+moves to the background, which has its own tasks, so small edits don't wait for it.
+
+A burst that changes over 100 distinct products, brands and categories is an import, and all of its
+work runs in the background, including its small cascades. A later edit or small cascade goes ahead
+of it, even for an entry that's waiting in it. Imports and large cascades share the background, so
+neither waits for the whole of the other. There are two limits:
+- The feed can't say which changes belong to an import, so an edit that's read in the same burst goes
+  with it. After a restart, that's likely for any change that wasn't acknowledged.
+- The feed pauses while 250,000 records and entries of imports wait for their first try, so it's read
+  behind an import of 200,000. It also pauses while 10,000 entries wait in the foreground.
 
 A product can move between a category's branches while they're searched, and the feed doesn't say
 which changes are moves. So a category's acknowledgment also waits for the entries of all changes to
@@ -34,7 +43,7 @@ curl 'http://127.0.0.1:8080/index/entry?id=0000042'
 kill $worker $demo
 ```
 
-`tmp/main --help` lists the options for bursts, cascades, batches and fetches.
+`tmp/main --help` lists the options for bursts, cascades, imports, batches and fetches.
 
 ## The shop, at SHOP_URL
 | Call | Reply |
@@ -87,8 +96,8 @@ tested.
    listed in its search, and only stale entries are scheduled. That a search asks about no unrelated
    record, and that an entry stops being stale once it's current, are only tested.
 5. **Once for each burst** is only tested, on drawn shops and bursts as well as fixed scenes.
-6. **Edits don't wait for cascades** is only tested: on drawn shops whose background has stalled, and
-   on the whole program with one large cascade and with four at once.
+6. **Edits don't wait for imports or cascades** is only tested: on drawn shops whose background has
+   stalled, and on the whole program with each kind of import, one large cascade and four at once.
 
 It's also proved that an entry is assembled as a deletion exactly when its product was fetched as
 absent. Otherwise it holds the fetched product, its brand and each category that it reaches, once,

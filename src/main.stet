@@ -22,6 +22,7 @@ data Options is cli.Cli {
   quiet_time: Duration = 300ms,  // end a burst when no change has come for this long
   max_burst: Duration = 2s,      // end a burst when it has gone on for this long
   cascade_size: Size = 100,      // move a cascade to the background above this many records
+  import_size: Size = 100,       // move a burst to the background above this many records
   batch_size: Count = 100,       // the most entries in one bulk call
   fetches: Count = 8,            // the most records that each batch fetches at once
 }
@@ -39,6 +40,7 @@ fn main() -> u8 {
     timing: bursts.Timing { quiet_time: options.quiet_time, max_length: options.max_burst },
     batch_size: options.batch_size,
     cascade_size: options.cascade_size,
+    import_size: options.import_size,
   }
 
   // The worker logs its own failures, a line for each batch and not for each fetch.

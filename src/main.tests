@@ -51,6 +51,20 @@ test "a bad option or a missing address is refused" {
   })
 }
 
+test "--import-size takes an integer of at least 0" {
+  scenarios.run(main, autostart: false, () => {
+    (args, complaint) = each(
+      ("--import-size -1", "least"),
+      ("--import-size many", "integer"),
+      ("--import-size 0", "SHOP_URL"),
+      ("--import-size 500 --cascade-size 3", "SHOP_URL"),
+    )
+    result = run_command(args)
+    expect result.exit_code == 2 and result.stdout == "" and result.stderr.contains(complaint)
+    expect run_command("--help").stdout.contains("--import-size N")
+  })
+}
+
 test "a burst rebuilds each entry once, in one bulk call" {
   with_shop(() => {
     _ = start_command("")
@@ -397,6 +411,27 @@ test "no small change waits for an earlier import, whichever kinds of record the
       "category/119",
     )
     expect time_to_acknowledge(later) <= 1500ms and Peers.acked.size < 30
+    settle(1m)
+  })
+}
+
+test "an import and a large cascade don't wait for each other, even if they share entries" {
+  set_time_limit(120s)
+  with_shop(() => {
+    for i in 0..400 {
+      Peers.seed(Row { name: "product/{i}", brand: if i >= 340 { "delve" } else { "acme" } })
+    }
+
+    Peers.fetch_ms = 100
+    _ = start_command("--batch-size 5 --fetches 2 --cascade-size 10 --import-size 10")
+    everything = List.filled_by(400, i => "product/{i}")
+    (long, short): (List<Text>, List<Text>) =
+      each((everything, ["brand/delve"]), (["brand/acme"], everything[280..340]))
+    for name in long { _ = Peers.touch(name) }
+    wait(1s)
+    changes = short.map(name => Peers.touch(name))
+    expect becomes_true(8s, () => changes.all(change => Peers.acked.has(change)))
+    expect Peers.submitted.size < 170
     settle(1m)
   })
 }

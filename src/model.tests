@@ -16,6 +16,7 @@ const policy = Policy {
   timing: bursts.Timing { quiet_time: 100ms, max_length: 1s },
   batch_size: 2,
   cascade_size: 2,
+  import_size: 5,
 }
 
 // One state of a record. A deleted record has no references, but others may still refer to it.
@@ -205,7 +206,7 @@ fn World.read_feed(edit self) {
 }
 
 fn World.start_work(edit self, lane: Lane) {
-  if lane is :cascades and @is_background_stalled { return }
+  if lane is not :foreground and @is_background_stalled { return }
   for attempt in Attempt.all {
     if @planner.start_lookup(lane, attempt) is some(lookup) { @lookups.push(lookup) }
     batch = @planner.start_batch(lane, attempt) else continue
@@ -280,7 +281,7 @@ fn World.take_step(edit self, step: Int, is_failure: Bool) {
       @planner.tick(@now)
     }
     2 => @start_work(:foreground)
-    3 => @start_work(:cascades)
+    3 => @start_work(if @rng.below(2) == 0 { :cascades } else { :imports })
     4 => @answer_lookup(is_failure)
     5 => @acknowledge()
     else => @continue_build(is_failure)
@@ -418,6 +419,38 @@ test "a small edit is acknowledged while any cascades are stalled in the backgro
   // Nor did it wait behind a cascade's entries in the foreground, beyond the first few of each.
   expect world.started.count(((lane, _)) => lane is :foreground)
     <= (cascades + 1) * policy.cascade_size
+
+  world.is_background_stalled = false
+  world.settle()
+}
+
+test "a small change is acknowledged while any import is stalled in the background" (seed: u64) {
+  var world = settled_world(seed, product_count: 16)
+  niche = each(brand("niche"), category("niche"))
+  for entry in copy world.products[..policy.cascade_size] {
+    world.history.push(Edit { record: entry, references: [niche, world.pick(world.categories)] })
+  }
+
+  world.settle()
+  world.started.clear()
+
+  // The import may have the later change's record, or its entries, and may be partly done.
+  var imported = world.all_records() + [niche]
+  world.rng.shuffle(edit imported)
+  for record in imported[..policy.import_size + 1 + world.rng.below(10)] {
+    world.history.push(Edit { record, references: world.references_at(world.revision(record)) })
+  }
+
+  for _ in imported { world.read_feed() }
+  world.now = world.now + policy.timing.quiet_time
+  world.planner.tick(world.now)
+  for _ in 0..world.rng.below(150) { world.work(is_failure: false) }
+
+  world.is_background_stalled = true
+  small = if world.rng.below(2) == 0 { niche } else { world.pick(world.products) }
+  world.history.push(Edit { record: small })
+  world.work_until(now => now.acked.has(now.history.size))
+  expect world.started.count(((lane, _)) => lane is :foreground) <= policy.cascade_size
 
   world.is_background_stalled = false
   world.settle()

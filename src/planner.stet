@@ -8,9 +8,11 @@ import ./ledger { Ledger, Receipt }
 import ./records { Key, Position }
 import ./traces { Lookup, Page, Trace }
 
-// The feed isn't read while this many records wait for the foreground, so that a long backlog stays
-// in the shop and not in memory.
+// The feed isn't read while this many records wait for the foreground or in imports, so that a long
+// backlog stays in the shop and not in memory. It has to be read behind an import of 200,000, and
+// the entries that its cascades find are counted too.
 const max_backlog = 10_000
+const max_import_backlog = 250_000
 
 // A lane's cascades wait while it has this many batches queued. So a cascade is only followed as
 // fast as it's rebuilt, and never builds up a long queue for later work to wait behind.
@@ -22,6 +24,12 @@ pub data Policy {
   timing: bursts.Timing,
   batch_size: Count,
   cascade_size: Size,  // A cascade that reaches more records than this moves to the background.
+  import_size: Size,   // A burst that changes more records than this is an import.
+}
+
+// The lane in which a burst's work starts.
+fn Policy.lane_for_burst(self, record_count: Size) -> Lane {
+  if record_count > @import_size { :imports } else { :foreground }
 }
 
 // `record` is none for a type of record that entries aren't made from.
@@ -40,6 +48,13 @@ type Cascade {
   trace: Trace,
   start: Position? = none,  // the feed's head when its first lookup was handed out
   held: List<Position> = [],
+  origin: Lane,                  // the lane of the burst that it serves, or of the most urgent one
+  held_origin: Lane = :imports,  // the same for just the held changes
+}
+
+// An import's cascades stay in its lane whatever their size, or they'd crowd out a large cascade.
+fn Cascade.lane(self, policy: Policy) -> Lane {
+  if @origin is :foreground and @trace.reach > policy.cascade_size { :cascades } else { @origin }
 }
 
 pub type Planner {
@@ -114,8 +129,12 @@ pub fn Planner.new(policy: Policy) -> Planner { Planner { policy } }
 pub fn Planner.next_read(edit self) -> Position? {
   claim result is none or result == @cursor
 
-  backlog = @burst.record_count() + @rebuilds.backlog(:foreground)
-  if backlog >= max_backlog { return none }
+  // A burst only counts once it's an import, or the pause could keep it from becoming one.
+  burst_size = @burst.record_count()
+  var imported = @rebuilds.backlog(:imports) + @lookups.backlog(:imports)
+  if @policy.lane_for_burst(burst_size) is :imports { imported += burst_size }
+  if @rebuilds.backlog(:foreground) >= max_backlog or imported >= max_import_backlog { return none }
+
   @gate.start_read()
   @cursor
 }
@@ -178,6 +197,7 @@ pub fn Planner.tick(edit self, now: MonotonicTime) {
   claim not @lookups.has_overslept(now) and not @rebuilds.has_overslept(now)
 
   if @burst.take_if_over(@policy.timing, now) is some(changes) {
+    lane = @policy.lane_for_burst(changes.size)
     for record, positions in changes {
       invariant every key: Key?, change: Position {
         (old self).has(key, change)
@@ -185,7 +205,7 @@ pub fn Planner.tick(edit self, now: MonotonicTime) {
             or (key is some(later) and _rest.has(later) and _rest[later].has(change)))
       }
 
-      @release(record, positions)
+      @release(record, positions, lane)
     }
 
     @released = @cursor
@@ -197,20 +217,28 @@ pub fn Planner.tick(edit self, now: MonotonicTime) {
   @forget_old_versions()
 }
 
-fn Planner.release(edit self, record: Key, take changes: List<Position>) {
+fn Planner.release(edit self, record: Key, take changes: List<Position>, lane: Lane) {
   claim every key: Key?, change: Position {
     @has(key, change) == ((old self).has(key, change) or (key == record and changes.has(change)))
   }
 
   if record.kind is :product {
     job = @ledger.open(record, changes)
-    mark(edit @ledger, edit @rebuilds, job, [record.id], :foreground)
+    mark(edit @ledger, edit @rebuilds, job, [record.id], lane)
     @ledger.finish_marking(job)
   } else if edit @cascades.get(record) is some(cascade) {
     cascade.held.append(changes)
+    if lane is :imports { return }
+
+    // These changes mustn't wait for an import, so the cascade that holds them leaves it.
+    cascade.held_origin = lane
+    if replace(edit cascade.origin, lane) is :imports {
+      @lookups.add(record, cascade.lane(@policy))
+    }
   } else {
-    @cascades[record] = Cascade { job: @ledger.open(record, changes), trace: Trace(record) }
-    @lookups.add(record, :foreground)
+    job = @ledger.open(record, changes)
+    @cascades[record] = Cascade { job, trace: Trace(record), origin: lane }
+    @lookups.add(record, lane)
   }
 }
 
@@ -273,7 +301,7 @@ pub fn Planner.finish_lookup(edit self, changed: Key, answer: Page?, now: Monoto
 
   var cascade = @cascades.swap_remove(changed) else panic("a lookup belongs to a cascade")
   products = cascade.trace.advance(page)
-  lane: Lane = if cascade.trace.reach > @policy.cascade_size { :cascades } else { :foreground }
+  lane = cascade.lane(@policy)
   mark(edit @ledger, edit @rebuilds, cascade.job, products, lane)
 
   if cascade.trace.is_done() {
@@ -283,7 +311,7 @@ pub fn Planner.finish_lookup(edit self, changed: Key, answer: Page?, now: Monoto
     }
 
     @ledger.finish_marking(cascade.job, cascade.trace)
-    if not cascade.held.is_empty() { @release(changed, cascade.held) }
+    if not cascade.held.is_empty() { @release(changed, cascade.held, cascade.held_origin) }
   } else {
     @cascades[changed] = cascade
     @lookups.add(changed, lane)

@@ -4,7 +4,10 @@ const policy = Policy {
   timing: bursts.Timing { quiet_time: 0s, max_length: 0s },
   batch_size: 2,
   cascade_size: 3,
+  import_size: 4,
 }
+
+const without_imports = Policy { ..policy, import_size: 1_000_000 }
 
 // Delivers a change to each of these records, as one burst.
 fn Planner.change(edit self, changed: [Key]) {
@@ -94,7 +97,7 @@ test "a feed that repeats itself, is out of order or goes backward is ignored" {
 }
 
 test "the feed isn't read while the foreground has a long backlog" {
-  var planner = Planner(policy)
+  var planner = Planner(without_imports)
   planner.change(List.filled_by(max_backlog, i => product("{i}")))
   expect planner.next_read() is none
   _ = planner.start_batch(:foreground, :first)
@@ -102,7 +105,7 @@ test "the feed isn't read while the foreground has a long backlog" {
 }
 
 test "the feed is read however many entries wait for a retry" {
-  var planner = Planner(policy)
+  var planner = Planner(without_imports)
   planner.change(List.filled_by(max_backlog, i => product("{i}")))
   while planner.start_batch(:foreground, :first) is some(batch) {
     planner.finish_batch(batch, Set(), Clock.monotonic())
@@ -188,4 +191,70 @@ test "a lookup that failed is asked again" {
     and planner.next_acks(9) is none
   planner.tick(Clock.monotonic() + 1s)
   expect planner.start_lookup(:foreground, :retry) == (changed, lookup)
+}
+
+fn numbered(count: Size, key: fn(Str) -> Key) -> List<Key> {
+  List.filled_by(count, i => key("{i}"))
+}
+
+test "a burst is an import if it changes over so many distinct records of the known kinds" {
+  var planner = Planner(policy)
+  (last, lane): (Key?, Lane) =
+    each((product("a"), :foreground), (none, :foreground), (brand("a"), :imports))
+  changed: List<Key?> = [product("a"), product("b"), brand("b"), category("b"), last]
+  changes = List.filled_by(5, at => Change { position: at + 1, record: changed[at] })
+  expect planner.receive(FeedPage { changes, head: 5 }, Clock.monotonic())
+  planner.tick(Clock.monotonic())
+  _ = planner.expect_batch(lane, ["a", "b"])
+  planner.answer(lane, brand("b"), [])
+}
+
+test "an import's cascades stay in its lane, whatever their size" {
+  var planner = Planner(policy)
+  planner.change(numbered(5, brand))
+  planner.answer(:imports, brand("0"), each(["a", "b"][..], ["a", "b", "c", "d"][..]), next: "z")
+  for lane in [Lane.foreground, Lane.cascades] {
+    expect planner.start_batch(lane, :first) is none and planner.start_lookup(lane, :first) is none
+  }
+
+  _ = planner.expect_batch(:imports, ["a", "b"])
+}
+
+test "a cascade leaves an import if its record changes again, even once it has started" {
+  var planner = Planner(policy)
+  planner.change(numbered(5, brand))
+  planner.answer(:imports, brand("0"), ["a"], next: "a")
+  planner.change([brand("0")])
+  planner.answer(:foreground, brand("0"), ["b"])
+  planner.answer(:foreground, brand("0"), ["a", "b"])
+  planner.confirm_all(planner.expect_batch(:foreground, ["b", "a"]))
+  expect planner.next_acks(9) == [1, 6]
+}
+
+test "an import's change stays in the background if it's held behind another cascade" {
+  var planner = Planner(policy)
+  planner.change([brand("0")])
+  planner.change(numbered(5, brand))
+  planner.answer(:foreground, brand("0"), [])
+  expect planner.start_lookup(:foreground, :first) is none and planner.next_acks(9) == [1]
+}
+
+test "the feed is read behind an import of 200,000 records, and pauses at 250,000" {
+  set_time_limit(120s)
+  var planner = Planner(policy)
+  kind = each(records.Kind.product, records.Kind.brand)
+  planner.change(numbered(200_000, id => Key { kind, id }))
+  planner.change(numbered(49_999, category))
+  planner.change([product("edited")])
+  expect planner.next_read() == 250_000
+  planner.change(numbered(5, id => brand("more{id}")))
+  expect planner.next_read() is none
+}
+
+test "no pause keeps a burst from becoming an import" {
+  var planner = Planner(Policy { ..policy, import_size: max_backlog })
+  changes = List.filled_by(max_backlog, i => Change { position: i + 1, record: product("{i}") })
+  expect planner.receive(FeedPage { changes, head: max_backlog + 1 }, Clock.monotonic())
+  planner.change([product("last")])
+  _ = planner.expect_batch(:imports, ["0", "1"])
 }
