@@ -476,7 +476,7 @@ test "a category's change waits for a subcategory that moves between its branche
 }
 
 // Changes these records in turn, one every 100 ms, until `is_done`.
-fn keep_changing(names: [Str], limit: Duration, is_done: fn() -> Bool) {
+fn keep_changing(names: [Text], limit: Duration, is_done: fn() -> Bool) {
   for step in 0..limit.ms() / 100 {
     if is_done() { return }
     _ = Peers.touch(names[step % names.size])
@@ -490,13 +490,25 @@ test "categories that change during each other's searches are acknowledged while
   with_shop(() => {
     Peers.lookup_ms = 1000
     _ = start_command("")
-    names: [Str] = ["category/home", "category/garden"]
+    names: List<Text> = ["category/home", "category/garden"]
     var renames = names.map(name => Peers.touch(name))
     keep_changing(["product/mug"], 5s, () => names.all(name => Peers.listed.has(name)))
     renames.append(names.map(name => Peers.touch(name)))
 
-    busy: [Str] = if each(false, true) { names } else { ["product/mug"] }
+    busy: List<Text> = if each(false, true) { names } else { ["product/mug"] }
     keep_changing(busy, 20s, () => renames.all(rename => Peers.acked.has(rename)))
+  })
+}
+
+test "a brand's change is acknowledged while edits come faster than they're rebuilt" {
+  with_shop(() => {
+    busy = List.filled_by(20, i => "product/{i}")
+    for name in busy { Peers.seed(Row { name }) }
+    Peers.fetch_ms = 500
+    _ = start_command("--batch-size 1")
+    keep_changing(busy, 5s, () => Peers.submitted.size >= 4)
+    rename = Peers.touch("brand/delve")
+    keep_changing(busy, 1m, () => Peers.acked.has(rename))
   })
 }
 
