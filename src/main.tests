@@ -512,6 +512,22 @@ test "a brand's change is acknowledged while edits come faster than they're rebu
   })
 }
 
+test "every kind of change is acknowledged, in any lane, though edits outrun the worker" {
+  set_time_limit(120s)
+  with_shop(() => {
+    busy = List.filled_by(20, i => "product/{i}")
+    for name in busy { Peers.seed(Row { name, brand: "acme", categories: ["tea"] }) }
+    Peers.fetch_ms = 200
+    _ = start_command("--batch-size 1 {each("", "--import-size 0", "--cascade-size 0")}")
+    keep_changing(busy, 5s, () => Peers.submitted.size >= 4)
+
+    // These are a product, small cascades, and cascades of several pages that reach the busy ones.
+    names = ["product/spade", "brand/delve", "category/garden", "brand/acme", "category/home"]
+    changes = names.map(name => Peers.touch(name))
+    keep_changing(busy, 1m, () => changes.all(change => Peers.acked.has(change)))
+  })
+}
+
 test "a rejected entry only holds up a category if it changed during the search" {
   with_shop(() => {
     Peers.refusals["spade"] = 400
