@@ -15,7 +15,8 @@ These were decided here. The owner may want them otherwise.
    moves meanwhile. A category's entries include every product that has referred to it ever since
    the change, by whatever path, however often the path changed.
 2. No change is lost. Once the services work, every entry comes to match the shop's records, even if
-   it changed while it was being rebuilt, the index rejected it or the worker was killed.
+   it changed while it was being rebuilt, the index rejected it or the worker was killed. Every
+   change is then acknowledged in the end, even if edits to products never stop.
 3. An older version of an entry never replaces a newer one, or revives a deleted entry.
 4. Only entries that refer to the changed record, directly or through others, are rebuilt.
 5. A burst of changes rebuilds each entry once.
@@ -47,9 +48,9 @@ These were decided here. The owner may want them otherwise.
   entries. The change that moved it rebuilds it.
 - If a brand or category changes during its own cascade, one more cascade follows, for the entries
   that missed the change. After a restart, an unfinished cascade begins again.
-- While four batches wait in a lane, changes to products go ahead of new changes to brands and
-  categories. Retries count toward neither that nor the limits at which the feed pauses, so while the
-  index is down, stale entries gather in memory.
+- While four batches wait in a lane, its cascades add one entry for every two that it starts. Retries
+  count toward neither that nor the limits at which the feed pauses, so while the index is down,
+  stale entries gather in memory.
 - Imports are worked through in order. One that takes longer than `--max-burst` to read is several
   bursts, and each is judged by its own size. A large cascade in an import's burst is a part of it.
 - A large cascade starts in the foreground, so an edit may queue behind its first entries, up to

@@ -18,6 +18,10 @@ const max_import_backlog = 250_000
 // fast as it's rebuilt, and never builds up a long queue for later work to wait behind.
 const batches_ahead = 4
 
+// Edits may keep a queue that long for ever. So its cascades also go on once it has started this
+// many entries for each that they found, which leaves at least half of the lane to the edits.
+const starts_per_find = 2
+
 pub type Count = Int where it >= 1
 
 pub data Policy {
@@ -69,6 +73,7 @@ pub type Planner {
   cascades: Map<Key, Cascade> = Map(),
   lookups: Agenda = Agenda(),  // has the keys of `cascades`
   rebuilds: Agenda = Agenda(),
+  starts_owed: [Size; 3] = [0; 3],  // by lane: see `starts_per_find`
 }
   // The head never goes back, so neither do the versions that are taken from it.
   claim every method { @head >= old @head }
@@ -280,7 +285,8 @@ fn Planner.forget_old_versions(edit self) {
 pub fn Planner.start_lookup(edit self, lane: Lane, attempt: Attempt) -> (Key, Lookup)? {
   claim if result is some((record, lookup)) { lookup == @cascades[record].trace.lookup() }
 
-  if @rebuilds.backlog(lane) / @policy.batch_size >= batches_ahead { return none }
+  is_queue_long = @rebuilds.backlog(lane) / @policy.batch_size >= batches_ahead
+  if is_queue_long and @starts_owed[Int(lane)] > 0 { return none }
   changed = try @lookups.start(lane, attempt)
   edit cascade = @cascades[changed]
   if cascade.start is none { cascade.start = @head }
@@ -303,6 +309,8 @@ pub fn Planner.finish_lookup(edit self, changed: Key, answer: Page?, now: Monoto
   products = cascade.trace.advance(page)
   lane = cascade.lane(@policy)
   mark(edit @ledger, edit @rebuilds, cascade.job, products, lane)
+  edit owed = @starts_owed[Int(lane)]
+  owed = min(owed + starts_per_find * products.size, @rebuilds.backlog(lane))
 
   if cascade.trace.is_done() {
     if changed.kind is :category {
@@ -354,6 +362,8 @@ pub fn Planner.start_batch(
     ids.push(entry.id)
   }
 
+  edit owed = @starts_owed[Int(lane)]
+  if attempt is :first { owed = max(owed - ids.size, 0) }
   if ids.is_empty() { none } else { Batch { version: @head, ids } }
 }
 

@@ -154,6 +154,18 @@ test "a cascade is followed only as fast as it's rebuilt" {
   planner.answer(:cascades, brand("acme"), [])
 }
 
+test "a cascade takes at most half of a lane that edits keep full" {
+  var planner = Planner(without_imports)
+  planner.change(numbered(20, product) + [brand("acme")])
+  planner.answer(:foreground, brand("acme"), ["a", "b"], next: "b")
+  for _ in 0..2 {
+    expect planner.start_lookup(:foreground, :first) is none
+    _ = planner.start_batch(:foreground, :first)
+  }
+
+  planner.answer(:foreground, brand("acme"), [])
+}
+
 test "an entry that two changes of a burst reach at different times is rebuilt once" {
   var planner = Planner(policy)
   planner.change([category("tea"), product("a")])
