@@ -2,28 +2,14 @@
 """Runs the built program on a large shop: a cascade with an edit in it, and then a long backlog."""
 import asyncio
 import os
-import subprocess
 import sys
 import time
 
 sys.dont_write_bytecode = True
+from harness import running_worker, seconds_until
 from services import Services
 
 PRODUCTS = int(os.environ.get("PRODUCTS", 30_000))
-
-
-async def seconds_until(condition):
-    start = time.monotonic()
-    while not condition():
-        assert time.monotonic() - start < 300, "the worker is stuck"
-        await asyncio.sleep(0.01)
-    return time.monotonic() - start
-
-
-def start_worker():
-    url = os.environ["URL"]
-    settings = {"SHOP_URL": f"{url}/shop", "INDEX_URL": f"{url}/index"}
-    return subprocess.Popen([os.environ["PROGRAM"]], env=os.environ | settings)
 
 
 def documents(shop):
@@ -61,15 +47,9 @@ async def reprice_everything(shop):
 
 async def main():
     shop = Services(PRODUCTS)
-    async with await shop.listen(int(os.environ["PORT"])):
-        worker = start_worker()
-        try:
-            await rename_brand(shop)
-            await reprice_everything(shop)
-        finally:
-            worker.terminate()
-            worker.wait()
-            await asyncio.sleep(0.1)  # The worker's connections close in this time.
+    async with running_worker(shop):
+        await rename_brand(shop)
+        await reprice_everything(shop)
 
 
 asyncio.run(main())

@@ -1,4 +1,4 @@
-"""A shop and a search index in memory, for the demo and for cascade.py.
+"""A shop and a search index in memory, for the demo and for the scripts here.
 
     python3 test/services.py PORT PRODUCTS
 
@@ -29,6 +29,8 @@ class Services:
         self.acked = set()
         self.index = {}
         self.writes = 0
+        self.read_to = 0  # how far the worker has read the feed
+        self.delay = 0  # the seconds that each reply takes
         self.store(("brand", "acme"), {"name": "Acme"})
         self.store(("category", "home"), {"name": "Home"})
         self.store(("category", "tea"), {"name": "Tea", "parent": "home"})
@@ -50,6 +52,7 @@ class Services:
         return len(self.feed)
 
     def changes(self, after, limit):
+        self.read_to = after
         found = []
         for position in range(after + 1, len(self.feed) + 1):
             if len(found) == limit:
@@ -113,6 +116,8 @@ class Services:
                 answer = self.respond(method, path, dict(urllib.parse.parse_qsl(query)), body)
                 status = b"404 Not Found" if answer is None else b"200 OK"
                 reply = json.dumps(answer).encode() + b"\n"
+                if self.delay:
+                    await asyncio.sleep(self.delay)
                 writer.write(b"HTTP/1.1 %b\r\ncontent-length: %d\r\n\r\n%b" % (status, len(reply), reply))
         except (asyncio.IncompleteReadError, ConnectionError):
             writer.close()
