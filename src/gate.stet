@@ -27,7 +27,9 @@ data CategoryChange { id: Text, search_end: Position? = none }
 
 pub type Gate {
   unfinished: SortedSet<Position> = SortedSet(),  // only the changes to products and categories
-  held: Set<Position> = Set(),  // the changes to categories whose windows haven't closed
+
+  // The changes to categories whose windows haven't closed, and whether each has finished.
+  held: Map<Position, Bool> = Map(),
   categories: SortedMap<Position, CategoryChange> = SortedMap(),  // from the first held change on
 
   // A page that was already on its way may not show a move that a search missed. So a search that
@@ -38,8 +40,18 @@ pub type Gate {
 
   // The changes that may be acknowledged, in the order that they became so.
   pub readonly due: Deque<Position> = Deque(),
+
+  pub readonly finished: ProofOnly<List<Position>> = proof_only([]),  // all that `finish` was given
   pub readonly acknowledged: ProofOnly<List<Position>> = proof_only([]),  // all that has left `due`
 }
+  // Only a change that has finished is due, and none that has is lost.
+  claim every change in @due { @finished.has(change) }
+  claim every change, is_finished in @held { not is_finished or @finished.has(change) }
+  claim every change in @finished {
+    @held.get(change) == true or @due.has(change) or @acknowledged.has(change)
+  }
+
+  claim every method except [finish] { @finished == old @finished }
   claim every method except [forget_due] { @acknowledged == old @acknowledged }
 
 pub fn Gate.new() -> Gate { Gate {} }
@@ -49,7 +61,7 @@ pub fn Gate.add(edit self, record: Key, change: Position) {
   if record.kind is :brand { return }  // A brand refers to nothing, so it can't move.
   _ = @unfinished.add(change)
   if record.kind is :category {
-    @held.add(change)
+    _ = @held.get_or_insert(change, false)
     _ = @categories.put(change, CategoryChange { id: record.id })
   }
 }
@@ -72,10 +84,17 @@ pub fn Gate.finish_read(edit self, head: Position) {
   }
 }
 
-// Notes that the entries that were found for this change are current.
-pub fn Gate.finish(edit self, change: Position) {
-  _ = @unfinished.remove(change)
-  if not @held.has(change) { @due.push_back(change) }
+// Notes that the entries that were found for these changes are current.
+pub fn Gate.finish(edit self, changes: [Position]) {
+  claim @finished == old @finished + changes
+
+  for at, change in changes {
+    invariant @finished == old @finished + changes[..at]
+
+    @finished = proof_only(@finished + [change])
+    _ = @unfinished.remove(change)
+    if @held.has(change) { @held[change] = true } else { @due.push_back(change) }
+  }
 }
 
 // Closes each window that has nothing left to wait for. `cursor` is the last change that was read.
@@ -112,8 +131,8 @@ fn Gate.end_of_searches(self, window: Window, cursor: Position) -> Position? {
 }
 
 fn Gate.let_go(edit self, change: Position) {
-  @held.swap_remove(change)
-  if not @unfinished.has(change) { @due.push_back(change) }
+  is_finished = @held.swap_remove(change) else panic("a change has one window")
+  if is_finished { @due.push_back(change) }
 }
 
 // Drops the first changes in `due`, once the shop has their acknowledgment.

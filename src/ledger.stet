@@ -80,6 +80,7 @@ pub type Ledger {
   // A change is only finished when its job has found all of its entries, and the index has
   // confirmed each of them at a version that includes the change.
   claim every change in @finished { is_closed(@closed, change) }
+  claim every change in @taken { is_closed(@closed, change) }
   claim every job in @closed { is_complete(job, @receipts) }
   claim every job in @closed { are_all_entries(job.record, job.answers, job.marked) }
   claim every _, job in @jobs {
@@ -228,6 +229,7 @@ pub fn Ledger.confirm(edit self, id: Str, version: Position) {
 
   for at, position in positions {
     invariant every change in @finished { is_closed(@closed, change) }
+    invariant every change in @taken { is_closed(@closed, change) }
     invariant every job in @closed { is_complete(job, @receipts) }
     invariant every job in @closed { are_all_entries(job.record, job.answers, job.marked) }
     invariant every _, job in @jobs {

@@ -107,6 +107,9 @@ pub type Planner {
     }
   }
 
+  // The gate is told of exactly the changes that the ledger has given up as finished.
+  claim @gate.finished == @ledger.taken
+
   // Only the end of a batch confirms an entry, and only the shop's answer drops a change that's
   // due.
   claim every method except [finish_batch] { @ledger.receipts == old @ledger.receipts }
@@ -394,12 +397,12 @@ pub fn Planner.finish_batch(edit self, batch: Batch, confirmed: Set<Text>, now: 
 
 // Returns the first changes that may be acknowledged, and keeps them until `finish_acks`.
 pub fn Planner.next_acks(edit self, max_count: Count) -> List<Position>? {
-  claim (result is none) == @gate.due.is_empty()
+  claim @ledger.finished.is_empty() and (result is none) == @gate.due.is_empty()
   claim if result is some(positions) {
     positions == @gate.due.items()[..min(max_count, @gate.due.size)]
   }
 
-  for change in @ledger.take_finished() { @gate.finish(change) }
+  @gate.finish(@ledger.take_finished())
   if @gate.due.is_empty() { return none }
   List.filled_by(min(max_count, @gate.due.size), at => @gate.due[at])
 }
