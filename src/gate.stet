@@ -13,7 +13,7 @@
 //
 // It also comes to an end. Only a category's first change makes the window grow, and a change
 // finishes whether or not it's held, so two changes can't hold each other.
-import sorted { SortedMap, SortedSet }
+import sorted { SortedMap }
 import ./records { Key, Position }
 
 // The changes after `start`, up to and including `end`.
@@ -26,7 +26,7 @@ data Search { changes: List<Position>, start: Position }
 data CategoryChange { id: Text, search_end: Position? = none }
 
 pub type Gate {
-  unfinished: SortedSet<Position> = SortedSet(),  // only the changes to products and categories
+  unfinished: SortedMap<Position, ()> = SortedMap(),  // only the changes to products and categories
 
   // The changes to categories whose windows haven't closed, and whether each has finished.
   held: Map<Position, Bool> = Map(),
@@ -41,6 +41,7 @@ pub type Gate {
   // The changes that may be acknowledged, in the order that they became so.
   pub readonly due: Deque<Position> = Deque(),
 
+  added: ProofOnly<List<Position>> = proof_only([]),  // all that was ever in `unfinished`
   pub readonly finished: ProofOnly<List<Position>> = proof_only([]),  // all that `finish` was given
   pub readonly acknowledged: ProofOnly<List<Position>> = proof_only([]),  // all that has left `due`
 }
@@ -51,15 +52,61 @@ pub type Gate {
     @held.get(change) == true or @due.has(change) or @acknowledged.has(change)
   }
 
+  // Only `close_windows` ends a hold, and it knows of every change that may be a move.
+  claim @unfinished.is_valid() and @categories.is_valid()
+  claim every change in @added { @unfinished.has(change) or @finished.has(change) }
+  claim every method except [close_windows, let_go] {
+    every change, _ in old @held { @held.has(change) }
+  }
+
   claim every method except [finish] { @finished == old @finished }
   claim every method except [forget_due] { @acknowledged == old @acknowledged }
+
+// Whether the change is known as one that may be a move, and is held if it's to a category.
+pub spec fn Gate.has_noted(self, record: Key, change: Position) -> Bool {
+  match record.kind {
+    :brand => true
+    :product => @added.has(change)
+    :category => @added.has(change) and @held.has(change)
+  }
+}
+
+spec fn Window.has(self, change: Position) -> Bool { @start < change <= @end }
+
+// Whether the window's changes have all been read, and have finished if they may be moves.
+spec fn Gate.has_finished(self, window: Window, cursor: Position) -> Bool {
+  (window.end <= window.start or window.end <= cursor)
+    and every change in @added { not window.has(change) or @finished.has(change) }
+}
+
+// Whether this category was searched for a change in the window, and that had ended by `end`.
+spec fn Gate.was_searched(self, id: Str, window: Window, end: Position) -> Bool {
+  any change in @categories.entries() {
+    window.has(change.key)
+      and change.value.id == id
+      and change.value.search_end is some(search_end)
+      and search_end <= end
+  }
+}
+
+spec fn Gate.were_all_searched(self, window: Window, end: Position) -> Bool {
+  every change in @categories.entries() {
+    not window.has(change.key) or @was_searched(change.value.id, window, end)
+  }
+}
 
 pub fn Gate.new() -> Gate { Gate {} }
 
 // Notes a change that was read from the feed.
 pub fn Gate.add(edit self, record: Key, change: Position) {
+  claim @has_noted(record, change)
+  claim every key: Key, other: Position {
+    if (old self).has_noted(key, other) { @has_noted(key, other) }
+  }
+
   if record.kind is :brand { return }  // A brand refers to nothing, so it can't move.
-  _ = @unfinished.add(change)
+  @added = proof_only(@added + [change])
+  _ = @unfinished.put(change, ())
   if record.kind is :category {
     _ = @held.get_or_insert(change, false)
     _ = @categories.put(change, CategoryChange { id: record.id })
@@ -99,6 +146,14 @@ pub fn Gate.finish(edit self, changes: [Position]) {
 
 // Closes each window that has nothing left to wait for. `cursor` is the last change that was read.
 pub fn Gate.close_windows(edit self, cursor: Position) {
+  claim every change, _ in old @held {
+    @held.has(change) or any window, changes in old @windows {
+      changes.has(change)
+        and (old self).has_finished(window, cursor)
+        and (old self).were_all_searched(window, window.end)
+    }
+  }
+
   for window, changes in replace(edit @windows, Map()) {
     end = @end_of_searches(window, cursor)
     if end == window.end {
@@ -117,13 +172,26 @@ pub fn Gate.close_windows(edit self, cursor: Position) {
 // Returns how far the window has to reach, to cover the first search of each category in it.
 // Returns none until all of its changes have been read and have finished.
 fn Gate.end_of_searches(self, window: Window, cursor: Position) -> Position? {
+  claim if result is some(end) {
+    end >= window.end and @has_finished(window, cursor) and @were_all_searched(window, end)
+  }
+
   if window.start < window.end and cursor < window.end { return none }
-  if @unfinished.iter().greater_than(window.start).any(change => change <= window.end) {
+  if @unfinished.iter().greater_than(window.start).at_most(window.end).any((_, _) => true) {
     return none
   }
 
   var end = window.end, seen = Set<Str>()
   for change in @categories.iter().greater_than(window.start).at_most(window.end) {
+    invariant end >= window.end and every id in seen { @was_searched(id, window, end) }
+    invariant every later in _rest.remaining() {
+      window.has(later.key) and @categories.entries().has(later)
+    }
+
+    invariant every known in @categories.entries() {
+      not window.has(known.key) or seen.has(known.value.id) or _rest.remaining().has(known)
+    }
+
     if seen.add(change.value.id) { end = max(end, try change.value.search_end) }
   }
 

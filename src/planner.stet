@@ -161,6 +161,10 @@ pub fn Planner.receive(edit self, page: FeedPage, now: MonotonicTime) -> Bool {
         or (result and page.changes.has(Change { position, record: key })))
   }
 
+  claim every change in page.changes {
+    if result and change.record is some(record) { @gate.has_noted(record, change.position) }
+  }
+
   if page.head < @head or not is_in_order(page, @cursor) { return false }
   @head = page.head
   @gate.finish_read(page.head)
@@ -170,6 +174,10 @@ pub fn Planner.receive(edit self, page: FeedPage, now: MonotonicTime) -> Bool {
       @has(key, position)
         == ((old self).has(key, position)
           or page.changes[..at].has(Change { position, record: key }))
+    }
+
+    invariant every earlier in page.changes[..at] {
+      if earlier.record is some(record) { @gate.has_noted(record, earlier.position) }
     }
 
     @cursor = change.position
