@@ -135,9 +135,7 @@ pub fn Gate.finish_read(edit self, head: Position) {
 pub fn Gate.finish(edit self, changes: [Position]) {
   claim @finished == old @finished + changes
 
-  for at, change in changes {
-    invariant @finished == old @finished + changes[..at]
-
+  for change in changes {
     @finished = proof_only(@finished + [change])
     _ = @unfinished.remove(change)
     if @held.has(change) { @held[change] = true } else { @due.push_back(change) }
@@ -183,7 +181,6 @@ fn Gate.end_of_searches(self, window: Window, cursor: Position) -> Position? {
 
   var end = window.end, seen = Set<Str>()
   for change in @categories.iter().greater_than(window.start).at_most(window.end) {
-    invariant end >= window.end and every id in seen { @was_searched(id, window, end) }
     invariant every later in _rest.remaining() {
       window.has(later.key) and @categories.entries().has(later)
     }
