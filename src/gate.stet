@@ -59,6 +59,11 @@ pub type Gate {
     every change, _ in old @held { @held.has(change) }
   }
 
+  // Only a category's change is ever held.
+  claim every method except [add] {
+    every change, _ in @held { (old @held).has(change) }
+  }
+
   claim every method except [finish] { @finished == old @finished }
   claim every method except [forget_due] { @acknowledged == old @acknowledged }
 
@@ -100,6 +105,10 @@ pub fn Gate.new() -> Gate { Gate {} }
 // Notes a change that was read from the feed.
 pub fn Gate.add(edit self, record: Key, change: Position) {
   claim @has_noted(record, change)
+  claim every held, _ in @held {
+    (old @held).has(held) or (held == change and record.kind is :category)
+  }
+
   claim every key: Key, other: Position {
     if (old self).has_noted(key, other) { @has_noted(key, other) }
   }
