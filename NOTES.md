@@ -23,13 +23,13 @@ These were decided here. The owner may want them otherwise.
 6. A small edit doesn't wait for an earlier burst's import or large cascade.
 
 ## Other rules
-- The shop has the HTTP API in README.md, and the index speaks Elasticsearch's bulk protocol. Neither
-  call carries a credential.
+- The shop has the HTTP API in README.md, and the index speaks Elasticsearch's bulk protocol.
+  Neither call carries a credential.
 - Each feed has one worker. With two, the index still ends up right, but an entry could go back to
   older contents for a moment, and a category's change could be acknowledged early.
-- An entry that the index never accepts keeps its changes unacknowledged. It's logged and retried for
-  ever, apart from other work. If it makes whole calls fail as an outage would, the rest of its first
-  batch may wait some minutes to be parted from it.
+- An entry that the index never accepts keeps its changes unacknowledged. It's logged and retried
+  for ever, apart from other work. If it makes whole calls fail as an outage would, the rest of its
+  first batch may wait some minutes to be parted from it.
 - A deleted brand or category is left out of its entries, along with the ancestors that only it led
   to. A cycle of categories is followed once.
 - A change to any other kind of record is acknowledged at once, whatever its id. A page that gives
@@ -42,17 +42,21 @@ These were decided here. The owner may want them otherwise.
   at fault. If a retry's call fails in any other way, its task halves the size of its batches, and
   doubles it again as calls succeed.
 - Retries have their own tasks in the foreground and the background, so they wait only for each
-  other. A new change gives an entry a fresh start, unless it's background work that reaches an entry
-  in the foreground, or an import that reaches one in a large cascade.
+  other. A new change gives an entry a fresh start, unless it's background work that reaches an
+  entry in the foreground, or an import that reaches one in a large cascade.
 - A product that stops referring to a changed record before it's found isn't one of that change's
   entries. The change that moved it rebuilds it.
+- A category's search counts as running from the last read of the feed before its first lookup, to
+  the first read after its last. Categories that are created without end, each before the last one's
+  search has ended, hold its acknowledgment for as long as that goes on.
 - If a brand or category changes during its own cascade, one more cascade follows, for the entries
   that missed the change. After a restart, an unfinished cascade begins again.
-- While four batches wait in a lane, its cascades add one entry for every two that it starts. Retries
-  count toward neither that nor the limits at which the feed pauses, so while the index is down,
-  stale entries gather in memory.
+- While four batches wait in a lane, its cascades add one entry for every two that it starts.
+  Retries count toward neither that nor the limits at which the feed pauses, so while the index is
+  down, stale entries gather in memory.
 - Imports are worked through in order. One that takes longer than `--max-burst` to read is several
   bursts, and each is judged by its own size. A large cascade in an import's burst is a part of it.
 - A large cascade starts in the foreground, so an edit may queue behind its first entries, up to
   `--cascade-size` of them. An edit to an entry that's being rebuilt waits for that one batch.
-- A page of the feed that's out of order, or whose head has gone back, is logged and asked for again.
+- A page of the feed that's out of order, or whose head has gone back, is logged and asked for
+  again.

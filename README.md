@@ -12,17 +12,17 @@ A burst that changes over 100 distinct products, brands and categories is an imp
 work runs in the background, including its small cascades. A later edit or small cascade goes ahead
 of it, even for an entry that's waiting in it. Imports and large cascades share the background, so
 neither waits for the whole of the other. There are two limits:
-- The feed can't say which changes belong to an import, so an edit that's read in the same burst goes
-  with it. After a restart, that's likely for any change that wasn't acknowledged.
-- The feed pauses while 250,000 records and entries of imports wait for their first try, so it's read
-  behind an import of 200,000. It also pauses while 10,000 entries wait in the foreground.
+- The feed can't say which changes belong to an import, so an edit that's read in the same burst
+  goes with it. After a restart, that's likely for any change that wasn't acknowledged.
+- The feed pauses while 250,000 records and entries of imports wait for their first try, so it's
+  read behind an import of 200,000. It also pauses while 10,000 entries wait in the foreground.
 
 A product can move between a category's branches while they're searched, and the feed doesn't say
 which changes are moves. So a category's acknowledgment also waits for the entries of all changes to
-products and categories that were made while its search ran, even unrelated or rejected ones. For
-each category among those, it waits in turn for the changes up to the end of that one's search. It
-does that only once for each category, so neither a stream of edits nor a category that keeps
-changing holds it for ever. The rebuilding of its entries doesn't wait.
+products and categories that were made while its search ran, even unrelated or rejected ones, or a
+whole import. For each category among those, it waits in turn for the changes up to the end of that
+one's search. It does that only once for each category, so neither a stream of edits nor a category
+that keeps changing holds it for ever. The rebuilding of its entries doesn't wait.
 
 It saves nothing, so stop it in any way: the next run picks up the unacknowledged changes. Run one
 worker for each feed. Failures are logged to standard error, and retried by tasks of their own.
@@ -80,14 +80,22 @@ tested.
    Only tested: that a task hands a page back to the search that asked for it, that a bulk call,
    halved or not, passes on its replies' verdicts, and that what's sent is assembled from freshly
    fetched parts.
-   That a category's change waits for whatever moved during its search is only tested.
-2. **No change is lost.** Proved: a page that's in order is taken, and the next read is from its last
-   change. Each change is then in the burst, held for its record's next cascade, waiting for its
-   entries, due or acknowledged. Whatever it waits for, a lookup or a stale entry, is queued, running
-   or resting with an alarm set. Bursts and rests end at the first check after their time is up, a
-   queue gives a batch if it has an entry, and a change with nothing left to wait for is due.
+   For moves, it's proved that a category's change is held from when it's read. It's only let go
+   when every change to a product or a category in its window of the feed has had its entries
+   confirmed, and the window reaches the end of a search for each such category that the worker
+   remembers.
+   That the window covers its own search and is read to its end, that no category in it is
+   forgotten, and that no move is therefore missed are only tested, on drawn moves of products and
+   subcategories.
+2. **No change is lost.** Proved: a page that's in order is taken, and the next read is from its
+   last change. Each change is then in the burst, held for its record's next cascade, waiting for
+   its entries, held for moves, due or acknowledged. Each lookup or stale entry that it waits for is
+   queued, running or resting with an alarm set. Bursts and rests end at the first check after their
+   time is up, a queue gives a batch if it has an entry, and a change to a product or a brand with
+   nothing left to wait for is due at the next check.
    Only tested: that the feed and the lookups get their turn, that work which keeps failing doesn't
-   hold up the rest, that it all comes to an end, and that a restart picks up what's left.
+   hold up the rest, that a hold for moves ends, that every change is acknowledged while edits go
+   on, and that a restart picks up what's left.
 3. **Never older, never revived.** Proved: the queue doesn't hand out an entry again until it's told
    that the last rebuild has ended. A batch's version is the head of the last page taken from the
    feed, which never goes back within a run. That older contents therefore never replace newer ones,
@@ -104,12 +112,13 @@ absent. Otherwise it holds the fetched product, its brand and each category that
 apart from those that are absent, and no others. It isn't assembled if one of those couldn't be
 read. Reading a record's references from its JSON is only tested.
 
-Checked at run time, by a panic: that only running work is reported as finished, and that no two
-open jobs have the same position.
+Checked at run time, by a panic: that only running work is reported as finished, that no two
+open jobs have the same position, and that a held change is let go only once.
 
 src/model.tests runs the planner in random orders with deletions, crashes and late writes,
-src/main.tests runs the whole program with simulated faults, and test/cascade.py runs the built
+src/main.tests runs the whole program with simulated faults, and the scripts in test/ run the built
 program. The index in all of them is a fake, so it hasn't been tried against a real Elasticsearch.
 
 With the demo's services, a cascade of 500,000 entries took 50 s and under 50 MB, and an edit made
-during it was acknowledged in 0.45 s.
+during it was acknowledged in 0.45 s. An import of 200,000 products took 132 MB, and an edit made
+behind it was acknowledged in 0.4 s.
