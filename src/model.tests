@@ -16,7 +16,7 @@ const policy = Policy {
   timing: bursts.Timing { quiet_time: 100ms, max_length: 1s },
   batch_size: 2,
   cascade_size: 2,
-  import_size: 5,
+  import_size: 3,
 }
 
 // One state of a record. A deleted record has no references, but others may still refer to it.
@@ -408,7 +408,10 @@ test "a small edit is acknowledged while any cascades are stalled in the backgro
 
   world.settle()
   world.started.clear()
+
+  // The edit may be read in the cascades' burst, and together they mustn't make an import.
   cascades = 2 + world.rng.below(4)
+  world.planner = Planner(Policy { ..policy, import_size: cascades + 1 })
   for _ in 0..cascades { world.change_record(world.pick(brands + world.categories)) }
   for _ in 0..world.rng.below(150) { world.work(is_failure: false) }
 
