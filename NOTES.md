@@ -1,28 +1,34 @@
 # Notes
 
 ## Open questions
-These were decided here. The owner may want them otherwise.
-
-- **May a category wait for a change that was made between two searches?** It does. If a subcategory
-  moves during the category's search, a product may move out of it before its own search starts. The
-  acknowledgment would be early unless it waited for that change too.
-- **Is an entry current if its parts were read between two moves?** It's taken to be, since it shows
-  nothing older than its version. But if a product leaves a subcategory, and that leaves its parent,
-  between the reads of the two, the entry lacks that parent until the product's change rebuilds it.
+None.
 
 ## Rules that must always hold
-1. A change is acknowledged only when all of its entries are current in the index, whatever
+With a next index, each of these holds for each index.
+
+1. A change is acknowledged only when all of its entries are current in every index, whatever
    moves meanwhile. A category's entries include every product that has referred to it ever since
    the change, by whatever path, however often the path changed.
 2. No change is lost. Once the services work, every entry comes to match the shop's records, even if
    it changed while it was being rebuilt, the index rejected it or the worker was killed. Every
    change is then acknowledged in the end, even if edits to products never stop.
-3. An older version of an entry never replaces a newer one, or revives a deleted entry.
-4. Only entries that refer to the changed record, directly or through others, are rebuilt.
+3. An older version of an entry never replaces a newer one, or revives a deleted entry, even in a
+   fill.
+4. Only entries that refer to the changed record, directly or through others, are rebuilt, apart
+   from a fill's. A fill of the next index writes nothing to the live one.
 5. A burst of changes rebuilds each entry once.
-6. A small edit doesn't wait for an earlier burst's import or large cascade.
+6. A small edit doesn't wait for an earlier burst's import or large cascade, or for a fill.
+7. Once a fill is reported complete, its index lacks nothing but changes that aren't yet
+   acknowledged, whatever was created, edited, moved or deleted meanwhile. The report comes even if
+   edits never stop, but never while a listed product isn't done.
+8. Trouble with one index doesn't delay edits to the other. Only their acknowledgments wait.
 
 ## Other rules
+- A category also waits for a change that was made between the end of its search and the start of a
+  moved subcategory's, since a product may leave the subcategory in that time.
+- An entry whose parts were read between two moves is current, since it shows nothing older than its
+  version. If a product leaves a subcategory, and that leaves its parent, between the reads of the
+  two, the entry lacks that parent until the product's change rebuilds it.
 - The shop has the HTTP API in README.md, and the index speaks Elasticsearch's bulk protocol.
   Neither call carries a credential.
 - Each feed has one worker. With two, the index still ends up right, but an entry could go back to
@@ -43,7 +49,7 @@ These were decided here. The owner may want them otherwise.
   doubles it again as calls succeed.
 - Retries have their own tasks in the foreground and the background, so they wait only for each
   other. A new change gives an entry a fresh start, unless it's background work that reaches an
-  entry in the foreground, or an import that reaches one in a large cascade.
+  entry in the foreground, or an import that reaches one in a large cascade or a fill.
 - A product that stops referring to a changed record before it's found isn't one of that change's
   entries. The change that moved it rebuilds it.
 - A category's search counts as running from the last read of the feed before its first lookup, to
@@ -60,3 +66,14 @@ These were decided here. The owner may want them otherwise.
   `--cascade-size` of them. An edit to an entry that's being rebuilt waits for that one batch.
 - A page of the feed that's out of order, or whose head has gone back, is logged and asked for
   again.
+- Each index has its own tasks, and reads the feed and the records for itself. While one is behind,
+  the positions of the changes that the other has finished gather in memory.
+- A line about a failure of the second index begins with `next index: `. Only the text of the two
+  addresses is compared, so two names for one index aren't noticed.
+- A fill starts once the feed has answered, since its versions come from there. It gets every other
+  batch of the background while an import or a large cascade is running.
+- A product that's listed twice is written and counted once. One that's listed and then gone counts
+  too. One that's created behind the list doesn't.
+- A page of products is malformed if an id isn't a string, or if its `next` is the cursor that was
+  sent. As with referrers, a page with no `next` is the last.
+- A report that can't be written is logged and dropped, and the worker goes on.
