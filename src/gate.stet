@@ -209,7 +209,7 @@ fn Gate.let_go(edit self, change: Position) {
   if is_finished { @due.push_back(change) }
 }
 
-// Drops the first changes in `due`, once the shop has their acknowledgment.
+// Drops the first changes in `due`, once they've been passed on to be acknowledged.
 pub fn Gate.forget_due(edit self, count: Size) {
   require count <= @due.size
   claim @acknowledged == old @acknowledged + (old @due).items()[..count]

@@ -7,11 +7,14 @@ import web
 import ./entries { Update }
 import ./records { Position }
 
-pub type Index { api: web.Client }
+// Shoppers search the live index, while the next one is made ready to take its place.
+pub type Role = live | next
+
+pub type Index { api: web.Client, pub readonly role: Role }
 
 // Each call is tried once. The worker decides when to try again.
-pub fn at(url: Url) -> Index {
-  Index { api: web.Client { site: web.site(url), timeout: 30s } }
+pub fn at(url: Url, role: Role = :live) -> Index {
+  Index { api: web.Client { site: web.site(url), timeout: 30s }, role }
 }
 
 pub data Write { id: Text, update: Update }

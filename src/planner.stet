@@ -1,6 +1,6 @@
-// All of the worker's state, and its decisions. The tasks in worker.stet ask it for work and tell
-// it what happened. It uses no ports, and keeps nothing on disk: after a restart, the shop delivers
-// the changes that weren't acknowledged.
+// The worker's state for one index, and its decisions. The tasks in worker.stet ask it for work and
+// tell it what happened. It uses no ports, and keeps nothing on disk: after a restart, the shop
+// delivers the changes that weren't acknowledged.
 import ./agenda { Agenda, Attempt, Lane }
 import ./bursts { Burst }
 import ./gate { Gate }
@@ -110,8 +110,7 @@ pub type Planner {
   // The gate is told of exactly the changes that the ledger has given up as finished.
   claim @gate.finished == @ledger.taken
 
-  // Only the end of a batch confirms an entry, and only the shop's answer drops a change that's
-  // due.
+  // Only the end of a batch confirms an entry, and only `finish_acks` drops a change that's due.
   claim every method except [finish_batch] { @ledger.receipts == old @ledger.receipts }
   claim every method except [finish_acks] { @gate.acknowledged == old @gate.acknowledged }
 
@@ -403,7 +402,7 @@ pub fn Planner.finish_batch(edit self, batch: Batch, confirmed: Set<Text>, now: 
 
 // ## Acknowledging
 
-// Returns the first changes that may be acknowledged, and keeps them until `finish_acks`.
+// Returns the first changes that are due for this index, and keeps them until `finish_acks`.
 pub fn Planner.next_acks(edit self, max_count: Count) -> List<Position>? {
   claim @ledger.finished.is_empty() and (result is none) == @gate.due.is_empty()
   claim if result is some(positions) {

@@ -4,9 +4,10 @@ import backoff
 import tasks
 import ./agenda { Attempt, Lane }
 import ./builder { Builder }
-import ./index { Index }
+import ./index { Index, Role }
 import ./planner { Count, Planner, Policy }
 import ./shop { Shop }
+import ./tally { Tally }
 import ./traces { Trace }
 
 const poll_interval = 100ms
@@ -37,8 +38,13 @@ shared port Plan = Planner {
   finish_acks,
 }
 
-// Woken whenever the plan may have new work.
+shared port Acks = Tally { add, first_due, forget_due }
+
+// Woken whenever a plan may have new work.
 const replanned = tasks.Notify.new()
+
+// Woken whenever a change may have become due for every index.
+const tallied = tasks.Notify.new()
 
 pub fn run(builder: Builder, policy: Policy) {
   // The claims on these functions can't be bypassed.
@@ -46,13 +52,19 @@ pub fn run(builder: Builder, policy: Policy) {
   claim never uses Index.submit except [Builder.rebuild]
   claim never uses Trace.advance except [Planner.finish_lookup]
 
+  with Acks = Tally(has_next_index: false) {
+    _ = tasks.all(() => keep_current(builder, policy), () => acknowledge_changes(builder.shop))
+  }
+}
+
+fn keep_current(builder: Builder, policy: Policy) {
   with Plan = Planner(policy) {
     _ = tasks.all(
       () => read_feed(builder.shop),
       () => keep_time(),
       () => for_each_task((lanes, attempt) => follow_references(builder.shop, lanes, attempt)),
       () => for_each_task((lanes, attempt) => rebuild_entries(builder, lanes, attempt)),
-      () => acknowledge_changes(builder.shop),
+      () => tally_changes(builder.index.role),
     )
   }
 }
@@ -156,18 +168,36 @@ fn rebuild_entries(builder: Builder, lanes: [Lane], attempt: Attempt) {
   }
 }
 
-fn acknowledge_changes(shop: Shop) {
-  // Only changes that are due are acknowledged, and they're kept until the shop has answered.
-  claim before Shop.acknowledge(_, sent) {
-    any Plan.next_acks(_) returned due { due is some(listed) and listed == sent }
+fn tally_changes(role: Role) {
+  // The tally is given just the changes that the planner has made due, before it drops them.
+  claim before Acks.add(counted, given) {
+    counted == role
+      and any Plan.next_acks(_) returned due { due is some(listed) and listed == given }
   }
 
   claim before Plan.finish_acks(count) {
+    last Acks.add(_, given) returned _ and given.size == count
+  }
+
+  while replanned.wait_for_item(() => Plan.next_acks(max_acks_per_call)) is :ok(positions) {
+    Acks.add(role, positions)
+    Plan.finish_acks(positions.size)
+    tallied.wake_all()
+  }
+}
+
+fn acknowledge_changes(shop: Shop) {
+  // Only changes that are due are acknowledged, and they're kept until the shop has answered.
+  claim before Shop.acknowledge(_, sent) {
+    any Acks.first_due(_) returned due { due is some(listed) and listed == sent }
+  }
+
+  claim before Acks.forget_due(count) {
     last Shop.acknowledge(_, sent) returned _ and sent.size == count
   }
 
   var retries = backoff.Backoff.new(max_delay: longest_retry_delay)
-  while replanned.wait_for_item(() => Plan.next_acks(max_acks_per_call)) is :ok(positions) {
+  while tallied.wait_for_item(() => Acks.first_due(max_acks_per_call)) is :ok(positions) {
     shop.acknowledge(positions) catch e {
       Log.line("can't acknowledge {positions.size.with_noun("change", "changes")}: {e}")
       _ = tasks.sleep(retries.next_delay())
@@ -175,6 +205,6 @@ fn acknowledge_changes(shop: Shop) {
     }
 
     retries.reset()
-    Plan.finish_acks(positions.size)
+    Acks.forget_due(positions.size)
   }
 }
