@@ -31,7 +31,7 @@ pub fn Builder.rebuild(self, batch: Batch) -> Report {
   if writes.is_empty() { return Report {} }
 
   verdicts = @index.submit(batch.version, writes) catch e {
-    Log.line("can't submit {writes.size.with_noun("entry", "entries")}: {e}")
+    @index.log("can't submit {writes.size.with_noun("entry", "entries")}: {e}")
     return Report { is_index_busy: true, has_call_failed: true }
   }
 
@@ -40,13 +40,13 @@ pub fn Builder.rebuild(self, batch: Batch) -> Report {
     match verdict {
       :current => confirmed.add(writes[at].id)
       :busy => {}
-      :rejected(reason) => Log.line("the index rejected {writes[at].id}: {reason}")
+      :rejected(reason) => @index.log("the index rejected {writes[at].id}: {reason}")
     }
   }
 
   busy = verdicts.count(verdict => verdict is :busy)
   if busy > 0 {
-    Log.line("the index was too busy for {busy} of {writes.size} entries")
+    @index.log("the index was too busy for {busy} of {writes.size} entries")
   }
 
   Report { confirmed, is_index_busy: busy == writes.size }

@@ -17,6 +17,14 @@ pub fn at(url: Url, role: Role = :live) -> Index {
   Index { api: web.Client { site: web.site(url), timeout: 30s }, role }
 }
 
+// Logs one of this index's failures.
+pub fn Index.log(self, failure: LogLine) {
+  match @role {
+    :live => Log.line(failure)
+    :next => Log.line("next index: {failure}")
+  }
+}
+
 pub data Write { id: Text, update: Update }
 
 // `current` means that the index has the version that was sent, or a later one.

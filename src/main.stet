@@ -1,7 +1,7 @@
 // feeder [OPTIONS]
 //
 // Keeps a shop's search index in step with its records, until it's stopped. SHOP_URL and INDEX_URL
-// say where the two services are.
+// say where the two services are, and --next-index adds a second index.
 //
 // It needs no orderly shutdown. Whatever it hasn't acknowledged is delivered again at the next
 // start.
@@ -18,13 +18,27 @@ import ./shop
 import ./worker
 
 // Keeps the search index at INDEX_URL in step with the shop at SHOP_URL.
-data Options is cli.Cli {
+data Options {
   quiet_time: Duration = 300ms,  // end a burst when no change has come for this long
   max_burst: Duration = 2s,      // end a burst when it has gone on for this long
   cascade_size: Size = 100,      // move a cascade to the background above this many records
   import_size: Size = 100,       // move a burst to the background above this many records
   batch_size: Count = 100,       // the most entries in one bulk call
   fetches: Count = 8,            // the most records that each batch fetches at once
+  next_index: cli.Setting?,      // also write every change to the index at this address
+}
+
+Options is cli.Cli { next_index as "--next-index URL" }
+
+fn next_index_url(options: Options) -> Url? {
+  given = try options.next_index
+  url = settings.parse_url(given.setting())
+    else fail cli.invalid("feeder", "--next-index has to be an http or https URL")
+  if Env.get("INDEX_URL") is some(live) and live == given.text() {
+    fail cli.invalid("feeder", "--next-index has to differ from INDEX_URL")
+  }
+
+  url
 }
 
 fn connect(max_fetches: Count) -> Builder {
@@ -35,7 +49,9 @@ fn connect(max_fetches: Count) -> Builder {
 
 fn main() -> u8 {
   options = cli.read<Options>("feeder") catch e { return cli.report(e) }
-  builder = connect(options.fetches) catch e { return io.report(2, "feeder: {e}") }
+  next_url = next_index_url(options) catch e { return cli.report(e) }
+  live = connect(options.fetches) catch e { return io.report(2, "feeder: {e}") }
+  next = next_url.map(url => Builder { ..live, index: index.at(url, :next) })
   policy = Policy {
     timing: bursts.Timing { quiet_time: options.quiet_time, max_length: options.max_burst },
     batch_size: options.batch_size,
@@ -44,6 +60,6 @@ fn main() -> u8 {
   }
 
   // The worker logs its own failures, a line for each batch and not for each fetch.
-  with Http = client.new_pool(quiet: true) { worker.run(builder, policy) }
+  with Http = client.new_pool(quiet: true) { worker.run(live, next, policy) }
   0
 }

@@ -2,8 +2,8 @@
 // services.tests, which check the rules at every call.
 import tasks
 import server/scenarios {
-  PeerResponse, Peers, becomes_true, checkpoint, peer_address, run_command, set_peer, start_command,
-  wait,
+  HostProcess, PeerResponse, Peers, becomes_true, checkpoint, peer_address, run_command, set_peer,
+  start_command, wait,
 }
 import ./services { Row, Services }
 
@@ -571,12 +571,12 @@ fn rearrange_shop() {
   wait(1500ms)
 }
 
-fn expect_rearranged() {
+fn expect_rearranged(prefix: Str = "") {
   settle(3m)
-  expect Peers.current_parts("pot") == ["product/pot"]
-  expect Peers.current_parts("kettle").is_empty()
-  expect Peers.current_parts("mug") == ["product/mug", "brand/delve"]
-  expect Peers.current_parts("spade")
+  expect Peers.current_parts("{prefix}pot") == ["product/pot"]
+  expect Peers.current_parts("{prefix}kettle").is_empty()
+  expect Peers.current_parts("{prefix}mug") == ["product/mug", "brand/delve"]
+  expect Peers.current_parts("{prefix}spade")
     == ["product/spade", "brand/delve", "category/garden", "category/home"]
 }
 
@@ -626,5 +626,106 @@ test "an outage is logged, and loses and acknowledges nothing" {
     expect Peers.acked.is_empty() and worker.stderr().contains("can't ")
     set_peer(peer, :ok)
     expect_rearranged()
+  })
+}
+
+// ## A next index
+
+fn start_with_next_index(options: Str = "") -> HostProcess {
+  Peers.has_next_index = true
+  start_command("--next-index {peer_address("next")} {options}")
+}
+
+// For either index: its peer, the prefix of its entries, and the prefix of the other one's.
+fn either_index() -> (Str, Str, Str) { each(("index", "", "next/"), ("next", "next/", "")) }
+
+test "--next-index takes an address, which is checked before the environment" {
+  scenarios.run(main, autostart: false, () => {
+    (args, complaint) = each(
+      ("--next-index products-v2", "--next-index"),
+      ("--next-index=", "--next-index"),
+      ("--next-index https://me@search.example/products-v2", "--next-index"),
+      ("--next-index", "value"),
+      ("--next-index https://search.example/products-v2", "SHOP_URL"),
+    )
+    result = run_command(args)
+    expect result.exit_code == 2 and result.stdout == "" and result.stderr.contains(complaint)
+  })
+}
+
+test "the next index can't be the live one" {
+  with_shop(() => {
+    result = run_command("--next-index {peer_address("index")}")
+    expect result.exit_code == 2 and result.stdout == "" and result.stderr.contains("--next-index")
+  })
+}
+
+test "a burst rebuilds its entries once in each index, and no others" {
+  with_shop(() => {
+    worker = start_with_next_index()
+    for name in ["brand/acme", "category/home", "product/kettle"] { _ = Peers.touch(name) }
+    settle()
+    expect Peers.submitted.sorted() == ["kettle", "mug", "next/kettle", "next/mug"]
+    expect Peers.current_parts("next/kettle").size == 4
+    expect worker.stdout() == "" and worker.stderr() == ""
+  })
+}
+
+test "edits reach one index while the other hangs, and a restart brings them to both" {
+  with_shop(() => {
+    (hung, hung_prefix, prefix) = either_index()
+    first = start_with_next_index()
+    set_peer(hung, :stall)
+    for i in 0..11 {
+      _ = Peers.save(Row { name: "product/{i % 10}" })
+      wait(1s)
+      expect Peers.current_parts("{prefix}{i % 10}").size == 1
+    }
+
+    first.signal(:kill)
+    expect Peers.acked.is_empty()
+    set_peer(hung, :ok)
+    _ = start_with_next_index()
+    settle()
+    for i in 0..10 { expect Peers.current_parts("{hung_prefix}{i}").size == 1 }
+  })
+}
+
+test "any trouble with one index only delays acknowledgments, and the log says which it is" {
+  set_time_limit(120s)
+  with_shop(() => {
+    (troubled, troubled_prefix, prefix) = either_index()
+    worker = start_with_next_index()
+    if each(false, true) {
+      set_peer(troubled, each(PeerResponse.down, :stall, :status(403), :status(503)))
+    } else {
+      Peers.refusals["{troubled_prefix}kettle"] = each(400, 429)
+    }
+
+    for name in ["product/kettle", "brand/acme", "category/home", "product/kettle"] {
+      _ = Peers.touch(name)
+      wait(600ms)
+      expect Peers.current_parts("{prefix}kettle").size == 4
+      wait(10s)
+    }
+
+    expect Peers.acked.is_empty() and worker.stderr() != ""
+    for line in worker.stderr().lines() {
+      expect line.contains("next index") == (troubled == "next")
+    }
+
+    set_peer(troubled, :ok)
+    Peers.refusals.clear()
+    settle(1m)
+  })
+}
+
+test "whatever fails, both indexes come to match the shop" {
+  set_time_limit(120s)
+  with_shop(() => {
+    var worker = start_with_next_index("--cascade-size 1")
+    simulate(rearrange_shop)
+    if worker.exit_code() is not none { worker = start_with_next_index() }
+    for prefix in ["", "next/"] { expect_rearranged(prefix) }
   })
 }

@@ -1,5 +1,7 @@
-// A fake shop and a fake index for the scenes in main.tests. They're one value, so that the rules
-// about what the worker may send can be checked at every call.
+// A fake shop and two fake indexes for the scenes in main.tests. They're one value, so that the
+// rules about what the worker may send can be checked at every call.
+//
+// An entry is named by its id in the live index, and like "next/kettle" in the next one.
 import json { Json }
 import server/scenarios { FakeResponse, PeerRequest, Peers }
 
@@ -20,6 +22,7 @@ pub shared type Services {
   feed: List<Text> = [],  // The change at position p is to feed[p - 1].
   pub acked: Set<Int> = Set(),
   index: Map<Text, Stored> = Map(),
+  pub has_next_index: Bool = false,  // An acknowledgment has to wait for that one too.
 
   pub submitted: List<Text> = [],  // the id of each write that the index was sent
   pub listed: List<Text> = [],  // each record whose referrers the shop was asked for
@@ -55,10 +58,12 @@ pub fn Services.delete(edit self, name: Str) -> Int {
 pub fn Services.is_settled(self) -> Bool { @acked.size == @feed.size }
 
 // The names of the records in an entry, after checking that it shows their latest changes.
-pub fn Services.current_parts(self, id: Str) -> List<Text> {
-  expect @index[id].parts == @parts_of("product/{id}")
-  @index[id].parts.map(row => copy row.name)
+pub fn Services.current_parts(self, entry: Str) -> List<Text> {
+  expect @index[entry].parts == @parts_of(product_of(entry))
+  @index[entry].parts.map(row => copy row.name)
 }
+
+fn product_of(entry: Str) -> Text { "product/{entry.trim_prefix("next/")}" }
 
 // ## The shop
 
@@ -112,17 +117,21 @@ fn Services.referrers(self, target: Str, after: Str) -> Text {
 
 // A change is only acknowledged once its entries show it, or have lost the record if it's deleted.
 // Those that have had a later change may only just have come to refer to it, so they're let off.
-fn Services.acknowledge(edit self, position: Int) {
-  changed = copy @feed[position - 1]
-  if changed.strip_prefix("product/") is some(id) { expect @index[id].version >= position }
+fn Services.expect_shown(self, position: Int, prefix: Str) {
+  changed = @feed[position - 1]
+  if changed.strip_prefix("product/") is some(id) { expect @index[prefix + id].version >= position }
   for name, _ in @rows {
     id = name.strip_prefix("product/") else continue
     names = @names_reached(name)
     if names.has(changed) and not names.any(part => @feed[position..].has(part)) {
-      expect @index[id].parts.first_where(row => row.name == changed) == @rows.get(changed)
+      expect @index[prefix + id].parts.first_where(row => row.name == changed) == @rows.get(changed)
     }
   }
+}
 
+fn Services.acknowledge(edit self, position: Int) {
+  @expect_shown(position, "")
+  if @has_next_index { @expect_shown(position, "next/") }
   @acked.add(position)
 }
 
@@ -140,14 +149,14 @@ fn Services.store(edit self, id: Str, take write: Stored) -> Int {
       expect stored.parts.all(had => had.name != row.name or had.revision <= row.revision)
     }
 
-    if stored.parts.is_empty() and not write.parts.is_empty() { expect @rows.has("product/{id}") }
+    if stored.parts.is_empty() and not write.parts.is_empty() { expect @rows.has(product_of(id)) }
   }
 
   @index[id] = write
   200
 }
 
-fn Services.bulk(edit self, body: Str) -> Text fails json.Error {
+fn Services.bulk(edit self, prefix: Str, body: Str) -> Text fails json.Error {
   var lines = Deque.of(body.lines()), items = List<Text>()
   while lines.pop_front() is some(line) {
     header = json.parse(line)
@@ -163,7 +172,7 @@ fn Services.bulk(edit self, body: Str) -> Text fails json.Error {
       parts.extend(document.categories)
     }
 
-    status = @store(id, Stored { version: header.at(action).at("version").int(), parts })
+    status = @store(prefix + id, Stored { version: header.at(action).at("version").int(), parts })
     items.push(
       json.object().object(action, json.object().put("_id", id).put("status", status)).finish()
     )
@@ -196,11 +205,16 @@ pub Services is Peers {
         FakeResponse { status: 204 }
       }
       ["POST", "_bulk"] => {
-        for id, status in @blocked {
-          if request.body.contains(json.quote(id)) { return FakeResponse { status } }
+        prefix = if request.peer == "next" { "next/" } else { "" }
+        for entry, status in @blocked {
+          if entry.strip_prefix(prefix) is some(id) and request.body.contains(json.quote(id)) {
+            return FakeResponse { status }
+          }
         }
 
-        FakeResponse { body: @bulk(request.body) catch e { panic("the bulk call is malformed") } }
+        FakeResponse {
+          body: @bulk(prefix, request.body) catch e { panic("the bulk call is malformed") },
+        }
       }
       else => FakeResponse { status: 404 }
     }

@@ -46,17 +46,23 @@ const replanned = tasks.Notify.new()
 // Woken whenever a change may have become due for every index.
 const tallied = tasks.Notify.new()
 
-pub fn run(builder: Builder, policy: Policy) {
+pub fn run(live: Builder, next: Builder?, policy: Policy) {
   // The claims on these functions can't be bypassed.
   claim never uses Shop.acknowledge except [acknowledge_changes]
   claim never uses Index.submit except [Builder.rebuild]
   claim never uses Trace.advance except [Planner.finish_lookup]
 
-  with Acks = Tally(has_next_index: false) {
-    _ = tasks.all(() => keep_current(builder, policy), () => acknowledge_changes(builder.shop))
+  with Acks = Tally(has_next_index: next is not none) {
+    _ = tasks.all(
+      () => keep_current(live, policy),
+      () => if next is some(builder) { keep_current(builder, policy) },
+      () => acknowledge_changes(live.shop),
+    )
   }
 }
 
+// The indexes share no task and no queue, so trouble with one can't hold up the other. Each even
+// reads the feed for itself, since a backlog pauses that.
 fn keep_current(builder: Builder, policy: Policy) {
   with Plan = Planner(policy) {
     _ = tasks.all(
