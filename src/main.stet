@@ -12,7 +12,7 @@ import io
 import settings
 import ./builder { Builder }
 import ./bursts
-import ./index
+import ./index { Index }
 import ./planner { Count, Policy }
 import ./shop
 import ./worker
@@ -30,7 +30,7 @@ data Options {
 
 Options is cli.Cli { next_index as "--next-index URL" }
 
-fn next_index_url(options: Options) -> Url? {
+fn next_index(options: Options) -> Index? {
   given = try options.next_index
   url = settings.parse_url(given.setting())
     else fail cli.invalid("feeder", "--next-index has to be an http or https URL")
@@ -38,7 +38,7 @@ fn next_index_url(options: Options) -> Url? {
     fail cli.invalid("feeder", "--next-index has to differ from INDEX_URL")
   }
 
-  url
+  index.at(url, :next) catch e { fail cli.invalid("feeder", "--next-index is malformed: {e}") }
 }
 
 fn connect(max_fetches: Count) -> Builder {
@@ -49,9 +49,9 @@ fn connect(max_fetches: Count) -> Builder {
 
 fn main() -> u8 {
   options = cli.read<Options>("feeder") catch e { return cli.report(e) }
-  next_url = next_index_url(options) catch e { return cli.report(e) }
+  second = next_index(options) catch e { return cli.report(e) }
   live = connect(options.fetches) catch e { return io.report(2, "feeder: {e}") }
-  next = next_url.map(url => Builder { ..live, index: index.at(url, :next) })
+  next = second.map(target => Builder { ..live, index: target })
   policy = Policy {
     timing: bursts.Timing { quiet_time: options.quiet_time, max_length: options.max_burst },
     batch_size: options.batch_size,

@@ -645,6 +645,7 @@ test "--next-index takes an address, which is checked before the environment" {
       ("--next-index products-v2", "--next-index"),
       ("--next-index=", "--next-index"),
       ("--next-index https://me@search.example/products-v2", "--next-index"),
+      ("--next-index https://search.example/products/../v2", "--next-index"),
       ("--next-index", "value"),
       ("--next-index https://search.example/products-v2", "SHOP_URL"),
     )
