@@ -1,12 +1,12 @@
-// Decides what to work on next. An item waits in one of three lanes. It runs in one place at a
+// Decides what to work on next. An item waits in one of four lanes. It runs in one place at a
 // time, and rests for a while after a failure. Each lane's retries have a queue of their own, with
 // other workers, so that work which keeps failing can't crowd out the rest.
 import backoff
 import ./records { Key }
 
-// The last two are the background. An item that several lanes ask for goes in the first of them,
-// which has the shorter queue.
-pub type Lane = foreground | cascades | imports
+// The last three are the background. An item that several lanes ask for goes in the first of them.
+// So nothing else waits in the queue of imports, which is the only long one.
+pub type Lane = foreground | cascades | fill | imports
 
 pub type Attempt = first | retry
 
@@ -17,7 +17,7 @@ type Phase = queued | running(is_asked_again: Bool) | resting(until: MonotonicTi
 type Slot { lane: Lane, phase: Phase = :queued, failures: Size = 0 }
 type Alarm { at: MonotonicTime, item: Key }
 
-type Queues = [[Deque<Key>; 2]; 3]  // by lane, and then by attempt
+type Queues = [[Deque<Key>; 2]; 4]  // by lane, and then by attempt
 
 fn Slot.attempt(self) -> Attempt {
   if @failures == 0 { :first } else { :retry }
@@ -66,7 +66,7 @@ pub fn Agenda.new() -> Agenda {
 
   Agenda {
     slots: Map(),
-    queues: [[Deque(), Deque()], [Deque(), Deque()], [Deque(), Deque()]],
+    queues: [[Deque(), Deque()], [Deque(), Deque()], [Deque(), Deque()], [Deque(), Deque()]],
     alarms: Heap(),
   }
 }

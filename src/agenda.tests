@@ -19,8 +19,14 @@ test "each lane runs its own items in order, once each" {
 
 test "an item that two lanes ask for runs in the earlier one" {
   var agenda = Agenda()
-  (earlier, later): (Lane, Lane) =
-    each((:foreground, :cascades), (:foreground, :imports), (:cascades, :imports))
+  (earlier, later): (Lane, Lane) = each(
+    (:foreground, :cascades),
+    (:foreground, :imports),
+    (:cascades, :imports),
+    (:foreground, :fill),
+    (:cascades, :fill),
+    (:fill, :imports),
+  )
   for lane in each([earlier, later], [later, earlier]) { agenda.add(a, lane) }
   expect agenda.start_all(later).is_empty()
   expect agenda.start_all(earlier) == [a]
@@ -96,7 +102,8 @@ test "whenever a failing item is asked for, it then runs without a rest" {
   agenda.add(a, asked_in)
   if agenda.is_running(a) { agenda.rest(a, now) }
   (lane, attempt): (Lane, Attempt) = match (failed_in, asked_in) {
-    (:foreground, :cascades | :imports) | (:cascades, :imports) => (failed_in, :retry)
+    (:foreground, :cascades | :fill | :imports) => (failed_in, :retry)
+    (:cascades, :fill | :imports) | (:fill, :imports) => (failed_in, :retry)
     else => (asked_in, :first)
   }
 

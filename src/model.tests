@@ -6,6 +6,7 @@ import random
 import ./agenda { Attempt, Lane }
 import ./bursts
 import ./entries { Part, Update }
+import ./fill { Listing, ProductPage }
 import ./planner { Batch, Change, FeedPage, Planner, Policy }
 import ./records { Key, Record, brand, category, product }
 import ./traces { Lookup, Page }
@@ -32,6 +33,14 @@ data Document is Json { product: Int, brand: Int?, categories: List<Int> }
 
 data Build { batch: Batch, reads: Map<Key, Int> = Map() }
 
+// What has happened to the fill since the worker last started.
+type FillRun {
+  start: Int,                  // the feed's head at that time
+  reply: ProductPage? = none,  // a page that's on its way to the worker
+  listed: Set<Text> = Set(),
+  is_reported: Bool = false,
+}
+
 type World {
   rng: random.Rng,
   now: MonotonicTime,
@@ -47,6 +56,7 @@ type World {
   builds: List<Build> = [],
   started: List<(Lane, Text)> = [],  // each entry that was put in a batch
   is_background_stalled: Bool = false,
+  fill: FillRun? = none,
 }
 
 fn World.new(seed: u64, product_count: Size, category_count: Size = 3) -> World {
@@ -147,9 +157,9 @@ fn World.is_entry_of(self, entry: Key, position: Int) -> Bool {
 
 // Each of the change's entries was built after it, and shows it. One whose parts were read between
 // moves may lack the record altogether, but not if it has a path that hasn't changed.
-fn World.check_is_current(self, position: Int) {
+fn World.check_is_current(self, position: Int, products: [Key]) {
   changed = @history[position - 1].record
-  for entry in @products.filter(entry => @is_entry_of(entry, position)) {
+  for entry in products.filter(entry => @is_entry_of(entry, position)) {
     unmoved_parts = reachable(entry, part => {
       revision = @revision(part)
       if revision <= position { @references_at(revision) } else { [] }
@@ -164,8 +174,23 @@ fn World.check_is_current(self, position: Int) {
   }
 }
 
-// Whether the entry has referred to a record at some time since an unacknowledged change to it.
+// The index has each product that has been there throughout the fill, and lacks no change that was
+// acknowledged, even before the fill began.
+fn World.check_is_filled(self, run: FillRun) {
+  for entry in @products.filter(entry => not @index.has(entry.id)) {
+    expect not run.listed.has(entry.id)
+    expect not @exists_at(@revision_as_of(entry, run.start))
+      or @history[run.start..].has(Edit { record: entry, is_deleted: true })
+  }
+
+  written = @products.filter(entry => @index.has(entry.id))
+  for position in @acked { @check_is_current(position, written) }
+}
+
+// Whether the fill has listed the entry, or it has referred to a record at some time since an
+// unacknowledged change to it.
 fn World.has_cause(self, id: Str) -> Bool {
+  if @fill is some(run) and run.listed.has(id) { return true }
   for at, change in @history {
     if @acked.has(at + 1) { continue }
     parts = reachable(product(id), part => {
@@ -264,14 +289,51 @@ fn World.continue_build(edit self, is_failure: Bool) {
 fn World.acknowledge(edit self) {
   positions = @planner.next_acks(3) else return
   for position in positions {
-    @check_is_current(position)
+    @check_is_current(position, @products)
     expect @acked.add(position)
   }
 
   @planner.finish_acks(positions.size)
 }
 
-fn World.work(edit self, is_failure: Bool) { @take_step(@rng.below(12), is_failure) }
+fn World.products_page(self, listing: Listing) -> ProductPage {
+  rest = @products
+    .filter(entry => entry.id > (listing.cursor else "") and @exists_at(@revision(entry)))
+    .map(entry => copy entry.id)
+    .sorted()
+  ProductPage { products: rest.first_items(2), next: if rest.size > 2 { rest[1] } else { none } }
+}
+
+// Asks for a page of products, or receives the one that was asked for.
+fn World.continue_fill(edit self, is_failure: Bool) {
+  var run = @fill.take() else return
+  if run.reply.take() is some(page) {
+    if not is_failure {
+      run.listed.extend(page.products)
+      @planner.finish_listing(page)
+    }
+  } else if @planner.next_listing() is some(listing) {
+    run.reply = @products_page(listing)
+  }
+
+  progress = @planner.fill_progress()
+  if progress.is_complete and not run.is_reported {
+    expect progress.done == run.listed.size
+    @check_is_filled(run)
+    run.is_reported = true
+  }
+
+  @fill = run
+}
+
+fn World.work(edit self, is_failure: Bool) {
+  if @fill is not none and @rng.below(12) == 0 {
+    @continue_fill(is_failure)
+    if @rng.below(2) == 0 { @start_work(:fill) }
+  } else {
+    @take_step(@rng.below(12), is_failure)
+  }
+}
 
 fn World.take_step(edit self, step: Int, is_failure: Bool) {
   match step {
@@ -304,29 +366,38 @@ fn World.crash(edit self) {
   @feed_reply = none
   @lookups.clear()
   @builds.clear()
+  if @fill is not none { @fill = FillRun { start: @history.size } }
+}
+
+fn World.run_with_faults(edit self, steps: Size) {
+  for _ in 0..steps {
+    match @rng.below(200) {
+      0 => @crash()
+      1..=8 => @change_record(@pick(@all_records()))
+      9..=11 => if not @late_writes.is_empty() {
+        @apply(@late_writes.remove(@rng.below(@late_writes.size)))
+      }
+      12..=50 => @work(is_failure: true)
+      else => @work(is_failure: false)
+    }
+  }
+}
+
+fn World.check_matches_shop(self, entry: Key) {
+  parts = reachable(entry, part => @references_at(@revision(part)))
+  expect @index[entry.id].contents == Map.of(parts, part => (part, @revision(part)))
+  expect (@index[entry.id].update is :put(_)) == @exists_at(@revision(entry))
 }
 
 test "the rules hold in any order of changes, reads, failures and crashes" (seed: u64) {
   var world = World(seed, product_count: 5)
-  for _ in 0..1500 {
-    match world.rng.below(200) {
-      0 => world.crash()
-      1..=8 => world.change_record(world.pick(world.all_records()))
-      9..=11 => if not world.late_writes.is_empty() {
-        world.apply(world.late_writes.remove(world.rng.below(world.late_writes.size)))
-      }
-      12..=50 => world.work(is_failure: true)
-      else => world.work(is_failure: false)
-    }
-  }
+  world.run_with_faults(1500)
 
   // Once nothing fails, every change is acknowledged and every entry matches the shop.
   world.settle()
   while world.late_writes.pop() is some(write) { world.apply(write) }
   for entry in world.products.filter(entry => world.revision(entry) > 0) {
-    parts = reachable(entry, part => world.references_at(world.revision(part)))
-    expect world.index[entry.id].contents == Map.of(parts, part => (part, world.revision(part)))
-    expect (world.index[entry.id].update is :put(_)) == world.exists_at(world.revision(entry))
+    world.check_matches_shop(entry)
   }
 }
 
@@ -457,4 +528,69 @@ test "a small change is acknowledged while any import is stalled in the backgrou
 
   world.is_background_stalled = false
   world.settle()
+}
+
+// Starts a worker that fills an empty index, for a drawn shop whose changes are all acknowledged.
+fn filling_world(seed: u64, product_count: Size) -> World {
+  var world = settled_world(seed, product_count)
+  world.index.clear()
+  world.started.clear()
+  world.fill = FillRun { start: world.history.size }
+  world.crash()
+  world
+}
+
+fn World.finish_fill(edit self) {
+  @work_until(world => world.fill is some(run) and run.is_reported)
+  @settle()
+}
+
+test "a complete fill lacks nothing, in any order of changes, failures and crashes" (seed: u64) {
+  var world = filling_world(seed, product_count: 12)
+  world.run_with_faults(world.rng.below(1500))
+  world.finish_fill()
+  while world.late_writes.pop() is some(write) { world.apply(write) }
+  for entry in world.products {
+    if world.index.has(entry.id) or world.exists_at(world.revision(entry)) {
+      world.check_matches_shop(entry)
+    }
+  }
+}
+
+test "a fill writes each product once, and brings a backup's entries up to date" (seed: u64) {
+  var world = settled_world(seed, product_count: 12)
+  backup = world.index
+  for _ in 0..8 { world.change_record(world.pick(world.all_records())) }
+  world.settle()
+
+  // A fill doesn't look for the entries of deleted products, so those are left out.
+  products = world.products.filter(entry => world.exists_at(world.revision(entry)))
+  world.index = Map.of(products, entry => (copy entry.id, copy backup[entry.id]))
+  world.started.clear()
+  world.fill = FillRun { start: world.history.size }
+  world.crash()
+  world.finish_fill()
+
+  for entry in products { world.check_matches_shop(entry) }
+  expect world.started.map(((_, id)) => copy id).sorted()
+    == products.map(entry => copy entry.id).sorted()
+}
+
+test "a small change is acknowledged while any fill is stalled in the background" (seed: u64) {
+  var world = filling_world(seed, product_count: 16)
+  niche = each(brand("niche"), category("niche"))
+  for entry in copy world.products[..policy.cascade_size] {
+    world.history.push(Edit { record: entry, references: [niche] })
+    world.acked.add(world.history.size)
+  }
+
+  for _ in 0..world.rng.below(300) { world.work(is_failure: false) }
+  world.is_background_stalled = true
+  small = if world.rng.below(2) == 0 { niche } else { world.pick(world.products) }
+  world.history.push(Edit { record: small })
+  world.work_until(now => now.acked.has(now.history.size))
+  expect world.started.count(((lane, _)) => lane is :foreground) <= policy.cascade_size
+
+  world.is_background_stalled = false
+  world.finish_fill()
 }

@@ -3,6 +3,7 @@
 // delivers the changes that weren't acknowledged.
 import ./agenda { Agenda, Attempt, Lane }
 import ./bursts { Burst }
+import ./fill { Fill, Listing, ProductPage, Progress }
 import ./gate { Gate }
 import ./ledger { Ledger, Receipt }
 import ./records { Key, Position }
@@ -65,15 +66,17 @@ pub type Planner {
   policy: Policy,
   cursor: Position = 0,  // the last change that was read
   head: Position = 0,
-  released: Position = 0,  // the last change that has left the burst
+  has_read_feed: Bool = false,  // Until then, the head isn't the shop's.
+  released: Position = 0,       // the last change that has left the burst
   forgotten_before: Position = 0,
   burst: Burst = Burst(),
   ledger: Ledger = Ledger(),
   gate: Gate = Gate(),
   cascades: Map<Key, Cascade> = Map(),
+  fill: Fill = Fill(),         // It stays empty unless a task asks for its listings.
   lookups: Agenda = Agenda(),  // has the keys of `cascades`
   rebuilds: Agenda = Agenda(),
-  starts_owed: [Size; 3] = [0; 3],  // by lane: see `starts_per_find`
+  starts_owed: [Size; 4] = [0; 4],  // by lane: see `starts_per_find`
 }
   // The head never goes back, so neither do the versions that are taken from it.
   claim every method { @head >= old @head }
@@ -166,6 +169,7 @@ pub fn Planner.receive(edit self, page: FeedPage, now: MonotonicTime) -> Bool {
 
   if page.head < @head or not is_in_order(page, @cursor) { return false }
   @head = page.head
+  @has_read_feed = true
   @gate.finish_read(page.head)
   for at, change in page.changes {
     invariant @cursor == if at > 0 { page.changes[at - 1].position } else { old @cursor }
@@ -336,6 +340,27 @@ pub fn Planner.finish_lookup(edit self, changed: Key, answer: Page?, now: Monoto
   }
 }
 
+// ## Filling
+
+// Returns the next page of products to ask the shop for, or none if that has to wait.
+pub fn Planner.next_listing(self) -> Listing? {
+  // The index would refuse a version below the shop's head, and keep an older entry.
+  if not @has_read_feed { return none }
+
+  // The lane's own backlog won't do, as entries that imports keep changing may stay in it for ever.
+  if @fill.backlog() / @policy.batch_size >= batches_ahead { return none }
+  @fill.listing
+}
+
+// Takes the answer to `next_listing`.
+pub fn Planner.finish_listing(edit self, page: ProductPage) {
+  require @has_read_feed
+
+  for id in @fill.advance(page) { @rebuilds.add(records.product(id), :fill) }
+}
+
+pub fn Planner.fill_progress(self) -> Progress { @fill.progress() }
+
 // ## Rebuilding
 
 spec fn has_started(before: Agenda, after: Agenda, id: Text) -> Bool {
@@ -391,10 +416,12 @@ pub fn Planner.finish_batch(edit self, batch: Batch, confirmed: Set<Text>, now: 
 
     entry = records.product(id)
     if not confirmed.has(id) {
+      @fill.note_failure(id)
       @rebuilds.rest(entry, now)
       continue
     }
 
+    @fill.confirm(id)
     @ledger.confirm(id, batch.version)
     if @ledger.is_stale(id) { @rebuilds.requeue(entry) } else { @rebuilds.finish(entry) }
   }

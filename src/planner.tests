@@ -270,3 +270,58 @@ test "no pause keeps a burst from becoming an import" {
   planner.change([product("last")])
   _ = planner.expect_batch(:imports, ["0", "1"])
 }
+
+// Answers the fill's next listing.
+fn Planner.list(edit self, ids: List<Text>, next: Text? = none) {
+  expect @next_listing() is not none
+  @finish_listing(ProductPage { products: ids, next })
+}
+
+test "a fill waits for the feed's head, and writes at that version" {
+  var planner = Planner(policy)
+  expect planner.next_listing() is none
+  expect planner.receive(FeedPage { changes: [], head: 57 }, Clock.monotonic())
+  planner.list(["a"])
+  expect planner.start_batch(:fill, :first) == Batch { version: 57, ids: ["a"] }
+}
+
+test "a fill is listed only as fast as it's tried, whether or not its entries fail" {
+  var planner = Planner(policy)
+  planner.change([])
+  planner.list(["a", "b", "c", "d", "e", "f", "g", "h"], next: "h")
+  batch = planner.expect_batch(:fill, ["a", "b"])
+  expect planner.next_listing() is none
+  planner.finish_batch(batch, each(Set<Text>(), Set.of(batch.ids)), Clock.monotonic())
+  expect planner.next_listing() == Listing { cursor: "h" }
+}
+
+test "an edit overtakes a fill, and its rebuild counts for the fill too" {
+  var planner = Planner(policy)
+  planner.change([])
+  planner.list(["a", "b", "c"])
+  planner.change([product("b")])
+  planner.confirm_all(planner.expect_batch(:foreground, ["b"]))
+  expect planner.next_acks(9) == [1] and planner.fill_progress().done == 1
+  planner.confirm_all(planner.expect_batch(:fill, ["a", "c"]))
+  expect planner.fill_progress() == Progress { done: 3, failing: 0, is_complete: true }
+}
+
+test "a fill's rebuild doesn't count for a change that came during it" {
+  var planner = Planner(policy)
+  planner.change([])
+  planner.list(["a"])
+  filled = planner.expect_batch(:fill, ["a"])
+  planner.change([product("a")])
+  expect planner.start_batch(:foreground, :first) is none
+  planner.confirm_all(filled)
+  expect planner.fill_progress().is_complete and planner.next_acks(9) is none
+  expect planner.start_batch(:foreground, :first) == Batch { version: 1, ids: ["a"] }
+}
+
+test "a fill doesn't wait behind an import for an entry that they share" {
+  var planner = Planner(policy)
+  planner.change(numbered(5, product))
+  planner.list(["4"])
+  planner.confirm_all(planner.expect_batch(:fill, ["4"]))
+  expect planner.fill_progress().is_complete and planner.next_acks(9) == [5]
+}
