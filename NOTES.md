@@ -76,4 +76,5 @@ With a next index, each of these holds for each index.
   too. One that's created behind the list doesn't.
 - A page of products is malformed if an id isn't a string, or if its `next` is the cursor that was
   sent. As with referrers, a page with no `next` is the last.
-- A report that can't be written is logged and dropped, and the worker goes on.
+- A report that can't be written is logged, and the worker goes on. The last one is tried again
+  every 5 seconds, unless its pipe is closed.

@@ -26,6 +26,7 @@ data Options {
   batch_size: Count = 100,       // the most entries in one bulk call
   fetches: Count = 8,            // the most records that each batch fetches at once
   next_index: cli.Setting?,      // also write every change to the index at this address
+  fill: Bool,                    // write every product's entry, to the next index if there is one
 }
 
 Options is cli.Cli { next_index as "--next-index URL" }
@@ -60,6 +61,9 @@ fn main() -> u8 {
   }
 
   // The worker logs its own failures, a line for each batch and not for each fetch.
-  with Http = client.new_pool(quiet: true) { worker.run(live, next, policy) }
+  with Http = client.new_pool(quiet: true) {
+    worker.run(live, next, policy, should_fill: options.fill)
+  }
+
   0
 }

@@ -26,11 +26,14 @@ pub shared type Services {
 
   pub submitted: List<Text> = [],  // the id of each write that the index was sent
   pub listed: List<Text> = [],  // each record whose referrers the shop was asked for
+  pub pages_listed: Int = 0,  // how often it was asked for a page of products
+  pub canned_pages: List<FakeResponse> = [],  // its next answers to that, from last to first
   pub refusals: Map<Text, Int> = Map(),  // the status with which the index refuses an id
   pub blocked: Map<Text, Int> = Map(),  // the status for a whole bulk call that has this id
   pub stalled: Set<Text> = Set(),  // the records about which the shop doesn't answer in time
   pub fetch_ms: Int = 0,  // how long the shop takes to send a record, once it has read it
   pub lookup_ms: Int = 0,  // the same for a page of referrers
+  pub feed_ms: Int = 0,  // the same for just the next page of the feed
 }
 
 pub fn Services.new() -> Services { Services {} }
@@ -61,6 +64,22 @@ pub fn Services.is_settled(self) -> Bool { @acked.size == @feed.size }
 pub fn Services.current_parts(self, entry: Str) -> List<Text> {
   expect @index[entry].parts == @parts_of(product_of(entry))
   @index[entry].parts.map(row => copy row.name)
+}
+
+// Gives an index an entry from an earlier run, with the parts that the shop has now.
+pub fn Services.seed_entry(edit self, entry: Str, version: Int) {
+  @index[entry] = Stored { version, parts: @parts_of(product_of(entry)) }
+}
+
+// Checks that an index has each of the shop's products as it is now, and no others.
+pub fn Services.expect_full(self, prefix: Str) {
+  for name, _ in @rows {
+    if name.strip_prefix("product/") is some(id) { _ = @current_parts(prefix + id) }
+  }
+
+  for entry, _ in @index {
+    if entry.starts_with("next/") == (prefix == "next/") { _ = @current_parts(entry) }
+  }
 }
 
 fn product_of(entry: Str) -> Text { "product/{entry.trim_prefix("next/")}" }
@@ -112,6 +131,17 @@ fn Services.referrers(self, target: Str, after: Str) -> Text {
   json.object()
     .raw_list("referrers", names.first_items(20).map(name => describe(name).finish()))
     .opt_text("next", if names.size > 20 { names[19] } else { none })
+    .finish()
+}
+
+fn Services.products(self, after: Str) -> Text {
+  ids = @rows.keys()
+    .filter_map(name => copy name.strip_prefix("product/"))
+    .filter(id => id > after)
+    .sorted()
+  json.object()
+    .put("products", copy ids.first_items(20))
+    .opt_text("next", if ids.size > 20 { ids[19] } else { none })
     .finish()
 }
 
@@ -188,7 +218,14 @@ pub Services is Peers {
     if @stalled.has(name) { return FakeResponse { status: 504, delay_ms: 60_000 } }
 
     match request.route {
-      ["GET", "changes"] => FakeResponse { body: @changes(after.to_int() else panic("a position")) }
+      ["GET", "changes"] => FakeResponse {
+        body: @changes(after.to_int() else panic("a position")),
+        delay_ms: replace(edit @feed_ms, 0),
+      }
+      ["GET", "products"] => {
+        @pages_listed += 1
+        @canned_pages.pop() else FakeResponse { body: @products(after) }
+      }
       ["GET", "referrers"] => {
         @listed.push(name)
         FakeResponse { body: @referrers(name, after), delay_ms: @lookup_ms }

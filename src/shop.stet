@@ -1,10 +1,11 @@
-// The shop's API: its feed of changes, its records, and which records refer to which. README.md
-// gives the calls. Ids go in the query, where any text arrives as itself.
+// The shop's API: its feed of changes, its records, which records refer to which, and its list of
+// products. README.md gives the calls. Ids go in the query, where any text arrives as itself.
 import error
 import json { Json }
 import system
 import web
 import ./entries { Part }
+import ./fill { Listing, ProductPage }
 import ./planner { Change, FeedPage }
 import ./records { Key, Kind, Position }
 import ./traces { Lookup, Page }
@@ -22,6 +23,7 @@ data FeedReply is Json { head: Position, changes: List<FeedItem> }
 data FeedItem is Json { position: Position, kind: Text, id: json.RawJson? }
 data ReferrersReply is Json { referrers: List<Referrer>, next: Text? }
 data Referrer is Json { kind: Text, id: json.RawJson? }
+data ProductsReply is Json { products: List<Text>, next: Text? }
 data RecordReply is Json { record: json.RawJson }
 data Acks is Json { positions: List<Position> }
 
@@ -50,21 +52,29 @@ pub fn Shop.changes_after(self, position: Position) -> FeedPage {
   FeedPage { changes, head: reply.head }
 }
 
+fn page_path(first: Url, cursor: Text?) -> Url {
+  if cursor is some(after) { "{first}&after={after}" } else { first }
+}
+
+// A shop that ignored the cursor would otherwise be asked for the same page without a pause.
+fn check_moves_on(cursor: Text?, next: Text?) {
+  error.check(next is none or next != cursor, "the shop sent the same page again")
+}
+
 pub fn Shop.referrers(self, lookup: Lookup) -> Page {
   first: Url = "/referrers?kind={lookup.target.kind.name}&id={lookup.target.id}&limit={page_size}"
-  reply = @get<ReferrersReply>(
-    if lookup.cursor is some(cursor) { "{first}&after={cursor}" } else { first }
-  )
-
-  // A shop that ignored the cursor would otherwise be asked for the same page without a pause.
-  error.check(
-    reply.next is none or reply.next != lookup.cursor,
-    "the shop sent the same page again",
-  )
+  reply = @get<ReferrersReply>(page_path(first, lookup.cursor))
+  check_moves_on(lookup.cursor, reply.next)
   Page {
     referrers: reply.referrers.filter_map(each => known_key(each.kind, each.id)),
     next: reply.next,
   }
+}
+
+pub fn Shop.products(self, listing: Listing) -> ProductPage {
+  reply = @get<ProductsReply>(page_path("/products?limit={page_size}", listing.cursor))
+  check_moves_on(listing.cursor, reply.next)
+  ProductPage { products: reply.products, next: reply.next }
 }
 
 // Only an explicit null means that there's no such record. A 404 is a failure, or a wrong address

@@ -77,3 +77,31 @@ test "a page of referrers that doesn't move on is refused" {
     expect test_shop().referrers(Lookup { target: brand("acme"), cursor: "a" }) fails _
   }
 }
+
+test "products are listed from the start, and then by any cursor" {
+  bodies = [`{"products":["kettle"],"next":"x=y"}`, `{"products":[],"next":null}`]
+  var http = web.FakeHttp { replies: bodies.map(body => web.reply(200, body)) }
+  with Http = edit http {
+    expect test_shop().products(Listing {}) == ProductPage { products: ["kettle"], next: "x=y" }
+    expect test_shop().products(Listing { cursor: "x=y" }) == ProductPage { products: [] }
+  }
+
+  expect http.sent[0].url == "https://shop.example/api/products?limit=500"
+  expect http.sent[1].url == "https://shop.example/api/products?limit=500&after=x%3Dy"
+}
+
+test "a malformed page of products is refused, and not taken for the last" {
+  body = each(
+    "",
+    "\{}",
+    `{"products":null,"next":null}`,
+    `{"products":["a",17],"next":null}`,
+    `{"products":["a",null],"next":null}`,
+    `{"products":["a"],"next":17}`,
+    `{"products":["a"],"next":"a"}`,
+    `{"products":["a"]`,
+  )
+  with Http = web.FakeHttp { replies: [web.reply(200, body)] } {
+    expect test_shop().products(Listing { cursor: "a" }) fails _
+  }
+}

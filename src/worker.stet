@@ -1,6 +1,8 @@
 // The tasks that run side by side. Each one asks the planner for work, calls a service, and tells
-// the planner what happened. None of them gives up, so they run until the process ends.
+// the planner what happened. None of them gives up, so they run until the process ends, or a fill's
+// until their work is done.
 import backoff
+import io
 import tasks
 import ./agenda { Attempt, Lane }
 import ./builder { Builder }
@@ -14,6 +16,7 @@ const poll_interval = 100ms
 const tick_interval = 50ms
 const pause_for_busy_index = 500ms
 const longest_retry_delay = 5s
+const report_interval = 5s
 const max_acks_per_call = 1000
 
 // For each task, the lanes that it takes work from, in the order that it tries them. The foreground
@@ -22,8 +25,8 @@ const max_acks_per_call = 1000
 const task_lanes: List<List<Lane>> = [
   [:foreground],
   [:foreground],
-  [:cascades, :imports],
-  [:imports, :cascades],
+  [:cascades, :imports, :fill],
+  [:imports, :cascades, :fill],
 ]
 
 shared port Plan = Planner {
@@ -32,6 +35,9 @@ shared port Plan = Planner {
   tick,
   start_lookup,
   finish_lookup,
+  next_listing,
+  finish_listing,
+  fill_progress,
   start_batch,
   finish_batch,
   next_acks,
@@ -46,7 +52,7 @@ const replanned = tasks.Notify.new()
 // Woken whenever a change may have become due for every index.
 const tallied = tasks.Notify.new()
 
-pub fn run(live: Builder, next: Builder?, policy: Policy) {
+pub fn run(live: Builder, next: Builder?, policy: Policy, should_fill: Bool) {
   // The claims on these functions can't be bypassed.
   claim never uses Shop.acknowledge except [acknowledge_changes]
   claim never uses Index.submit except [Builder.rebuild]
@@ -54,8 +60,8 @@ pub fn run(live: Builder, next: Builder?, policy: Policy) {
 
   with Acks = Tally(has_next_index: next is not none) {
     _ = tasks.all(
-      () => keep_current(live, policy),
-      () => if next is some(builder) { keep_current(builder, policy) },
+      () => keep_current(live, policy, should_fill and next is none),
+      () => if next is some(builder) { keep_current(builder, policy, should_fill) },
       () => acknowledge_changes(live.shop),
     )
   }
@@ -63,7 +69,7 @@ pub fn run(live: Builder, next: Builder?, policy: Policy) {
 
 // The indexes share no task and no queue, so trouble with one can't hold up the other. Each even
 // reads the feed for itself, since a backlog pauses that.
-fn keep_current(builder: Builder, policy: Policy) {
+fn keep_current(builder: Builder, policy: Policy, should_fill: Bool) {
   with Plan = Planner(policy) {
     _ = tasks.all(
       () => read_feed(builder.shop),
@@ -71,6 +77,8 @@ fn keep_current(builder: Builder, policy: Policy) {
       () => for_each_task((lanes, attempt) => follow_references(builder.shop, lanes, attempt)),
       () => for_each_task((lanes, attempt) => rebuild_entries(builder, lanes, attempt)),
       () => tally_changes(builder.index.role),
+      () => if should_fill { list_products(builder.shop) },
+      () => if should_fill { report_fill() },
     )
   }
 }
@@ -145,6 +153,50 @@ fn follow_references(shop: Shop, lanes: [Lane], attempt: Attempt) {
     Plan.finish_lookup(changed, page, Clock.monotonic())
     replanned.wake_all()
   }
+}
+
+fn list_products(shop: Shop) {
+  var retries = backoff.Backoff.new(max_delay: longest_retry_delay)
+  while replanned.wait_for_item(() => Plan.next_listing()) is :ok(listing) {
+    page = shop.products(listing) catch e {
+      Log.line("can't list the products: {e}")
+      _ = tasks.sleep(retries.next_delay())
+      continue
+    }
+
+    retries.reset()
+    Plan.finish_listing(page)
+    replanned.wake_all()
+    if page.next is none { return }
+  }
+}
+
+fn report_fill() {
+  while not tasks.is_canceled() {
+    _ = replanned.wait_until(report_interval, () => Plan.fill_progress().is_complete)
+    progress = Plan.fill_progress()
+    if progress.is_complete { return report_complete(progress.done) }
+    _ = print_report("fill: {progress.done} done, {progress.failing} failing")
+  }
+}
+
+// The owner is waiting for this line, so a disk that's full for a while mustn't lose it.
+fn report_complete(count: Size) {
+  while print_report("fill complete: {count} products") is :failed {
+    if tasks.sleep(report_interval) is not :woke { return }
+  }
+}
+
+type Printing = printed | closed | failed
+
+// Unlike a plain print, this is never buffered, and a slow or closed pipe can't stop other tasks.
+fn print_report(line: Str) -> Printing {
+  io.write_stdout("{line}\n") catch e {
+    Log.line("can't print {line}: {e}")
+    return if e.reason is :closed { :closed } else { :failed }
+  }
+
+  :printed
 }
 
 fn rebuild_entries(builder: Builder, lanes: [Lane], attempt: Attempt) {
