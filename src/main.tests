@@ -898,3 +898,79 @@ test "whatever fails during a fill, its index comes to match the shop" {
     expect not Peers.submitted.has("unchanged")
   })
 }
+
+// The records of background work that's made of `count` products from `first` on.
+fn background_work(first: Int, count: Size) -> List<Text> {
+  match each(0..3) {
+    0 => {  // an import
+      List.filled_by(count, i => "product/{(first + i).zero_pad(4)}")
+    }
+    1 => {  // a cascade of full pages
+      for i in first..first + count {
+        Peers.seed(Row { name: "product/{i.zero_pad(4)}", brand: "delve" })
+      }
+
+      ["brand/delve"]
+    }
+    else => {  // a cascade that takes a lookup for each product
+      for i in first..first + count {
+        Peers.seed(Row { name: "category/{i}", parent: "garden" })
+        Peers.seed(Row { name: "product/{i.zero_pad(4)}", categories: ["{i}"] })
+      }
+
+      ["category/garden"]
+    }
+  }
+}
+
+const small_batches = "--fill --batch-size 5 --fetches 5 --cascade-size 10 --import-size 10"
+
+test "an import or a large cascade doesn't wait for a fill" {
+  set_time_limit(120s)
+  with_shop(() => {
+    seed_products(400)
+    changed = background_work(340, 60)
+    Peers.fetch_ms = 100
+    worker = start_command(small_batches)
+    wait(1s)
+    for name in changed { _ = Peers.touch(name) }
+    settle(5s)
+
+    // The fill wrote 70 before the burst ended, and then a batch for each of the other's, which
+    // aren't all full.
+    expect Peers.submitted.size < 250
+    await_fill(worker, 403, limit: 1m)
+    Peers.expect_full("")
+  })
+}
+
+test "a fill doesn't wait for an import or a large cascade, or for both" {
+  set_time_limit(120s)
+  with_shop(() => {
+    // The other work has none of the first hundred.
+    seed_products(500)
+    for name in background_work(100, 200) { _ = Peers.touch(name) }
+    if each(false, true) {
+      for i in 300..500 { _ = Peers.touch("product/{i.zero_pad(4)}") }
+    }
+
+    Peers.fetch_ms = 100
+    worker = start_command(small_batches)
+    expect becomes_true(6s, () => Peers.submitted.has("0099"))
+    expect Peers.submitted.size < 230
+    await_fill(worker, 503, limit: 1m)
+    settle()
+  })
+}
+
+test "a fill is complete though edits outrun the worker, in any lane" {
+  set_time_limit(120s)
+  with_empty_shop(() => {
+    seed_products(50)
+    busy = List.filled_by(10, i => "product/{i.zero_pad(4)}")
+    Peers.fetch_ms = 600
+    worker = start_command("--fill --batch-size 1 --max-burst 500ms {each("", "--import-size 0")}")
+    keep_changing(busy, 2m, () => is_filled(worker))
+    await_fill(worker, 50)
+  })
+}

@@ -22,6 +22,7 @@ const max_acks_per_call = 1000
 // For each task, the lanes that it takes work from, in the order that it tries them. The foreground
 // never waits for the background to free a task, and has two so that one slow call doesn't stop it.
 // Large cascades and imports have one each, which helps the other when it has nothing else to do.
+// A fill shares both: see `in_turn`.
 const task_lanes: List<List<Lane>> = [
   [:foreground],
   [:foreground],
@@ -88,6 +89,11 @@ fn for_each_task(work: concurrent fn([Lane], Attempt)) {
   tasks.each_index(task_lanes.size * Attempt.all.size, task => {
     work(task_lanes[task / Attempt.all.size], Attempt.all[task % Attempt.all.size])
   })
+}
+
+// A fill goes first for every other batch, so it has half of the background while that's busy.
+fn in_turn(lanes: [Lane], is_fills_turn: Bool) -> List<Lane> {
+  if is_fills_turn { lanes.sorted_by(lane => lane is not :fill) } else { lanes }
 }
 
 fn first_work<T: Owned>(lanes: [Lane], start: fn(Lane) -> T?) -> T? {
@@ -207,10 +213,11 @@ fn rebuild_entries(builder: Builder, lanes: [Lane], attempt: Attempt) {
       and identical(outcome.confirmed, confirmed)
   }
 
-  var limit: Count = Int.max_value()
+  var limit: Count = Int.max_value(), is_fills_turn = false
   while replanned.wait_for_item(
-    () => first_work(lanes, lane => Plan.start_batch(lane, attempt, limit))
+    () => first_work(in_turn(lanes, is_fills_turn), lane => Plan.start_batch(lane, attempt, limit))
   ) is :ok(batch) {
+    is_fills_turn = not is_fills_turn
     replanned.wake_all()  // The shorter queue may let a cascade or the feed go on.
     report = builder.rebuild(batch)
     Plan.finish_batch(batch, report.confirmed, Clock.monotonic())
