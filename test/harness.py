@@ -15,11 +15,11 @@ async def seconds_until(condition):
 
 
 @contextlib.asynccontextmanager
-async def running_worker(shop):
+async def running_worker(shop, *options, stdout=None):
     url = os.environ["URL"]
     settings = {"SHOP_URL": f"{url}/shop", "INDEX_URL": f"{url}/index"}
     async with await shop.listen(int(os.environ["PORT"])):
-        worker = subprocess.Popen([os.environ["PROGRAM"]], env=os.environ | settings)
+        worker = subprocess.Popen([os.environ["PROGRAM"], *options], env=os.environ | settings, stdout=stdout)
         try:
             yield worker
         finally:

@@ -1,9 +1,10 @@
-"""A shop and a search index in memory, for the demo and for the scripts here.
+"""A shop and two search indexes in memory, for the demo and for the scripts here.
 
     python3 test/services.py PORT PRODUCTS
 
-The shop is at /shop and the index at /index. To try them by hand, PUT or DELETE /shop/record to
-change a record, GET /index/entry?id=ID to see an entry, and GET /status for the totals.
+The shop is at /shop, and the indexes at /index and /next. To try them by hand, PUT or DELETE
+/shop/record to change a record, GET /index/entry?id=ID or /next/entry?id=ID to see an entry, and
+GET /status for the totals.
 """
 import asyncio
 import bisect
@@ -11,6 +12,9 @@ import collections
 import json
 import sys
 import urllib.parse
+
+
+CATALOG = ("catalog", "")  # The list of products is kept as this one's referrers.
 
 
 def references(record):
@@ -28,7 +32,9 @@ class Services:
         self.feed = []  # The change at position p is feed[p - 1].
         self.acked = set()
         self.index = {}
-        self.writes = 0
+        self.next_index = {}
+        self.writes = 0  # to both indexes
+        self.hung = set()  # the paths whose calls are taken and never answered
         self.read_to = 0  # how far the worker has read the feed
         self.delay = 0  # the seconds that each reply takes
         self.store(("brand", "acme"), {"name": "Acme"})
@@ -39,11 +45,13 @@ class Services:
             self.store(("product", f"{n:07}"), product)
 
     def store(self, key, record):
-        for target in references(self.records.pop(key, {})):
-            del self.referrers[target][bisect.bisect_left(self.referrers[target], key)]
+        lists = {CATALOG} if key[0] == "product" else set()
+        if key in self.records:
+            for target in references(self.records.pop(key)) | lists:
+                del self.referrers[target][bisect.bisect_left(self.referrers[target], key)]
         if record is not None:
             self.records[key] = record
-            for target in references(record):
+            for target in references(record) | lists:
                 bisect.insort(self.referrers[target], key)
 
     def change(self, key, record):
@@ -71,15 +79,19 @@ class Services:
             "next": "/".join(page[-1]) if start + limit < len(keys) else None,
         }
 
-    def bulk(self, body):
+    def product_page(self, after, limit):
+        page = self.referrer_page(CATALOG, after, limit)
+        return {"products": [each["id"] for each in page["referrers"]], "next": page["next"]}
+
+    def bulk(self, index, body):
         lines, items = iter(body.splitlines()), []
         for line in lines:
             [(action, target)] = json.loads(line).items()
             document = json.loads(next(lines)) if action == "index" else None
             id, version = target["_id"], target["version"]
-            is_newer = id not in self.index or self.index[id]["version"] < version
+            is_newer = id not in index or index[id]["version"] < version
             if is_newer:
-                self.index[id] = {"version": version, "document": document}
+                index[id] = {"version": version, "document": document}
             self.writes += 1
             items.append({action: {"_id": id, "status": 200 if is_newer else 409}})
         return {"items": items}
@@ -91,6 +103,8 @@ class Services:
                 return self.changes(int(query["after"]), int(query["limit"]))
             case "GET", "/shop/referrers":
                 return self.referrer_page(key, query.get("after"), int(query["limit"]))
+            case "GET", "/shop/products":
+                return self.product_page(query.get("after"), int(query["limit"]))
             case "GET", "/shop/record":
                 return {"record": self.records.get(key)}
             case "PUT" | "DELETE", "/shop/record":
@@ -99,9 +113,13 @@ class Services:
                 self.acked.update(json.loads(body)["positions"])
                 return {}
             case "POST", "/index/_bulk":
-                return self.bulk(body)
+                return self.bulk(self.index, body)
+            case "POST", "/next/_bulk":
+                return self.bulk(self.next_index, body)
             case "GET", "/index/entry":
                 return self.index.get(query["id"])
+            case "GET", "/next/entry":
+                return self.next_index.get(query["id"])
             case "GET", "/status":
                 return {"changes": len(self.feed), "acked": len(self.acked), "writes": self.writes}
 
@@ -113,6 +131,8 @@ class Services:
                 sizes = [h.split(":")[1] for h in headers if h.lower().startswith("content-length:")]
                 body = await reader.readexactly(int(sizes[0])) if sizes else b""
                 path, _, query = target.partition("?")
+                if path in self.hung:
+                    continue
                 answer = self.respond(method, path, dict(urllib.parse.parse_qsl(query)), body)
                 status = b"404 Not Found" if answer is None else b"200 OK"
                 reply = json.dumps(answer).encode() + b"\n"
