@@ -67,7 +67,8 @@ pub type Ledger {
   waiting: Map<Text, List<Position>> = Map(),
 
   // The versions that the index confirmed lately. They spare an entry a second rebuild when another
-  // change of the same burst reaches it later.
+  // change of the same burst reaches it later. Entries that only a fill wanted are left out, or it
+  // would take twice the memory.
   indexed: Map<Text, Position> = Map(),
 
   // The changes whose entries are all current, in the order that they became so.
@@ -222,8 +223,8 @@ pub fn Ledger.confirm(edit self, id: Str, version: Position) {
   }
 
   @receipts = proof_only(@receipts + [Receipt { id, version }])
-  @indexed[id] = version
   positions = @waiting.swap_remove(id) else return
+  @indexed[id] = version
   later = positions.filter(position => position > version)
   if not later.is_empty() { @waiting[id] = later }
 

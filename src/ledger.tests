@@ -38,12 +38,20 @@ test "a rebuild that began before a change doesn't count for it" {
 
 test "a rebuild that began after a change counts, even if it ended before the entry was marked" {
   var ledger = Ledger()
+  earlier = ledger.open(acme, [4])
+  for id in ["a", "b"] { expect ledger.mark(earlier, id) }
   ledger.confirm("a", 5)
   ledger.confirm("b", 4)
   ledger.forget_versions_before(5)
   expect ledger.remembered_versions() == 1
   expect not ledger.mark(ledger.open(acme, [5]), "a")
   expect ledger.mark(ledger.open(acme, [6]), "a")
+}
+
+test "an entry that no change waited for isn't remembered" {
+  var ledger = Ledger()
+  ledger.confirm("a", 5)
+  expect ledger.remembered_versions() == 0
 }
 
 test "an entry that's reached by two paths is waited for once" {
