@@ -89,8 +89,8 @@ pub type Planner {
   }
 
   // Whatever a job waits for is queued, running or resting: each of its stale entries, and the next
-  // lookup if it has more to find. Nothing else is.
-  claim rebuilds_the_stale(@rebuilds, @ledger)
+  // lookup if it has more to find. So is each entry that the fill waits for, and nothing else is.
+  claim rebuilds_the_stale(@rebuilds, @ledger, @fill)
   claim every record: Key { @lookups.has(record) == @cascades.has(record) }
   claim every job: Position, key: Key? {
     if @ledger.is_marking(job, key) {
@@ -110,6 +110,14 @@ pub type Planner {
     }
   }
 
+  // The fill only starts once the head is the shop's, and takes only the index's word for an entry.
+  claim @has_read_feed or @fill.answers.is_empty()
+  claim every method except [receive] { @has_read_feed == old @has_read_feed }
+  claim every method except [finish_listing] { identical(@fill.answers, old @fill.answers) }
+  claim every id in @fill.confirmed {
+    any receipt in @ledger.receipts { receipt.id == id }
+  }
+
   // The gate is told of exactly the changes that the ledger has given up as finished.
   claim @gate.finished == @ledger.taken
 
@@ -124,9 +132,10 @@ spec fn Planner.has(self, key: Key?, change: Position) -> Bool {
     or (key is some(record) and @cascades.get(record) is some(cascade) and cascade.held.has(change))
 }
 
-spec fn rebuilds_the_stale(rebuilds: Agenda, ledger: Ledger) -> Bool {
+spec fn rebuilds_the_stale(rebuilds: Agenda, ledger: Ledger, fill: Fill) -> Bool {
   every entry: Key {
-    rebuilds.has(entry) == (entry.kind is :product and ledger.is_stale(entry.id))
+    rebuilds.has(entry)
+      == (entry.kind is :product and (ledger.is_stale(entry.id) or fill.is_waiting(entry.id)))
   }
 }
 
@@ -155,6 +164,7 @@ pub fn Planner.next_read(edit self) -> Position? {
 pub fn Planner.receive(edit self, page: FeedPage, now: MonotonicTime) -> Bool {
   claim result == (page.head >= old @head and is_in_order(page, old @cursor))
   claim @head == if result { page.head } else { old @head }
+  claim @has_read_feed == (result or old @has_read_feed)
   claim @cursor
     == if result and page.changes.last() is some(last) { last.position } else { old @cursor }
   claim every key: Key?, position: Position {
@@ -243,7 +253,7 @@ fn Planner.release(edit self, record: Key, take changes: List<Position>, lane: L
 
   if record.kind is :product {
     job = @ledger.open(record, changes)
-    mark(edit @ledger, edit @rebuilds, job, [record.id], lane)
+    mark(edit @ledger, edit @rebuilds, @fill, job, [record.id], lane)
     @ledger.finish_marking(job)
   } else if edit @cascades.get(record) is some(cascade) {
     cascade.held.append(changes)
@@ -261,10 +271,18 @@ fn Planner.release(edit self, record: Key, take changes: List<Position>, lane: L
   }
 }
 
-fn mark(edit ledger: Ledger, edit rebuilds: Agenda, job: Position, ids: [Text], lane: Lane) {
-  proved require rebuilds_the_stale(rebuilds, ledger)
+// Only the proof reads `fill`.
+fn mark(
+  edit ledger: Ledger,
+  edit rebuilds: Agenda,
+  fill: Fill,
+  job: Position,
+  ids: [Text],
+  lane: Lane,
+) {
+  proved require rebuilds_the_stale(rebuilds, ledger, fill)
   proved require any record: Key? { ledger.is_marking(job, record) }
-  claim rebuilds_the_stale(rebuilds, ledger)
+  claim rebuilds_the_stale(rebuilds, ledger, fill)
   claim every other: Position, id: Text {
     ledger.has_marked(other, id)
       == ((old ledger).has_marked(other, id) or (other == job and ids.has(id)))
@@ -322,7 +340,7 @@ pub fn Planner.finish_lookup(edit self, changed: Key, answer: Page?, now: Monoto
   var cascade = @cascades.swap_remove(changed) else panic("a lookup belongs to a cascade")
   products = cascade.trace.advance(page)
   lane = cascade.lane(@policy)
-  mark(edit @ledger, edit @rebuilds, cascade.job, products, lane)
+  mark(edit @ledger, edit @rebuilds, @fill, cascade.job, products, lane)
   edit owed = @starts_owed[Int(lane)]
   owed = min(owed + starts_per_find * products.size, @rebuilds.backlog(lane))
 
@@ -344,6 +362,8 @@ pub fn Planner.finish_lookup(edit self, changed: Key, answer: Page?, now: Monoto
 
 // Returns the next page of products to ask the shop for, or none if that has to wait.
 pub fn Planner.next_listing(self) -> Listing? {
+  claim result is none or (@has_read_feed and result == @fill.listing)
+
   // The index would refuse a version below the shop's head, and keep an older entry.
   if not @has_read_feed { return none }
 
@@ -355,11 +375,30 @@ pub fn Planner.next_listing(self) -> Listing? {
 // Takes the answer to `next_listing`.
 pub fn Planner.finish_listing(edit self, page: ProductPage) {
   require @has_read_feed
+  claim (old @fill).listing is some(listing)
+    and @fill.answers == (old @fill).answers + [fill.Answer { listing, page }]
 
-  for id in @fill.advance(page) { @rebuilds.add(records.product(id), :fill) }
+  ids = @fill.advance(page)
+  for at, id in ids {
+    invariant every entry: Key {
+      @rebuilds.has(entry)
+        == ((old @rebuilds).has(entry) or (entry.kind is :product and ids[..at].has(entry.id)))
+    }
+
+    @rebuilds.add(records.product(id), :fill)
+  }
 }
 
-pub fn Planner.fill_progress(self) -> Progress { @fill.progress() }
+pub fn Planner.fill_progress(self) -> Progress {
+  // It's never complete while the index lacks a product that the shop listed, or could yet list.
+  claim if result.is_complete {
+    @fill.answers.last() is some(last) and last.page.next is none and every id: Text {
+      not @fill.has_listed(id) or any receipt in @ledger.receipts { receipt.id == id }
+    }
+  }
+
+  @fill.progress()
+}
 
 // ## Rebuilding
 

@@ -58,6 +58,10 @@ pub fn run(live: Builder, next: Builder?, policy: Policy, should_fill: Bool) {
   claim never uses Shop.acknowledge except [acknowledge_changes]
   claim never uses Index.submit except [Builder.rebuild]
   claim never uses Trace.advance except [Planner.finish_lookup]
+  claim never uses Shop.products except [list_products]
+
+  // Without --fill, the shop is never asked for its products.
+  claim should_fill or list_products never called
 
   with Acks = Tally(has_next_index: next is not none) {
     _ = tasks.all(
@@ -162,6 +166,13 @@ fn follow_references(shop: Shop, lanes: [Lane], attempt: Attempt) {
 }
 
 fn list_products(shop: Shop) {
+  // The shop is asked what the planner wanted, and the planner is given the shop's page.
+  claim before Shop.products(_, asked) {
+    any Plan.next_listing() returned wanted { wanted == asked }
+  }
+
+  claim before Plan.finish_listing(given) { last Shop.products returned sent and given == sent }
+
   var retries = backoff.Backoff.new(max_delay: longest_retry_delay)
   while replanned.wait_for_item(() => Plan.next_listing()) is :ok(listing) {
     page = shop.products(listing) catch e {
@@ -178,6 +189,13 @@ fn list_products(shop: Shop) {
 }
 
 fn report_fill() {
+  // The fill is only reported complete, and with that count, on the planner's word.
+  claim before report_complete(count) {
+    last Plan.fill_progress() returned told and told.is_complete and told.done == count
+  }
+
+  claim report_complete.calls.size <= 1
+
   while not tasks.is_canceled() {
     _ = replanned.wait_until(report_interval, () => Plan.fill_progress().is_complete)
     progress = Plan.fill_progress()
