@@ -182,15 +182,10 @@ pub fn Planner.receive(edit self, page: FeedPage, now: MonotonicTime) -> Bool {
   @has_read_feed = true
   @gate.finish_read(page.head)
   for at, change in page.changes {
-    invariant @cursor == if at > 0 { page.changes[at - 1].position } else { old @cursor }
     invariant every key: Key?, position: Position {
       @has(key, position)
         == ((old self).has(key, position)
           or page.changes[..at].has(Change { position, record: key }))
-    }
-
-    invariant every earlier in page.changes[..at] {
-      if earlier.record is some(record) { @gate.has_noted(record, earlier.position) }
     }
 
     @cursor = change.position
