@@ -72,7 +72,7 @@ With a next index, each of these holds for each index.
   addresses is compared, so two names for one index aren't noticed.
 - A fill starts once the feed has answered, since its versions come from there. It gets every other
   batch of the background while an import or a large cascade is running.
-- A change during a fill may rebuild an entry that the fill has just written, or the other way round.
+- A change during a fill may rebuild an entry that the fill has just written, and vice versa.
 - A product that's listed twice is written and counted once. One that's listed and then gone counts
   too. One that's created behind the list doesn't.
 - A page of products is malformed if an id isn't a string, or if its `next` is the cursor that was

@@ -53,7 +53,8 @@ cascades, and changes are rebuilt and acknowledged as usual throughout.
 ```sh
 python3 test/services.py 8080 5000 & demo=$!
 sleep 1
-SHOP_URL=http://127.0.0.1:8080/shop INDEX_URL=http://127.0.0.1:8080/index tmp/main --fill & worker=$!
+export SHOP_URL=http://127.0.0.1:8080/shop
+INDEX_URL=http://127.0.0.1:8080/index tmp/main --fill & worker=$!
 sleep 4  # fill complete: 5000 products
 curl 'http://127.0.0.1:8080/index/entry?id=0000042'
 kill $worker $demo
