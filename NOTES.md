@@ -1,7 +1,9 @@
 # Notes
 
 ## Open questions
-None.
+- Does the shop ever skip a position in its feed? A skipped one looks like a change that someone
+  else acknowledged, so the worker then stops trusting what it read before that. It's safe, but a
+  shop that skips often would get little from `--remember`.
 
 ## Rules that must always hold
 With a next index, each of these holds for each index.
@@ -22,6 +24,9 @@ With a next index, each of these holds for each index.
    acknowledged, whatever was created, edited, moved or deleted meanwhile. The report comes even if
    edits never stop, but never while a listed product isn't done.
 8. Trouble with one index doesn't delay edits to the other. Only their acknowledgments wait.
+9. The worker never remembers more than `--remember` records.
+10. A fill of a quiet shop whose brands and categories all fit reads each of them only a few times,
+    however many products it has.
 
 ## Other rules
 - A category also waits for a change that was made between the end of its search and the start of a
@@ -79,3 +84,9 @@ With a next index, each of these holds for each index.
   sent. As with referrers, a page with no `next` is the last.
 - A report that can't be written is logged, and the worker goes on. The last one is tried again
   every 5 seconds, unless its pipe is closed.
+- A remembered record is forgotten when its change is read from the feed, even before the burst has
+  ended. It has no time limit, so an edit that's left out of the feed may go unseen until a restart.
+- While the feed has only been read part of the way to its head, any record may have changed. A
+  batch then only uses those that were read since the head last moved, and reads the others again.
+- A read isn't remembered if its record's change is read from the feed meanwhile, or if another read
+  that ends meanwhile gets a different answer.
