@@ -1,12 +1,13 @@
-// Runs the planner in a small world, one step at a time and in a random order. The shop changes
-// between any two reads, the index gets calls late or never, and the worker crashes. The rules are
-// checked against the shop's own history.
+// Runs the planner and the memory in a small world, one step at a time and in a random order. The
+// shop changes between any two reads, the index gets calls late or never, and the worker crashes.
+// The rules are checked against the shop's own history.
 import json { Json }
 import random
 import ./agenda { Attempt, Lane }
 import ./bursts
 import ./entries { Part, Update }
 import ./fill { Listing, ProductPage }
+import ./memory { Memory, ReadId }
 import ./planner { Batch, Change, FeedPage, Planner, Policy }
 import ./records { Key, Record, brand, category, product }
 import ./traces { Lookup, Page }
@@ -31,7 +32,10 @@ data Write { id: Text, version: Int, contents: Contents, update: Update }
 // Here a record's JSON is just its revision.
 data Document is Json { product: Int, brand: Int?, categories: List<Int> }
 
-data Build { batch: Batch, reads: Map<Key, Int> = Map() }
+// A read whose answer may be remembered. `revision` is that answer, once the shop has sent it.
+data Call { id: ReadId, revision: Int? = none }
+
+data Build { batch: Batch, reads: Map<Key, Int> = Map(), call: Call? = none }
 
 // What has happened to the fill since the worker last started.
 type FillRun {
@@ -51,7 +55,10 @@ type World {
   index: Map<Text, Write> = Map(),
   late_writes: List<Write> = [],
   planner: Planner = Planner(policy),
-  feed_reply: FeedPage? = none,  // a page that's on its way to the worker
+  max_remembered: Size,
+  memory: Memory,
+  last_absent: Map<Key, Int> = Map(),  // the latest deletion of each record that was read
+  feed_reply: FeedPage? = none,        // a page that's on its way to the worker
   lookups: List<(Key, Lookup)> = [],
   builds: List<Build> = [],
   started: List<(Lane, Text)> = [],  // each entry that was put in a batch
@@ -62,7 +69,15 @@ type World {
 fn World.new(seed: u64, product_count: Size, category_count: Size = 3) -> World {
   products = List.filled_by(product_count, i => product("p{i}"))
   categories = List.filled_by(category_count, i => category("c{i}"))
-  World { rng: random.new(seed), now: Clock.monotonic(), products, categories }
+  max_remembered = [0, 2, 100][Int(seed % 3)]
+  World {
+    rng: random.new(seed),
+    now: Clock.monotonic(),
+    products,
+    categories,
+    max_remembered,
+    memory: Memory(max_remembered),
+  }
 }
 
 // ## The shop
@@ -210,7 +225,7 @@ fn World.has_cause(self, id: Str) -> Bool {
 fn World.continue_read(edit self) {
   if @feed_reply.take() is some(page) {
     expect @planner.receive(page, @now)
-    return
+    return @memory.follow(page)
   }
 
   after = @planner.next_read() else return
@@ -256,14 +271,42 @@ fn World.answer_lookup(edit self, is_failure: Bool) {
   @planner.finish_lookup(changed, if is_failure { none } else { page }, @now)
 }
 
-// Reads one more part for a batch, or submits the batch if it has them all.
+// Gets a part from the memory or the shop, or takes one more step of a read that may be remembered.
+fn World.continue_fetch(edit self, edit build: Build, record: Key, is_failure: Bool) {
+  if build.call.take() is some(call) {
+    if is_failure { return @memory.finish_read(call.id, none) }
+    revision = call.revision else {
+      build.call = Call { ..call, revision: @revision(record) }
+      return
+    }
+
+    @memory.finish_read(call.id, @part_at(revision))
+    build.reads[record] = revision
+    if not @exists_at(revision) {
+      @last_absent[record] = max(revision, @last_absent.get(record) else 0)
+    }
+  } else if @memory.recall(record, build.batch.version) is some(part) {
+    build.reads[record] = match part {
+      :found(found) => json.try_decode<Int>(found.contents.text()) else panic("it's a revision")
+      :absent => @last_absent[record]
+    }
+
+    expect build.reads[record] >= @revision_as_of(record, build.batch.version)
+  } else if @memory.start_read(record) is some(id) {
+    build.call = Call { id }
+  } else {
+    build.reads[record] = @revision(record)
+  }
+}
+
+// Goes on with the next part of a batch, or submits the batch if it has them all.
 fn World.continue_build(edit self, is_failure: Bool) {
   if @builds.is_empty() { return }
   var build = @builds.remove(@rng.below(@builds.size)), writes = List<Write>()
   for id in copy build.batch.ids {
     parts = reachable(product(id), part => @references_at(build.reads.get(part) else 0))
     if parts.first_where(part => not build.reads.has(part)) is some(unread) {
-      build.reads[unread] = @revision(unread)
+      @continue_fetch(edit build, unread, is_failure)
       return @builds.push(build)
     }
 
@@ -363,6 +406,7 @@ fn World.settle(edit self) { @work_until(world => world.acked.size == world.hist
 
 fn World.crash(edit self) {
   @planner = Planner(policy)
+  @memory = Memory(@max_remembered)
   @feed_reply = none
   @lookups.clear()
   @builds.clear()
