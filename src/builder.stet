@@ -2,9 +2,12 @@
 import tasks
 import ./entries { Part, Parts }
 import ./index { Index, Write }
+import ./memory { Memory }
 import ./planner { Batch, Count }
-import ./records { Key }
+import ./records { Key, Position }
 import ./shop { Shop }
+
+pub shared port Recall = Memory { follow, recall, start_read, finish_read }
 
 pub data Builder { shop: Shop, index: Index, max_fetches: Count }
 
@@ -16,7 +19,7 @@ pub data Report {
 
 type Fetch = fetched(Part) | failed(reason: Text)
 
-// Parts are never kept from one batch to the next, since they have to be as new as its version.
+// Each part is as new as the batch's version, whether it's remembered or read.
 pub fn Builder.rebuild(self, batch: Batch) -> Report {
   // An entry is only confirmed if the index called it current, when it was sent at this version.
   claim before Index.submit(_, version, _) { version == batch.version }
@@ -26,7 +29,7 @@ pub fn Builder.rebuild(self, batch: Batch) -> Report {
     }
   }
 
-  parts = @fetch_parts(batch.ids)
+  parts = @fetch_parts(batch)
   writes = batch.ids.filter_map(id => Write { id, update: try entries.assemble(id, parts) })
   if writes.is_empty() { return Report {} }
 
@@ -53,13 +56,14 @@ pub fn Builder.rebuild(self, batch: Batch) -> Report {
 }
 
 // Fetches the products, then the records that those refer to, and so on, each of them once.
-fn Builder.fetch_parts(self, ids: [Text]) -> Parts {
+fn Builder.fetch_parts(self, batch: Batch) -> Parts {
   var parts: Parts = Map(), failures = List<(Key, Text)>()
-  var wanted = Set.of(ids.map(id => records.product(id))), done = 0
+  var wanted = Set.of(batch.ids.map(id => records.product(id))), done = 0
   while done < wanted.size {
     keys = List.filled_by(wanted.size - done, at => copy wanted.key_at(done + at))
     done = wanted.size
-    for at, fetch in take tasks.map(keys, max_tasks: @max_fetches, key => @fetch(key)) {
+    fetches = tasks.map(keys, max_tasks: @max_fetches, key => @fetch(key, batch.version))
+    for at, fetch in take fetches {
       match take fetch {
         :fetched(part) => {
           if part is :found(record) { wanted.extend(record.references) }
@@ -77,6 +81,14 @@ fn Builder.fetch_parts(self, ids: [Text]) -> Parts {
   parts
 }
 
-fn Builder.fetch(self, key: Key) -> Fetch {
-  Fetch.fetched(@shop.fetch(key)) catch e { :failed("{e}") }
+fn Builder.fetch(self, key: Key, version: Position) -> Fetch {
+  if Recall.recall(key, version) is some(part) { return :fetched(part) }
+
+  read = Recall.start_read(key)
+  fetch = Fetch.fetched(@shop.fetch(key)) catch e { :failed("{e}") }
+  if read is some(id) {
+    Recall.finish_read(id, if fetch is :fetched(part) { part } else { none })
+  }
+
+  fetch
 }

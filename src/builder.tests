@@ -2,14 +2,16 @@ import web
 
 const product_json = `{"record":{"brand":"acme"}}`
 
-fn rebuild_with(edit http: web.FakeHttp, ids: List<Text>) -> Report {
-  builder = Builder {
+fn builder() -> Builder {
+  Builder {
     shop: shop.at("https://shop.example"),
     index: index.at("https://search.example"),
     max_fetches: 1,
   }
+}
 
-  with Http = edit http { builder.rebuild(Batch { version: 3, ids }) }
+fn rebuild_with(edit http: web.FakeHttp, ids: List<Text>) -> Report {
+  with Http = edit http, Recall = Memory(10) { builder().rebuild(Batch { version: 3, ids }) }
 }
 
 test "a shared part is fetched once, and only the accepted entries are confirmed" {
@@ -31,6 +33,19 @@ test "a part that can't be fetched holds back only the entries that need it" {
   }
 
   expect rebuild_with(edit http, ["a", "b"]) == Report { confirmed: Set.of(["b"]) }
+}
+
+test "a read that fails or is malformed isn't remembered" {
+  bad = each(web.reply(500), web.reply(404), web.reply(200, `{"record":[]}`), web.reply(200, `{`))
+  items = `{"items":[{"index":{"_id":"a","status":200}}]}`
+  good = [product_json, `{"record":{"name":"Acme"}}`, items].map(body => web.reply(200, body))
+  var http = web.FakeHttp { replies: [web.reply(200, product_json), bad] + good }
+  with Http = edit http, Recall = Memory(10) {
+    expect builder().rebuild(Batch { version: 0, ids: ["a"] }) == Report {}
+    expect builder().rebuild(Batch { version: 0, ids: ["a"] }).confirmed.has("a")
+  }
+
+  expect http.sent.size == 5 and http.sent[4].body.contains("Acme")
 }
 
 test "an index that's down confirms nothing" {

@@ -1,7 +1,7 @@
 // Keeps track of which entries each change is waiting for, and so says when it's finished.
 //
-// An entry's version is the head of the feed from before any of its parts were read. So version v
-// includes every change up to position v, and perhaps none after it.
+// An entry's version is the head of the feed from before any of its parts were read or recalled.
+// Version v includes every change up to position v, and perhaps none after it.
 import ./records { Key, Position }
 import ./traces { Answer, Trace }
 

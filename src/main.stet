@@ -25,6 +25,7 @@ data Options {
   import_size: Size = 100,       // move a burst to the background above this many records
   batch_size: Count = 100,       // the most entries in one bulk call
   fetches: Count = 8,            // the most records that each batch fetches at once
+  remember: Size = 10_000,       // the most brands and categories to remember for each index
   next_index: cli.Setting?,      // also write every change to the index at this address
   fill: Bool,                    // write every product's entry, to the next index if there is one
 }
@@ -62,7 +63,7 @@ fn main() -> u8 {
 
   // The worker logs its own failures, a line for each batch and not for each fetch.
   with Http = client.new_pool(quiet: true) {
-    worker.run(live, next, policy, should_fill: options.fill)
+    worker.run(live, next, policy, max_remembered: options.remember, should_fill: options.fill)
   }
 
   0

@@ -931,14 +931,15 @@ test "an import or a large cascade doesn't wait for a fill" {
     seed_products(400)
     changed = background_work(340, 60)
     Peers.fetch_ms = 100
-    worker = start_command(small_batches)
+    (option, head_start) = each(("--remember 0", 70), ("", 120))
+    worker = start_command("{small_batches} {option}")
     wait(1s)
     for name in changed { _ = Peers.touch(name) }
     settle(5s)
 
-    // The fill wrote 70 before the burst ended, and then a batch for each of the other's, which
-    // aren't all full.
-    expect Peers.submitted.size < 250
+    // The fill wrote its head start before the burst ended, and then a batch for each of the
+    // other's, which aren't all full.
+    expect Peers.submitted.size < head_start + 180
     await_fill(worker, 403, limit: 1m)
     Peers.expect_full("")
   })
@@ -972,5 +973,83 @@ test "a fill is complete though edits outrun the worker, in any lane" {
     worker = start_command("--fill --batch-size 1 --max-burst 500ms {each("", "--import-size 0")}")
     keep_changing(busy, 2m, () => is_filled(worker))
     await_fill(worker, 50)
+  })
+}
+
+// ## Remembering brands and categories
+
+test "--remember takes an integer of at least 0" {
+  scenarios.run(main, autostart: false, () => {
+    (args, complaint) = each(
+      ("--remember -1", "least"),
+      ("--remember all", "integer"),
+      ("--remember 0", "SHOP_URL"),
+      ("--remember 500 --fill --next-index https://search.example/products-v2", "SHOP_URL"),
+    )
+    result = run_command(args)
+    expect result.exit_code == 2 and result.stdout == "" and result.stderr.contains(complaint)
+    expect run_command("--help").stdout.contains("--remember N")
+  })
+}
+
+fn edit_in_turn(ids: [Str]) {
+  for id in ids {
+    _ = Peers.touch("product/{id}")
+    wait(2s)
+    expect Peers.is_settled()
+  }
+}
+
+test "later edits read their product again, but not its brand or its missing category" {
+  with_shop(() => {
+    Peers.seed(Row { name: "product/kettle", brand: "acme", categories: ["gone"] })
+    (options, reads) = each(("", 1), ("--remember {1 << 56}", 1), ("--remember 0", 3))
+    indexes = each(1, 2)
+    _ = if indexes == 1 { start_command(options) } else { start_with_next_index(options) }
+    edit_in_turn(["kettle", "kettle", "kettle"])
+    expect Peers.reads == Map.of_pairs([
+      ("product/kettle", 3 * indexes),
+      ("brand/acme", reads * indexes),
+      ("category/gone", reads * indexes),
+    ])
+  })
+}
+
+test "the record that was used longest ago is read again" {
+  with_empty_shop(() => {
+    for (id, brand) in [("a", "x"), ("b", "y"), ("c", "z")] {
+      Peers.seed(Row { name: "brand/{brand}" })
+      Peers.seed(Row { name: "product/{id}", brand })
+    }
+
+    _ = start_command("--remember 2")
+    edit_in_turn(["a", "b", "a", "c", "a", "b"])
+    expect ["x", "y", "z"].map(id => Peers.reads["brand/{id}"]) == [1, 2, 1]
+  })
+}
+
+test "a cascade reads its changed record again, and none of the others" {
+  with_shop(() => {
+    _ = start_command("")
+    edit_in_turn(["kettle"])
+    names: List<Text> = ["brand/acme", "category/tea", "category/home"]
+    changed = each(names)
+    _ = Peers.touch(changed)
+    settle()
+    expect Peers.current_parts("kettle").size == 4
+    for name in names {
+      expect Peers.reads[name] == if name == changed { 2 } else { 1 }
+    }
+  })
+}
+
+test "a quiet shop's fill reads a brand once for each task, whatever was acknowledged before" {
+  with_shop(() => {
+    seed_products(100)
+    for _ in 0..each(0, 57) { Peers.acked.add(Peers.touch("brand/acme")) }
+    Peers.fetch_ms = 100
+    await_fill(start_command("--fill --batch-size 5"), 103)
+    Peers.expect_full("")
+    expect Peers.reads["brand/acme"] <= 2
   })
 }

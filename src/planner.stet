@@ -43,7 +43,8 @@ pub data Change { position: Position, record: Key? }
 // `head` is the position of the shop's latest change, which may be beyond this page.
 pub data FeedPage { changes: List<Change>, head: Position }
 
-// Entries to rebuild. Their parts must all be read after the batch was handed out.
+// Entries to rebuild. Their parts must show every change up to `version`, and be no older than
+// those of any batch that has finished.
 pub data Batch { version: Position, ids: List<Text> }
 
 // The search for the entries that refer to a changed brand or category. If the record changes

@@ -25,6 +25,7 @@ pub shared type Services {
   pub has_next_index: Bool = false,  // An acknowledgment has to wait for that one too.
 
   pub submitted: List<Text> = [],  // the id of each write that the index was sent
+  pub reads: Map<Text, Int> = Map(),  // how often the shop was asked for each record
   pub listed: List<Text> = [],  // each record whose referrers the shop was asked for
   pub pages_listed: Int = 0,  // how often it was asked for a page of products
   pub canned_pages: List<FakeResponse> = [],  // its next answers to that, from last to first
@@ -230,9 +231,12 @@ pub Services is Peers {
         @listed.push(name)
         FakeResponse { body: @referrers(name, after), delay_ms: @lookup_ms }
       }
-      ["GET", "record"] => FakeResponse {
-        body: json.object().put("record", copy @rows.get(name)).finish(),
-        delay_ms: @fetch_ms,
+      ["GET", "record"] => {
+        @reads.increment(name)
+        FakeResponse {
+          body: json.object().put("record", copy @rows.get(name)).finish(),
+          delay_ms: @fetch_ms,
+        }
       }
       ["POST", "acks"] => {
         for at in 0..request.int_at("positions.size") {

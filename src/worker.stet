@@ -5,8 +5,9 @@ import backoff
 import io
 import tasks
 import ./agenda { Attempt, Lane }
-import ./builder { Builder }
+import ./builder { Builder, Recall }
 import ./index { Index, Role }
+import ./memory { Memory }
 import ./planner { Count, Planner, Policy }
 import ./shop { Shop }
 import ./tally { Tally }
@@ -53,7 +54,7 @@ const replanned = tasks.Notify.new()
 // Woken whenever a change may have become due for every index.
 const tallied = tasks.Notify.new()
 
-pub fn run(live: Builder, next: Builder?, policy: Policy, should_fill: Bool) {
+pub fn run(live: Builder, next: Builder?, policy: Policy, max_remembered: Size, should_fill: Bool) {
   // The claims on these functions can't be bypassed.
   claim never uses Shop.acknowledge except [acknowledge_changes]
   claim never uses Index.submit except [Builder.rebuild]
@@ -65,17 +66,17 @@ pub fn run(live: Builder, next: Builder?, policy: Policy, should_fill: Bool) {
 
   with Acks = Tally(has_next_index: next is not none) {
     _ = tasks.all(
-      () => keep_current(live, policy, should_fill and next is none),
-      () => if next is some(builder) { keep_current(builder, policy, should_fill) },
+      () => keep_current(live, policy, max_remembered, should_fill and next is none),
+      () => if next is some(builder) { keep_current(builder, policy, max_remembered, should_fill) },
       () => acknowledge_changes(live.shop),
     )
   }
 }
 
 // The indexes share no task and no queue, so trouble with one can't hold up the other. Each even
-// reads the feed for itself, since a backlog pauses that.
-fn keep_current(builder: Builder, policy: Policy, should_fill: Bool) {
-  with Plan = Planner(policy) {
+// reads the feed for itself, since a backlog pauses that, and so has a memory of its own.
+fn keep_current(builder: Builder, policy: Policy, max_remembered: Size, should_fill: Bool) {
+  with Plan = Planner(policy), Recall = Memory(max_remembered) {
     _ = tasks.all(
       () => read_feed(builder.shop),
       () => keep_time(),
@@ -130,6 +131,7 @@ fn read_feed(shop: Shop) {
       continue
     }
 
+    Recall.follow(page)
     retries.reset()
     has_more = page.changes.last() is some(last) and last.position < page.head
     if not has_more { _ = tasks.sleep(poll_interval) }
