@@ -34,6 +34,7 @@ class Services:
         self.index = {}
         self.next_index = {}
         self.writes = 0  # to both indexes
+        self.reads = collections.Counter()  # how often each record was asked for
         self.hung = set()  # the paths whose calls are taken and never answered
         self.read_to = 0  # how far the worker has read the feed
         self.delay = 0  # the seconds that each reply takes
@@ -106,6 +107,7 @@ class Services:
             case "GET", "/shop/products":
                 return self.product_page(query.get("after"), int(query["limit"]))
             case "GET", "/shop/record":
+                self.reads[key] += 1
                 return {"record": self.records.get(key)}
             case "PUT" | "DELETE", "/shop/record":
                 return {"position": self.change(key, json.loads(body) if body else None)}
