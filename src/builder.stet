@@ -57,6 +57,8 @@ pub fn Builder.rebuild(self, batch: Batch) -> Report {
 
 // Fetches the products, then the records that those refer to, and so on, each of them once.
 fn Builder.fetch_parts(self, batch: Batch) -> Parts {
+  claim before Builder.fetch(_, _, version) { version == batch.version }
+
   var parts: Parts = Map(), failures = List<(Key, Text)>()
   var wanted = Set.of(batch.ids.map(id => records.product(id))), done = 0
   while done < wanted.size {
@@ -82,6 +84,22 @@ fn Builder.fetch_parts(self, batch: Batch) -> Parts {
 }
 
 fn Builder.fetch(self, key: Key, version: Position) -> Fetch {
+  // A part is the shop's answer for this record, or is recalled for this version.
+  claim if result is :fetched(given) {
+    (last Shop.fetch(_, asked) returned sent and asked == key and sent == given)
+      or (last Recall.recall(asked, wanted) returned known
+        and asked == key
+        and wanted == version
+        and known == given)
+  }
+
+  // The memory hears of a read before it begins, and is only given the shop's answer to it.
+  claim before Shop.fetch(_, asked) { Recall.start_read(asked) returned _ }
+  claim before Recall.finish_read(finished, answer) {
+    (last Recall.start_read returned started and started == finished)
+      and (answer is none or (last Shop.fetch returned sent and answer == sent))
+  }
+
   if Recall.recall(key, version) is some(part) { return :fetched(part) }
 
   read = Recall.start_read(key)

@@ -59,6 +59,7 @@ pub fn run(live: Builder, next: Builder?, policy: Policy, max_remembered: Size, 
   claim never uses Shop.acknowledge except [acknowledge_changes]
   claim never uses Index.submit except [Builder.rebuild]
   claim never uses Trace.advance except [Planner.finish_lookup]
+  claim never uses Shop.fetch except [Builder.rebuild]
   claim never uses Shop.products except [list_products]
 
   // Without --fill, the shop is never asked for its products.
@@ -116,6 +117,11 @@ fn read_feed(shop: Shop) {
   }
 
   claim before Plan.receive(given, _) { last Shop.changes_after returned sent and given == sent }
+
+  // The memory is only given pages that the planner has taken.
+  claim before Recall.follow(given) {
+    last Plan.receive(taken, _) returned is_taken and is_taken and taken == given
+  }
 
   var retries = backoff.Backoff.new(max_delay: longest_retry_delay)
   while replanned.wait_for_item(() => Plan.next_read()) is :ok(position) {
