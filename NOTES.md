@@ -87,6 +87,6 @@ With a next index, each of these holds for each index.
 - A remembered record is forgotten when its change is read from the feed, even before the burst has
   ended. It has no time limit, so an edit that's left out of the feed may go unseen until a restart.
 - While the feed has only been read part of the way to its head, any record may have changed. A
-  batch then only uses those that were read since the head last moved, and reads the others again.
+  batch then only uses those that were read since the head reached its version.
 - A read isn't remembered if its record's change is read from the feed meanwhile, or if another read
   that ends meanwhile gets a different answer.

@@ -43,7 +43,27 @@ curl 'http://127.0.0.1:8080/index/entry?id=0000042'
 kill $worker $demo
 ```
 
-`tmp/main --help` lists the options for bursts, cascades, imports, batches and fetches.
+`tmp/main --help` lists the options for bursts, cascades, imports, batches, fetches and memory.
+
+## Remembering brands and categories
+The worker remembers the brands and categories that it has read, and those that the shop doesn't
+have, so that later batches needn't ask again. It forgets one when the feed says that it has
+changed, so every change to them has to be in the feed. Products and failed reads are never
+remembered, and a restart begins with nothing.
+
+`--remember N` is the most records that it keeps for each index, 10,000 by default. When there's no
+room, the one that was used longest ago goes. With `--remember 0`, each batch reads its own.
+
+This is test/remember.py's fill of 20,000 products, with 20 brands and 51 categories:
+
+| | Reads of products | Of the other 71 | Time | If each reply takes 5 ms |
+|-|-:|-:|-:|-:|
+| `--remember 0` | 20,000 | 14,200 | 1.5 s | 15.1 s |
+| The default | 20,000 | 142 | 0.9 s | 9.2 s |
+
+Batches that run at the same time may each read a record that isn't remembered yet. A record is also
+read again if the worker can't tell that it's unchanged: when the feed's head has moved and the
+changes up to it haven't all been read, or when the feed has skipped a position.
 
 ## A first fill
 The worker only writes what changes, so an empty index needs a fill. With `--fill`, it also writes
@@ -121,9 +141,9 @@ has shown a change, the feed's `head` includes it.
 `POST /_bulk` is Elasticsearch's bulk call, so INDEX_URL ends with the index's name. An entry is
 `{"product":{…},"brand":{…},"categories":[{…}]}`, under its product's id.
 
-Each write and deletion has an external version: the feed's head from before its parts were read.
-The index has to refuse a version that isn't above the one it has, even for a deleted entry. In
-Elasticsearch, set `index.gc_deletes` to longer than a call could be delayed.
+Each write and deletion has an external version: the feed's head from before its parts were read or
+recalled. The index has to refuse a version that isn't above the one it has, even for a deleted
+entry. In Elasticsearch, set `index.gc_deletes` to longer than a call could be delayed.
 
 ## What's proved, and what's tested
 The numbers are those of the rules in NOTES.md. The proofs cover calls that return, so they don't
@@ -139,7 +159,7 @@ tested.
    read as current exactly when it accepts that write.
    Only tested: that each planner's tasks write to its own index, that a task hands a page back to
    the search that asked for it, that a bulk call, halved or not, passes on its replies' verdicts,
-   and that what's sent is assembled from freshly fetched parts.
+   and that what's sent is assembled from the parts that its batch read or recalled.
    For moves, it's proved that a category's change is held from when it's read. It's only let go
    when every change to a product or a category in its window of the feed has had its entries
    confirmed, and the window reaches the end of a search for each such category that the worker
@@ -177,6 +197,17 @@ tested.
    meanwhile, that the report comes even if edits never stop, and the reports' timing and text.
 8. **Trouble with one index doesn't delay the other** is only tested, with either one down, hung or
    rejecting entries.
+9. **Never more than `--remember` records.** Proved: a memory never holds more than the limit that
+   it was made with. Only tested: that the option sets that limit for each index, and that the
+   record that was used longest ago goes.
+10. **A quiet fill reads each brand and category only a few times** is only tested, on 20,000
+    products.
+
+For rules 1 and 3, it's proved that a remembered record is as good as a new read. It's never a
+product, and it's what the shop answered to a read of that record. Every position from the feed's
+head before that read up to the batch's version has been given by the feed, as a change to another
+record. Any different answer for the record had come before that read began. That anything is
+remembered at all is only tested.
 
 It's also proved that an entry is assembled as a deletion exactly when its product was fetched as
 absent. Otherwise it holds the fetched product, its brand and each category that it reaches, once,
@@ -184,15 +215,18 @@ apart from those that are absent, and no others. It isn't assembled if one of th
 read. Reading a record's references from its JSON is only tested.
 
 Checked at run time, by a panic: that only running work is reported as finished, that no two
-open jobs have the same position, that a held change is let go only once, and that a fill takes no
-page before the feed's first, or after its own last.
+open jobs have the same position, that a held change is let go only once, that a fill takes no page
+before the feed's first, or after its own last, that a read ends only once, and that the memory is
+given no page whose head has gone back or is below its changes.
 
-src/model.tests runs the planner in random orders with deletions, crashes and late writes,
-src/main.tests runs the whole program with simulated faults, and the scripts in test/ run the built
-program. The index in all of them is a fake, so it hasn't been tried against a real Elasticsearch.
+src/model.tests runs the planner and the memory in random orders with deletions, crashes and late
+writes, src/main.tests runs the whole program with simulated faults, and the scripts in test/ run
+the built program. The index in all of them is a fake, so it hasn't been tried against a real
+Elasticsearch.
 
 With the demo's services, a cascade of 500,000 entries took 50 s and under 50 MB, and an edit made
 during it was acknowledged in 0.45 s. An import of 200,000 products took 132 MB, and an edit made
 behind it was acknowledged in 0.4 s. A fill of 500,000 took 38 s and 34 MB, where a cascade of that
 size took 39 s and 38 MB on the same machine. While a next index rejected all of a fill of 200,000,
-edits reached the live one within 0.5 s.
+edits reached the live one within 0.5 s. Those were measured before `--remember`, which took a fill
+of 500,000 with 71 other records from 47 s to 32 s. Remembering 10,000 small brands took 3 MB.
