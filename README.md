@@ -146,78 +146,74 @@ recalled. The index has to refuse a version that isn't above the one it has, eve
 entry. In Elasticsearch, set `index.gc_deletes` to longer than a call could be delayed.
 
 ## What's proved, and what's tested
-The numbers are those of the rules in NOTES.md. The proofs cover calls that return, so they don't
-rule out a panic. They take the services at their word, and the HTTP calls and their JSON are only
-tested.
+The numbers are those of the rules in NOTES.md. These gaps apply to all of them:
+- The proofs are about the worker's decisions. The HTTP calls and their JSON are only tested. So is
+  most of what joins the parts: that the options take effect, that each task uses the right index,
+  and that it keeps taking work and hands every result back to the right place.
+- They take the services at their word. An entry counts as *confirmed* when the index stores or
+  deletes it, has nothing to delete, or answers with a version conflict. So if the index's versions
+  didn't come from this feed, a change can be acknowledged without being written.
+- They don't rule out a panic.
 
-1. **Acknowledged only when current.** Proved: each index has a planner, and the worker only
-   acknowledges changes that have been made due for the live index, and for the next if there is
-   one. A change is only due when each of its entries has been confirmed at a version that
-   includes it. Its entries are the product's own, or every product that the shop listed in a search
-   that read the last page for the record, and for each category found below it. An entry is only
-   confirmed, at its own batch's version, if the bulk call gave it as current, and a reply's item is
-   read as current exactly when it accepts that write.
-   Only tested: that each planner's tasks write to its own index, that a task hands a page back to
-   the search that asked for it, that a bulk call, halved or not, passes on its replies' verdicts,
-   and that what's sent is assembled from the parts that its batch read or recalled.
-   For moves, it's proved that a category's change is held from when it's read. It's only let go
-   when every change to a product or a category in its window of the feed has had its entries
-   confirmed, and the window reaches the end of a search for each such category that the worker
-   remembers.
-   That the window covers its own search and is read to its end, that no category in it is
-   forgotten, and that no move is therefore missed are only tested, on drawn moves of products and
-   subcategories.
-2. **No change is lost.** Proved: a page that's in order is taken, and the next read is from its
-   last change. Each change is then in the burst, held for its record's next cascade, waiting for
-   its entries, held for moves, due, waiting for the other index or acknowledged. Each lookup or
-   stale entry that it waits for is queued, running or resting with an alarm set. Bursts and rests
-   end at the first check after their time is up, a queue gives a batch if it has an entry, and a
-   change to a product or a brand with nothing left to wait for is due at the next check.
-   Only tested: that the feed and the lookups get their turn, that work which keeps failing doesn't
-   hold up the rest, that a hold for moves ends, that every change is acknowledged while edits go
-   on, and that a restart picks up what's left.
-3. **Never older, never revived.** Proved: the queue doesn't hand out an entry again until it's told
-   that the last rebuild has ended. A batch's version is the head of the last page taken from the
-   feed, which never goes back within a run. That older contents therefore never replace newer ones,
-   or bring back a deleted product, brand or category, is only tested.
-4. **Only affected entries.** Proved: a change only marks its own product or those that the shop
-   listed in its search, and only stale entries and those that a fill waits for are scheduled.
-   Without `--fill`, the shop isn't asked for its products. That a search asks about no unrelated
-   record, that an entry stops being stale once it's current, and that a fill of the next index
-   leaves the live one alone are only tested.
-5. **Once for each burst** is only tested, on drawn shops and bursts as well as fixed scenes.
-6. **Edits don't wait for imports, cascades or fills** is only tested: on drawn shops whose
-   background has stalled, and on the whole program with each kind of import, one large cascade,
-   four at once, and a fill.
-7. **A complete fill lacks nothing.** Proved: no product is listed until the feed has given its
-   head. The fill is only reported complete when the list has been read from its first page to its
-   last, and the index has confirmed every product in it. Its count has each of those once. Until a
-   listed product is confirmed, it's queued, running or resting with an alarm set.
-   Only tested: that the index therefore lacks no acknowledged change, on drawn shops that change
-   meanwhile, that the report comes even if edits never stop, and the reports' timing and text.
-8. **Trouble with one index doesn't delay the other** is only tested, with either one down, hung or
-   rejecting entries.
-9. **Never more than `--remember` records.** Proved: a memory never holds more than the limit that
-   it was made with. Only tested: that the option sets that limit for each index, and that the
-   record that was used longest ago goes.
-10. **A quiet fill reads each brand and category only a few times** is only tested, on 20,000
-    products.
+A *search* is the worker's walk from a changed brand or category, through any subcategories, to the
+products that refer to it.
 
-For rules 1 and 3, it's proved that a remembered record is as good as a new read. It's never a
-product, and it's what the shop answered to a read of that record. Every position from the feed's
-head before that read up to the batch's version has been given by the feed, as a change to another
-record. Any different answer for the record had come before that read began. That anything is
-remembered at all is only tested.
+1. **A change is acknowledged only when its entries are current.**
+   Proved: a change isn't acknowledged until each index has confirmed its entries, at a version that
+   includes the change. Those are the product's own entry, or all that a search found, and a search
+   reads every page for the record and for each category that it finds.
+   Only tested: that a category's acknowledgment also waits for products and subcategories that move
+   during its search. There are proofs of when that wait may end, but none that the acknowledgment
+   keeps to it, or that it catches every move.
+2. **No change is lost.**
+   Proved: a change that has been read is kept until it's acknowledged. Whatever it needs from the
+   services is queued, running or set to be retried. A burst, or the wait before a retry, ends at
+   the first check after its time is up. A change to a product or a brand is ready to be
+   acknowledged once its entries are confirmed.
+   Only tested: that every change is acknowledged in the end, even while edits go on or after a
+   restart. Work that keeps failing can hold up good entries, in one case for as long as it fails:
+   see the two bugs in REVIEWS.md.
+3. **An older version never replaces a newer one, or revives a deleted entry.**
+   Proved: an entry isn't handed out to be rebuilt while its last rebuild is still running. Its
+   version is the feed's head as last read, which never goes back within a run.
+   Only tested: that those are enough to keep the rule.
+4. **Only affected entries are rebuilt.**
+   Proved: a change only makes its own product stale, or those that its search found. Nothing is
+   rebuilt but stale entries and a fill's. Without `--fill`, the shop isn't asked for its products.
+   Only tested: that a search asks about no unrelated record, that an entry stops being stale once
+   it's current, and that a fill of the next index leaves the live one alone.
+5. **A burst rebuilds each entry once.** Only tested, on random shops and bursts and on fixed cases.
+6. **Edits don't wait for imports, large cascades or fills.** Only tested: on random shops whose
+   background work has stalled, and on the whole program with each kind of import, one large
+   cascade, four at once, and a fill.
+7. **A complete fill lacks nothing.**
+   Proved: a fill doesn't start until the feed has given its head. It's only reported complete when
+   every page of the shop's list has been read, and the index has confirmed every product in it.
+   Until a listed product is confirmed, it's queued, running or set to be retried.
+   Only tested: that the index then has every acknowledged change, that the report comes even if
+   edits never stop, and the reports' counts, timing and text.
+8. **Trouble with one index doesn't delay edits to the other.** Only tested, with either one down,
+   hung or rejecting entries.
+9. **The worker never remembers more than `--remember` records.**
+   Proved: each index's memory stays within the limit that it's given.
+   Only tested: that the record that was used longest ago goes.
+10. **A fill of a quiet shop reads each brand and category only a few times.** Only tested, on
+    20,000 products.
 
-It's also proved that an entry is assembled as a deletion exactly when its product was fetched as
-absent. Otherwise it holds the fetched product, its brand and each category that it reaches, once,
-apart from those that are absent, and no others. It isn't assembled if one of those couldn't be
-read. Reading a record's references from its JSON is only tested.
+Rules 1 and 3 also rely on what goes into an entry.
+- **A remembered record is as good as a new read.**
+  Proved: it's the shop's answer for that brand or category, and the feed shows no change to it
+  between that read and the entry's version, with no position missing. No different answer that the
+  memory was given could be newer.
+  Only tested: that the memory is given every answer, and that anything is remembered at all.
+- **An entry has the right parts.**
+  Proved: it's built as a deletion exactly when the shop said that there's no such product.
+  Otherwise it has the product, its brand, and each of its categories and their ancestors once,
+  leaving out those that don't exist. It isn't built if one of them couldn't be read.
+  Only tested: that what's sent to the index is the entry that was built from those reads.
 
-Checked at run time, by a panic: that only running work is reported as finished, that no two
-open jobs have the same position, that a held change is let go only once, that a fill takes no page
-before the feed's first, or after its own last, that a read ends only once, and that the memory is
-given no page whose head has gone back or is below its changes.
+The worker also checks its own bookkeeping as it runs, and panics if, for example, a piece of work
+ends twice or a fill is given a page after its last.
 
 src/model.tests runs the planner and the memory in random orders with deletions, crashes and late
 writes, src/main.tests runs the whole program with simulated faults, and the scripts in test/ run
