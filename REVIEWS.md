@@ -93,3 +93,90 @@ code has none of them. README.md is corrected in the next commit.
 - The tally of acknowledgments is told that there's no next index when there is one.
 
 Not tried: a real Elasticsearch, a working TLS connection, or two workers on one feed.
+
+## 2027-01-07, a second review, at fc9f611
+I ran the built program against a fake shop and fake indexes, with the default options unless it
+says otherwise, and looked where the first review didn't. I found two more bugs. Both waste time or
+calls, and in neither is anything lost or acknowledged early. The code hasn't changed since the
+first review, so its bugs are still open, and the numbers here go on from its own.
+
+### Bug 3: a service that turns away its excess load makes seconds of work take minutes
+**Input.** The index takes 200 entries a second. It has a bucket of 200 tokens that refills at that
+rate, and an entry that finds no token gets an item status of 429. The shop answers in 2 ms. Rename
+the brand of the demo's 5,000 products.
+
+**Right answer.** The rename is acknowledged in about 25 s. It takes 24 s if the index has the same
+rate but makes the excess wait. An index that rejects only some entries is SPEC.md's own case, and a
+429 is how Elasticsearch asks a caller to slow down.
+
+**What it did.** It took 185 s, and 215 s in another run. After the first half minute the worker
+sent all that was left in a second or two, had most of it refused, and then left the index idle
+until 30 s later. Each entry's wait is the one in NOTES.md, but no owner would want the result.
+Fills and imports do the same, and so does a shop that answers its excess reads with a 429:
+
+| Work | Limited to 200 a second | If the excess waits | If it gets a 429 |
+|-|-|-:|-:|
+| A cascade of 5,000 | the index's entries | 24 s | 185 s, 215 s |
+| A fill of 5,000 | the index's entries | 24 s | 126 s, 156 s, 156 s |
+| A fill of 10,000 | the index's entries | 49 s | 281 s |
+| A fill of 10,000 | the shop's reads of records | 50 s | 341 s |
+| An import of 5,000 | all of the shop's calls, with a bucket of 20 | 27 s | unfinished after 400 s |
+
+The shop's refusals had `Retry-After: 1`. The delay depends on the limit. At 1,000 a second, a fill
+of 20,000 took 24 s against 19 s. With an index whose count of 200 starts again each second, a fill
+of 10,000 took 63 s against 49 s, though with such a shop it took 309 s.
+
+### Bug 4: unchanged brands and categories are read dozens of times if their fields' order varies
+**Input.** Take the ticket's case 1: 20,000 products, 20 brands, and 50 categories under one more.
+Each brand and category has three or four fields. Nothing changes, but the shop writes a record's
+fields in a random order in each reply, as one that keeps them in a hash map may. Run `--fill`.
+
+**Right answer.** The 71 records are read at most 300 times in all, as the ticket says, and each
+"only a few times" (rule 10). They're the same records, since a JSON object's fields have no order,
+and README.md asks the shop for none. With a fixed order, it's 142 reads, and 2 of each.
+
+**What it did.** In eight runs, with replies that took from 0 to 7 ms, it made from 1,030 to 2,388
+reads, and read one record from 47 to 154 times. Case 2's import made 1,299 and 1,337, where the
+ticket allows 1,000. A field that differs in each reply, such as a timestamp, gave 1,761 in a fill.
+The harm is small: a fill of 100,000 made no more such reads, and `--remember 0` makes 14,200.
+
+### More gaps for the owner to decide
+Each of these is deliberate, or needs a service or a log that misbehaves. I saw each one.
+
+9. **With a slow log, a next index's trouble delays live edits**, against rule 8. Each rejected
+   entry gets a line at each try, and the worker stops while standard error is full. While a next
+   index rejected a fill of 50,000, edits reached the live one in 0.4 s with a fast log, in 1 to 2 s
+   with a pipe that was read at 100 KB/s, and in 7 to 15 s at 10 KB/s. With a pipe that wasn't read,
+   none arrived in 40 s. Should a batch's rejections share one line?
+10. **A small cascade waits for up to 100 others.** After 100 brands of 90 products each were
+    renamed, with 10 ms calls, a brand with one product took 6.5 s. After 101, which is an import,
+    it took 0.5 s. It also took 6.4 s behind 100 large cascades, each of a category with 90 products
+    and a subcategory of 300. An edit to a product took 1.1 s.
+11. **Edits to existing categories can hold a category's acknowledgment for minutes.** NOTES.md
+    only warns of new ones. With 20 edits a second among 2,000 other categories, a rename took 94 s.
+    While 40,000 were edited in turn, 100 a second, none was acknowledged until that ended, 400 s
+    later. Edits to products went on as usual.
+12. **An index that's failing with a 500 or a 403 gets over 100 times the calls**, since each call
+    is halved down to single entries. In 30 s of a fill of 5,000, it got 19,502 or 26,703 calls,
+    against 168 with a 503. The log calls the 500s "too busy". Should the halving have a limit?
+13. **One bad id in the feed stops every later change.** After a product's change with the id `7`,
+    as a number, the worker only logged "a product's id isn't a string", with no position. An id
+    with half a surrogate pair goes the other way. `"a\ud83d"` was read as `"a\ufffd"`, so that
+    entry was deleted, and the change was acknowledged with nothing logged.
+14. **`--remember` limits records and not bytes.** A fill with 10,000 brands of 50 KB each took
+    552 MB, against 32 MB with `--remember 0`.
+
+### What else I tried, and found nothing in
+- Two workers on one feed, in 100 random runs of 200 changes, with two indexes, moves, cycles,
+  deletions, failed calls, kills and drawn options. Every change was acknowledged, no product's was
+  early, and both indexes ended up matching the shop.
+- TLS: a fill of 20,000, an untrusted certificate, one for the wrong name, the helper killed between
+  calls, and a next index that stops reading in the middle of a call.
+- HTTP/1.0, chunked replies, a connection closed after each reply, a 100, a 204, a byte order mark,
+  JSON with CRLF spacing, addresses with a query or a final `/`, and a 413 sent before the body is
+  read. Records with repeated or escaped names, huge numbers or bad UTF-8 were kept or logged.
+- Standard output closed or full, and the worker suspended for 12 s.
+- 559,000 mixed changes over five minutes, with a next index. Memory stayed at 10 MB.
+- README.md's three examples run as shown.
+
+Not tried: a real Elasticsearch. As the issue asked, I didn't check again what's called proved.
