@@ -1147,3 +1147,40 @@ test "whatever fails, both indexes come to match the shop once its records are r
     for prefix in ["", "next/"] { expect_rearranged(prefix) }
   })
 }
+
+// ## Version conflicts
+
+test "an entry that the index has at a higher version isn't done until the feed has passed that" {
+  with_shop(() => {
+    Peers.seed_entry("kettle", version: 7)
+    worker = start_command("")
+    change = Peers.touch("product/kettle")
+    wait(each(1s, 2m))
+    expect not Peers.acked.has(change)
+    expect worker.stderr().contains("kettle: it has version 7, and was sent 1")
+
+    for i in 0..9 { _ = Peers.save(Row { name: "order/{i}" }) }
+    settle(35s)
+    expect Peers.current_parts("kettle").size == 4
+  })
+}
+
+test "a fill isn't complete while the index has its entries at a higher version" {
+  with_empty_shop(() => {
+    seed_products(120)
+    for i in 0..120 { Peers.seed_entry(i.zero_pad(4), version: 7) }
+    worker = start_command("--fill")
+    wait(6s)
+    expect worker.stdout() == "fill: 0 done, 120 failing\n"
+  })
+}
+
+test "a conflict with the worker's own write, whose reply was lost, counts as current" {
+  with_shop(() => {
+    Peers.loses_reply = true
+    _ = start_command("")
+    _ = Peers.touch("product/kettle")
+    settle()
+    expect Peers.submitted == ["kettle", "kettle"]
+  })
+}

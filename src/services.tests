@@ -35,6 +35,7 @@ pub shared type Services {
   pub fetch_ms: Int = 0,  // how long the shop takes to send a record, once it has read it
   pub lookup_ms: Int = 0,  // the same for a page of referrers
   pub feed_ms: Int = 0,  // the same for just the next page of the feed
+  pub loses_reply: Bool = false,  // The index does its next call's work, and then hangs up.
 }
 
 pub fn Services.new() -> Services { Services {} }
@@ -203,10 +204,16 @@ fn Services.bulk(edit self, prefix: Str, body: Str) -> Text fails json.Error {
       parts.extend(document.categories)
     }
 
-    status = @store(prefix + id, Stored { version: header.at(action).at("version").int(), parts })
-    items.push(
-      json.object().object(action, json.object().put("_id", id).put("status", status)).finish()
-    )
+    version = header.at(action).at("version").int()
+    status = @store(prefix + id, Stored { version, parts })
+    var outcome = json.object().put("_id", id).put("status", status)
+    if status == 409 {
+      reason = "[{id}]: version conflict, current version [{@index[prefix + id].version}] "
+        + "is higher or equal to the one provided [{version}]"
+      outcome = outcome.object("error", json.object().put("reason", reason))
+    }
+
+    items.push(json.object().object(action, outcome).finish())
   }
 
   json.object().raw_list("items", items).finish()
@@ -254,6 +261,7 @@ pub Services is Peers {
         }
 
         FakeResponse {
+          status: if replace(edit @loses_reply, false) { 0 } else { 200 },
           body: @bulk(prefix, request.body) catch e { panic("the bulk call is malformed") },
         }
       }
