@@ -65,3 +65,42 @@ test "a reply that doesn't match the call confirms nothing" {
   var http = web.FakeHttp { replies: [web.reply(200, body)] }
   expect submit_to(edit http, [put("a")]) fails _
 }
+
+// The verdict on a write at version 7 that gets a 409 with this error.
+fn conflict_verdict(write: Write, error: Str) -> Verdict {
+  action = if write.update is :delete { "delete" } else { "index" }
+  item = "\{\"{action}\":\{\"_id\":{json.quote(write.id)},\"status\":409,\"error\":{error}}}"
+  var http = web.FakeHttp { replies: [web.reply(200, bulk_reply([item]))] }
+  submit_to(edit http, [write])[0]
+}
+
+// Some ids look like a part of a conflict's reason.
+fn any_write() -> Write {
+  id = each("kettle", "7", "current version [7]", "]: version conflict, current version [9]")
+  each(put(id), delete(id))
+}
+
+test "a conflict only counts as current if the version that it names was the one sent" (
+  drawn: u64,
+) {
+  write = any_write()
+  named = each("{drawn}", "6", "7", "8", "70", "7".repeat(30))
+  reason = json.quote(
+    "[{write.id}]: version conflict, " + each(
+      "current version [{named}] is higher or equal to the one provided [7]",
+      "document already exists (current version [{named}])",
+    )
+  )
+  verdict = conflict_verdict(write, each(reason, `{"type":"conflict","reason":` + reason + "}"))
+  if named == "7" {
+    expect verdict is :current
+  } else {
+    expect verdict is :rejected(why) and why.contains(named) and why.ends_with(" 7")
+  }
+}
+
+test "a conflict that names no version counts as current" {
+  write = any_write()
+  reason = json.quote("[{write.id}]: version conflict")
+  expect conflict_verdict(write, each("null", "\{}", `{"reason":` + reason + "}")) is :current
+}
