@@ -1,9 +1,7 @@
 # Notes
 
 ## Open questions
-- Does the shop ever skip a position in its feed? A skipped one looks like a change that someone
-  else acknowledged, so the worker then stops trusting what it read before that. It's safe, but a
-  shop that skips often would get little from `--remember`.
+None.
 
 ## Rules that must always hold
 With a next index, each of these holds for each index.
@@ -27,6 +25,7 @@ With a next index, each of these holds for each index.
 9. The worker never remembers more than `--remember` records.
 10. A fill of a quiet shop whose brands and categories all fit reads each of them only a few times,
     however many products it has.
+11. An entry never counts as current because the index names a version above the one sent.
 
 ## Other rules
 - A category also waits for a change that was made between the end of its search and the start of a
@@ -41,6 +40,8 @@ With a next index, each of these holds for each index.
 - An entry that the index never accepts keeps its changes unacknowledged. It's logged and retried
   for ever, apart from other work. If it makes whole calls fail as an outage would, the rest of its
   first batch may wait some minutes to be parted from it.
+- A conflict that names a version below the one sent is a rejection too, since by its own word the
+  index lacks the change.
 - A deleted brand or category is left out of its entries, along with the ancestors that only it led
   to. A cycle of categories is followed once.
 - A change to any other kind of record is acknowledged at once, whatever its id. A page that gives
@@ -84,6 +85,8 @@ With a next index, each of these holds for each index.
   sent. As with referrers, a page with no `next` is the last.
 - A report that can't be written is logged, and the worker goes on. The last one is tried again
   every 5 seconds, unless its pipe is closed.
+- The shop may skip positions. A skipped one looks like a change that someone else acknowledged, so
+  the records that were remembered before it are read again.
 - A remembered record is forgotten when its change is read from the feed, even before the burst has
   ended. It has no time limit, so an edit that's left out of the feed may go unseen until a restart.
 - While the feed has only been read part of the way to its head, any record may have changed. A

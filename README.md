@@ -87,9 +87,9 @@ From then on the index lacks nothing but changes that aren't yet acknowledged, a
 on. There are two limits:
 - The worker still saves nothing. A restart with `--fill` begins the fill again.
 - A fill brings an older entry up to date, as in an index restored from a backup. But it doesn't
-  look for entries whose products the shop no longer lists, and it leaves an entry whose version is
-  already as high. So its promise is for an index that began empty, and that every run since has
-  written to.
+  look for entries whose products the shop no longer lists, and it leaves an entry that already has
+  the version sent. So its promise is for an index that began empty, and that every run since has
+  written to. An entry with a higher version counts as failing.
 
 ## Moving to a new index
 With `--next-index URL`, every change goes to both indexes, and is acknowledged when it's current in
@@ -145,14 +145,19 @@ Each write and deletion has an external version: the feed's head from before its
 recalled. The index has to refuse a version that isn't above the one it has, even for a deleted
 entry. In Elasticsearch, set `index.gc_deletes` to longer than a call could be delayed.
 
+If a conflict's reason names a current version above the one sent, as in `current version [7]`, the
+entry is rejected. That's logged with both versions, and retried until the feed's head has passed
+the index's version. A conflict that names the same version, or none, counts as current, since
+that's what a retry gets when a reply was lost. So if another tool left an entry at just the version
+that's sent, or the index gives no such reason, a change can be acknowledged without being written.
+
 ## What's proved, and what's tested
 The numbers are those of the rules in NOTES.md. These gaps apply to all of them:
 - The proofs are about the worker's decisions. The HTTP calls and their JSON are only tested. So is
   most of what joins the parts: that the options take effect, that each task uses the right index,
   and that it keeps taking work and hands every result back to the right place.
 - They take the services at their word. An entry counts as *confirmed* when the index stores or
-  deletes it, has nothing to delete, or answers with a version conflict. So if the index's versions
-  didn't come from this feed, a change can be acknowledged without being written.
+  deletes it, has nothing to delete, or answers with a conflict that names no other version.
 - They don't rule out a panic.
 
 A *search* is the worker's walk from a changed brand or category, through any subcategories, to the
@@ -199,6 +204,9 @@ products that refer to it.
    Only tested: that the record that was used longest ago goes.
 10. **A fill of a quiet shop reads each brand and category only a few times.** Only tested, on
     20,000 products.
+11. **An entry never counts as current because the index names a higher version.**
+    Proved: a conflict only confirms an entry if no version was found in it, or the one sent.
+    Only tested: finding the version in the conflict's reason.
 
 Rules 1 and 3 also rely on what goes into an entry.
 - **A remembered record is as good as a new read.**

@@ -27,7 +27,7 @@ pub fn Index.log(self, failure: LogLine) {
 
 pub data Write { id: Text, update: Update }
 
-// `current` means that the index has the version that was sent, or a later one.
+// `current` means that the index has the version that was sent, as far as it says.
 pub type Verdict = current | busy | rejected(reason: Text)
 
 data Target { id: Text, version: Position, version_type: Text = "external" }
@@ -37,6 +37,7 @@ data BulkReply is Json { items: List<BulkItem> }
 data BulkItem is Json { index: Outcome?, delete: Outcome? }
 data Outcome { id: Text, status: Int, result: Text?, error: json.RawJson? }
 Outcome is Json { id as "_id" }
+data Cause is Json { reason: Text }
 
 fn bulk_body(version: Position, writes: [Write]) -> Text {
   var body = ""
@@ -53,9 +54,28 @@ fn bulk_body(version: Position, writes: [Write]) -> Text {
   body
 }
 
-fn verdict(update: Update, outcome: Outcome) -> Verdict {
+// The version that a conflict says the index has. It's left as digits, so none is too large.
+fn named_version(outcome: Outcome) -> Text? {
+  text = try outcome.error?.text()
+  reason = json.try_decode<Cause>(text)?.reason else copy text
+
+  // The reason begins with the id, which could be any text.
+  (_, after_id) = reason.cut_text("[{outcome.id}]: ")
+  (_, rest) = (after_id else reason).cut_text("current version [")
+  (digits, _) = (try rest).cut(']')
+  if digits.is_empty() or not digits.bytes.all(byte => byte.is_digit()) { none } else { digits }
+}
+
+fn verdict(version: Position, update: Update, outcome: Outcome) -> Verdict {
   match outcome.status {
-    200 | 201 | 409 => :current  // A conflict means that the index's version is as high or higher.
+    200 | 201 => :current
+
+    // The same version is an earlier try whose reply was lost. Another may not be from this feed.
+    409 => if named_version(outcome) is some(named) and named.to_int() != version {
+      :rejected("it has version {named}, and was sent {version}")
+    } else {
+      :current
+    }
     404 if update is :delete and outcome.result == "not_found" => :current
     429 | 500..=599 => :busy
     else => :rejected("status {outcome.status}: {outcome.error?.text() else "no reason given"}")
@@ -95,22 +115,25 @@ pub fn Index.submit(self, version: Position, writes: [Write]) -> List<Verdict> {
     return @submit(version, writes[..middle]) + @submit(version, writes[middle..])
   }
 
-  read_verdicts(writes, response.parse_json<BulkReply>())
+  read_verdicts(version, writes, response.parse_json<BulkReply>())
 }
 
-// Whether the item says that this very write was stored, is outdated or had nothing to delete.
-spec fn is_accepted(write: Write, item: BulkItem) -> Bool {
+// Whether the item says that this very write was stored, had nothing to delete, or met a conflict
+// that names no other version.
+spec fn is_accepted(version: Position, write: Write, item: BulkItem) -> Bool {
   is_deletion = write.update is :delete
   outcome = (if is_deletion { item.delete } else { item.index }) else return false
   outcome.id == write.id
-    and (outcome.status is 200 | 201 | 409
+    and (outcome.status is 200 | 201
+      or (outcome.status == 409
+        and if named_version(outcome) is some(named) { named.to_int() == version } else { true })
       or (is_deletion and outcome.status == 404 and outcome.result == "not_found"))
 }
 
-fn read_verdicts(writes: [Write], reply: BulkReply) -> List<Verdict> {
+fn read_verdicts(version: Position, writes: [Write], reply: BulkReply) -> List<Verdict> {
   claim if succeeds {
     result.size == writes.size and reply.items.size == writes.size and every at, write in writes {
-      (result[at] is :current) == is_accepted(write, reply.items[at])
+      (result[at] is :current) == is_accepted(version, write, reply.items[at])
     }
   }
 
@@ -118,7 +141,10 @@ fn read_verdicts(writes: [Write], reply: BulkReply) -> List<Verdict> {
   List.filled_by(writes.size, at => {
     write = writes[at]
     outcome = if write.update is :delete { reply.items[at].delete } else { reply.items[at].index }
-    if outcome is some(found) and found.id == write.id { return verdict(write.update, found) }
+    if outcome is some(found) and found.id == write.id {
+      return verdict(version, write.update, found)
+    }
+
     fail error.other("the index answered for the wrong entry")
   })
 }

@@ -40,7 +40,7 @@ spec fn are_all_entries(record: Key?, answers: [Answer], marked: [Text]) -> Bool
     and every id: Text { marked.has(id) == is_entry_of(record, answers, id) }
 }
 
-// The index's word that it has this version of an entry, or a later one.
+// The index's word that it has this version of an entry.
 pub data Receipt { id: Text, version: Position }
 
 spec fn is_confirmed(receipts: [Receipt], id: Str, position: Int) -> Bool {
@@ -214,7 +214,7 @@ pub fn Ledger.finish_marking(edit self, position: Position, trace: Trace? = none
   close_if_done(edit @jobs, edit @finished, edit @closed, position)
 }
 
-// Notes that the index has this version of the entry, or a later one.
+// Notes that the index has this version of the entry.
 pub fn Ledger.confirm(edit self, id: Str, version: Position) {
   claim @receipts == old @receipts + [Receipt { id, version }]
   claim every position, job in @jobs { position > version or not job.stale.has(id) }

@@ -1157,7 +1157,7 @@ test "an entry that the index has at a higher version isn't done until the feed 
     change = Peers.touch("product/kettle")
     wait(each(1s, 2m))
     expect not Peers.acked.has(change)
-    expect worker.stderr().contains("kettle: it has version 7, and was sent 1")
+    expect worker.stderr().contains(`kettle: "it has version 7, and was sent 1"`)
 
     for i in 0..9 { _ = Peers.save(Row { name: "order/{i}" }) }
     settle(35s)

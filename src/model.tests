@@ -322,7 +322,7 @@ fn World.continue_build(edit self, is_failure: Bool) {
       @late_writes.push(write)
     } else {
       @apply(write)
-      confirmed.add(write.id)
+      if @index[write.id].version == write.version { confirmed.add(write.id) }
     }
   }
 

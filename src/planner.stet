@@ -441,7 +441,7 @@ spec fn receipts_for(ids: [Text], confirmed: Set<Text>, version: Position) -> [R
   ids.filter(id => confirmed.has(id)).map(id => Receipt { id, version })
 }
 
-// `confirmed` has the entries that the index now holds at the batch's version or a later one.
+// `confirmed` has the entries that the index now holds at the batch's version.
 pub fn Planner.finish_batch(edit self, batch: Batch, confirmed: Set<Text>, now: MonotonicTime) {
   claim @ledger.receipts == old @ledger.receipts + receipts_for(batch.ids, confirmed, batch.version)
 

@@ -15,6 +15,7 @@ import urllib.parse
 
 
 CATALOG = ("catalog", "")  # The list of products is kept as this one's referrers.
+CONFLICT = "[{}]: version conflict, current version [{}] is higher or equal to the one provided [{}]"
 
 
 def references(record):
@@ -94,7 +95,10 @@ class Services:
             if is_newer:
                 index[id] = {"version": version, "document": document}
             self.writes += 1
-            items.append({action: {"_id": id, "status": 200 if is_newer else 409}})
+            outcome = {"_id": id, "status": 200 if is_newer else 409}
+            if not is_newer:
+                outcome["error"] = {"reason": CONFLICT.format(id, index[id]["version"], version)}
+            items.append({action: outcome})
         return {"items": items}
 
     def respond(self, method, path, query, body):
