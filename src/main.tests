@@ -1184,3 +1184,28 @@ test "a conflict with the worker's own write, whose reply was lost, counts as cu
     expect Peers.submitted == ["kettle", "kettle"]
   })
 }
+
+// ## Entries that make whole calls fail
+
+fn save_products(prefix: Str, count: Size) -> List<Int> {
+  List.filled_by(count, i => Peers.save(Row { name: "product/{prefix}{i}" }))
+}
+
+fn are_acknowledged(changes: [Int]) -> Bool { changes.all(change => Peers.acked.has(change)) }
+
+test "good edits are parted from one that fails their calls, whatever is already being rejected" {
+  set_time_limit(120s)
+  with_empty_shop(() => {
+    (rejected, good, is_hung, limit) =
+      each((0, 9, false, 33s), (1, 9, false, 33s), (50, 99, false, 1m), (50, 99, true, 4m))
+    _ = start_command("")
+    for i in 0..rejected { Peers.refusals["r{i}"] = 400 }
+    _ = save_products("r", rejected)
+    wait(10s)
+
+    if is_hung { Peers.hanging.add("poison") } else { Peers.blocked["poison"] = 502 }
+    _ = Peers.save(Row { name: "product/poison" })
+    changes = save_products("g", good)
+    expect becomes_true(limit, () => are_acknowledged(changes))
+  })
+}

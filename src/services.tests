@@ -31,6 +31,7 @@ pub shared type Services {
   pub canned_pages: List<FakeResponse> = [],  // its next answers to that, from last to first
   pub refusals: Map<Text, Int> = Map(),  // the status with which the index refuses an id
   pub blocked: Map<Text, Int> = Map(),  // the status for a whole bulk call that has this id
+  pub hanging: Set<Text> = Set(),  // A bulk call that has one of these ids is never answered.
   pub stalled: Set<Text> = Set(),  // the records about which the shop doesn't answer in time
   pub fetch_ms: Int = 0,  // how long the shop takes to send a record, once it has read it
   pub lookup_ms: Int = 0,  // the same for a page of referrers
@@ -254,6 +255,10 @@ pub Services is Peers {
       }
       ["POST", "_bulk"] => {
         prefix = if request.peer == "next" { "next/" } else { "" }
+        if @hanging.any(id => request.body.contains(json.quote(id))) {
+          return FakeResponse { status: 504, delay_ms: 60_000 }
+        }
+
         for entry, status in @blocked {
           if entry.strip_prefix(prefix) is some(id) and request.body.contains(json.quote(id)) {
             return FakeResponse { status }
