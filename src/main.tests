@@ -1209,3 +1209,97 @@ test "good edits are parted from one that fails their calls, whatever is already
     expect becomes_true(limit, () => are_acknowledged(changes))
   })
 }
+
+// What the index does about an entry. A status of 0 drops the connection.
+type Fault = accepted | rejected(Refusal) | blocked(Blockage) | hung
+
+table Refusal | status: Int {
+  invalid     | 400
+  busy        | 429
+}
+
+table Blockage | status: Int {
+  dropped      | 0
+  forbidden    | 403
+  limited      | 429
+  bad_gateway  | 502
+}
+
+fn give_fault(id: Str, fault: Fault) {
+  match fault {
+    :accepted => {}
+    :rejected(refusal) => Peers.refusals[id] = refusal.status
+    :blocked(blockage) => Peers.blocked[id] = blockage.status
+    :hung => Peers.hanging.add(id)
+  }
+}
+
+test "every good entry is written in the end, whatever the others do" (
+  earlier: [Fault; 2],
+  burst: [Fault; 4],
+  is_repeated: Bool,
+) {
+  set_time_limit(120s)
+  with_empty_shop(() => {
+    _ = start_command("")
+    for i, fault in earlier { give_fault("e{i}", fault) }
+    _ = save_products("e", earlier.size)
+    wait(10s)
+
+    // The burst may keep coming, so that its entries are asked for together again and again.
+    for i, fault in burst { give_fault("b{i}", fault) }
+    changes = save_products("b", burst.size + 4)
+    good = changes.filter(change => burst.get(change - changes[0]) is none | some(:accepted))
+    for _ in 0..300 {
+      if becomes_true(2s, () => are_acknowledged(good)) { return }
+      if is_repeated { _ = save_products("b", changes.size) }
+    }
+
+    expect are_acknowledged(good)
+  })
+}
+
+type Outage = rejections(Refusal) | index(status: Int) | shop(status: Int)
+
+// How many calls the worker made by 5, 30 and 90 s, before its retries were paced by what gets
+// through. It mustn't make more.
+fn old_call_counts(outage: Outage, products: Size) -> [Int; 3] {
+  match (outage, products) {
+    (:shop(_), _) => [5 * products, 7 * products, 9 * products]
+    (:index(_), 10) => [9, 33, 53]
+    (:index(_), 1000) => [31, 131, 369]
+    (:rejections(:busy), 1000) => [31, 82, 110]
+    (:rejections(:invalid), 1000) => [57, 79, 101]
+    else => [5, 7, 9]
+  }
+}
+
+test "a service that refuses everything gets no more calls than it used to" {
+  set_time_limit(120s)
+  with_empty_shop(() => {
+    products = each(1, 10, 1000)
+    seed_products(products)
+    outage: Outage = each(
+      :rejections(:busy),
+      :rejections(:invalid),
+      :index(429),
+      :index(503),
+      :shop(429),
+      :shop(500),
+    )
+    ids = List.filled_by(products, i => i.zero_pad(4))
+    match outage {
+      :rejections(refusal) => for id in ids { Peers.refusals[id] = refusal.status }
+      :index(status) => set_peer("index", :status(status))
+      :shop(status) => for id in ids { Peers.unreadable["product/{id}"] = status }
+    }
+
+    since = checkpoint()
+    _ = start_command("--fill")
+    for at, pause in [5s, 25s, 60s] {
+      wait(pause)
+      calls = since.outgoing_calls(if outage is :shop(_) { "GET /record" } else { "POST /_bulk" })
+      expect calls.size <= old_call_counts(outage, products)[at]
+    }
+  })
+}

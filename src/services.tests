@@ -32,6 +32,7 @@ pub shared type Services {
   pub refusals: Map<Text, Int> = Map(),  // the status with which the index refuses an id
   pub blocked: Map<Text, Int> = Map(),  // the status for a whole bulk call that has this id
   pub hanging: Set<Text> = Set(),  // A bulk call that has one of these ids is never answered.
+  pub unreadable: Map<Text, Int> = Map(),  // the status that the shop sends in place of a record
   pub stalled: Set<Text> = Set(),  // the records about which the shop doesn't answer in time
   pub fetch_ms: Int = 0,  // how long the shop takes to send a record, once it has read it
   pub lookup_ms: Int = 0,  // the same for a page of referrers
@@ -241,6 +242,7 @@ pub Services is Peers {
       }
       ["GET", "record"] => {
         @reads.increment(name)
+        if @unreadable.get(name) is some(status) { return FakeResponse { status } }
         FakeResponse {
           body: json.object().put("record", copy @rows.get(name)).finish(),
           delay_ms: @fetch_ms,
