@@ -26,6 +26,8 @@ With a next index, each of these holds for each index.
 10. A fill of a quiet shop whose brands and categories all fit reads each of them only a few times,
     however many products it has.
 11. An entry never counts as current because the index names a version above the one sent.
+12. An entry that can be read and written is written in the end, whatever other entries keep
+    failing. Those that are already being rejected add a minute at most to its wait.
 
 ## Other rules
 - A category also waits for a change that was made between the end of its search and the start of a
@@ -39,7 +41,8 @@ With a next index, each of these holds for each index.
   older contents for a moment, and a category's change could be acknowledged early.
 - An entry that the index never accepts keeps its changes unacknowledged. It's logged and retried
   for ever, apart from other work. If it makes whole calls fail as an outage would, the rest of its
-  first batch may wait some minutes to be parted from it.
+  batch waits to be parted from it: some seconds, or three minutes if the calls are never answered.
+  That takes longer if several entries do it.
 - A conflict that names a version below the one sent is a rejection too, since by its own word the
   index lacks the change.
 - A deleted brand or category is left out of its entries, along with the ancestors that only it led
@@ -48,14 +51,17 @@ With a next index, each of these holds for each index.
   a product, a brand or a category an id that isn't a string is logged and asked for again.
 - Only `{"record":null}` deletes an entry. After a 404 or a malformed record, the entries that need
   that record are retried.
-- An entry or a lookup that fails is retried after 250 ms, doubling up to 30 s. A new change to the
-  entry ends its wait.
+- An entry or a lookup that fails is retried after 250 ms, doubling up to 30 s, or quadrupling if
+  a service is too busy. A new change to the entry ends its wait. The wait of an entry that shared a
+  failed call starts again from 250 ms if some other retry has succeeded meanwhile.
 - A bulk call that gets a 500, or a 4xx other than 401, 404, 408 or 429, is halved to find the entry
-  at fault. If a retry's call fails in any other way, its task halves the size of its batches, and
-  doubles it again as calls succeed.
+  at fault. The entries of a call that fails in any other way are retried apart from the rest. Their
+  batches are halved after every third such failure, or at once if the call timed out. So the first
+  calls after a long outage are small.
 - Retries have their own tasks in the foreground and the background, so they wait only for each
   other. A new change gives an entry a fresh start, unless it's background work that reaches an
-  entry in the foreground, or an import that reaches one in a large cascade or a fill.
+  entry in the foreground, or an import that reaches one in a large cascade or a fill. An entry of a
+  failed call stays a retry too, until the index has accepted or rejected it.
 - A product that stops referring to a changed record before it's found isn't one of that change's
   entries. The change that moved it rebuilds it.
 - A category's search counts as running from the last read of the feed before its first lookup, to

@@ -176,8 +176,7 @@ products that refer to it.
    the first check after its time is up. A change to a product or a brand is ready to be
    acknowledged once its entries are confirmed.
    Only tested: that every change is acknowledged in the end, even while edits go on or after a
-   restart. Work that keeps failing can hold up good entries, in one case for as long as it fails:
-   see the two bugs in REVIEWS.md.
+   restart.
 3. **An older version never replaces a newer one, or revives a deleted entry.**
    Proved: an entry isn't handed out to be rebuilt while its last rebuild is still running. Its
    version is the feed's head as last read, which never goes back within a run.
@@ -207,6 +206,10 @@ products that refer to it.
 11. **An entry never counts as current because the index names a higher version.**
     Proved: a conflict only confirms an entry if no version was found in it, or the one sent.
     Only tested: finding the version in the conflict's reason.
+12. **An entry that can be read and written is written in the end, whatever others keep failing.**
+    Proved: each failed call that an entry shares brings it closer to being sent alone, and no batch
+    is larger than its entries then allow. Nothing that happens to other entries undoes that.
+    Only tested: that it's then written, and how soon, with random mixes of bad entries.
 
 Rules 1 and 3 also rely on what goes into an entry.
 - **A remembered record is as good as a new read.**

@@ -13,14 +13,59 @@ pub type Attempt = first | retry
 const first_rest = 250ms
 const longest_rest = 30s
 
+// An outage fails calls too, and mustn't be met with ever more of them. So a group is only halved
+// after this many, or after one that took all of its time.
+const tries_per_group = 3
+
+// Why an item failed. `size` is how many items were in a call that gave no verdicts.
+pub type Setback = unread | rejected | busy | lost_call(size: Size, has_timed_out: Bool)
+
+fn Setback.may_be_blameless(self) -> Bool {
+  match self {
+    :unread | :rejected | :busy => false
+    :lost_call(size, _) => size > 1
+  }
+}
+
+// The items of a lost call. Any of them may be at fault, so they only run with each other, `size`
+// at a time, until the index gives its verdict on them. Nothing that happens to other items
+// can undo that.
+pub data Group { size: Int, tries_left: Int } where size >= 1 and 1 <= tries_left <= tries_per_group
+
+// Whether an item has come closer to running alone, or does already.
+spec fn is_narrower(after: Group, before: Group?) -> Bool {
+  was = before else return true
+  after.size == 1
+    or after.size < was.size
+    or (after.size == was.size and after.tries_left < was.tries_left)
+}
+
+fn narrow(group: Group?, call_size: Size, has_timed_out: Bool) -> Group {
+  require call_size >= 1
+  claim is_narrower(result, group)
+
+  size = min(call_size, group?.size else call_size)
+  tries_left = (group?.tries_left else tries_per_group) - 1
+  if tries_left > 0 and not has_timed_out { return Group { size, tries_left } }
+  Group { size: size.ceil_div(2), tries_left: tries_per_group }
+}
+
 type Phase = queued | running(is_asked_again: Bool) | resting(until: MonotonicTime)
-type Slot { lane: Lane, phase: Phase = :queued, failures: Size = 0 }
+
+type Slot {
+  lane: Lane,
+  phase: Phase = :queued,
+  failures: Size = 0,
+  group: Group? = none,
+  recoveries: Size = 0,  // the agenda's count when this last failed
+}
+
 type Alarm { at: MonotonicTime, item: Key }
 
 type Queues = [[Deque<Key>; 2]; 4]  // by lane, and then by attempt
 
 fn Slot.attempt(self) -> Attempt {
-  if @failures == 0 { :first } else { :retry }
+  if @failures == 0 and @group is none { :first } else { :retry }
 }
 
 fn Slot.is_queued(self, lane: Lane, attempt: Attempt) -> Bool {
@@ -31,7 +76,12 @@ fn is_earlier(one: Alarm, other: Alarm) -> Bool { one.at < other.at }
 
 // `slots` says where each item is. The queues and alarms may still name an item that has since
 // moved, and those are skipped as they come up.
-pub type Agenda { slots: Map<Key, Slot>, queues: Queues, alarms: Heap<Alarm> }
+pub type Agenda {
+  slots: Map<Key, Slot>,
+  queues: Queues,
+  alarms: Heap<Alarm>,
+  recoveries: Size = 0,  // how many retries have succeeded
+}
   // No item is stranded. One that isn't running is in its queue, or has an alarm set.
   claim every item, slot in @slots {
     if slot.phase is :queued { @queues[Int(slot.lane)][Int(slot.attempt())].has(item) }
@@ -40,6 +90,11 @@ pub type Agenda { slots: Map<Key, Slot>, queues: Queues, alarms: Heap<Alarm> }
     if slot.phase is :resting(until) { @alarms.items().has(Alarm { at: until, item }) }
   }
   claim is_heap(@alarms.items(), is_earlier)
+
+  // An item's group only changes when its own run ends.
+  claim every method except [finish, requeue, rest] {
+    every key: Key { @group_of(key) == (old self).group_of(key) }
+  }
 
 // Whether the item is queued, running or resting.
 pub spec fn Agenda.has(self, item: Key) -> Bool { @slots.has(item) }
@@ -54,8 +109,10 @@ pub spec fn Agenda.is_queued(self, item: Key, lane: Lane, attempt: Attempt) -> B
 }
 
 spec fn Agenda.is_failing(self, item: Key) -> Bool {
-  @slots.get(item) is some(slot) and slot.failures > 0
+  @slots.get(item) is some(slot) and (slot.failures > 0 or slot.group is not none)
 }
+
+pub fn Agenda.group_of(self, item: Key) -> Group? { try @slots.get(item)?.group }
 
 pub spec fn Agenda.has_overslept(self, now: MonotonicTime) -> Bool {
   any _, slot in @slots { slot.phase is :resting(until) and until <= now }
@@ -77,7 +134,8 @@ pub fn Agenda.backlog(self, lane: Lane) -> Size { @queues[Int(lane)][Int(Attempt
 
 // Asks for an item to be run. An item that's resting is woken, since whatever asks for it may have
 // mended it. A later lane than its own can't give it a first attempt again, or a large cascade
-// could fill the foreground with items that failed there.
+// could fill the foreground with items that failed there. Nor does it leave its group, or items
+// that keep changing together would never be parted.
 pub fn Agenda.add(edit self, item: Key, lane: Lane) {
   claim every key: Key { @has(key) == (key == item or (old self).has(key)) }
   claim every key: Key, last: Lane {
@@ -111,8 +169,11 @@ pub fn Agenda.is_running(self, item: Key) -> Bool {
   @slots.get(item) is some(slot) and slot.phase is :running(_)
 }
 
-// Returns a queue's next item, which then runs until `finish`, `requeue` or `rest` is called.
-pub fn Agenda.start(edit self, lane: Lane, attempt: Attempt) -> Key? {
+// Returns a queue's next item, which then runs until `finish`, `requeue` or `rest` is called. If
+// it's to run `beside` another, it has to be of the same group, or of none like that one.
+pub fn Agenda.start(edit self, lane: Lane, attempt: Attempt, beside: Key? = none) -> Key? {
+  claim if result is some(item) and beside is some(other) { @group_of(item) == @group_of(other) }
+
   // An item is never given to a second worker while the first still has it.
   claim if result is some(item) { not (old self).is_running(item) and @is_running(item) }
   claim every key: Key {
@@ -126,13 +187,20 @@ pub fn Agenda.start(edit self, lane: Lane, attempt: Attempt) -> Key? {
   claim if result is some(item) {
     (old self).is_queued(item, lane, attempt)
   } else {
-    every key: Key { not (old self).is_queued(key, lane, attempt) }
+    beside is not none or every key: Key { not (old self).is_queued(key, lane, attempt) }
   }
 
   claim every key: Key { @has(key) == (old self).has(key) }
 
-  while @queues[Int(lane)][Int(attempt)].pop_front() is some(item) {
+  group = if beside is some(other) { @group_of(other) } else { none }
+  edit queue = @queues[Int(lane)][Int(attempt)]
+  while queue.pop_front() is some(item) {
     if edit @slots.get(item) is some(slot) and slot.is_queued(lane, attempt) {
+      if beside is not none and slot.group != group {
+        queue.push_front(item)
+        return none
+      }
+
       slot.phase = :running(is_asked_again: false)
       return item
     }
@@ -149,6 +217,7 @@ pub fn Agenda.finish(edit self, item: Key) {
 
   claim every key: Key { @has(key) == (key != item and (old self).has(key)) }
 
+  if @slots[item].attempt() is :retry { @recoveries += 1 }
   @slots.swap_remove(item)
 }
 
@@ -162,14 +231,28 @@ pub fn Agenda.requeue(edit self, item: Key) {
   claim every key: Key { @has(key) == (old self).has(key) }
 
   edit slot = @slots[item]
+  if slot.attempt() is :retry { @recoveries += 1 }
   slot.failures = 0
+  slot.group = none
   enqueue(edit @queues, edit slot, item)
 }
 
 // Sets aside an item that failed, for longer each time. One that was asked for while it ran may
 // have been mended, so it's queued at once.
-pub fn Agenda.rest(edit self, item: Key, now: MonotonicTime) {
+pub fn Agenda.rest(edit self, item: Key, now: MonotonicTime, setback: Setback = :unread) {
   require @is_running(item)
+
+  // Each lost call brings an item closer to running alone, and only a rejection of its own undoes
+  // that. So no item can share another's failures for ever.
+  claim match setback {
+    :lost_call(_, _) => {
+      @group_of(item) is some(group) and is_narrower(group, (old self).group_of(item))
+    }
+    :rejected => @group_of(item) is none
+    :unread | :busy => @group_of(item) == (old self).group_of(item)
+  }
+
+  claim every key: Key { key == item or @group_of(key) == (old self).group_of(key) }
   claim every key: Key {
     @is_running(key) == (key != item and (old self).is_running(key))
   }
@@ -177,8 +260,20 @@ pub fn Agenda.rest(edit self, item: Key, now: MonotonicTime) {
   claim every key: Key { @has(key) == (old self).has(key) }
 
   edit slot = @slots[item]
+  match setback {
+    :unread | :busy => {}
+    :rejected => slot.group = none
+    :lost_call(size, has_timed_out) => slot.group = narrow(slot.group, size, has_timed_out)
+  }
+
   if slot.phase is :running(true) { return enqueue(edit @queues, edit slot, item) }
-  slot.failures += 1
+
+  // While other retries get through there's no outage, so a longer rest wouldn't help.
+  if setback.may_be_blameless() and slot.recoveries < @recoveries { slot.failures = 0 }
+  slot.recoveries = @recoveries
+
+  // A service that stays too busy for everything is given more room.
+  slot.failures += if setback is :busy and slot.failures > 0 { 2 } else { 1 }
   until = now + backoff.delay_after(slot.failures, first_rest, longest_rest)
   slot.phase = :resting(until)
   @alarms.push(Alarm { at: until, item }, is_earlier)

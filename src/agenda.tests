@@ -113,3 +113,38 @@ test "whenever a failing item is asked for, it then runs without a rest" {
   agenda.rest(a, now)
   for next in Attempt.all { expect agenda.start(lane, next) is none }
 }
+
+test "the items of a lost call are halved after three tries, or one that times out" {
+  var agenda = Agenda(), now = Clock.monotonic()
+  (has_timed_out, sizes): (Bool, List<Int>) = each((true, [2, 1, 1]), (false, [3, 3, 2, 2, 2, 1]))
+  agenda.add(a, :foreground)
+  var size = 3
+  for at, expected in sizes {
+    expect agenda.start(:foreground, if at == 0 { :first } else { :retry }) == a
+    agenda.rest(a, now, :lost_call(size, has_timed_out))
+    agenda.add(a, :foreground)  // A new change ends its rest, but it stays in its group.
+    size = agenda.group_of(a)?.size else panic("it's in a group")
+    expect size == expected
+  }
+
+  expect agenda.start(:foreground, :retry) == a
+  agenda.rest(a, now, :rejected)
+  expect agenda.group_of(a) is none
+}
+
+test "an item only runs beside those of its own group" {
+  var agenda = Agenda()
+  now = Clock.monotonic()
+  for item in [a, b, c] { agenda.add(item, :foreground) }
+  _ = agenda.start_all(:foreground)
+  agenda.rest(a, now, :rejected)
+  for at, item in [b, c] {
+    agenda.rest(item, now + 1ms * (at + 1), :lost_call(2, false))
+  }
+
+  agenda.wake(now + 1s)
+  expect agenda.start(:foreground, :retry) == a
+  expect agenda.start(:foreground, :retry, beside: a) is none
+  expect agenda.start(:foreground, :retry) == b
+  expect agenda.start(:foreground, :retry, beside: b) == c
+}

@@ -1,5 +1,6 @@
 // Rebuilds one batch: fetches its parts, assembles its entries and submits them in one call.
 import tasks
+import ./agenda { Setback }
 import ./entries { Part, Parts }
 import ./index { Index, Write }
 import ./memory { Memory }
@@ -12,9 +13,9 @@ pub shared port Recall = Memory { follow, recall, start_read, finish_read }
 pub data Builder { shop: Shop, index: Index, max_fetches: Count }
 
 pub data Report {
-  confirmed: Set<Text> = Set(),   // the entries that are current in the index
-  is_index_busy: Bool = false,    // The index is down, or had no room for any of them.
-  has_call_failed: Bool = false,  // The bulk call gave no verdicts.
+  confirmed: Set<Text> = Set(),          // the entries that are current in the index
+  setbacks: Map<Text, Setback> = Map(),  // why the others that were sent aren't
+  is_index_busy: Bool = false,           // The index is down, or had no room for any of them.
 }
 
 type Fetch = fetched(Part) | failed(reason: Text)
@@ -35,15 +36,19 @@ pub fn Builder.rebuild(self, batch: Batch) -> Report {
 
   verdicts = @index.submit(batch.version, writes) catch e {
     @index.log("can't submit {writes.size.with_noun("entry", "entries")}: {e}")
-    return Report { is_index_busy: true, has_call_failed: true }
+    lost = Setback.lost_call(writes.size, index.has_timed_out(e))
+    return Report { setbacks: Map.of(writes, write => (copy write.id, lost)), is_index_busy: true }
   }
 
-  var confirmed = Set<Text>()
+  var confirmed = Set<Text>(), setbacks = Map<Text, Setback>()
   for at, verdict in verdicts {
     match verdict {
       :current => confirmed.add(writes[at].id)
-      :busy => {}
-      :rejected(reason) => @index.log("the index rejected {writes[at].id}: {reason}")
+      :busy => setbacks[writes[at].id] = :busy
+      :rejected(reason) => {
+        @index.log("the index rejected {writes[at].id}: {reason}")
+        setbacks[writes[at].id] = :rejected
+      }
     }
   }
 
@@ -52,7 +57,7 @@ pub fn Builder.rebuild(self, batch: Batch) -> Report {
     @index.log("the index was too busy for {busy} of {writes.size} entries")
   }
 
-  Report { confirmed, is_index_busy: busy == writes.size }
+  Report { confirmed, setbacks, is_index_busy: busy == writes.size }
 }
 
 // Fetches the products, then the records that those refer to, and so on, each of them once.

@@ -89,6 +89,11 @@ table may_blame_an_entry(status: Int) -> Bool {
   else                     => false
 }
 
+// Whether the call was never answered. A gateway's 504 is an answer, and may come at once.
+pub fn has_timed_out(failure: error.Error) -> Bool {
+  failure.cause is :timed_out and failure.code.to_int() is none
+}
+
 // Returns a verdict for each write, in order.
 pub fn Index.submit(self, version: Position, writes: [Write]) -> List<Verdict> {
   claim before Index.submit(_, retried, _) { retried == version }

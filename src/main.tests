@@ -1250,12 +1250,11 @@ test "every good entry is written in the end, whatever the others do" (
     for i, fault in burst { give_fault("b{i}", fault) }
     changes = save_products("b", burst.size + 4)
     good = changes.filter(change => burst.get(change - changes[0]) is none | some(:accepted))
-    for _ in 0..300 {
-      if becomes_true(2s, () => are_acknowledged(good)) { return }
+    deadline = Clock.monotonic() + 10m
+    while not becomes_true(2s, () => are_acknowledged(good)) {
+      expect Clock.monotonic() < deadline
       if is_repeated { _ = save_products("b", changes.size) }
     }
-
-    expect are_acknowledged(good)
   })
 }
 

@@ -1,7 +1,7 @@
 // The worker's state for one index, and its decisions. The tasks in worker.stet ask it for work and
 // tell it what happened. It uses no ports, and keeps nothing on disk: after a restart, the shop
 // delivers the changes that weren't acknowledged.
-import ./agenda { Agenda, Attempt, Lane }
+import ./agenda { Agenda, Attempt, Lane, Setback }
 import ./bursts { Burst }
 import ./fill { Fill, Listing, ProductPage, Progress }
 import ./gate { Gate }
@@ -403,14 +403,17 @@ spec fn has_started(before: Agenda, after: Agenda, id: Text) -> Bool {
   after.is_running(entry) and not before.is_running(entry)
 }
 
-// `limit` asks for a smaller batch than the policy's.
-pub fn Planner.start_batch(
-  edit self,
-  lane: Lane,
-  attempt: Attempt,
-  limit: Count = Int.max_value(),
-) -> Batch? {
+pub fn Planner.start_batch(edit self, lane: Lane, attempt: Attempt) -> Batch? {
   claim if result is some(batch) { batch.version == @head }
+
+  // The entries of a lost call are never put in a larger batch than their group allows.
+  claim if result is some(batch) {
+    every id in batch.ids {
+      if @rebuilds.group_of(Key { kind: :product, id }) is some(group) {
+        batch.ids.size <= group.size
+      }
+    }
+  }
 
   // A batch has exactly the entries that it starts, and there is one if any is in its queue.
   claim every id: Text {
@@ -420,29 +423,39 @@ pub fn Planner.start_batch(
   claim result is not none
     or every entry: Key { not (old @rebuilds).is_queued(entry, lane, attempt) }
 
-  var ids = List<Text>()
-  while ids.size < min(limit, @policy.batch_size)
-      and @rebuilds.start(lane, attempt) is some(entry) {
+  first = try @rebuilds.start(lane, attempt)
+  limit = min(@policy.batch_size, @rebuilds.group_of(first)?.size else @policy.batch_size)
+  var ids: List<Text> = [first.id]
+  while ids.size < limit and @rebuilds.start(lane, attempt, beside: first) is some(entry) {
     invariant every key: Key {
       if (old @rebuilds).is_running(key) { @rebuilds.is_running(key) }
     }
 
-    invariant not ids.is_empty() or identical(@rebuilds, old @rebuilds)
+    invariant ids.size <= limit and every id in ids {
+      @rebuilds.group_of(Key { kind: :product, id }) == @rebuilds.group_of(first)
+    }
 
     ids.push(entry.id)
   }
 
   edit owed = @starts_owed[Int(lane)]
   if attempt is :first { owed = max(owed - ids.size, 0) }
-  if ids.is_empty() { none } else { Batch { version: @head, ids } }
+  Batch { version: @head, ids }
 }
 
 spec fn receipts_for(ids: [Text], confirmed: Set<Text>, version: Position) -> [Receipt] {
   ids.filter(id => confirmed.has(id)).map(id => Receipt { id, version })
 }
 
-// `confirmed` has the entries that the index now holds at the batch's version.
-pub fn Planner.finish_batch(edit self, batch: Batch, confirmed: Set<Text>, now: MonotonicTime) {
+// `confirmed` has the entries that the index now holds at the batch's version, and `setbacks` says
+// why the others failed. One that's in neither couldn't be read.
+pub fn Planner.finish_batch(
+  edit self,
+  batch: Batch,
+  confirmed: Set<Text>,
+  now: MonotonicTime,
+  setbacks: Map<Text, Setback> = Map(),
+) {
   claim @ledger.receipts == old @ledger.receipts + receipts_for(batch.ids, confirmed, batch.version)
 
   for at, id in batch.ids {
@@ -452,7 +465,7 @@ pub fn Planner.finish_batch(edit self, batch: Batch, confirmed: Set<Text>, now: 
     entry = records.product(id)
     if not confirmed.has(id) {
       @fill.note_failure(id)
-      @rebuilds.rest(entry, now)
+      @rebuilds.rest(entry, now, setbacks.get(id) else :unread)
       continue
     }
 

@@ -8,14 +8,14 @@ import ./agenda { Attempt, Lane }
 import ./builder { Builder, Recall }
 import ./index { Index, Role }
 import ./memory { Memory }
-import ./planner { Count, Planner, Policy }
+import ./planner { Planner, Policy }
 import ./shop { Shop }
 import ./tally { Tally }
 import ./traces { Trace }
 
 const poll_interval = 100ms
 const tick_interval = 50ms
-const pause_for_busy_index = 500ms
+const pause_for_busy_index = 600ms
 const longest_retry_delay = 5s
 const report_interval = 5s
 const max_acks_per_call = 1000
@@ -233,29 +233,22 @@ fn print_report(line: Str) -> Printing {
 
 fn rebuild_entries(builder: Builder, lanes: [Lane], attempt: Attempt) {
   // The planner is only told of the entries that this batch's own rebuild confirmed.
-  claim before Plan.finish_batch(finished, confirmed, _) {
+  claim before Plan.finish_batch(finished, confirmed, _, _) {
     last Builder.rebuild(_, rebuilt) returned outcome
       and rebuilt == finished
       and identical(outcome.confirmed, confirmed)
   }
 
-  var limit: Count = Int.max_value(), is_fills_turn = false
+  var is_fills_turn = false
   while replanned.wait_for_item(
-    () => first_work(in_turn(lanes, is_fills_turn), lane => Plan.start_batch(lane, attempt, limit))
+    () => first_work(in_turn(lanes, is_fills_turn), lane => Plan.start_batch(lane, attempt))
   ) is :ok(batch) {
     is_fills_turn = not is_fills_turn
     replanned.wake_all()  // The shorter queue may let a cascade or the feed go on.
     report = builder.rebuild(batch)
-    Plan.finish_batch(batch, report.confirmed, Clock.monotonic())
+    Plan.finish_batch(batch, report.confirmed, Clock.monotonic(), report.setbacks)
     replanned.wake_all()
     if report.is_index_busy { _ = tasks.sleep(pause_for_busy_index) }
-
-    // What looks like an outage may be one entry's doing. Smaller retries get the others through.
-    if attempt is :retry and report.has_call_failed {
-      limit = max(batch.ids.size / 2, 1)
-    } else {
-      limit = max(limit, batch.ids.size * 2)
-    }
   }
 }
 
