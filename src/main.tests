@@ -1302,3 +1302,64 @@ test "a service that refuses everything gets no more calls than it used to" {
     }
   })
 }
+
+// ## Reads that hang
+
+// Product n has the brand n mod 20.
+fn seed_branded_products(count: Size) {
+  for i in 0..20 { Peers.seed(Row { name: "brand/{i}" }) }
+  for i in 0..count { Peers.seed(Row { name: "product/{i}", brand: "{i % 20}" }) }
+}
+
+test "edits don't wait for another brand whose reads hang" {
+  with_empty_shop(() => {
+    seed_branded_products(600)
+    Peers.stalled.add("brand/7")
+    _ = start_command("")
+    for i in 0..30 {
+      _ = Peers.touch("product/{i * 20 + 7}")
+      wait(1s)
+      expect time_to_acknowledge("product/{i * 20}") <= 3s
+    }
+  })
+}
+
+test "an edit doesn't wait for earlier products whose own reads hang" {
+  with_shop(() => {
+    _ = start_command("")
+    for name in ["product/kettle", "product/mug"] {
+      Peers.stalled.add(name)
+      _ = Peers.touch(name)
+      wait(1s)
+    }
+
+    expect time_to_acknowledge("product/spade") <= 3s
+  })
+}
+
+test "a fill's other entries don't wait for a brand whose reads hang" {
+  set_time_limit(120s)
+  with_empty_shop(() => {
+    seed_branded_products(2000)
+    Peers.stalled.add("brand/7")
+    worker = start_command("--fill {each("", "--remember 0")}")
+    expect becomes_true(3s, () => Peers.submitted.size == 1900)
+
+    Peers.stalled.clear()
+    await_fill(worker, 2000, limit: 15s)
+    Peers.expect_full("")
+  })
+}
+
+test "a slow brand's product is written with it, and the rest of its burst doesn't wait" {
+  with_shop(() => {
+    Peers.slow["brand/acme"] = 6s
+    _ = start_command("")
+    slow = Peers.touch("product/kettle")
+    other = Peers.save(Row { name: "product/plain" })
+    expect becomes_true(3s, () => Peers.acked.has(other))
+    expect becomes_true(4s, () => Peers.acked.has(slow))
+    expect Peers.current_parts("kettle").has("brand/acme")
+    expect Peers.submitted == ["plain", "kettle"] and Peers.reads.all((_, count) => count == 1)
+  })
+}

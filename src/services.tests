@@ -35,6 +35,7 @@ pub shared type Services {
   pub unreadable: Map<Text, Int> = Map(),  // the status that the shop sends in place of a record
   pub stalled: Set<Text> = Set(),  // the records about which the shop doesn't answer in time
   pub fetch_ms: Int = 0,  // how long the shop takes to send a record, once it has read it
+  pub slow: Map<Text, Duration> = Map(),  // the same for just these records
   pub lookup_ms: Int = 0,  // the same for a page of referrers
   pub feed_ms: Int = 0,  // the same for just the next page of the feed
   pub loses_reply: Bool = false,  // The index does its next call's work, and then hangs up.
@@ -245,7 +246,7 @@ pub Services is Peers {
         if @unreadable.get(name) is some(status) { return FakeResponse { status } }
         FakeResponse {
           body: json.object().put("record", copy @rows.get(name)).finish(),
-          delay_ms: @fetch_ms,
+          delay_ms: @slow.get(name)?.ms() else @fetch_ms,
         }
       }
       ["POST", "acks"] => {
