@@ -1363,3 +1363,72 @@ test "a slow brand's product is written with it, and the rest of its burst doesn
     expect Peers.submitted == ["plain", "kettle"] and Peers.reads.all((_, count) => count == 1)
   })
 }
+
+type Pace = prompt | slow | hung
+type Choice = Int where 0 <= it < 3
+
+// A product, with its own pace and one of three brands and of three categories.
+data Drawn { pace: Pace, brand: Choice, category: Choice, starts_burst: Bool }
+
+fn seed_at(pace: Pace, row: Row) {
+  match pace {
+    :prompt => {}
+    :slow => Peers.slow[row.name] = 3s
+    :hung => Peers.stalled.add(row.name)
+  }
+
+  Peers.seed(row)
+}
+
+test "an edit waits only for the records that its entry needs" (
+  brands: [Pace; 3],
+  parents: [Pace; 3],
+  products: [Drawn; 12],
+  is_imported: Bool,
+) {
+  set_time_limit(120s)
+  with_empty_shop(() => {
+    for i in 0..3 {
+      seed_at(brands[i], Row { name: "brand/{i}" })
+      seed_at(parents[i], Row { name: "category/parent{i}" })
+      Peers.seed(Row { name: "category/{i}", parent: "parent{i}" })
+    }
+
+    _ = start_command(if is_imported { "--import-size 0" } else { "" })
+    var prompt = List<Int>(), slow = List<Int>()
+    for i, product in products {
+      if product.starts_burst { wait(400ms) }
+      row = Row {
+        name: "product/{i}",
+        brand: "{product.brand}",
+        categories: ["{product.category}"],
+      }
+
+      seed_at(product.pace, row)
+      change = Peers.save(row)
+      paces = [product.pace, brands[product.brand], parents[product.category]]
+      if not paces.has(:hung) { slow.push(change) }
+      if paces.all(pace => pace is :prompt) { prompt.push(change) }
+    }
+
+    prompt.push(Peers.save(Row { name: "product/plain" }))
+    expect becomes_true(3s, () => are_acknowledged(prompt))
+    expect becomes_true(12s, () => are_acknowledged(slow))
+  })
+}
+
+test "an edit is prompt behind more hung reads than a batch fetches at once" {
+  with_shop(() => {
+    _ = start_command("")
+    kind = each("product", "brand")
+    for burst in 0..3 {
+      wait(1s)
+      for i in burst * 20..(burst + 1) * 20 {
+        Peers.stalled.add("{kind}/{i}")
+        _ = Peers.save(Row { name: "product/{i}", brand: "{i}" })
+      }
+
+      expect time_to_acknowledge("product/spade") <= 3s
+    }
+  })
+}
