@@ -60,6 +60,13 @@ fn reached_from(product: Record, parts: Parts) -> Set<Key> {
   reached
 }
 
+// The records that an entry is made from, as far as these parts show.
+pub fn needed(id: Str, parts: Parts) -> List<Key> {
+  key = records.product(id)
+  some(:found(product)) = parts.get(key) else return [key]
+  [key] + reached_from(product, parts).into_list()
+}
+
 // The shop's JSON for those of these records that exist and are of this kind.
 spec fn contents_of(keys: [Key], kind: records.Kind, parts: Parts) -> [json.RawJson] {
   key = keys.last() else return []

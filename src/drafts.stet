@@ -1,0 +1,176 @@
+// Decides which records one task reads next, and when an entry has all of its parts.
+//
+// A batch's entries usually go to the index together. But once a read is overdue, only those that
+// need it go on waiting: the others go ahead, and the task can start another batch. The read isn't
+// given up, so a record that's only slow is still read just once.
+import ./entries { Part, Parts }
+import ./index { Write }
+import ./planner { Batch, Count }
+import ./records { Key, Position }
+
+// An edit may have to wait this long for a task, and again for its batch, and has 3 s in all.
+pub const patience = 750ms
+
+// Each read takes a connection, so a task only has this many more than its usual number.
+const max_overdue_reads = 50
+
+pub type Fetch = fetched(Part) | failed(reason: Text)
+
+type DraftId = Int
+
+// A record to read for a batch. The answer has to show every change up to `version`.
+pub data Job { draft: DraftId, key: Key, version: Position }
+
+// Some of a batch's entries, with a write for each of them whose parts could all be read.
+// `failures` has the batch's failed reads that no earlier one of these had.
+pub data Ready { batch: Batch, writes: List<Write>, failures: List<(Key, Text)> }
+
+// A batch whose parts are being read.
+type Draft {
+  version: Position,
+  ids: List<Text>,  // the entries that haven't gone ahead
+  parts: Parts = Map(),
+  failures: List<(Key, Text)> = [],
+
+  // Each record is read once. It's pending while it's wanted or running.
+  known: Set<Key>,
+  pending: Set<Key>,
+  wanted: Deque<Key>,
+  running: Map<Key, MonotonicTime> = Map(),  // when each began
+
+  last_handover: MonotonicTime,
+}
+
+fn Draft.overdue_reads(self, now: MonotonicTime) -> Int {
+  @running.count((_, start) => now - start >= patience)
+}
+
+// Whether all that's left is to wait for overdue reads, if there are any.
+fn Draft.is_quiet(self, now: MonotonicTime) -> Bool {
+  @wanted.is_empty() and @overdue_reads(now) == @running.size
+}
+
+// A batch with many hung reads takes long to become quiet, so it hands entries over as it goes.
+fn Draft.is_due(self, now: MonotonicTime) -> Bool {
+  @is_quiet(now) or (@overdue_reads(now) > 0 and now - @last_handover >= patience)
+}
+
+fn Draft.is_waiting(self, id: Str) -> Bool {
+  not @pending.is_empty() and entries.needed(id, @parts).any(key => @pending.has(key))
+}
+
+fn Draft.take_ready(edit self, now: MonotonicTime) -> Ready? {
+  // No entry is dropped or handed over twice, and each keeps its batch's version.
+  claim @version == old @version
+  claim if result is some(ready) { ready.batch.version == @version }
+  claim every id: Text {
+    is_handed_over = result is some(ready) and ready.batch.ids.has(id)
+    (old @ids).has(id) == (@ids.has(id) or is_handed_over) and not (@ids.has(id) and is_handed_over)
+  }
+
+  ids = @ids.filter(id => not @is_waiting(id))
+  if ids.is_empty() { return none }
+  @ids = @ids.filter(id => @is_waiting(id))
+  @last_handover = now
+  writes = ids.filter_map(id => Write { id, update: try entries.assemble(id, @parts) })
+  Ready { batch: Batch { version: @version, ids }, writes, failures: replace(edit @failures, []) }
+}
+
+pub type Drafts { max_fetches: Count, open: Map<DraftId, Draft> = Map(), next_id: DraftId = 0 }
+  claim every id, _ in @open { id < @next_id }
+
+  // A batch's parts are read for the version at which its entries are written.
+  claim every method {
+    every id, draft in @open {
+      not (old @open).has(id) or draft.version == (old @open)[id].version
+    }
+  }
+
+pub fn Drafts.new(max_fetches: Count) -> Drafts { Drafts { max_fetches } }
+
+fn Drafts.running_reads(self) -> Int {
+  var count = 0
+  for _, draft in @open { count += draft.running.size }
+  count
+}
+
+fn Drafts.overdue_reads(self, now: MonotonicTime) -> Int {
+  var count = 0
+  for _, draft in @open { count += draft.overdue_reads(now) }
+  count
+}
+
+// Whether the task is free for another batch.
+pub fn Drafts.has_room(self, now: MonotonicTime) -> Bool {
+  @open.all((_, draft) => draft.is_quiet(now)) and @running_reads() <= max_overdue_reads
+}
+
+pub fn Drafts.add(edit self, take batch: Batch, now: MonotonicTime) {
+  claim @open[old @next_id].version == (old batch).version
+
+  keys = batch.ids.map(id => records.product(id))
+  @open[@next_id] = Draft {
+    version: batch.version,
+    ids: batch.ids,
+    known: Set.of(keys),
+    pending: Set.of(keys),
+    wanted: Deque.of(keys),
+    last_handover: now,
+  }
+
+  @next_id += 1
+}
+
+// Whether a read is waiting for its turn, which may come just because time has passed.
+pub fn Drafts.wants_read(self) -> Bool { @open.any((_, draft) => not draft.wanted.is_empty()) }
+
+// Returns a record to read now. Overdue reads don't count toward `max_fetches`.
+pub fn Drafts.start_read(edit self, now: MonotonicTime) -> Job? {
+  claim if result is some(job) { job.version == @open[job.draft].version }
+
+  excess = @running_reads() - @max_fetches
+  if excess >= min(@overdue_reads(now), max_overdue_reads) { return none }
+  for id, edit draft in @open {
+    key = draft.wanted.pop_front() else continue
+    draft.running[key] = now
+    return Job { draft: id, key, version: draft.version }
+  }
+
+  none
+}
+
+// Returns whether that leaves the job's batch with nothing to do but wait for overdue reads.
+pub fn Drafts.finish_read(edit self, job: Job, take fetch: Fetch, now: MonotonicTime) -> Bool {
+  edit draft = @open[job.draft]
+  _ = draft.running.swap_remove(job.key) else panic("a read only ends once")
+  draft.pending.swap_remove(job.key)
+  match take fetch {
+    :fetched(part) => {
+      // These go first, so that an entry doesn't wait for the later products of its batch.
+      if part is :found(record) {
+        for key in reverse record.references {
+          if not draft.known.add(key) { continue }
+          draft.pending.add(key)
+          draft.wanted.push_front(key)
+        }
+      }
+
+      draft.parts[job.key] = part
+    }
+    :failed(reason) => draft.failures.push((job.key, reason))
+  }
+
+  draft.is_quiet(now)
+}
+
+// Returns entries that shouldn't wait any longer for the rest of their batch.
+pub fn Drafts.take_ready(edit self, now: MonotonicTime) -> Ready? {
+  for id in @open.keys() {
+    if not @open[id].is_due(now) { continue }
+    ready = @open[id].take_ready(now) else continue
+    if @open[id].ids.is_empty() { @open.retain((other, _) => other != id) }
+    return ready
+  }
+
+  none
+}
