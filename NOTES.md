@@ -28,6 +28,7 @@ With a next index, each of these holds for each index.
 11. An entry never counts as current because the index names a version above the one sent.
 12. An entry that can be read and written is written in the end, whatever other entries keep
     failing. Those that are already being rejected add a minute at most to its wait.
+13. Only the entries that need a record wait for its reads. Other edits take 3 s at most.
 
 ## Other rules
 - A category also waits for a change that was made between the end of its search and the start of a
@@ -58,6 +59,11 @@ With a next index, each of these holds for each index.
   at fault. The entries of a call that fails in any other way are retried apart from the rest. Their
   batches are halved after every third such failure, or at once if the call timed out. So the first
   calls after a long outage are small.
+- A read is overdue after 750 ms. It goes on, but no longer counts toward `--fetches`, and the
+  entries that don't need it are sent without those that do. So a shop that's slow for every record
+  gets more reads at once, and the index smaller calls.
+- An edit waits 750 ms for each `--fetches` hung reads ahead of it. A batch stops making up for
+  overdue reads at 50, and a task that has more than that starts no other batch.
 - Retries have their own tasks in the foreground and the background, so they wait only for each
   other. A new change gives an entry a fresh start, unless it's background work that reaches an
   entry in the foreground, or an import that reaches one in a large cascade or a fill. An entry of a

@@ -210,6 +210,8 @@ products that refer to it.
     Proved: each failed call that an entry shares brings it closer to being sent alone, and no batch
     is larger than its entries then allow. Nothing that happens to other entries undoes that.
     Only tested: that it's then written, and how soon, with random mixes of bad entries.
+13. **Only the entries that need a record wait for it.** Only tested, on random shops with slow and
+    hung records. The 3 s hold for up to 23 hung reads ahead of an edit, with the default options.
 
 Rules 1 and 3 also rely on what goes into an entry.
 - **A remembered record is as good as a new read.**

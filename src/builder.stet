@@ -1,10 +1,9 @@
-// Rebuilds one batch: fetches its parts, assembles its entries and submits them in one call.
-import tasks
+// The calls that rebuild entries: it fetches their parts, and submits those that are ready.
 import ./agenda { Setback }
-import ./entries { Part, Parts }
-import ./index { Index, Write }
+import ./drafts { Fetch, Ready }
+import ./index { Index }
 import ./memory { Memory }
-import ./planner { Batch, Count }
+import ./planner { Count }
 import ./records { Key, Position }
 import ./shop { Shop }
 
@@ -18,20 +17,20 @@ pub data Report {
   is_index_busy: Bool = false,           // The index is down, or had no room for any of them.
 }
 
-type Fetch = fetched(Part) | failed(reason: Text)
-
-// Each part is as new as the batch's version, whether it's remembered or read.
-pub fn Builder.rebuild(self, batch: Batch) -> Report {
+pub fn Builder.submit(self, ready: Ready) -> Report {
   // An entry is only confirmed if the index called it current, when it was sent at this version.
-  claim before Index.submit(_, version, _) { version == batch.version }
+  claim before Index.submit(_, version, _) { version == ready.batch.version }
   claim every id in result.confirmed {
     any Index.submit(_, _, sent) returned replies {
       any i in 0..min(sent.size, replies.size) { sent[i].id == id and replies[i] is :current }
     }
   }
 
-  parts = @fetch_parts(batch)
-  writes = batch.ids.filter_map(id => Write { id, update: try entries.assemble(id, parts) })
+  Ready { batch, writes, failures } = ready
+  if failures.first() is some((key, reason)) {
+    Log.line("can't fetch {key.kind} {key.id}, and {failures.size - 1} more: {reason}")
+  }
+
   if writes.is_empty() { return Report {} }
 
   verdicts = @index.submit(batch.version, writes) catch e {
@@ -60,35 +59,8 @@ pub fn Builder.rebuild(self, batch: Batch) -> Report {
   Report { confirmed, setbacks, is_index_busy: busy == writes.size }
 }
 
-// Fetches the products, then the records that those refer to, and so on, each of them once.
-fn Builder.fetch_parts(self, batch: Batch) -> Parts {
-  claim before Builder.fetch(_, _, version) { version == batch.version }
-
-  var parts: Parts = Map(), failures = List<(Key, Text)>()
-  var wanted = Set.of(batch.ids.map(id => records.product(id))), done = 0
-  while done < wanted.size {
-    keys = List.filled_by(wanted.size - done, at => copy wanted.key_at(done + at))
-    done = wanted.size
-    fetches = tasks.map(keys, max_tasks: @max_fetches, key => @fetch(key, batch.version))
-    for at, fetch in take fetches {
-      match take fetch {
-        :fetched(part) => {
-          if part is :found(record) { wanted.extend(record.references) }
-          parts[keys[at]] = part
-        }
-        :failed(reason) => failures.push((keys[at], reason))
-      }
-    }
-  }
-
-  if failures.first() is some((key, reason)) {
-    Log.line("can't fetch {key.kind} {key.id}, and {failures.size - 1} more: {reason}")
-  }
-
-  parts
-}
-
-fn Builder.fetch(self, key: Key, version: Position) -> Fetch {
+// Each part is as new as `version`, whether it's remembered or read.
+pub fn Builder.fetch(self, key: Key, version: Position) -> Fetch {
   // A part is the shop's answer for this record, or is recalled for this version.
   claim if result is :fetched(given) {
     (last Shop.fetch(_, asked) returned sent and asked == key and sent == given)

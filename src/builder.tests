@@ -1,4 +1,6 @@
 import web
+import ./drafts { Drafts }
+import ./planner { Batch }
 
 const product_json = `{"record":{"brand":"acme"}}`
 
@@ -10,13 +12,25 @@ fn builder() -> Builder {
   }
 }
 
+// Reads the batch's parts one at a time, and submits it.
+fn Builder.rebuild(self, batch: Batch) -> Report {
+  now = Clock.monotonic()
+  var open = Drafts(@max_fetches)
+  open.add(batch, now)
+  while open.start_read(now) is some(job) {
+    _ = open.finish_read(job, @fetch(job.key, job.version), now)
+  }
+
+  @submit(open.take_ready(now) else panic("all of its parts have been read"))
+}
+
 fn rebuild_with(edit http: web.FakeHttp, ids: List<Text>) -> Report {
   with Http = edit http, Recall = Memory(10) { builder().rebuild(Batch { version: 3, ids }) }
 }
 
 test "a shared part is fetched once, and only the accepted entries are confirmed" {
   items = `{"items":[{"index":{"_id":"a","status":429}},{"index":{"_id":"b","status":200}}]}`
-  bodies = [product_json, product_json, `{"record":{"name":"Acme"}}`, items]
+  bodies = [product_json, `{"record":{"name":"Acme"}}`, product_json, items]
   var http = web.FakeHttp { replies: bodies.map(body => web.reply(200, body)) }
   expect rebuild_with(edit http, ["a", "b"])
     == Report { confirmed: Set.of(["b"]), setbacks: Map.of_pairs([("a", Setback.busy)]) }
@@ -27,8 +41,8 @@ test "a part that can't be fetched holds back only the entries that need it" {
   var http = web.FakeHttp {
     replies: [
       web.reply(200, product_json),
-      web.reply(200, `{"record":{}}`),
       web.reply(500),
+      web.reply(200, `{"record":{}}`),
       web.reply(200, `{"items":[{"index":{"_id":"b","status":200}}]}`),
     ],
   }

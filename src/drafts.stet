@@ -9,9 +9,10 @@ import ./planner { Batch, Count }
 import ./records { Key, Position }
 
 // An edit may have to wait this long for a task, and again for its batch, and has 3 s in all.
-pub const patience = 750ms
+const patience = 750ms
 
-// Each read takes a connection, so a task only has this many more than its usual number.
+// Each read takes a connection. So a batch only makes up for this many that are overdue, and a task
+// that has more starts no other batch.
 const max_overdue_reads = 50
 
 pub type Fetch = fetched(Part) | failed(reason: Text)
@@ -88,21 +89,10 @@ pub type Drafts { max_fetches: Count, open: Map<DraftId, Draft> = Map(), next_id
 
 pub fn Drafts.new(max_fetches: Count) -> Drafts { Drafts { max_fetches } }
 
-fn Drafts.running_reads(self) -> Int {
-  var count = 0
-  for _, draft in @open { count += draft.running.size }
-  count
-}
-
-fn Drafts.overdue_reads(self, now: MonotonicTime) -> Int {
-  var count = 0
-  for _, draft in @open { count += draft.overdue_reads(now) }
-  count
-}
-
 // Whether the task is free for another batch.
 pub fn Drafts.has_room(self, now: MonotonicTime) -> Bool {
-  @open.all((_, draft) => draft.is_quiet(now)) and @running_reads() <= max_overdue_reads
+  @open.all((_, draft) => draft.is_quiet(now))
+    and @open.map((_, draft) => draft.running.size).sum() <= max_overdue_reads
 }
 
 pub fn Drafts.add(edit self, take batch: Batch, now: MonotonicTime) {
@@ -124,13 +114,13 @@ pub fn Drafts.add(edit self, take batch: Batch, now: MonotonicTime) {
 // Whether a read is waiting for its turn, which may come just because time has passed.
 pub fn Drafts.wants_read(self) -> Bool { @open.any((_, draft) => not draft.wanted.is_empty()) }
 
-// Returns a record to read now. Overdue reads don't count toward `max_fetches`.
+// Returns a record to read now. Overdue reads don't count toward a batch's `max_fetches`.
 pub fn Drafts.start_read(edit self, now: MonotonicTime) -> Job? {
   claim if result is some(job) { job.version == @open[job.draft].version }
 
-  excess = @running_reads() - @max_fetches
-  if excess >= min(@overdue_reads(now), max_overdue_reads) { return none }
   for id, edit draft in @open {
+    places_freed = min(draft.overdue_reads(now), max_overdue_reads)
+    if draft.running.size - places_freed >= @max_fetches { continue }
     key = draft.wanted.pop_front() else continue
     draft.running[key] = now
     return Job { draft: id, key, version: draft.version }

@@ -24,7 +24,7 @@ data Options {
   cascade_size: Size = 100,      // move a cascade to the background above this many records
   import_size: Size = 100,       // move a burst to the background above this many records
   batch_size: Count = 100,       // the most entries in one bulk call
-  fetches: Count = 8,            // the most records that each batch fetches at once
+  fetches: Count = 8,            // the most records that each batch fetches at once, unless overdue
   remember: Size = 10_000,       // the most brands and categories to remember for each index
   next_index: cli.Setting?,      // also write every change to the index at this address
   fill: Bool,                    // write every product's entry, to the next index if there is one

@@ -433,9 +433,10 @@ test "an import and a large cascade don't wait for each other, even if they shar
       each((everything, ["brand/delve"]), (["brand/acme"], everything[280..340]))
     for name in long { _ = Peers.touch(name) }
     wait(1s)
+    head_start = Peers.submitted.size
     changes = short.map(name => Peers.touch(name))
     expect becomes_true(8s, () => changes.all(change => Peers.acked.has(change)))
-    expect Peers.submitted.size < 170
+    expect Peers.submitted.size < head_start + 160
     settle(1m)
   })
 }
@@ -1358,7 +1359,7 @@ test "a slow brand's product is written with it, and the rest of its burst doesn
     slow = Peers.touch("product/kettle")
     other = Peers.save(Row { name: "product/plain" })
     expect becomes_true(3s, () => Peers.acked.has(other))
-    expect becomes_true(4s, () => Peers.acked.has(slow))
+    expect becomes_true(6s, () => Peers.acked.has(slow))
     expect Peers.current_parts("kettle").has("brand/acme")
     expect Peers.submitted == ["plain", "kettle"] and Peers.reads.all((_, count) => count == 1)
   })

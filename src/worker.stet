@@ -6,9 +6,10 @@ import io
 import tasks
 import ./agenda { Attempt, Lane }
 import ./builder { Builder, Recall }
+import ./drafts { Drafts, Job, Ready }
 import ./index { Index, Role }
 import ./memory { Memory }
-import ./planner { Planner, Policy }
+import ./planner { Batch, Planner, Policy }
 import ./shop { Shop }
 import ./tally { Tally }
 import ./traces { Trace }
@@ -46,6 +47,9 @@ shared port Plan = Planner {
   finish_acks,
 }
 
+// Each task that rebuilds entries has its own.
+shared port Drafting = Drafts { has_room, add, wants_read, start_read, finish_read, take_ready }
+
 shared port Acks = Tally { add, first_due, forget_due }
 
 // Woken whenever a plan may have new work.
@@ -57,9 +61,9 @@ const tallied = tasks.Notify.new()
 pub fn run(live: Builder, next: Builder?, policy: Policy, max_remembered: Size, should_fill: Bool) {
   // The claims on these functions can't be bypassed.
   claim never uses Shop.acknowledge except [acknowledge_changes]
-  claim never uses Index.submit except [Builder.rebuild]
+  claim never uses Index.submit except [Builder.submit]
   claim never uses Trace.advance except [Planner.finish_lookup]
-  claim never uses Shop.fetch except [Builder.rebuild]
+  claim never uses Shop.fetch except [Builder.fetch]
   claim never uses Shop.products except [list_products]
 
   // Without --fill, the shop is never asked for its products.
@@ -232,24 +236,81 @@ fn print_report(line: Str) -> Printing {
 }
 
 fn rebuild_entries(builder: Builder, lanes: [Lane], attempt: Attempt) {
-  // The planner is only told of the entries that this batch's own rebuild confirmed.
+  // Woken whenever this task may have another record to read.
+  wanted = tasks.Notify.new()
+  with Drafting = Drafts(builder.max_fetches) {
+    _ = tasks.all(
+      () => write_entries(builder, lanes, attempt, wanted),
+      () => tasks.workers(
+        max_tasks: tasks.unlimited,
+        () => next_read(wanted),
+        job => read_part(builder, job, wanted),
+      ),
+    )
+  }
+}
+
+fn next_read(wanted: tasks.Notify) -> tasks.Next<Job> {
+  while not tasks.is_canceled() {
+    if Drafting.start_read(Clock.monotonic()) is some(job) { return :ok(job) }
+    _ = wanted.wait(if Drafting.wants_read() { tick_interval } else { forever })
+  }
+
+  :done
+}
+
+fn read_part(builder: Builder, job: Job, wanted: tasks.Notify) {
+  // A batch is given the part that it asked for, as of its own version.
+  claim before Drafting.finish_read(finished, given, _) {
+    finished == job
+      and last Builder.fetch(_, key, version) returned fetched
+      and key == job.key
+      and version == job.version
+      and fetched == given
+  }
+
+  fetch = builder.fetch(job.key, job.version)
+  if Drafting.finish_read(job, fetch, Clock.monotonic()) { replanned.wake_all() }
+  wanted.wake_all()
+}
+
+type Step = start(Batch) | submit(Ready)
+
+fn next_step(lanes: [Lane], attempt: Attempt) -> Step? {
+  now = Clock.monotonic()
+  if Drafting.take_ready(now) is some(ready) { return :submit(ready) }
+  if not Drafting.has_room(now) { return none }
+  :start(try first_work(lanes, lane => Plan.start_batch(lane, attempt)))
+}
+
+fn write_entries(builder: Builder, lanes: [Lane], attempt: Attempt, wanted: tasks.Notify) {
+  var is_fills_turn = false
+  while replanned.wait_for_item(() => next_step(in_turn(lanes, is_fills_turn), attempt))
+      is :ok(step) {
+    match take step {
+      :start(batch) => {
+        is_fills_turn = not is_fills_turn
+        Drafting.add(batch, Clock.monotonic())
+        wanted.wake_all()
+        replanned.wake_all()  // The shorter queue may let a cascade or the feed go on.
+      }
+      :submit(ready) => submit(builder, ready)
+    }
+  }
+}
+
+fn submit(builder: Builder, ready: Ready) {
+  // The planner is only told of the entries that this batch's own call confirmed.
   claim before Plan.finish_batch(finished, confirmed, _, _) {
-    last Builder.rebuild(_, rebuilt) returned outcome
-      and rebuilt == finished
+    last Builder.submit(_, sent) returned outcome
+      and sent.batch == finished
       and identical(outcome.confirmed, confirmed)
   }
 
-  var is_fills_turn = false
-  while replanned.wait_for_item(
-    () => first_work(in_turn(lanes, is_fills_turn), lane => Plan.start_batch(lane, attempt))
-  ) is :ok(batch) {
-    is_fills_turn = not is_fills_turn
-    replanned.wake_all()  // The shorter queue may let a cascade or the feed go on.
-    report = builder.rebuild(batch)
-    Plan.finish_batch(batch, report.confirmed, Clock.monotonic(), report.setbacks)
-    replanned.wake_all()
-    if report.is_index_busy { _ = tasks.sleep(pause_for_busy_index) }
-  }
+  report = builder.submit(ready)
+  Plan.finish_batch(ready.batch, report.confirmed, Clock.monotonic(), report.setbacks)
+  replanned.wake_all()
+  if report.is_index_busy { _ = tasks.sleep(pause_for_busy_index) }
 }
 
 fn tally_changes(role: Role) {
