@@ -1,13 +1,15 @@
 // The calls that rebuild entries: it fetches their parts, and submits those that are ready.
-import ./agenda { Setback }
+import ./agenda { Attempt, Setback }
 import ./drafts { Fetch, Ready }
 import ./index { Index }
 import ./memory { Memory }
 import ./planner { Count }
 import ./records { Key, Position }
 import ./shop { Shop }
+import ./stalls { Stalls }
 
 pub shared port Recall = Memory { follow, recall, start_read, finish_read }
+pub shared port Stalled = Stalls { has, start_read, finish_read }
 
 pub data Builder { shop: Shop, index: Index, max_fetches: Count }
 
@@ -60,7 +62,7 @@ pub fn Builder.submit(self, ready: Ready) -> Report {
 }
 
 // Each part is as new as `version`, whether it's remembered or read.
-pub fn Builder.fetch(self, key: Key, version: Position) -> Fetch {
+pub fn Builder.fetch(self, key: Key, version: Position, attempt: Attempt) -> Fetch {
   // A part is the shop's answer for this record, or is recalled for this version.
   claim if result is :fetched(given) {
     (last Shop.fetch(_, asked) returned sent and asked == key and sent == given)
@@ -79,8 +81,13 @@ pub fn Builder.fetch(self, key: Key, version: Position) -> Fetch {
 
   if Recall.recall(key, version) is some(part) { return :fetched(part) }
 
+  // A retry always asks, so that a slow record is read in the end.
+  if attempt is :first and Stalled.has(key, Clock.monotonic()) { return :skipped }
+
   read = Recall.start_read(key)
+  Stalled.start_read(key, Clock.monotonic())
   fetch = Fetch.fetched(@shop.fetch(key)) catch e { :failed("{e}") }
+  Stalled.finish_read(key, fetch is :fetched(_), Clock.monotonic())
   if read is some(id) {
     Recall.finish_read(id, if fetch is :fetched(part) { part } else { none })
   }

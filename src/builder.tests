@@ -18,14 +18,16 @@ fn Builder.rebuild(self, batch: Batch) -> Report {
   var open = Drafts(@max_fetches)
   open.add(batch, now)
   while open.start_read(now) is some(job) {
-    _ = open.finish_read(job, @fetch(job.key, job.version), now)
+    _ = open.finish_read(job, @fetch(job.key, job.version, :first), now)
   }
 
   @submit(open.take_ready(now) else panic("all of its parts have been read"))
 }
 
 fn rebuild_with(edit http: web.FakeHttp, ids: List<Text>) -> Report {
-  with Http = edit http, Recall = Memory(10) { builder().rebuild(Batch { version: 3, ids }) }
+  with Http = edit http, Recall = Memory(10), Stalled = Stalls() {
+    builder().rebuild(Batch { version: 3, ids })
+  }
 }
 
 test "a shared part is fetched once, and only the accepted entries are confirmed" {
@@ -55,7 +57,7 @@ test "a read that fails or is malformed isn't remembered" {
   items = `{"items":[{"index":{"_id":"a","status":200}}]}`
   good = [product_json, `{"record":{"name":"Acme"}}`, items].map(body => web.reply(200, body))
   var http = web.FakeHttp { replies: [web.reply(200, product_json), bad] + good }
-  with Http = edit http, Recall = Memory(10) {
+  with Http = edit http, Recall = Memory(10), Stalled = Stalls() {
     expect builder().rebuild(Batch { version: 0, ids: ["a"] }) == Report {}
     expect builder().rebuild(Batch { version: 0, ids: ["a"] }).confirmed.has("a")
   }

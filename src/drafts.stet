@@ -9,13 +9,14 @@ import ./planner { Batch, Count }
 import ./records { Key, Position }
 
 // An edit may have to wait this long for a task, and again for its batch, and has 3 s in all.
-const patience = 750ms
+pub const patience = 750ms
 
 // Each read takes a connection. So a batch only makes up for this many that are overdue, and a task
 // that has more starts no other batch.
 const max_overdue_reads = 50
 
-pub type Fetch = fetched(Part) | failed(reason: Text)
+// A record is `skipped` if it's known to be slow. Its entries are then left to a retry.
+pub type Fetch = fetched(Part) | failed(reason: Text) | skipped
 
 type DraftId = Int
 
@@ -148,6 +149,7 @@ pub fn Drafts.finish_read(edit self, job: Job, take fetch: Fetch, now: Monotonic
       draft.parts[job.key] = part
     }
     :failed(reason) => draft.failures.push((job.key, reason))
+    :skipped => {}
   }
 
   draft.is_quiet(now)

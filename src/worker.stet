@@ -5,12 +5,13 @@ import backoff
 import io
 import tasks
 import ./agenda { Attempt, Lane }
-import ./builder { Builder, Recall }
+import ./builder { Builder, Recall, Stalled }
 import ./drafts { Drafts, Job, Ready }
 import ./index { Index, Role }
 import ./memory { Memory }
 import ./planner { Batch, Planner, Policy }
 import ./shop { Shop }
+import ./stalls { Stalls }
 import ./tally { Tally }
 import ./traces { Trace }
 
@@ -81,7 +82,7 @@ pub fn run(live: Builder, next: Builder?, policy: Policy, max_remembered: Size, 
 // The indexes share no task and no queue, so trouble with one can't hold up the other. Each even
 // reads the feed for itself, since a backlog pauses that, and so has a memory of its own.
 fn keep_current(builder: Builder, policy: Policy, max_remembered: Size, should_fill: Bool) {
-  with Plan = Planner(policy), Recall = Memory(max_remembered) {
+  with Plan = Planner(policy), Recall = Memory(max_remembered), Stalled = Stalls() {
     _ = tasks.all(
       () => read_feed(builder.shop),
       () => keep_time(),
@@ -244,7 +245,7 @@ fn rebuild_entries(builder: Builder, lanes: [Lane], attempt: Attempt) {
       () => tasks.workers(
         max_tasks: tasks.unlimited,
         () => next_read(wanted),
-        job => read_part(builder, job, wanted),
+        job => read_part(builder, job, attempt, wanted),
       ),
     )
   }
@@ -259,17 +260,22 @@ fn next_read(wanted: tasks.Notify) -> tasks.Next<Job> {
   :done
 }
 
-fn read_part(builder: Builder, job: Job, wanted: tasks.Notify) {
+// A pool outlasts a panic in one of its tasks, but that read's entries would then wait for ever.
+unique type UnfinishedRead {} cleanup tasks.quit(101)
+
+fn read_part(builder: Builder, job: Job, attempt: Attempt, wanted: tasks.Notify) {
   // A batch is given the part that it asked for, as of its own version.
   claim before Drafting.finish_read(finished, given, _) {
     finished == job
-      and last Builder.fetch(_, key, version) returned fetched
+      and last Builder.fetch(_, key, version, _) returned fetched
       and key == job.key
       and version == job.version
       and fetched == given
   }
 
-  fetch = builder.fetch(job.key, job.version)
+  unfinished = UnfinishedRead {}
+  fetch = builder.fetch(job.key, job.version, attempt)
+  unfinished.cancel_cleanup()
   if Drafting.finish_read(job, fetch, Clock.monotonic()) { replanned.wake_all() }
   wanted.wake_all()
 }
