@@ -5,7 +5,7 @@ import server/scenarios {
   FakeResponse, HostProcess, PeerResponse, Peers, becomes_true, checkpoint, peer_address,
   run_command, set_peer, start_command, wait,
 }
-import ./services { Row, Services }
+import ./services { Limit, Row, Services }
 
 with scenarios, Peers = Services()
 
@@ -1431,5 +1431,47 @@ test "an edit is prompt behind more hung reads than a batch fetches at once" {
 
       expect time_to_acknowledge("product/spade") <= 3s
     }
+  })
+}
+
+// ## Rate limits
+
+type Work = cascade | fill | product_import
+
+// Does this work on so many products, with an edit each second, and checks that it's done in time.
+fn expect_brisk(work: Work, count: Size, limit: Duration, options: Str = "") {
+  seed_products(count)
+  worker = start_command("{options} {if work is :fill { "--fill" } else { "" }}")
+  if work is :cascade { _ = Peers.touch("brand/acme") }
+  if work is :product_import {
+    for i in 0..count { _ = Peers.touch("product/{i.zero_pad(4)}") }
+    expect becomes_true(20s, () => Peers.has_sent_feed())  // An edit would join its burst.
+  }
+
+  deadline = Clock.monotonic() + limit
+  var delays = List<Duration>()
+  while not (Peers.is_settled() and (work is not :fill or is_filled(worker))) {
+    expect Clock.monotonic() < deadline
+    wait(1s)
+    delays.push(time_to_acknowledge("product/spade"))
+  }
+
+  delays.sort()
+  expect delays[delays.size / 2] <= 800ms and delays[delays.size - 1] <= 3s
+}
+
+test "a cascade or a fill keeps up with an index that takes 200 entries a second" {
+  set_time_limit(120s)
+  with_shop(() => {
+    Peers.entry_limit = Limit(200, burst: 200)
+    expect_brisk(each(Work.cascade, Work.fill), 2000, limit: 20s)
+  })
+}
+
+test "an import keeps up with a shop that takes 200 calls a second" {
+  set_time_limit(120s)
+  with_shop(() => {
+    Peers.shop_limit = Limit(200, burst: 20)
+    expect_brisk(:product_import, 1000, limit: 12s)
   })
 }

@@ -3,6 +3,7 @@
 //
 // An entry is named by its id in the live index, and like "next/kettle" in the next one.
 import json { Json }
+import rate_limit { Bucket, BucketLimit }
 import server/scenarios { FakeResponse, PeerRequest, Peers }
 
 // A record is named like "brand/acme". Its `revision` is the position of its last change.
@@ -17,9 +18,23 @@ pub data Row is Json {
 data Document is Json { product: Row, brand: Row?, categories: List<Row> }
 data Stored { version: Int, parts: List<Row> }  // A deleted entry has no parts.
 
+// A bucket of tokens, which is full at first.
+pub type Limit { refill: BucketLimit, bucket: Bucket }
+
+pub fn Limit.new(per_second: Int, burst: Int) -> Limit {
+  refill = BucketLimit { n: per_second, per: 1s, burst }
+  Limit { refill, bucket: Bucket.full(refill, Clock.monotonic()) }
+}
+
+fn admits(edit limit: Limit?) -> Bool {
+  edit given = limit else return true
+  given.bucket.try_take(given.refill, Clock.monotonic()) is :allowed
+}
+
 pub shared type Services {
   rows: Map<Text, Row> = Map(),
   feed: List<Text> = [],  // The change at position p is to feed[p - 1].
+  read_to: Int = 0,       // where the worker last asked to read on from
   pub acked: Set<Int> = Set(),
   index: Map<Text, Stored> = Map(),
   pub has_next_index: Bool = false,  // An acknowledgment has to wait for that one too.
@@ -38,6 +53,9 @@ pub shared type Services {
   pub slow: Map<Text, Duration> = Map(),  // the same for just these records
   pub lookup_ms: Int = 0,  // the same for a page of referrers
   pub feed_ms: Int = 0,  // the same for just the next page of the feed
+  pub shop_limit: Limit? = none,  // on its calls, of every kind
+  pub entry_limit: Limit? = none,  // on the index's entries, each of which may get a 429
+  pub call_limit: Limit? = none,  // on the index's calls
   pub loses_reply: Bool = false,  // The index does its next call's work, and then hangs up.
 }
 
@@ -64,6 +82,8 @@ pub fn Services.delete(edit self, name: Str) -> Int {
 }
 
 pub fn Services.is_settled(self) -> Bool { @acked.size == @feed.size }
+
+pub fn Services.has_sent_feed(self) -> Bool { @read_to == @feed.size }
 
 // The names of the records in an entry, after checking that it shows their latest changes.
 pub fn Services.current_parts(self, entry: Str) -> List<Text> {
@@ -119,7 +139,8 @@ fn describe(name: Str) -> json.Writer {
   json.object().put("kind", kind).put("id", id)
 }
 
-fn Services.changes(self, after: Int) -> Text {
+fn Services.changes(edit self, after: Int) -> Text {
+  @read_to = after
   var changes = List<Text>()
   for at, name in @feed {
     if at >= after and not @acked.has(at + 1) {
@@ -176,6 +197,7 @@ fn Services.acknowledge(edit self, position: Int) {
 fn Services.store(edit self, id: Str, take write: Stored) -> Int {
   @submitted.push(id)
   if @refusals.get(id) is some(status) { return status }
+  if not admits(edit @entry_limit) { return 429 }
   if @index.get(id) is some(stored) {
     if stored.version >= write.version { return 409 }
 
@@ -226,6 +248,8 @@ pub Services is Peers {
   fn respond(edit self, request: PeerRequest) -> FakeResponse {
     name = "{request.query.get("kind") else ""}/{request.query.get("id") else ""}"
     after = request.query.get("after") else ""
+    edit limit = if request.peer == "shop" { @shop_limit } else { @call_limit }
+    if not admits(edit limit) { return FakeResponse { status: 429 } }
     if @stalled.has(name) { return FakeResponse { status: 504, delay_ms: 60_000 } }
 
     match request.route {
