@@ -1475,3 +1475,47 @@ test "an import keeps up with a shop that takes 200 calls a second" {
     expect_brisk(:product_import, 1000, limit: 12s)
   })
 }
+
+type Limited = entries | bulk_calls | shop | shop_without_memory
+
+test "any work behind any limit takes little longer than the limit allows" {
+  set_time_limit(120s)
+  with_shop(() => {
+    (rate, burst) = each((50, 50), (50, 10), (100, 20), (100, 100))
+    limited = each(Limited.all)
+    var count = rate * 5, options = ""
+    match limited {
+      :entries => Peers.entry_limit = Limit(rate, burst)
+      :bulk_calls => {
+        Peers.call_limit = Limit(rate / 25, burst / 10)
+        options = "--batch-size 25"
+      }
+      :shop | :shop_without_memory => {
+        Peers.shop_limit = Limit(rate, burst)
+        if limited is :shop_without_memory { options = "--remember 0" }
+      }
+    }
+
+    // The ticket gives 60 s to work that the limit allows in 25 s. This is allowed in 5 s.
+    expect_brisk(each(Work.all), count, limit: 12s, options)
+  })
+}
+
+test "entries that always get a 429 aren't taken for a limit, and aren't tried without a pause" {
+  with_empty_shop(() => {
+    seed_products(1000)
+    is_shop = each(false, true)
+    for i in 0..1000 by 20 {
+      id = i.zero_pad(4)
+      if is_shop { Peers.unreadable["product/{id}"] = 429 } else { Peers.refusals[id] = 429 }
+    }
+
+    worker = start_command("--fill")
+    wait(2s)
+    expect Peers.written_entries() == 950
+
+    // Nor do other entries' successes cut their rests short.
+    keep_changing(["product/0001"], 1m, () => worker.stdout().lines().size == 6)
+    expect Peers.reads["product/0000"] <= 7
+  })
+}

@@ -83,6 +83,8 @@ pub fn Services.delete(edit self, name: Str) -> Int {
 
 pub fn Services.is_settled(self) -> Bool { @acked.size == @feed.size }
 
+pub fn Services.written_entries(self) -> Size { @index.size }
+
 pub fn Services.has_sent_feed(self) -> Bool { @read_to == @feed.size }
 
 // The names of the records in an entry, after checking that it shows their latest changes.
