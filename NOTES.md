@@ -29,6 +29,8 @@ With a next index, each of these holds for each index.
 12. An entry that can be read and written is written in the end, whatever other entries keep
     failing. Those that are already being rejected add a minute at most to its wait.
 13. Only the entries that need a record wait for its reads. Other edits take 3 s at most.
+14. Work behind a rate limit takes little longer than the limit allows, and edits stay quick
+    meanwhile. Retries don't speed up for a service that refuses everything.
 
 ## Other rules
 - A category also waits for a change that was made between the end of its search and the start of a
@@ -53,12 +55,19 @@ With a next index, each of these holds for each index.
 - Only `{"record":null}` deletes an entry. After a 404 or a malformed record, the entries that need
   that record are retried.
 - An entry or a lookup that fails is retried after 250 ms, doubling up to 30 s, or quadrupling if
-  a service is too busy. A new change to the entry ends its wait. The wait of an entry that shared a
-  failed call starts again from 250 ms if some other retry has succeeded meanwhile.
+  a service is too busy. A new change to the entry ends its wait. If a service was too busy for it,
+  or it shared a failed call, its wait starts again from 250 ms when some other retry has succeeded
+  meanwhile.
+- A task pauses for 600 ms after a failed bulk call, and for a share of that if the index was too
+  busy for a share of its entries. A batch's reads pause for 150 ms after four 429s in a row, and
+  the refused ones are tried again if the shop has answered another. After 750 ms of that, the
+  entries that it hasn't begun become retries. `Retry-After` isn't read.
+- When the shop refuses a read in the foreground with a 429, the background stops reading for
+  400 ms, but never for more than half of the time.
 - A bulk call that gets a 500, or a 4xx other than 401, 404, 408 or 429, is halved to find the entry
   at fault. The entries of a call that fails in any other way are retried apart from the rest. Their
-  batches are halved after every third such failure, or at once if the call timed out. So the first
-  calls after a long outage are small.
+  batches are halved after every third such failure, or at once if the call timed out. A 429 counts
+  for a third as much while other retries succeed. The first calls after a long outage are small.
 - A read is overdue after 750 ms. It goes on, but no longer counts toward `--fetches`, and the
   entries that don't need it are sent without those that do. So a shop that's slow for every record
   gets more reads at once, and the index smaller calls.

@@ -212,6 +212,8 @@ products that refer to it.
     Only tested: that it's then written, and how soon, with random mixes of bad entries.
 13. **Only the entries that need a record wait for it.** Only tested, on random shops with slow and
     hung records. The 3 s hold for up to 23 hung reads ahead of an edit, with the default options.
+14. **Work behind a rate limit takes little longer than the limit allows.** Only tested, with
+    buckets of tokens of several sizes, as is how many calls a service gets if it refuses them all.
 
 Rules 1 and 3 also rely on what goes into an entry.
 - **A remembered record is as good as a new read.**

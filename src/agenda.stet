@@ -13,41 +13,58 @@ pub type Attempt = first | retry
 const first_rest = 250ms
 const longest_rest = 30s
 
-// An outage fails calls too, and mustn't be met with ever more of them. So a group is only halved
-// after this many, or after one that took all of its time.
-const tries_per_group = 3
+// How a call came to give no verdicts. It's `refused` by a 429.
+pub type Loss = refused | failed | timed_out
 
-// Why an item failed. `size` is how many items were in a call that gave no verdicts.
-pub type Setback = unread | rejected | busy | lost_call(size: Size, has_timed_out: Bool)
+// Why an item failed. `size` is how many items were in the call.
+pub type Setback = unread | rejected | busy | lost_call(size: Size, loss: Loss)
 
 fn Setback.may_be_blameless(self) -> Bool {
   match self {
-    :unread | :rejected | :busy => false
-    :lost_call(size, _) => size > 1
+    :unread | :rejected => false
+    :busy => true
+    :lost_call(size, loss) => size > 1 or loss is :refused
   }
 }
 
-// The items of a lost call. Any of them may be at fault, so they only run with each other, `size`
-// at a time, until the index gives its verdict on them. Nothing that happens to other items
-// can undo that.
-pub data Group { size: Int, tries_left: Int } where size >= 1 and 1 <= tries_left <= tries_per_group
+// The items of a lost call. Any of them may be at fault, so they run at most `size` at a time,
+// until the index gives its verdict on them. Nothing that happens to other items can undo that. The
+// size is halved when the suspicion reaches its limit.
+pub data Group { size: Int, suspicion: Size } where size >= 1 and suspicion < max_suspicion
+
+const max_suspicion = 9
+
+// An outage or a limit on calls fails them too, and mustn't be met with ever more of them. A limit
+// is likeliest if other retries are getting through. A call that times out is too slow to repeat.
+table suspicion_from(loss: Loss, are_others_succeeding: Bool) -> Size {
+  :refused   | true => 1
+  :timed_out | _    => max_suspicion
+  _          | _    => 3
+}
 
 // Whether an item has come closer to running alone, or does already.
 spec fn is_narrower(after: Group, before: Group?) -> Bool {
   was = before else return true
   after.size == 1
     or after.size < was.size
-    or (after.size == was.size and after.tries_left < was.tries_left)
+    or (after.size == was.size and after.suspicion > was.suspicion)
 }
 
-fn narrow(group: Group?, call_size: Size, has_timed_out: Bool) -> Group {
-  require call_size >= 1
+fn narrow(group: Group?, call_size: Size, added_suspicion: Size) -> Group {
+  require call_size >= 1, added_suspicion >= 1
   claim is_narrower(result, group)
 
   size = min(call_size, group?.size else call_size)
-  tries_left = (group?.tries_left else tries_per_group) - 1
-  if tries_left > 0 and not has_timed_out { return Group { size, tries_left } }
-  Group { size: size.ceil_div(2), tries_left: tries_per_group }
+  suspicion = (group?.suspicion else 0) + added_suspicion
+  if suspicion < max_suspicion { return Group { size, suspicion } }
+  Group { size: size.ceil_div(2), suspicion: 0 }
+}
+
+// The items that a batch has so far. Either all of them are in groups, or none is.
+pub data Company { size: Size, is_grouped: Bool }
+
+fn Company.admits(self, group: Group?) -> Bool {
+  if group is some(limit) { @is_grouped and @size < limit.size } else { not @is_grouped }
 }
 
 type Phase = queued | running(is_asked_again: Bool) | resting(until: MonotonicTime)
@@ -169,10 +186,10 @@ pub fn Agenda.is_running(self, item: Key) -> Bool {
   @slots.get(item) is some(slot) and slot.phase is :running(_)
 }
 
-// Returns a queue's next item, which then runs until `finish`, `requeue` or `rest` is called. If
-// it's to run `beside` another, it has to be of the same group, or of none like that one.
-pub fn Agenda.start(edit self, lane: Lane, attempt: Attempt, beside: Key? = none) -> Key? {
-  claim if result is some(item) and beside is some(other) { @group_of(item) == @group_of(other) }
+// Returns a queue's next item, which then runs until `finish`, `requeue` or `rest` is called. It's
+// left in the queue if it can't join the `company` that it would run in.
+pub fn Agenda.start(edit self, lane: Lane, attempt: Attempt, company: Company? = none) -> Key? {
+  claim if result is some(item) and company is some(others) { others.admits(@group_of(item)) }
 
   // An item is never given to a second worker while the first still has it.
   claim if result is some(item) { not (old self).is_running(item) and @is_running(item) }
@@ -187,16 +204,15 @@ pub fn Agenda.start(edit self, lane: Lane, attempt: Attempt, beside: Key? = none
   claim if result is some(item) {
     (old self).is_queued(item, lane, attempt)
   } else {
-    beside is not none or every key: Key { not (old self).is_queued(key, lane, attempt) }
+    company is not none or every key: Key { not (old self).is_queued(key, lane, attempt) }
   }
 
   claim every key: Key { @has(key) == (old self).has(key) }
 
-  group = if beside is some(other) { @group_of(other) } else { none }
   edit queue = @queues[Int(lane)][Int(attempt)]
   while queue.pop_front() is some(item) {
     if edit @slots.get(item) is some(slot) and slot.is_queued(lane, attempt) {
-      if beside is not none and slot.group != group {
+      if company is some(others) and not others.admits(slot.group) {
         queue.push_front(item)
         return none
       }
@@ -260,17 +276,19 @@ pub fn Agenda.rest(edit self, item: Key, now: MonotonicTime, setback: Setback = 
   claim every key: Key { @has(key) == (old self).has(key) }
 
   edit slot = @slots[item]
+  are_others_succeeding = replace(edit slot.recoveries, @recoveries) < @recoveries
   match setback {
     :unread | :busy => {}
     :rejected => slot.group = none
-    :lost_call(size, has_timed_out) => slot.group = narrow(slot.group, size, has_timed_out)
+    :lost_call(size, loss) => {
+      slot.group = narrow(slot.group, size, suspicion_from(loss, are_others_succeeding))
+    }
   }
 
   if slot.phase is :running(true) { return enqueue(edit @queues, edit slot, item) }
 
   // While other retries get through there's no outage, so a longer rest wouldn't help.
-  if setback.may_be_blameless() and slot.recoveries < @recoveries { slot.failures = 0 }
-  slot.recoveries = @recoveries
+  if setback.may_be_blameless() and are_others_succeeding { slot.failures = 0 }
 
   // A service that stays too busy for everything is given more room.
   slot.failures += if setback is :busy and slot.failures > 0 { 2 } else { 1 }

@@ -116,12 +116,13 @@ test "whenever a failing item is asked for, it then runs without a rest" {
 
 test "the items of a lost call are halved after three tries, or one that times out" {
   var agenda = Agenda(), now = Clock.monotonic()
-  (has_timed_out, sizes): (Bool, List<Int>) = each((true, [2, 1, 1]), (false, [3, 3, 2, 2, 2, 1]))
+  (loss, sizes): (Loss, List<Int>) =
+    each((:timed_out, [2, 1, 1]), (:failed, [3, 3, 2, 2, 2, 1]), (:refused, [3, 3, 2, 2, 2, 1]))
   agenda.add(a, :foreground)
   var size = 3
   for at, expected in sizes {
     expect agenda.start(:foreground, if at == 0 { :first } else { :retry }) == a
-    agenda.rest(a, now, :lost_call(size, has_timed_out))
+    agenda.rest(a, now, :lost_call(size, loss))
     agenda.add(a, :foreground)  // A new change ends its rest, but it stays in its group.
     size = agenda.group_of(a)?.size else panic("it's in a group")
     expect size == expected
@@ -132,19 +133,43 @@ test "the items of a lost call are halved after three tries, or one that times o
   expect agenda.group_of(a) is none
 }
 
-test "an item only runs beside those of its own group" {
+test "an item of a lost call only joins others like it, and no more than its group allows" {
   var agenda = Agenda()
   now = Clock.monotonic()
   for item in [a, b, c] { agenda.add(item, :foreground) }
   _ = agenda.start_all(:foreground)
   agenda.rest(a, now, :rejected)
   for at, item in [b, c] {
-    agenda.rest(item, now + 1ms * (at + 1), :lost_call(2, false))
+    agenda.rest(item, now + 1ms * (at + 1), :lost_call(2, :failed))
   }
 
   agenda.wake(now + 1s)
   expect agenda.start(:foreground, :retry) == a
-  expect agenda.start(:foreground, :retry, beside: a) is none
+  expect agenda.start(:foreground, :retry, Company { size: 1, is_grouped: false }) is none
   expect agenda.start(:foreground, :retry) == b
-  expect agenda.start(:foreground, :retry, beside: b) == c
+  expect agenda.start(:foreground, :retry, Company { size: 2, is_grouped: true }) is none
+  expect agenda.start(:foreground, :retry, Company { size: 1, is_grouped: true }) == c
+}
+
+test "a rest only starts again from the shortest if the item may be blameless, and a retry succeeded" {
+  var agenda = Agenda(), now = Clock.monotonic()
+  (setback, may_be_blameless): (Setback, Bool) = each(
+    (:busy, true),
+    (:lost_call(2, :failed), true),
+    (:lost_call(1, :failed), false),
+    (:lost_call(1, :refused), true),
+    (:rejected, false),
+    (:unread, false),
+  )
+  for item in [a, b] { agenda.add(item, :foreground) }
+  for at, item in agenda.start_all(:foreground) { agenda.rest(item, now + 1ms * at, setback) }
+  now = now + 1s
+  agenda.wake(now)
+  for item in [a, b] { expect agenda.start(:foreground, :retry) == item }
+
+  has_succeeded = each(false, true)
+  if has_succeeded { agenda.finish(b) }
+  agenda.rest(a, now, setback)
+  agenda.wake(now + 250ms)
+  expect (agenda.start(:foreground, :retry) == a) == (may_be_blameless and has_succeeded)
 }

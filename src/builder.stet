@@ -1,4 +1,5 @@
 // The calls that rebuild entries: it fetches their parts, and submits those that are ready.
+import error
 import ./agenda { Attempt, Setback }
 import ./drafts { Fetch, Ready }
 import ./index { Index }
@@ -11,12 +12,15 @@ import ./stalls { Stalls }
 pub shared port Recall = Memory { follow, recall, start_read, finish_read }
 pub shared port Stalled = Stalls { has, start_read, finish_read }
 
+// That's if it took none of a call's entries. If it took some, the pause is that much shorter.
+const pause_for_busy_index = 600ms
+
 pub data Builder { shop: Shop, index: Index, max_fetches: Count }
 
 pub data Report {
   confirmed: Set<Text> = Set(),          // the entries that are current in the index
-  setbacks: Map<Text, Setback> = Map(),  // why the others that were sent aren't
-  is_index_busy: Bool = false,           // The index is down, or had no room for any of them.
+  setbacks: Map<Text, Setback> = Map(),  // why the others aren't, unless a read failed
+  pause: Duration = 0s,                  // how long to leave the index alone
 }
 
 pub fn Builder.submit(self, ready: Ready) -> Report {
@@ -28,20 +32,22 @@ pub fn Builder.submit(self, ready: Ready) -> Report {
     }
   }
 
-  Ready { batch, writes, failures } = ready
+  Ready { batch, writes, refused, failures } = ready
   if failures.first() is some((key, reason)) {
     Log.line("can't fetch {key.kind} {key.id}, and {failures.size - 1} more: {reason}")
   }
 
-  if writes.is_empty() { return Report {} }
+  var setbacks = Map.of(refused, id => (copy id, Setback.busy))
+  if writes.is_empty() { return Report { setbacks } }
 
   verdicts = @index.submit(batch.version, writes) catch e {
     @index.log("can't submit {writes.size.with_noun("entry", "entries")}: {e}")
-    lost = Setback.lost_call(writes.size, index.has_timed_out(e))
-    return Report { setbacks: Map.of(writes, write => (copy write.id, lost)), is_index_busy: true }
+    lost = Setback.lost_call(writes.size, index.loss_from(e))
+    for write in writes { setbacks[write.id] = lost }
+    return Report { setbacks, pause: pause_for_busy_index }
   }
 
-  var confirmed = Set<Text>(), setbacks = Map<Text, Setback>()
+  var confirmed = Set<Text>()
   for at, verdict in verdicts {
     match verdict {
       :current => confirmed.add(writes[at].id)
@@ -58,7 +64,7 @@ pub fn Builder.submit(self, ready: Ready) -> Report {
     @index.log("the index was too busy for {busy} of {writes.size} entries")
   }
 
-  Report { confirmed, setbacks, is_index_busy: busy == writes.size }
+  Report { confirmed, setbacks, pause: pause_for_busy_index * busy / writes.size }
 }
 
 // Each part is as new as `version`, whether it's remembered or read.
@@ -86,7 +92,14 @@ pub fn Builder.fetch(self, key: Key, version: Position, attempt: Attempt) -> Fet
 
   read = Recall.start_read(key)
   Stalled.start_read(key, Clock.monotonic())
-  fetch = Fetch.fetched(@shop.fetch(key)) catch e { :failed("{e}") }
+  fetch = Fetch.fetched(@shop.fetch(key)) catch e {
+    if e is error.Error(failure) and failure.code == "429" {
+      :refused("{e}")
+    } else {
+      :failed("{e}")
+    }
+  }
+
   Stalled.finish_read(key, fetch is :fetched(_), Clock.monotonic())
   if read is some(id) {
     Recall.finish_read(id, if fetch is :fetched(part) { part } else { none })

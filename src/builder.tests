@@ -34,8 +34,12 @@ test "a shared part is fetched once, and only the accepted entries are confirmed
   items = `{"items":[{"index":{"_id":"a","status":429}},{"index":{"_id":"b","status":200}}]}`
   bodies = [product_json, `{"record":{"name":"Acme"}}`, product_json, items]
   var http = web.FakeHttp { replies: bodies.map(body => web.reply(200, body)) }
-  expect rebuild_with(edit http, ["a", "b"])
-    == Report { confirmed: Set.of(["b"]), setbacks: Map.of_pairs([("a", Setback.busy)]) }
+  expect rebuild_with(edit http, ["a", "b"]) == Report {
+    confirmed: Set.of(["b"]),
+    setbacks: Map.of_pairs([("a", Setback.busy)]),
+    pause: 300ms,
+  }
+
   expect http.sent.size == 4 and http.sent[3].body.utf8_lossy().count("Acme") == 2
 }
 
@@ -67,8 +71,6 @@ test "a read that fails or is malformed isn't remembered" {
 
 test "an index that's down confirms nothing" {
   var http = web.FakeHttp { replies: [web.reply(200, `{"record":null}`), web.reply(503)] }
-  expect rebuild_with(edit http, ["a"]) == Report {
-    setbacks: Map.of_pairs([("a", Setback.lost_call(1, has_timed_out: false))]),
-    is_index_busy: true,
-  }
+  expect rebuild_with(edit http, ["a"])
+    == Report { setbacks: Map.of_pairs([("a", Setback.lost_call(1, :failed))]), pause: 600ms }
 }

@@ -15,8 +15,13 @@ pub const patience = 750ms
 // that has more starts no other batch.
 const max_overdue_reads = 50
 
+// So many 429s in a row are a rate limit, where fewer may be about those records. The pause lets
+// the shop's allowance build up again, so most of the time there's some for edits and the feed.
+const refusals_before_pause = 4
+const pause_for_busy_shop = 150ms
+
 // A record is `skipped` if it's known to be slow. Its entries are then left to a retry.
-pub type Fetch = fetched(Part) | failed(reason: Text) | skipped
+pub type Fetch = fetched(Part) | refused(reason: Text) | failed(reason: Text) | skipped
 
 type DraftId = Int
 
@@ -25,7 +30,12 @@ pub data Job { draft: DraftId, key: Key, version: Position }
 
 // Some of a batch's entries, with a write for each of them whose parts could all be read.
 // `failures` has the batch's failed reads that no earlier one of these had.
-pub data Ready { batch: Batch, writes: List<Write>, failures: List<(Key, Text)> }
+pub data Ready {
+  batch: Batch,
+  writes: List<Write>,
+  refused: List<Text>,  // the entries with a part that the shop was too busy for
+  failures: List<(Key, Text)>,
+}
 
 // A batch whose parts are being read.
 type Draft {
@@ -40,7 +50,40 @@ type Draft {
   wanted: Deque<Key>,
   running: Map<Key, MonotonicTime> = Map(),  // when each began
 
+  // A refused read is only tried again after a pause, and if the shop has answered some other one.
+  refused: Map<Key, Text> = Map(),
+  refusals_in_a_row: Size = 0,
+  paused_until: MonotonicTime? = none,
+  has_new_answer: Bool = false,
+
   last_handover: MonotonicTime,
+}
+
+fn Draft.want_next(edit self, keys: [Key]) {
+  for key in reverse keys {
+    @pending.add(key)
+    @wanted.push_front(key)
+  }
+}
+
+fn Draft.wants_read(self) -> Bool { not @wanted.is_empty() or @paused_until is not none }
+
+fn Draft.end_pause(edit self, now: MonotonicTime) {
+  @paused_until = none
+  @refusals_in_a_row = 0
+  if not replace(edit @has_new_answer, false) { return }
+  @want_next(replace(edit @refused, Map()).keys())
+  if now - @last_handover < patience { return }
+
+  // An edit to one of these entries has to wait for the batch, so those not begun are left for
+  // later.
+  for key in @wanted {
+    if key.kind is not :product { continue }
+    @pending.swap_remove(key)
+    @refused[key] = "the shop is too busy"
+  }
+
+  @wanted.retain(key => key.kind is not :product)
 }
 
 fn Draft.overdue_reads(self, now: MonotonicTime) -> Int {
@@ -49,16 +92,21 @@ fn Draft.overdue_reads(self, now: MonotonicTime) -> Int {
 
 // Whether all that's left is to wait for overdue reads, if there are any.
 fn Draft.is_quiet(self, now: MonotonicTime) -> Bool {
-  @wanted.is_empty() and @overdue_reads(now) == @running.size
+  not @wants_read() and @overdue_reads(now) == @running.size
 }
 
 // A batch with many hung reads takes long to become quiet, so it hands entries over as it goes.
 fn Draft.is_due(self, now: MonotonicTime) -> Bool {
-  @is_quiet(now) or (@overdue_reads(now) > 0 and now - @last_handover >= patience)
+  @is_quiet(now)
+    or (@paused_until is none and @overdue_reads(now) > 0 and now - @last_handover >= patience)
 }
 
 fn Draft.is_waiting(self, id: Str) -> Bool {
   not @pending.is_empty() and entries.needed(id, @parts).any(key => @pending.has(key))
+}
+
+fn Draft.needs_refused(self, id: Str) -> Bool {
+  not @refused.is_empty() and entries.needed(id, @parts).any(key => @refused.has(key))
 }
 
 fn Draft.take_ready(edit self, now: MonotonicTime) -> Ready? {
@@ -75,7 +123,10 @@ fn Draft.take_ready(edit self, now: MonotonicTime) -> Ready? {
   @ids = @ids.filter(id => @is_waiting(id))
   @last_handover = now
   writes = ids.filter_map(id => Write { id, update: try entries.assemble(id, @parts) })
-  Ready { batch: Batch { version: @version, ids }, writes, failures: replace(edit @failures, []) }
+  refused = ids.filter(id => @needs_refused(id))
+  failures =
+    replace(edit @failures, []) + replace(edit @refused, Map()).map((key, reason) => (key, reason))
+  Ready { batch: Batch { version: @version, ids }, writes, refused, failures }
 }
 
 pub type Drafts { max_fetches: Count, open: Map<DraftId, Draft> = Map(), next_id: DraftId = 0 }
@@ -113,13 +164,18 @@ pub fn Drafts.add(edit self, take batch: Batch, now: MonotonicTime) {
 }
 
 // Whether a read is waiting for its turn, which may come just because time has passed.
-pub fn Drafts.wants_read(self) -> Bool { @open.any((_, draft) => not draft.wanted.is_empty()) }
+pub fn Drafts.wants_read(self) -> Bool { @open.any((_, draft) => draft.wants_read()) }
 
 // Returns a record to read now. Overdue reads don't count toward a batch's `max_fetches`.
 pub fn Drafts.start_read(edit self, now: MonotonicTime) -> Job? {
   claim if result is some(job) { job.version == @open[job.draft].version }
 
   for id, edit draft in @open {
+    if draft.paused_until is some(until) {
+      if now < until { continue }
+      draft.end_pause(now)
+    }
+
     places_freed = min(draft.overdue_reads(now), max_overdue_reads)
     if draft.running.size - places_freed >= @max_fetches { continue }
     key = draft.wanted.pop_front() else continue
@@ -140,13 +196,20 @@ pub fn Drafts.finish_read(edit self, job: Job, take fetch: Fetch, now: Monotonic
       // These go first, so that an entry doesn't wait for the later products of its batch.
       if part is :found(record) {
         for key in reverse record.references {
-          if not draft.known.add(key) { continue }
-          draft.pending.add(key)
-          draft.wanted.push_front(key)
+          if draft.known.add(key) { draft.want_next([key]) }
         }
       }
 
       draft.parts[job.key] = part
+      draft.refusals_in_a_row = 0
+      draft.has_new_answer = true
+    }
+    :refused(reason) => {
+      draft.refused[job.key] = reason
+      draft.refusals_in_a_row += 1
+      if draft.refusals_in_a_row >= refusals_before_pause and draft.paused_until is none {
+        draft.paused_until = now + pause_for_busy_shop
+      }
     }
     :failed(reason) => draft.failures.push((job.key, reason))
     :skipped => {}

@@ -108,3 +108,38 @@ test "each entry is handed over once, at its batch's version" (steps: List<Step>
 
   expect handed.sorted() == added.sorted() and drafts.open.is_empty()
 }
+
+test "a run of refusals pauses a batch, which asks again only if the shop has answered meanwhile" {
+  start = Clock.monotonic()
+  var drafts = Drafts(1)
+  drafts.add(Batch { version: 0, ids: ["ok", "a", "b", "c", "d"] }, start)
+  _ = drafts.answer_all(start, key => if key.id == "ok" { found() } else { :refused("429") })
+
+  var now = start + pause_for_busy_shop
+  expect drafts.start_read(now - 1ms) is none and drafts.take_ready(now - 1ms) is none
+  is_still_busy = each(false, true)
+  _ = drafts.answer_all(now, _ => if is_still_busy { :refused("429") } else { found() })
+
+  now = now + pause_for_busy_shop
+  expect drafts.start_read(now) is none
+  ready = drafts.take_ready(now) else panic("it has given up on any that were refused")
+  expect ready.refused.size == ready.failures.size == if is_still_busy { 4 } else { 0 }
+  expect ready.writes.size + ready.refused.size == 5
+}
+
+test "a batch that a rate limit holds up leaves the entries that it hasn't begun for later" {
+  var drafts = Drafts(1), now = Clock.monotonic()
+  drafts.add(Batch { version: 0, ids: List.filled_by(100, i => "{i}") }, now)
+  for _ in 0..6 {
+    var allowance = 2
+    _ = drafts.answer_all(now, _ => {
+      allowance -= 1
+      if allowance >= 0 { found() } else { :refused("429") }
+    })
+
+    now = now + pause_for_busy_shop
+  }
+
+  ready = drafts.take_ready(now) else panic("it has gone on for long enough")
+  expect ready.writes.size == 10 and ready.refused.size == 90
+}

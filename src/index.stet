@@ -4,6 +4,7 @@ import error
 import json { Json }
 import system
 import web
+import ./agenda { Loss }
 import ./entries { Update }
 import ./records { Position }
 
@@ -89,9 +90,14 @@ table may_blame_an_entry(status: Int) -> Bool {
   else                     => false
 }
 
-// Whether the call was never answered. A gateway's 504 is an answer, and may come at once.
-pub fn has_timed_out(failure: error.Error) -> Bool {
-  failure.cause is :timed_out and failure.code.to_int() is none
+pub fn loss_from(failure: error.Error) -> Loss {
+  match failure.code.to_int() {
+    some(429) => :refused
+
+    // A gateway's 504 is an answer, and may come at once.
+    none if failure.cause is :timed_out => :timed_out
+    else => :failed
+  }
 }
 
 // Returns a verdict for each write, in order.

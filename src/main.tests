@@ -1438,8 +1438,15 @@ test "an edit is prompt behind more hung reads than a batch fetches at once" {
 
 type Work = cascade | fill | product_import
 
-// Does this work on so many products, with an edit each second, and checks that it's done in time.
-fn expect_brisk(work: Work, count: Size, limit: Duration, options: Str = "") {
+// Does this work on so many products, and checks that it's done in time. If it `has_edits`, there's
+// one each second, and those have to stay quick.
+fn expect_brisk(
+  work: Work,
+  count: Size,
+  limit: Duration,
+  options: Str = "",
+  has_edits: Bool = true,
+) {
   seed_products(count)
   worker = start_command("{options} {if work is :fill { "--fill" } else { "" }}")
   if work is :cascade { _ = Peers.touch("brand/acme") }
@@ -1453,11 +1460,11 @@ fn expect_brisk(work: Work, count: Size, limit: Duration, options: Str = "") {
   while not (Peers.is_settled() and (work is not :fill or is_filled(worker))) {
     expect Clock.monotonic() < deadline
     wait(1s)
-    delays.push(time_to_acknowledge("product/spade"))
+    if has_edits { delays.push(time_to_acknowledge("product/spade")) }
   }
 
-  delays.sort()
-  expect delays[delays.size / 2] <= 800ms and delays[delays.size - 1] <= 3s
+  expect delays.all(delay => delay <= 3s)
+  expect delays.count(delay => delay > 800ms) <= delays.size / 2
 }
 
 test "a cascade or a fill keeps up with an index that takes 200 entries a second" {
@@ -1483,21 +1490,26 @@ test "any work behind any limit takes little longer than the limit allows" {
   with_shop(() => {
     (rate, burst) = each((50, 50), (50, 10), (100, 20), (100, 100))
     limited = each(Limited.all)
-    var count = rate * 5, options = ""
+    count = rate * 5
+
+    // An edit may wait for a cascade's first entries, which at the ticket's rate take half a
+    // second.
+    var options = "--cascade-size {rate / 2} "
     match limited {
       :entries => Peers.entry_limit = Limit(rate, burst)
       :bulk_calls => {
         Peers.call_limit = Limit(rate / 25, burst / 10)
-        options = "--batch-size 25"
+        options += "--batch-size 25"
       }
       :shop | :shop_without_memory => {
         Peers.shop_limit = Limit(rate, burst)
-        if limited is :shop_without_memory { options = "--remember 0" }
+        if limited is :shop_without_memory { options += "--remember 0" }
       }
     }
 
     // The ticket gives 60 s to work that the limit allows in 25 s. This is allowed in 5 s.
-    expect_brisk(each(Work.all), count, limit: 12s, options)
+    // At two calls a second, an edit has always had to compete for one.
+    expect_brisk(each(Work.all), count, limit: 12s, options, has_edits: limited is not :bulk_calls)
   })
 }
 

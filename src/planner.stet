@@ -1,7 +1,7 @@
 // The worker's state for one index, and its decisions. The tasks in worker.stet ask it for work and
 // tell it what happened. It uses no ports, and keeps nothing on disk: after a restart, the shop
 // delivers the changes that weren't acknowledged.
-import ./agenda { Agenda, Attempt, Lane, Setback }
+import ./agenda { Agenda, Attempt, Company, Lane, Setback }
 import ./bursts { Burst }
 import ./fill { Fill, Listing, ProductPage, Progress }
 import ./gate { Gate }
@@ -423,24 +423,27 @@ pub fn Planner.start_batch(edit self, lane: Lane, attempt: Attempt) -> Batch? {
   claim result is not none
     or every entry: Key { not (old @rebuilds).is_queued(entry, lane, attempt) }
 
-  first = try @rebuilds.start(lane, attempt)
-  limit = min(@policy.batch_size, @rebuilds.group_of(first)?.size else @policy.batch_size)
-  var ids: List<Text> = [first.id]
-  while ids.size < limit and @rebuilds.start(lane, attempt, beside: first) is some(entry) {
+  var ids = List<Text>(), limit = @policy.batch_size, company: Company? = none
+  while ids.size < limit and @rebuilds.start(lane, attempt, company) is some(entry) {
     invariant every key: Key {
       if (old @rebuilds).is_running(key) { @rebuilds.is_running(key) }
     }
 
+    invariant not ids.is_empty() or (company is none and identical(@rebuilds, old @rebuilds))
+    invariant ids.is_empty() or (company is some(others) and others.size == ids.size)
     invariant ids.size <= limit and every id in ids {
-      @rebuilds.group_of(Key { kind: :product, id }) == @rebuilds.group_of(first)
+      if @rebuilds.group_of(Key { kind: :product, id }) is some(group) { limit <= group.size }
     }
 
     ids.push(entry.id)
+    group = @rebuilds.group_of(entry)
+    limit = min(limit, group?.size else limit)
+    company = Company { size: ids.size, is_grouped: group is not none }
   }
 
   edit owed = @starts_owed[Int(lane)]
   if attempt is :first { owed = max(owed - ids.size, 0) }
-  Batch { version: @head, ids }
+  if ids.is_empty() { none } else { Batch { version: @head, ids } }
 }
 
 spec fn receipts_for(ids: [Text], confirmed: Set<Text>, version: Position) -> [Receipt] {

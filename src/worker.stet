@@ -8,6 +8,7 @@ import ./agenda { Attempt, Lane }
 import ./builder { Builder, Recall, Stalled }
 import ./drafts { Drafts, Job, Ready }
 import ./index { Index, Role }
+import ./lulls { Lull }
 import ./memory { Memory }
 import ./planner { Batch, Planner, Policy }
 import ./shop { Shop }
@@ -17,7 +18,6 @@ import ./traces { Trace }
 
 const poll_interval = 100ms
 const tick_interval = 50ms
-const pause_for_busy_index = 600ms
 const longest_retry_delay = 5s
 const report_interval = 5s
 const max_acks_per_call = 1000
@@ -53,6 +53,9 @@ shared port Drafting = Drafts { has_room, add, wants_read, start_read, finish_re
 
 shared port Acks = Tally { add, first_due, forget_due }
 
+// There's one for both indexes, as they share the shop.
+shared port Lulls = Lull { is_on, request }
+
 // Woken whenever a plan may have new work.
 const replanned = tasks.Notify.new()
 
@@ -70,7 +73,7 @@ pub fn run(live: Builder, next: Builder?, policy: Policy, max_remembered: Size, 
   // Without --fill, the shop is never asked for its products.
   claim should_fill or list_products never called
 
-  with Acks = Tally(has_next_index: next is not none) {
+  with Acks = Tally(has_next_index: next is not none), Lulls = Lull() {
     _ = tasks.all(
       () => keep_current(live, policy, max_remembered, should_fill and next is none),
       () => if next is some(builder) { keep_current(builder, policy, max_remembered, should_fill) },
@@ -244,16 +247,18 @@ fn rebuild_entries(builder: Builder, lanes: [Lane], attempt: Attempt) {
       () => write_entries(builder, lanes, attempt, wanted),
       () => tasks.workers(
         max_tasks: tasks.unlimited,
-        () => next_read(wanted),
+        () => next_read(wanted, is_background: not lanes.has(:foreground)),
         job => read_part(builder, job, attempt, wanted),
       ),
     )
   }
 }
 
-fn next_read(wanted: tasks.Notify) -> tasks.Next<Job> {
+fn next_read(wanted: tasks.Notify, is_background: Bool) -> tasks.Next<Job> {
   while not tasks.is_canceled() {
-    if Drafting.start_read(Clock.monotonic()) is some(job) { return :ok(job) }
+    now = Clock.monotonic()
+    may_read = not (is_background and Lulls.is_on(now))
+    if may_read and Drafting.start_read(now) is some(job) { return :ok(job) }
     _ = wanted.wait(if Drafting.wants_read() { tick_interval } else { forever })
   }
 
@@ -300,7 +305,13 @@ fn write_entries(builder: Builder, lanes: [Lane], attempt: Attempt, wanted: task
         wanted.wake_all()
         replanned.wake_all()  // The shorter queue may let a cascade or the feed go on.
       }
-      :submit(ready) => submit(builder, ready)
+      :submit(ready) => {
+        if lanes.has(:foreground) and not ready.refused.is_empty() {
+          Lulls.request(Clock.monotonic())
+        }
+
+        submit(builder, ready)
+      }
     }
   }
 }
@@ -316,7 +327,7 @@ fn submit(builder: Builder, ready: Ready) {
   report = builder.submit(ready)
   Plan.finish_batch(ready.batch, report.confirmed, Clock.monotonic(), report.setbacks)
   replanned.wake_all()
-  if report.is_index_busy { _ = tasks.sleep(pause_for_busy_index) }
+  if report.pause > 0s { _ = tasks.sleep(report.pause) }
 }
 
 fn tally_changes(role: Role) {
