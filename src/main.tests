@@ -1531,3 +1531,25 @@ test "entries that always get a 429 aren't taken for a limit, and aren't tried w
     expect Peers.reads["product/0000"] <= 7
   })
 }
+
+// ## The log
+
+fn lines_about(worker: HostProcess, is_next_index: Bool) -> List<Text> {
+  worker.stderr()
+    .lines()
+    .filter(line => line.starts_with("next index: ") == is_next_index)
+    .map(line => copy line)
+}
+
+test "a next index that rejects a whole fill doesn't flood the log, or hide the live one's lines" {
+  with_shop(() => {
+    seed_products(500)
+    for i in 0..500 { Peers.refusals["next/{i.zero_pad(4)}"] = 400 }
+    Peers.refusals["kettle"] = 400
+    worker = start_with_next_index("--fill")
+    _ = Peers.touch("product/kettle")
+    wait(20s)
+    expect lines_about(worker, is_next_index: true).size <= 210
+    expect lines_about(worker, is_next_index: false).any(line => line.contains("kettle"))
+  })
+}
