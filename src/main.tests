@@ -1553,3 +1553,48 @@ test "a next index that rejects a whole fill doesn't flood the log, or hide the 
     expect lines_about(worker, is_next_index: false).any(line => line.contains("kettle"))
   })
 }
+
+test "whatever keeps failing, each index gets at most ten lines in any second" {
+  set_time_limit(120s)
+  with_shop(() => {
+    trouble = each(0..4)
+    for i in 0..60 {
+      Peers.seed(Row { name: "product/{i}", brand: "{i}" })
+      _ = Peers.save(Row { name: "brand/{i}" })
+      match trouble {
+        0 => for prefix in ["", "next/"] { Peers.refusals["{prefix}{i}"] = 400 }
+        1 => for prefix in ["", "next/"] { Peers.seed_entry("{prefix}{i}", version: 99) }
+        2 => Peers.unreadable["product/{i}"] = 500
+        else => Peers.unreadable["brand/{i}"] = 500
+      }
+    }
+
+    worker = start_with_next_index("--batch-size 1")
+    var counts: List<[Int; 2]> = [[0, 0]]
+    for step in 1..=40 {
+      wait(100ms)
+      counts.push([lines_about(worker, false).size, lines_about(worker, true).size])
+      for at in 0..2 { expect counts[step][at] - counts[max(step - 9, 0)][at] <= 10 }
+    }
+
+    expect worker.stderr().contains("left out")
+  })
+}
+
+test "each line that's left out of the log is counted within a second, though no more come" {
+  with_empty_shop(() => {
+    count = each(10, 11, 100)
+    for i in 0..count { Peers.refusals["{i}"] = 400 }
+    _ = save_products("", count)
+    worker = start_command("")
+    expect becomes_true(1s, () => Peers.submitted.size >= count)
+    Peers.refusals.clear()
+    failures = Peers.submitted.size
+    wait(1100ms)
+    lines = lines_about(worker, is_next_index: false)
+    expect lines.size == if failures > 10 { 11 } else { 10 }
+    if failures > 10 {
+      expect lines[10] == "lines left out of the log: {failures - 10}"
+    }
+  })
+}

@@ -47,7 +47,8 @@ pub shared type Services {
   pub refusals: Map<Text, Int> = Map(),  // the status with which the index refuses an id
   pub blocked: Map<Text, Int> = Map(),  // the status for a whole bulk call that has this id
   pub hanging: Set<Text> = Set(),  // A bulk call that has one of these ids is never answered.
-  pub unreadable: Map<Text, Int> = Map(),  // the status that the shop sends in place of a record
+  // the status that the shop sends in place of a record or its referrers
+  pub unreadable: Map<Text, Int> = Map(),
   pub stalled: Set<Text> = Set(),  // the records about which the shop doesn't answer in time
   pub fetch_ms: Int = 0,  // how long the shop takes to send a record, once it has read it
   pub slow: Map<Text, Duration> = Map(),  // the same for just these records
@@ -265,6 +266,7 @@ pub Services is Peers {
       }
       ["GET", "referrers"] => {
         @listed.push(name)
+        if @unreadable.get(name) is some(status) { return FakeResponse { status } }
         FakeResponse { body: @referrers(name, after), delay_ms: @lookup_ms }
       }
       ["GET", "record"] => {
