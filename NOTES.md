@@ -31,6 +31,8 @@ With a next index, each of these holds for each index.
 13. Only the entries that need a record wait for its reads. Other edits take 3 s at most.
 14. Work behind a rate limit takes little longer than the limit allows, and edits stay quick
     meanwhile. Retries don't speed up for a service that refuses everything.
+15. The log gets at most ten lines a second for each index. Where lines are left out, one of the
+    next second's says how many.
 
 ## Other rules
 - A category also waits for a change that was made between the end of its search and the start of a
@@ -99,6 +101,8 @@ With a next index, each of these holds for each index.
   the positions of the changes that the other has finished gather in memory.
 - A line about a failure of the second index begins with `next index: `. Only the text of the two
   addresses is compared, so two names for one index aren't noticed.
+- Lines about the shop or a report count toward the live index's ten a second. An index also gets
+  only 4,500 bytes a second, or one line if that's longer, so that a slow reader keeps up.
 - A fill starts once the feed has answered, since its versions come from there. It gets every other
   batch of the background while an import or a large cascade is running.
 - A change during a fill may rebuild an entry that the fill has just written, and vice versa.

@@ -151,6 +151,15 @@ the index's version. A conflict that names the same version, or none, counts as 
 that's what a retry gets when a reply was lost. So if another tool left an entry at just the version
 that's sent, or the index gives no such reason, a change can be acknowledged without being written.
 
+## The log
+Failures go to standard error, at most ten lines a second for each index, and fewer if they're long.
+Lines about the shop count as the live index's. If some are left out, a line like
+`lines left out of the log: 4210` follows within about a second.
+
+**Something has to read it.** If standard error is a pipe that isn't read at all, the whole worker
+stops once the pipe is full, which can take just seconds while a service is failing. Neither index
+is then written to. Nothing is lost, and it goes on when the pipe is read.
+
 ## What's proved, and what's tested
 The numbers are those of the rules in NOTES.md. These gaps apply to all of them:
 - The proofs are about the worker's decisions. The HTTP calls and their JSON are only tested. So is
@@ -214,6 +223,10 @@ products that refer to it.
     hung records. The 3 s hold for up to 23 hung reads ahead of an edit, with the default options.
 14. **Work behind a rate limit takes little longer than the limit allows.** Only tested, with
     buckets of tokens of several sizes, as is how many calls a service gets if it refuses them all.
+15. **The log gets at most ten lines a second for each index.**
+    Proved: the worker writes no line of its own without an index's allowance, and that never lets
+    eleven through in a second.
+    Only tested: that the lines left out are counted and reported in time, and the limit on bytes.
 
 Rules 1 and 3 also rely on what goes into an entry.
 - **A remembered record is as good as a new read.**

@@ -3,6 +3,7 @@ import error
 import ./agenda { Attempt, Setback }
 import ./drafts { Fetch, Ready }
 import ./index { Index }
+import ./journal
 import ./memory { Memory }
 import ./planner { Count }
 import ./records { Key, Position }
@@ -34,7 +35,7 @@ pub fn Builder.submit(self, ready: Ready) -> Report {
 
   Ready { batch, writes, refused, failures } = ready
   if failures.first() is some((key, reason)) {
-    Log.line("can't fetch {key.kind} {key.id}, and {failures.size - 1} more: {reason}")
+    journal.write("can't fetch {key.kind} {key.id}, and {failures.size - 1} more: {reason}")
   }
 
   var setbacks = Map.of(refused, id => (copy id, Setback.busy))

@@ -1,5 +1,6 @@
 import web
 import ./drafts { Drafts }
+import ./journal { Allowances, Journal }
 import ./planner { Batch }
 
 const product_json = `{"record":{"brand":"acme"}}`
@@ -25,7 +26,7 @@ fn Builder.rebuild(self, batch: Batch) -> Report {
 }
 
 fn rebuild_with(edit http: web.FakeHttp, ids: List<Text>) -> Report {
-  with Http = edit http, Recall = Memory(10), Stalled = Stalls() {
+  with Http = edit http, Recall = Memory(10), Stalled = Stalls(), Journal = Allowances() {
     builder().rebuild(Batch { version: 3, ids })
   }
 }
@@ -61,7 +62,7 @@ test "a read that fails or is malformed isn't remembered" {
   items = `{"items":[{"index":{"_id":"a","status":200}}]}`
   good = [product_json, `{"record":{"name":"Acme"}}`, items].map(body => web.reply(200, body))
   var http = web.FakeHttp { replies: [web.reply(200, product_json), bad] + good }
-  with Http = edit http, Recall = Memory(10), Stalled = Stalls() {
+  with Http = edit http, Recall = Memory(10), Stalled = Stalls(), Journal = Allowances() {
     expect builder().rebuild(Batch { version: 0, ids: ["a"] }) == Report {}
     expect builder().rebuild(Batch { version: 0, ids: ["a"] }).confirmed.has("a")
   }

@@ -6,6 +6,7 @@ import system
 import web
 import ./agenda { Loss }
 import ./entries { Update }
+import ./journal
 import ./records { Position }
 
 // Shoppers search the live index, while the next one is made ready to take its place.
@@ -19,12 +20,7 @@ pub fn at(url: Url, role: Role = :live) -> Index {
 }
 
 // Logs one of this index's failures.
-pub fn Index.log(self, failure: LogLine) {
-  match @role {
-    :live => Log.line(failure)
-    :next => Log.line("next index: {failure}")
-  }
-}
+pub fn Index.log(self, failure: LogLine) { journal.write(failure, @role) }
 
 pub data Write { id: Text, update: Update }
 

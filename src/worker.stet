@@ -8,6 +8,7 @@ import ./agenda { Attempt, Lane }
 import ./builder { Builder, Recall, Stalled }
 import ./drafts { Drafts, Job, Ready }
 import ./index { Index, Role }
+import ./journal { Allowances, Journal }
 import ./lulls { Lull }
 import ./memory { Memory }
 import ./planner { Batch, Planner, Policy }
@@ -69,11 +70,12 @@ pub fn run(live: Builder, next: Builder?, policy: Policy, max_remembered: Size, 
   claim never uses Trace.advance except [Planner.finish_lookup]
   claim never uses Shop.fetch except [Builder.fetch]
   claim never uses Shop.products except [list_products]
+  claim never uses Log except [journal.write, Http]  // main's pool of connections is quiet.
 
   // Without --fill, the shop is never asked for its products.
   claim should_fill or list_products never called
 
-  with Acks = Tally(has_next_index: next is not none), Lulls = Lull() {
+  with Acks = Tally(has_next_index: next is not none), Lulls = Lull(), Journal = Allowances() {
     _ = tasks.all(
       () => keep_current(live, policy, max_remembered, should_fill and next is none),
       () => if next is some(builder) { keep_current(builder, policy, max_remembered, should_fill) },
@@ -88,7 +90,7 @@ fn keep_current(builder: Builder, policy: Policy, max_remembered: Size, should_f
   with Plan = Planner(policy), Recall = Memory(max_remembered), Stalled = Stalls() {
     _ = tasks.all(
       () => read_feed(builder.shop),
-      () => keep_time(),
+      () => keep_time(builder.index.role),
       () => for_each_task((lanes, attempt) => follow_references(builder.shop, lanes, attempt)),
       () => for_each_task((lanes, attempt) => rebuild_entries(builder, lanes, attempt)),
       () => tally_changes(builder.index.role),
@@ -134,13 +136,13 @@ fn read_feed(shop: Shop) {
   var retries = backoff.Backoff.new(max_delay: longest_retry_delay)
   while replanned.wait_for_item(() => Plan.next_read()) is :ok(position) {
     page = shop.changes_after(position) catch e {
-      Log.line("can't read the feed: {e}")
+      journal.write("can't read the feed: {e}")
       _ = tasks.sleep(retries.next_delay())
       continue
     }
 
     if not Plan.receive(page, Clock.monotonic()) {
-      Log.line("the feed after {position} is out of order or has gone backward")
+      journal.write("the feed after {position} is out of order or has gone backward")
       _ = tasks.sleep(retries.next_delay())
       continue
     }
@@ -152,9 +154,10 @@ fn read_feed(shop: Shop) {
   }
 }
 
-fn keep_time() {
+fn keep_time(role: Role) {
   while tasks.sleep(tick_interval) is :woke {
     Plan.tick(Clock.monotonic())
+    journal.report_left_out(role)
     replanned.wake_all()
   }
 }
@@ -172,7 +175,7 @@ fn follow_references(shop: Shop, lanes: [Lane], attempt: Attempt) {
   while replanned.wait_for_item(() => first_work(lanes, lane => Plan.start_lookup(lane, attempt)))
       is :ok((changed, lookup)) {
     page = some(shop.referrers(lookup)) catch e {
-      Log.line("can't find what refers to {lookup.target.kind} {lookup.target.id}: {e}")
+      journal.write("can't find what refers to {lookup.target.kind} {lookup.target.id}: {e}")
       none
     }
 
@@ -192,7 +195,7 @@ fn list_products(shop: Shop) {
   var retries = backoff.Backoff.new(max_delay: longest_retry_delay)
   while replanned.wait_for_item(() => Plan.next_listing()) is :ok(listing) {
     page = shop.products(listing) catch e {
-      Log.line("can't list the products: {e}")
+      journal.write("can't list the products: {e}")
       _ = tasks.sleep(retries.next_delay())
       continue
     }
@@ -232,7 +235,7 @@ type Printing = printed | closed | failed
 // Unlike a plain print, this is never buffered, and a slow or closed pipe can't stop other tasks.
 fn print_report(line: Str) -> Printing {
   io.write_stdout("{line}\n") catch e {
-    Log.line("can't print {line}: {e}")
+    journal.write("can't print {line}: {e}")
     return if e.reason is :closed { :closed } else { :failed }
   }
 
@@ -361,7 +364,7 @@ fn acknowledge_changes(shop: Shop) {
   var retries = backoff.Backoff.new(max_delay: longest_retry_delay)
   while tallied.wait_for_item(() => Acks.first_due(max_acks_per_call)) is :ok(positions) {
     shop.acknowledge(positions) catch e {
-      Log.line("can't acknowledge {positions.size.with_noun("change", "changes")}: {e}")
+      journal.write("can't acknowledge {positions.size.with_noun("change", "changes")}: {e}")
       _ = tasks.sleep(retries.next_delay())
       continue
     }
