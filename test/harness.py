@@ -15,11 +15,11 @@ async def seconds_until(condition):
 
 
 @contextlib.asynccontextmanager
-async def running_worker(shop, *options, stdout=None):
-    url = os.environ["URL"]
+async def running_worker(shop, *options, port=int(os.environ["PORT"]), **streams):
+    url = f"http://127.0.0.1:{port}"
     settings = {"SHOP_URL": f"{url}/shop", "INDEX_URL": f"{url}/index"}
-    async with await shop.listen(int(os.environ["PORT"])):
-        worker = subprocess.Popen([os.environ["PROGRAM"], *options], env=os.environ | settings, stdout=stdout)
+    async with await shop.listen(port):
+        worker = subprocess.Popen([os.environ["PROGRAM"], *options], env=os.environ | settings, **streams)
         try:
             yield worker
         finally:

@@ -11,6 +11,7 @@ import bisect
 import collections
 import json
 import sys
+import time
 import urllib.parse
 
 
@@ -26,6 +27,21 @@ def references(record):
     return set(found)
 
 
+class Bucket:
+    """A rate limit, which is full at first."""
+
+    def __init__(self, rate, size):
+        self.rate, self.size, self.tokens, self.time = rate, size, size, time.monotonic()
+
+    def take(self):
+        now = time.monotonic()
+        self.tokens, self.time = min(self.size, self.tokens + (now - self.time) * self.rate), now
+        if self.tokens < 1:
+            return False
+        self.tokens -= 1
+        return True
+
+
 class Services:
     def __init__(self, products):
         self.records = {}
@@ -37,6 +53,9 @@ class Services:
         self.writes = 0  # to both indexes
         self.reads = collections.Counter()  # how often each record was asked for
         self.hung = set()  # the paths whose calls are taken and never answered
+        self.hung_records = set()  # the same for the reads of these
+        self.shop_limit = None  # a Bucket for its calls
+        self.refusal = lambda index, id: None  # the item with which an index refuses an entry
         self.read_to = 0  # how far the worker has read the feed
         self.delay = 0  # the seconds that each reply takes
         self.store(("brand", "acme"), {"name": "Acme"})
@@ -91,6 +110,9 @@ class Services:
             [(action, target)] = json.loads(line).items()
             document = json.loads(next(lines)) if action == "index" else None
             id, version = target["_id"], target["version"]
+            if refusal := self.refusal(index, id):
+                items.append({action: {"_id": id, **refusal}})
+                continue
             is_newer = id not in index or index[id]["version"] < version
             if is_newer:
                 index[id] = {"version": version, "document": document}
@@ -137,10 +159,14 @@ class Services:
                 sizes = [h.split(":")[1] for h in headers if h.lower().startswith("content-length:")]
                 body = await reader.readexactly(int(sizes[0])) if sizes else b""
                 path, _, query = target.partition("?")
-                if path in self.hung:
+                query = dict(urllib.parse.parse_qsl(query))
+                if path in self.hung or (query.get("kind"), query.get("id")) in self.hung_records:
                     continue
-                answer = self.respond(method, path, dict(urllib.parse.parse_qsl(query)), body)
-                status = b"404 Not Found" if answer is None else b"200 OK"
+                if path.startswith("/shop/") and self.shop_limit and not self.shop_limit.take():
+                    answer, status = {}, b"429 Too Many Requests"
+                else:
+                    answer = self.respond(method, path, query, body)
+                    status = b"404 Not Found" if answer is None else b"200 OK"
                 reply = json.dumps(answer).encode() + b"\n"
                 if self.delay:
                     await asyncio.sleep(self.delay)
