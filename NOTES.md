@@ -73,7 +73,7 @@ With a next index, each of these holds for each index.
 - A read is overdue after 750 ms. It goes on, but no longer counts toward `--fetches`, and the
   entries that don't need it are sent without those that do. So a shop that's slow for every record
   gets more reads at once, and the index smaller calls.
-- From when a read of a brand or a category is overdue until one is answered, only retries ask for
+- While a brand or a category is being read and has had no answer for 750 ms, only retries ask for
   it. A first try at an entry that needs it fails at once, and isn't logged.
 - An edit waits 750 ms for each `--fetches` hung reads ahead of it. A batch stops making up for
   overdue reads at 50, and a task that has more than that starts no other batch.

@@ -1365,6 +1365,17 @@ test "a slow brand's product is written with it, and the rest of its burst doesn
   })
 }
 
+test "a product that keeps changing is written once its brand's reads no longer hang" {
+  with_shop(() => {
+    Peers.stalled.add("brand/acme")
+    _ = start_command("--max-burst 100ms")
+    change = Peers.touch("product/mug")
+    wait(2s)
+    Peers.stalled.clear()
+    keep_changing(["product/mug"], 15s, () => Peers.acked.has(change))
+  })
+}
+
 type Pace = prompt | slow | hung
 type Choice = Int where 0 <= it < 3
 

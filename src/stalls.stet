@@ -3,21 +3,28 @@
 import ./drafts
 import ./records { Key }
 
-pub type Stalls { unanswered_since: Map<Key, MonotonicTime> = Map() }
+// A record that's being read, and has been without an answer since that time.
+type Wait { reads: Size, since: MonotonicTime }
+
+pub type Stalls { waits: Map<Key, Wait> = Map() }
 
 pub fn Stalls.new() -> Stalls { Stalls {} }
 
-// Whether a read of the record has been overdue, and none has been answered since.
+// A stall ends with the last of its reads, or an entry that keeps changing might never get to ask.
 pub fn Stalls.has(self, key: Key, now: MonotonicTime) -> Bool {
-  @unanswered_since.get(key) is some(start) and now - start >= drafts.patience
+  @waits.get(key) is some(wait) and now - wait.since >= drafts.patience
 }
 
 // A product is left out, since no other entry needs it.
 pub fn Stalls.start_read(edit self, key: Key, now: MonotonicTime) {
-  if key.kind is not :product { _ = @unanswered_since.get_or_insert(key, now) }
+  if key.kind is not :product {
+    @waits.get_or_insert(key, Wait { reads: 0, since: now }).reads += 1
+  }
 }
 
-// A read that fails promptly has held nothing up.
 pub fn Stalls.finish_read(edit self, key: Key, is_answered: Bool, now: MonotonicTime) {
-  if is_answered or not @has(key, now) { @unanswered_since.swap_remove(key) }
+  edit wait = @waits.get(key) else return
+  wait.reads -= 1
+  if is_answered { wait.since = now }
+  if wait.reads == 0 { @waits.swap_remove(key) }
 }
