@@ -1376,6 +1376,19 @@ test "a product that keeps changing is written once its brand's reads no longer 
   })
 }
 
+test "a small cascade doesn't wait for records whose lookups hang" {
+  with_shop(() => {
+    _ = start_command("")
+    for i in 0..each(1, 2, 5) {
+      Peers.stalled.add("brand/{i}")
+      _ = Peers.save(Row { name: "brand/{i}" })
+    }
+
+    wait(each(0s, 1s))
+    expect time_to_acknowledge("brand/delve") <= 3s
+  })
+}
+
 type Pace = prompt | slow | hung
 type Choice = Int where 0 <= it < 3
 
