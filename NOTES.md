@@ -75,6 +75,7 @@ With a next index, each of these holds for each index.
   gets more reads at once, and the index smaller calls.
 - While a brand or a category is being read and has had no answer for 750 ms, only retries ask for
   it. A first try at an entry that needs it fails at once, and isn't logged.
+- A task starts its next lookup once the last has ended or is overdue.
 - An edit waits 750 ms for each `--fetches` hung reads ahead of it. A batch stops making up for
   overdue reads at 50, and a task that has more than that starts no other batch.
 - Retries have their own tasks in the foreground and the background, so they wait only for each

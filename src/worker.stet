@@ -12,10 +12,12 @@ import ./journal { Allowances, Journal }
 import ./lulls { Lull }
 import ./memory { Memory }
 import ./planner { Batch, Planner, Policy }
+import ./records { Key }
 import ./shop { Shop }
 import ./stalls { Stalls }
 import ./tally { Tally }
-import ./traces { Trace }
+import ./traces { Lookup, Trace }
+import ./turns { Turn }
 
 const poll_interval = 100ms
 const tick_interval = 50ms
@@ -48,6 +50,9 @@ shared port Plan = Planner {
   next_acks,
   finish_acks,
 }
+
+// Each task that follows references has its own.
+shared port Turns = Turn { is_free, begin, end }
 
 // Each task that rebuilds entries has its own.
 shared port Drafting = Drafts { has_room, add, wants_read, start_read, finish_read, take_ready }
@@ -162,26 +167,48 @@ fn keep_time(role: Role) {
   }
 }
 
+// A pool outlasts a panic in one of its tasks, but that task's work would then be lost for good.
+unique type QuitOnPanic {} cleanup tasks.quit(101)
+
 fn follow_references(shop: Shop, lanes: [Lane], attempt: Attempt) {
-  // The shop is asked what the planner wanted, and the planner is given the shop's answer.
+  // The shop is asked what the planner wanted.
   claim before Shop.referrers(_, asked) {
     any Plan.start_lookup(_, _) returned work { work is some((_, wanted)) and wanted == asked }
   }
 
+  with Turns = Turn() {
+    tasks.workers(
+      max_tasks: tasks.unlimited,
+      () => replanned.wait_for_item(() => next_lookup(lanes, attempt)),
+      ((changed, lookup)) => look_up(shop, changed, lookup),
+    )
+  }
+}
+
+fn next_lookup(lanes: [Lane], attempt: Attempt) -> (Key, Lookup)? {
+  now = Clock.monotonic()
+  if not Turns.is_free(now) { return none }
+  (changed, lookup) = try first_work(lanes, lane => Plan.start_lookup(lane, attempt))
+  Turns.begin(changed, now)
+  (changed, lookup)
+}
+
+fn look_up(shop: Shop, changed: Key, lookup: Lookup) {
+  // The planner is given the shop's answer.
   claim before Plan.finish_lookup(_, answer, _) {
     answer is none or (last Shop.referrers returned sent and answer == sent)
   }
 
-  while replanned.wait_for_item(() => first_work(lanes, lane => Plan.start_lookup(lane, attempt)))
-      is :ok((changed, lookup)) {
-    page = some(shop.referrers(lookup)) catch e {
-      journal.write("can't find what refers to {lookup.target.kind} {lookup.target.id}: {e}")
-      none
-    }
-
-    Plan.finish_lookup(changed, page, Clock.monotonic())
-    replanned.wake_all()
+  guard = QuitOnPanic {}
+  page = some(shop.referrers(lookup)) catch e {
+    journal.write("can't find what refers to {lookup.target.kind} {lookup.target.id}: {e}")
+    none
   }
+
+  guard.cancel_cleanup()
+  Turns.end(changed)
+  Plan.finish_lookup(changed, page, Clock.monotonic())
+  replanned.wake_all()
 }
 
 fn list_products(shop: Shop) {
@@ -268,9 +295,6 @@ fn next_read(wanted: tasks.Notify, is_background: Bool) -> tasks.Next<Job> {
   :done
 }
 
-// A pool outlasts a panic in one of its tasks, but that read's entries would then wait for ever.
-unique type UnfinishedRead {} cleanup tasks.quit(101)
-
 fn read_part(builder: Builder, job: Job, attempt: Attempt, wanted: tasks.Notify) {
   // A batch is given the part that it asked for, as of its own version.
   claim before Drafting.finish_read(finished, given, _) {
@@ -281,9 +305,9 @@ fn read_part(builder: Builder, job: Job, attempt: Attempt, wanted: tasks.Notify)
       and fetched == given
   }
 
-  unfinished = UnfinishedRead {}
+  guard = QuitOnPanic {}
   fetch = builder.fetch(job.key, job.version, attempt)
-  unfinished.cancel_cleanup()
+  guard.cancel_cleanup()
   if Drafting.finish_read(job, fetch, Clock.monotonic()) { replanned.wake_all() }
   wanted.wake_all()
 }
