@@ -28,7 +28,7 @@ fn Setback.may_be_blameless(self) -> Bool {
 }
 
 // The items of a lost call. Any of them may be at fault, so they run at most `size` at a time,
-// until the index gives its verdict on them. Nothing that happens to other items can undo that. The
+// until the index accepts or rejects them. Nothing that happens to other items can undo that. The
 // size is halved when the suspicion reaches its limit.
 pub data Group { size: Int, suspicion: Size } where size >= 1 and suspicion < max_suspicion
 
@@ -232,6 +232,7 @@ pub fn Agenda.finish(edit self, item: Key) {
   }
 
   claim every key: Key { @has(key) == (key != item and (old self).has(key)) }
+  claim every key: Key { key == item or @group_of(key) == (old self).group_of(key) }
 
   if @slots[item].attempt() is :retry { @recoveries += 1 }
   @slots.swap_remove(item)
@@ -245,6 +246,7 @@ pub fn Agenda.requeue(edit self, item: Key) {
   }
 
   claim every key: Key { @has(key) == (old self).has(key) }
+  claim every key: Key { key == item or @group_of(key) == (old self).group_of(key) }
 
   edit slot = @slots[item]
   if slot.attempt() is :retry { @recoveries += 1 }

@@ -13,7 +13,7 @@ import ./stalls { Stalls }
 pub shared port Recall = Memory { follow, recall, start_read, finish_read }
 pub shared port Stalled = Stalls { has, start_read, finish_read }
 
-// That's if it took none of a call's entries. If it took some, the pause is that much shorter.
+// After a call of which the index took nothing. If it took a share, the pause is that much shorter.
 const pause_for_busy_index = 600ms
 
 pub data Builder { shop: Shop, index: Index, max_fetches: Count }

@@ -44,7 +44,7 @@ type Draft {
   parts: Parts = Map(),
   failures: List<(Key, Text)> = [],
 
-  // Each record is read once. It's pending while it's wanted or running.
+  // Each record is read once, unless it's refused. It's pending while it's wanted or running.
   known: Set<Key>,
   pending: Set<Key>,
   wanted: Deque<Key>,
@@ -220,7 +220,19 @@ pub fn Drafts.finish_read(edit self, job: Job, take fetch: Fetch, now: Monotonic
 
 // Returns entries that shouldn't wait any longer for the rest of their batch.
 pub fn Drafts.take_ready(edit self, now: MonotonicTime) -> Ready? {
+  claim if result is some(ready) {
+    any _, draft in old @open {
+      draft.version == ready.batch.version and every id in ready.batch.ids { draft.ids.has(id) }
+    }
+  }
+
   for id in @open.keys() {
+    invariant every other, draft in @open {
+      (old @open).get(other) is some(was)
+        and draft.version == was.version
+        and every entry in draft.ids { was.ids.has(entry) }
+    }
+
     if not @open[id].is_due(now) { continue }
     ready = @open[id].take_ready(now) else continue
     if @open[id].ids.is_empty() { @open.retain((other, _) => other != id) }

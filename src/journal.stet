@@ -17,7 +17,7 @@ type Allowance {
   written: ProofOnly<List<Line>> = proof_only([]),
 }
   // No second has more than ten lines.
-  claim every i in max_lines..@written.size { @written[i].at - @written[i - max_lines].at >= 1s }
+  claim every i in 10..@written.size { @written[i].at - @written[i - 10].at >= 1s }
   claim @latest == @written[max(@written.size - max_lines, 0)..]
 
 fn Allowance.admit(edit self, line: Line) -> Bool {

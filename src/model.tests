@@ -3,7 +3,7 @@
 // The rules are checked against the shop's own history.
 import json { Json }
 import random
-import ./agenda { Attempt, Lane }
+import ./agenda { Attempt, Lane, Setback }
 import ./bursts
 import ./entries { Part, Update }
 import ./fill { Listing, ProductPage }
@@ -326,7 +326,9 @@ fn World.continue_build(edit self, is_failure: Bool) {
     }
   }
 
-  @planner.finish_batch(build.batch, confirmed, @now)
+  kinds: [Setback; 4] = [:unread, :rejected, :busy, :lost_call(writes.size, :timed_out)]
+  setbacks = Map.of(writes, write => (copy write.id, kinds[@history.size % kinds.size]))
+  @planner.finish_batch(build.batch, confirmed, @now, setbacks)
 }
 
 fn World.acknowledge(edit self) {
