@@ -1,7 +1,12 @@
 # Notes
 
 ## Open questions
-None.
+- Does either service count its limit afresh each second, rather than with a bucket that refills
+  steadily? Then a large job still ends in time, but uses each second's allowance at its start, and
+  an edit made meanwhile may take 10 s or more. Leaving room would need an option for the rate.
+- Does a shop that never answers count as one that "refuses everything"? I took it that it doesn't.
+  It can't be told from a few hung records without reading others, so it gets up to about seven
+  times the reads that it used to.
 
 ## Rules that must always hold
 With a next index, each of these holds for each index.
@@ -28,9 +33,10 @@ With a next index, each of these holds for each index.
 11. An entry never counts as current because the index names a version above the one sent.
 12. An entry that can be read and written is written in the end, whatever other entries keep
     failing. Those that are already being rejected add a minute at most to its wait.
-13. Only the entries that need a record wait for its reads. Other edits take 3 s at most.
-14. Work behind a rate limit takes little longer than the limit allows, and edits stay quick
-    meanwhile. Retries don't speed up for a service that refuses everything.
+13. Only the entries that need a record wait for its reads. While a few records' reads hang, other
+    edits take 3 s at most.
+14. Work that a bucket of tokens allows in 25 s takes 60 s at most, and edits stay quick meanwhile.
+    Retries don't speed up for a service that refuses everything.
 15. The log gets at most ten lines a second for each index. Where lines are left out, one of the
     next second's says how many.
 

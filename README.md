@@ -27,6 +27,10 @@ that keeps changing holds it for ever. The rebuilding of its entries doesn't wai
 It saves nothing, so stop it in any way: the next run picks up the unacknowledged changes. Run one
 worker for each feed. Failures are logged to standard error, and retried by tasks of their own.
 
+Bad work doesn't hold up good. An entry that makes whole bulk calls fail is parted from the rest of
+its batch. If a read takes over 750 ms, only the entries that need that record go on waiting for it.
+And if a service answers some of its load with 429s, the worker slows to about what it takes.
+
 ## Try it
 Build it with `stet build`, which writes tmp/main and a TLS helper that has to stay beside it. Then
 start a demo shop and index with 5,000 products, start the worker, and rename their brand:
@@ -160,6 +164,38 @@ Lines about the shop count as the live index's. If some are left out, a line lik
 stops once the pipe is full, which can take just seconds while a service is failing. Neither index
 is then written to. Nothing is lost, and it goes on when the pipe is read.
 
+## Limits that you may meet
+REVIEWS.md has the inputs that show most of these.
+
+About the shop:
+- It has 10 s to answer a call, and the index has 30 s. No option changes those, so a call that
+  always takes longer is logged and retried for ever.
+- A change to a product, a brand or a category whose id isn't a string stops the feed there. An id
+  with half a surrogate pair is read as another id.
+- A page of products with no `next` is taken for the last, so the fill would be reported complete.
+- If its feed is restored to an earlier head, the worker logs that until it's restarted. Entries are
+  then rejected until the head has passed their versions.
+- A brand or category that's edited outside the feed stays as it was remembered until a restart.
+- A feed that often skips positions, or records whose text differs in each reply, even just in the
+  order of their fields, cost more reads of brands and categories.
+- `--remember` limits records and not bytes: 10,000 brands of 50 KB each take over 500 MB.
+
+About the index:
+- One that fails every call with a 500 or a 403 gets many more calls than with a 503, since each is
+  halved down to single entries.
+- `--next-index` isn't noticed to be the live index if it's spelled differently, as with a final `/`.
+- Entries whose calls are never answered hold a task for 30 s at each try. Two of them can delay
+  other retries by that long, or on their first try other edits.
+
+About delays:
+- An edit to an entry that's waiting for a hung read waits for that read to end, up to 10 s, even if
+  it no longer needs the record. Other edits wait 750 ms for every eight hung reads ahead of them.
+- Edits stay quick behind a limit that refills steadily. If a service counts afresh each second, or
+  the index takes only a few calls a second, they can take 10 s or more during a large job.
+- A small cascade may wait some seconds behind up to 100 others of an earlier burst.
+- Steady edits to other categories can hold a category's acknowledgment for minutes.
+- A brand's acknowledgment doesn't wait for a product that has just left it.
+
 ## What's proved, and what's tested
 The numbers are those of the rules in NOTES.md. These gaps apply to all of them:
 - The proofs are about the worker's decisions. The HTTP calls and their JSON are only tested. So is
@@ -216,11 +252,12 @@ products that refer to it.
     Proved: a conflict only confirms an entry if no version was found in it, or the one sent.
     Only tested: finding the version in the conflict's reason.
 12. **An entry that can be read and written is written in the end, whatever others keep failing.**
-    Proved: each failed call that an entry shares brings it closer to being sent alone, and no batch
-    is larger than its entries then allow. Nothing that happens to other entries undoes that.
-    Only tested: that it's then written, and how soon, with random mixes of bad entries.
+    Proved: each failed call that's recorded for an entry brings it closer to being sent alone, and
+    no batch is larger than its entries then allow. Nothing that happens to others undoes that.
+    Only tested: that every failed call is recorded, and that a good entry is then written, and how
+    soon, with random mixes of bad ones.
 13. **Only the entries that need a record wait for it.** Only tested, on random shops with slow and
-    hung records. The 3 s hold for up to 23 hung reads ahead of an edit, with the default options.
+    hung records, and with 20 hung reads ahead of an edit.
 14. **Work behind a rate limit takes little longer than the limit allows.** Only tested, with
     buckets of tokens of several sizes, as is how many calls a service gets if it refuses them all.
 15. **The log gets at most ten lines a second for each index.**
@@ -254,3 +291,6 @@ behind it was acknowledged in 0.4 s. A fill of 500,000 took 38 s and 34 MB, wher
 size took 39 s and 38 MB on the same machine. While a next index rejected all of a fill of 200,000,
 edits reached the live one within 0.5 s. Those were measured before `--remember`, which took a fill
 of 500,000 with 71 other records from 47 s to 32 s. Remembering 10,000 small brands took 3 MB.
+
+In test/trouble.py, a cascade of 5,000 to an index that takes 200 entries a second takes 25 s, and
+an import of 5,000 from a shop that takes 200 calls a second takes 36 s. Edits take 0.4 s in both.

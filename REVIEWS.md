@@ -1,5 +1,7 @@
 # Reviews
 
+Bugs 1 to 3 and gaps 1 and 9 have since been fixed. The other findings stand.
+
 ## 2027-01-07, at 943025c
 I ran the built program against a fake shop and fake indexes, with the default options unless it
 says otherwise. I found two bugs. In both, good work waits for bad, and in neither is anything lost
