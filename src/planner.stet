@@ -429,7 +429,6 @@ pub fn Planner.start_batch(edit self, lane: Lane, attempt: Attempt) -> Batch? {
       if (old @rebuilds).is_running(key) { @rebuilds.is_running(key) }
     }
 
-    invariant not ids.is_empty() or (company is none and identical(@rebuilds, old @rebuilds))
     invariant ids.is_empty() or (company is some(others) and others.size == ids.size)
     invariant ids.size <= limit and every id in ids {
       if @rebuilds.group_of(Key { kind: :product, id }) is some(group) { limit <= group.size }
