@@ -5,8 +5,8 @@
   steadily? Then a large job still ends in time, but uses each second's allowance at its start, and
   an edit made meanwhile may take 10 s or more. Leaving room would need an option for the rate.
 - Does a shop that never answers count as one that "refuses everything"? I took it that it doesn't.
-  It can't be told from a few hung records without reading others, so it gets up to about seven
-  times the reads that it used to.
+  It can't be told from a few hung records without reading others, so it gets several times the
+  reads that it used to.
 
 ## Rules that must always hold
 With a next index, each of these holds for each index.

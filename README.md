@@ -183,7 +183,7 @@ About the shop:
 About the index:
 - One that fails every call with a 500 or a 403 gets many more calls than with a 503, since each is
   halved down to single entries.
-- `--next-index` isn't noticed to be the live index if it's spelled differently, as with a final `/`.
+- `--next-index` is accepted if it's the live index spelled another way, as with a final `/`.
 - Entries whose calls are never answered hold a task for 30 s at each try. Two of them can delay
   other retries by that long, or on their first try other edits.
 

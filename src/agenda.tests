@@ -151,7 +151,7 @@ test "an item of a lost call only joins others like it, and no more than its gro
   expect agenda.start(:foreground, :retry, Company { size: 1, is_grouped: true }) == c
 }
 
-test "a rest only starts again from the shortest if the item may be blameless, and a retry succeeded" {
+test "a rest only shortens again if the item may be blameless, and another retry succeeded" {
   var agenda = Agenda(), now = Clock.monotonic()
   (setback, may_be_blameless): (Setback, Bool) = each(
     (:busy, true),
