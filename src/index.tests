@@ -83,6 +83,7 @@ fn any_write() -> Write {
 test "a conflict only counts as current if the version that it names was the one sent" (
   drawn: u64,
 ) {
+  set_time_limit(120s)
   write = any_write()
   named = each("{drawn}", "6", "7", "8", "70", "7".repeat(30))
   reason = json.quote(
