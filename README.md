@@ -17,13 +17,6 @@ neither waits for the whole of the other. There are two limits:
 - The feed pauses while 250,000 records and entries of imports wait for their first try, so it's
   read behind an import of 200,000. It also pauses while 10,000 entries wait in the foreground.
 
-A product can move between a category's branches while they're searched, and the feed doesn't say
-which changes are moves. So a category's acknowledgment also waits for the entries of all changes to
-products and categories that were made while its search ran, even unrelated or rejected ones, or a
-whole import. For each category among those, it waits in turn for the changes up to the end of that
-one's search. It does that only once for each category, so neither a stream of edits nor a category
-that keeps changing holds it for ever. The rebuilding of its entries doesn't wait.
-
 It saves nothing, so stop it in any way: the next run picks up the unacknowledged changes. Run one
 worker for each feed. Failures are logged to standard error, and retried by tasks of their own.
 
@@ -149,9 +142,9 @@ Each write and deletion has an external version: the feed's head from before its
 recalled. The index has to refuse a version that isn't above the one it has, even for a deleted
 entry. In Elasticsearch, set `index.gc_deletes` to longer than a call could be delayed.
 
-If a conflict's reason names a current version above the one sent, as in `current version [7]`, the
-entry is rejected. That's logged with both versions, and retried until the feed's head has passed
-the index's version. A conflict that names the same version, or none, counts as current, since
+If a conflict's reason names a higher or lower version than the one sent, as in `current version
+[7]`, the entry is rejected. That's logged with both versions, and retried until the index takes
+it. A conflict that names the same version, or none, counts as current, since
 that's what a retry gets when a reply was lost. So if another tool left an entry at just the version
 that's sent, or the index gives no such reason, a change can be acknowledged without being written.
 
@@ -165,14 +158,15 @@ stops once the pipe is full, which can take just seconds while a service is fail
 is then written to. Nothing is lost, and it goes on when the pipe is read.
 
 ## Limits that you may meet
-REVIEWS.md has the inputs that show most of these.
-
 About the shop:
 - It has 10 s to answer a call, and the index has 30 s. No option changes those, so a call that
   always takes longer is logged and retried for ever.
 - A change to a product, a brand or a category whose id isn't a string stops the feed there. An id
   with half a surrogate pair is read as another id.
-- A page of products with no `next` is taken for the last, so the fill would be reported complete.
+- A page with no `next` is taken for the last, so a fill would be reported complete.
+- A shop that never answers gets several times the reads of one that refuses them all, since it
+  can't be told from a few hung records without reading others.
+- No call to it or to the index carries a credential.
 - If its feed is restored to an earlier head, the worker logs that until it's restarted. Entries are
   then rejected until the head has passed their versions.
 - A brand or category that's edited outside the feed stays as it was remembered until a restart.
@@ -193,7 +187,8 @@ About delays:
 - Edits stay quick behind a limit that refills steadily. If a service counts afresh each second, or
   the index takes only a few calls a second, they can take 10 s or more during a large job.
 - A small cascade may wait some seconds behind up to 100 others of an earlier burst.
-- Steady edits to other categories can hold a category's acknowledgment for minutes.
+- A category's acknowledgment also waits for changes that might be moves between its branches, so
+  steady edits to other categories can hold it for minutes.
 - A brand's acknowledgment doesn't wait for a product that has just left it.
 
 ## What's proved, and what's tested
@@ -215,6 +210,8 @@ products that refer to it.
    Only tested: that a category's acknowledgment also waits for products and subcategories that move
    during its search. There are proofs of when that wait may end, but none that the acknowledgment
    keeps to it, or that it catches every move.
+   Proved: a conflict only confirms an entry if no version was found in it, or the one sent.
+   Only tested: finding the version in the conflict's reason.
 2. **No change is lost.**
    Proved: a change that has been read is kept until it's acknowledged. Whatever it needs from the
    services is queued, running or set to be retried. A burst, or the wait before a retry, ends at
@@ -222,6 +219,10 @@ products that refer to it.
    acknowledged once its entries are confirmed.
    Only tested: that every change is acknowledged in the end, even while edits go on or after a
    restart.
+   Proved: each failed call that's recorded for an entry brings it closer to being sent alone, and
+   no batch is larger than its entries then allow. Nothing that happens to others undoes that.
+   Only tested: that every failed call is recorded, and that a good entry is then written, and how
+   soon, with random mixes of bad ones.
 3. **An older version never replaces a newer one, or revives a deleted entry.**
    Proved: an entry isn't handed out to be rebuilt while its last rebuild is still running. Its
    version is the feed's head as last read, which never goes back within a run.
@@ -245,22 +246,13 @@ products that refer to it.
    hung or rejecting entries.
 9. **The worker never remembers more than `--remember` records.**
    Proved: each index's memory stays within the limit that it's given.
-   Only tested: that the record that was used longest ago goes.
-10. **A fill of a quiet shop reads each brand and category only a few times.** Only tested, on
-    20,000 products.
-11. **An entry never counts as current because the index names a higher version.**
-    Proved: a conflict only confirms an entry if no version was found in it, or the one sent.
-    Only tested: finding the version in the conflict's reason.
-12. **An entry that can be read and written is written in the end, whatever others keep failing.**
-    Proved: each failed call that's recorded for an entry brings it closer to being sent alone, and
-    no batch is larger than its entries then allow. Nothing that happens to others undoes that.
-    Only tested: that every failed call is recorded, and that a good entry is then written, and how
-    soon, with random mixes of bad ones.
-13. **Only the entries that need a record wait for it.** Only tested, on random shops with slow and
+   Only tested: that the record that was used longest ago goes, and that a fill of a quiet shop reads
+   each brand and category only a few times.
+10. **Only the entries that need a record wait for it.** Only tested, on random shops with slow and
     hung records, and with 20 hung reads ahead of an edit.
-14. **Work behind a rate limit takes little longer than the limit allows.** Only tested, with
+11. **Work behind a rate limit takes little longer than the limit allows.** Only tested, with
     buckets of tokens of several sizes, as is how many calls a service gets if it refuses them all.
-15. **The log gets at most ten lines a second for each index.**
+12. **The log gets at most ten lines a second for each index.**
     Proved: the worker writes no line of its own without an index's allowance, and that never lets
     eleven through in a second.
     Only tested: that the lines left out are counted and reported in time, and the limit on bytes.
