@@ -55,17 +55,69 @@ test "a bad option or a missing address is refused" {
   })
 }
 
-test "--import-size takes an integer of at least 0" {
+// Options are checked before the environment, so good ones get as far as the missing SHOP_URL.
+test "each option is checked, and the complaint says what's wrong" {
   scenarios.run(main, autostart: false, () => {
     (args, complaint) = each(
+      ("--verbose", "unknown"),
+      ("products", "operands"),
+      ("--quiet-time soon", "--quiet-time"),
+      ("--max-burst 5", "--max-burst"),
+      ("--cascade-size -1", "least"),
+      ("--quiet-time 0s --cascade-size 0", "SHOP_URL"),
       ("--import-size -1", "least"),
       ("--import-size many", "integer"),
       ("--import-size 0", "SHOP_URL"),
       ("--import-size 500 --cascade-size 3", "SHOP_URL"),
+      ("--batch-size 0", "least"),
+      ("--fetches 0", "least"),
+      ("--batch-size 1 --fetches 1 --max-burst 5s", "SHOP_URL"),
+      ("--remember -1", "least"),
+      ("--remember all", "integer"),
+      ("--remember 0", "SHOP_URL"),
+      ("--remember 500 --fill --next-index https://search.example/products-v2", "SHOP_URL"),
+      ("--next-index products-v2", "--next-index"),
+      ("--next-index=", "--next-index"),
+      ("--next-index https://me@search.example/products-v2", "--next-index"),
+      ("--next-index https://search.example/products/../v2", "--next-index"),
+      ("--next-index", "value"),
+      ("--next-index https://search.example/products-v2", "SHOP_URL"),
+      ("--fill", "SHOP_URL"),
+      ("--fill=yes", "value"),
+      ("--fill --next-index", "value"),
+      ("--fill --next-index https://search.example/products-v2", "SHOP_URL"),
     )
     result = run_command(args)
     expect result.exit_code == 2 and result.stdout == "" and result.stderr.contains(complaint)
-    expect run_command("--help").stdout.contains("--import-size N")
+  })
+}
+
+test "the help says which options take a number" {
+  scenarios.run(main, autostart: false, () => {
+    expect run_command("--help").stdout.contains(each("--import-size N", "--remember N"))
+  })
+}
+
+test "edits that are closer together than the quiet time are one burst" {
+  with_shop(() => {
+    (options, writes) = each(("", 2), ("--quiet-time 1s", 1))
+    _ = start_command(options)
+    _ = Peers.touch("product/kettle")
+    wait(700ms)
+    _ = Peers.touch("product/kettle")
+    settle()
+    expect Peers.submitted.size == writes
+  })
+}
+
+test "a burst that never goes quiet ends when it has gone on for the longest time" {
+  with_shop(() => {
+    (options, longest) = each(("", 2s), ("--max-burst 1s", 1s))
+    _ = start_command(options)
+    start = Clock.monotonic()
+    first = Peers.touch("product/kettle")
+    keep_changing(["product/kettle"], 4s, () => Peers.acked.has(first))
+    expect longest <= Clock.monotonic() - start <= longest + 250ms
   })
 }
 
@@ -644,21 +696,6 @@ fn start_with_next_index(options: Str = "") -> HostProcess {
 // For either index: its peer, the prefix of its entries, and the prefix of the other one's.
 fn either_index() -> (Str, Str, Str) { each(("index", "", "next/"), ("next", "next/", "")) }
 
-test "--next-index takes an address, which is checked before the environment" {
-  scenarios.run(main, autostart: false, () => {
-    (args, complaint) = each(
-      ("--next-index products-v2", "--next-index"),
-      ("--next-index=", "--next-index"),
-      ("--next-index https://me@search.example/products-v2", "--next-index"),
-      ("--next-index https://search.example/products/../v2", "--next-index"),
-      ("--next-index", "value"),
-      ("--next-index https://search.example/products-v2", "SHOP_URL"),
-    )
-    result = run_command(args)
-    expect result.exit_code == 2 and result.stdout == "" and result.stderr.contains(complaint)
-  })
-}
-
 test "the next index can't be the live one" {
   with_shop(() => {
     result = run_command("--next-index {peer_address("index")}")
@@ -749,18 +786,6 @@ fn is_filled(worker: HostProcess) -> Bool { worker.stdout().contains("fill compl
 fn await_fill(worker: HostProcess, count: Size, limit: Duration = 5s) {
   expect becomes_true(limit, () => is_filled(worker))
   expect worker.stdout().lines().last() == "fill complete: {count} products"
-}
-
-test "--fill takes no value" {
-  scenarios.run(main, autostart: false, () => {
-    (args, complaint) = each(
-      ("--fill", "SHOP_URL"),
-      ("--fill --next-index", "value"),
-      ("--fill --next-index https://search.example/products-v2", "SHOP_URL"),
-    )
-    result = run_command(args)
-    expect result.exit_code == 2 and result.stdout == "" and result.stderr.contains(complaint)
-  })
 }
 
 test "a fill writes each entry once and says so once, and the worker runs on" {
@@ -978,20 +1003,6 @@ test "a fill is complete though edits outrun the worker, in any lane" {
 }
 
 // ## Remembering brands and categories
-
-test "--remember takes an integer of at least 0" {
-  scenarios.run(main, autostart: false, () => {
-    (args, complaint) = each(
-      ("--remember -1", "least"),
-      ("--remember all", "integer"),
-      ("--remember 0", "SHOP_URL"),
-      ("--remember 500 --fill --next-index https://search.example/products-v2", "SHOP_URL"),
-    )
-    result = run_command(args)
-    expect result.exit_code == 2 and result.stdout == "" and result.stderr.contains(complaint)
-    expect run_command("--help").stdout.contains("--remember N")
-  })
-}
 
 fn edit_in_turn(ids: [Str]) {
   for id in ids {
