@@ -1,3 +1,5 @@
+import ./retries { Loss }
+
 const a = records.product("a")
 const b = records.product("b")
 const c = records.product("c")
@@ -117,7 +119,7 @@ test "whenever a failing item is asked for, it then runs without a rest" {
 test "the items of a lost call are halved after three tries, or one that times out" {
   var agenda = Agenda(), now = Clock.monotonic()
   (loss, sizes): (Loss, List<Int>) =
-    each((:timed_out, [2, 1, 1]), (:failed, [3, 3, 2, 2, 2, 1]), (:refused, [3, 3, 2, 2, 2, 1]))
+    each((:timed_out, [2, 1, 1]), (:failed, [3, 3, 2, 2, 2, 1]), (:throttled, [3, 3, 2, 2, 2, 1]))
   agenda.add(a, :foreground)
   var size = 3
   for at, expected in sizes {
@@ -157,7 +159,7 @@ test "a rest only shortens again if the item may be blameless, and another retry
     (:busy, true),
     (:lost_call(2, :failed), true),
     (:lost_call(1, :failed), false),
-    (:lost_call(1, :refused), true),
+    (:lost_call(1, :throttled), true),
     (:rejected, false),
     (:unread, false),
   )

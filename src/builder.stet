@@ -1,12 +1,12 @@
 // The calls that rebuild entries: it fetches their parts, and submits those that are ready.
 import error
-import ./agenda { Attempt, Setback }
 import ./drafts { Fetch, Ready }
 import ./index { Index }
 import ./journal
 import ./memory { Memory }
 import ./planner { Count }
 import ./records { Key, Position }
+import ./retries { Attempt, Setback }
 import ./shop { Shop }
 import ./stalls { Stalls }
 

@@ -4,10 +4,10 @@ import error
 import json { Json }
 import system
 import web
-import ./agenda { Loss }
 import ./entries { Update }
 import ./journal
 import ./records { Position }
+import ./retries { Loss }
 
 // Shoppers search the live index, while the next one is made ready to take its place.
 pub type Role = live | next
@@ -88,7 +88,7 @@ table may_blame_an_entry(status: Int) -> Bool {
 
 pub fn loss_from(failure: error.Error) -> Loss {
   match failure.code.to_int() {
-    some(429) => :refused
+    some(429) => :throttled
 
     // A gateway's 504 is an answer, and may come at once.
     none if failure.cause is :timed_out => :timed_out

@@ -3,13 +3,14 @@
 // The rules are checked against the shop's own history.
 import json { Json }
 import random
-import ./agenda { Attempt, Lane, Setback }
+import ./agenda { Lane }
 import ./bursts
 import ./entries { Part, Update }
 import ./fill { Listing, ProductPage }
 import ./memory { Memory, ReadId }
 import ./planner { Batch, Change, FeedPage, Planner, Policy }
 import ./records { Key, Record, brand, category, product }
+import ./retries { Attempt, Setback }
 import ./traces { Lookup, Page }
 
 const brands: List<Key> = List.filled_by(2, i => brand("b{i}"))

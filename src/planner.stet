@@ -1,12 +1,13 @@
 // The worker's state for one index, and its decisions. The tasks in worker.stet ask it for work and
 // tell it what happened. It uses no ports, and keeps nothing on disk: after a restart, the shop
 // delivers the changes that weren't acknowledged.
-import ./agenda { Agenda, Attempt, Company, Lane, Setback }
+import ./agenda { Agenda, Lane }
 import ./bursts { Burst }
 import ./fill { Fill, Listing, ProductPage, Progress }
 import ./gate { Gate }
 import ./ledger { Ledger, Receipt }
 import ./records { Key, Position }
+import ./retries { Attempt, Company, Setback }
 import ./traces { Lookup, Page, Trace }
 
 // The feed isn't read while this many records wait for the foreground or in imports, so that a long

@@ -4,7 +4,7 @@
 import backoff
 import io
 import tasks
-import ./agenda { Attempt, Lane }
+import ./agenda { Lane }
 import ./builder { Builder, Recall, Stalled }
 import ./drafts { Drafts, Job, Ready }
 import ./index { Index, Role }
@@ -13,6 +13,7 @@ import ./lulls { Lull }
 import ./memory { Memory }
 import ./planner { Batch, Planner, Policy }
 import ./records { Key }
+import ./retries { Attempt }
 import ./shop { Shop }
 import ./stalls { Stalls }
 import ./tally { Tally }
@@ -138,22 +139,22 @@ fn read_feed(shop: Shop) {
     last Plan.receive(taken, _) returned is_taken and is_taken and taken == given
   }
 
-  var retries = backoff.Backoff.new(max_delay: longest_retry_delay)
+  var delays = backoff.Backoff.new(max_delay: longest_retry_delay)
   while replanned.wait_for_item(() => Plan.next_read()) is :ok(position) {
     page = shop.changes_after(position) catch e {
       journal.write("can't read the feed: {e}")
-      _ = tasks.sleep(retries.next_delay())
+      _ = tasks.sleep(delays.next_delay())
       continue
     }
 
     if not Plan.receive(page, Clock.monotonic()) {
       journal.write("the feed after {position} is out of order or has gone backward")
-      _ = tasks.sleep(retries.next_delay())
+      _ = tasks.sleep(delays.next_delay())
       continue
     }
 
     Recall.follow(page)
-    retries.reset()
+    delays.reset()
     has_more = page.changes.last() is some(last) and last.position < page.head
     if not has_more { _ = tasks.sleep(poll_interval) }
   }
@@ -219,15 +220,15 @@ fn list_products(shop: Shop) {
 
   claim before Plan.finish_listing(given) { last Shop.products returned sent and given == sent }
 
-  var retries = backoff.Backoff.new(max_delay: longest_retry_delay)
+  var delays = backoff.Backoff.new(max_delay: longest_retry_delay)
   while replanned.wait_for_item(() => Plan.next_listing()) is :ok(listing) {
     page = shop.products(listing) catch e {
       journal.write("can't list the products: {e}")
-      _ = tasks.sleep(retries.next_delay())
+      _ = tasks.sleep(delays.next_delay())
       continue
     }
 
-    retries.reset()
+    delays.reset()
     Plan.finish_listing(page)
     replanned.wake_all()
     if page.next is none { return }
@@ -385,15 +386,15 @@ fn acknowledge_changes(shop: Shop) {
     last Shop.acknowledge(_, sent) returned _ and sent.size == count
   }
 
-  var retries = backoff.Backoff.new(max_delay: longest_retry_delay)
+  var delays = backoff.Backoff.new(max_delay: longest_retry_delay)
   while tallied.wait_for_item(() => Acks.first_due(max_acks_per_call)) is :ok(positions) {
     shop.acknowledge(positions) catch e {
       journal.write("can't acknowledge {positions.size.with_noun("change", "changes")}: {e}")
-      _ = tasks.sleep(retries.next_delay())
+      _ = tasks.sleep(delays.next_delay())
       continue
     }
 
-    retries.reset()
+    delays.reset()
     Acks.forget_due(positions.size)
   }
 }
