@@ -121,8 +121,13 @@ pub fn Agenda.is_running(self, item: Key) -> Bool {
 
 // Returns a queue's next item, which then runs until `finish`, `requeue` or `rest` is called. It's
 // left in the queue if it can't join the `company` that it would run in.
-pub fn Agenda.start(edit self, lane: Lane, attempt: Attempt, company: Company? = none) -> Key? {
-  claim if result is some(item) and company is some(others) { others.admits(@group_of(item)) }
+pub fn Agenda.start(
+  edit self,
+  lane: Lane,
+  attempt: Attempt,
+  company: Company = Company(1),
+) -> Key? {
+  claim if result is some(item) { company.admits(@group_of(item)) }
 
   // An item is never given to a second worker while the first still has it.
   claim if result is some(item) { not (old self).is_running(item) and @is_running(item) }
@@ -137,7 +142,7 @@ pub fn Agenda.start(edit self, lane: Lane, attempt: Attempt, company: Company? =
   claim if result is some(item) {
     (old self).is_queued(item, lane, attempt)
   } else {
-    company is not none or every key: Key { not (old self).is_queued(key, lane, attempt) }
+    company.size > 0 or every key: Key { not (old self).is_queued(key, lane, attempt) }
   }
 
   claim every key: Key { @has(key) == (old self).has(key) }
@@ -145,7 +150,7 @@ pub fn Agenda.start(edit self, lane: Lane, attempt: Attempt, company: Company? =
   edit queue = @queues[Int(lane)][Int(attempt)]
   while queue.pop_front() is some(item) {
     if edit @slots.get(item) is some(slot) and slot.is_queued(lane, attempt) {
-      if company is some(others) and not others.admits(slot.history.group) {
+      if not company.admits(slot.history.group) {
         queue.push_front(item)
         return none
       }

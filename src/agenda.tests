@@ -135,6 +135,12 @@ test "the items of a lost call are halved after three tries, or one that times o
   expect agenda.group_of(a) is none
 }
 
+fn company_of(groups: [Group?]) -> Company {
+  var company = Company(100)
+  for group in groups { company.add(group) }
+  company
+}
+
 test "an item of a lost call only joins others like it, and no more than its group allows" {
   var agenda = Agenda()
   now = Clock.monotonic()
@@ -146,11 +152,12 @@ test "an item of a lost call only joins others like it, and no more than its gro
   }
 
   agenda.wake(now + 1s)
+  large = Group { size: 9, suspicion: 0 }
   expect agenda.start(:foreground, :retry) == a
-  expect agenda.start(:foreground, :retry, Company { size: 1, is_grouped: false }) is none
+  expect agenda.start(:foreground, :retry, company_of([none])) is none
   expect agenda.start(:foreground, :retry) == b
-  expect agenda.start(:foreground, :retry, Company { size: 2, is_grouped: true }) is none
-  expect agenda.start(:foreground, :retry, Company { size: 1, is_grouped: true }) == c
+  expect agenda.start(:foreground, :retry, company_of([large, large])) is none
+  expect agenda.start(:foreground, :retry, company_of([large])) == c
 }
 
 test "a rest only shortens again if the item may be blameless, and another retry succeeded" {

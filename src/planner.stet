@@ -424,21 +424,21 @@ pub fn Planner.start_batch(edit self, lane: Lane, attempt: Attempt) -> Batch? {
   claim result is not none
     or every entry: Key { not (old @rebuilds).is_queued(entry, lane, attempt) }
 
-  var ids = List<Text>(), limit = @policy.batch_size, company: Company? = none
-  while ids.size < limit and @rebuilds.start(lane, attempt, company) is some(entry) {
+  var ids = List<Text>(), company = Company(@policy.batch_size)
+  while not company.is_full() and @rebuilds.start(lane, attempt, company) is some(entry) {
     invariant every key: Key {
       if (old @rebuilds).is_running(key) { @rebuilds.is_running(key) }
     }
 
-    invariant ids.is_empty() or (company is some(others) and others.size == ids.size)
-    invariant ids.size <= limit and every id in ids {
-      if @rebuilds.group_of(Key { kind: :product, id }) is some(group) { limit <= group.size }
+    invariant not ids.is_empty() or identical(@rebuilds, old @rebuilds)
+    invariant ids.size == company.size <= company.limit and every id in ids {
+      if @rebuilds.group_of(Key { kind: :product, id }) is some(group) {
+        company.limit <= group.size
+      }
     }
 
     ids.push(entry.id)
-    group = @rebuilds.group_of(entry)
-    limit = min(limit, group?.size else limit)
-    company = Company { size: ids.size, is_grouped: group is not none }
+    company.add(@rebuilds.group_of(entry))
   }
 
   edit owed = @starts_owed[Int(lane)]

@@ -116,9 +116,23 @@ fn group_after(group: Group?, setback: Setback, are_others_succeeding: Bool) -> 
   }
 }
 
-// The items that a batch has so far. Either all of them are in groups, or none is.
-pub data Company { size: Size, is_grouped: Bool }
+// The items that a batch has so far. Either all of them are in groups, or none is. Its limit starts
+// as the largest batch, and comes down to the smallest of their groups.
+pub type Company { pub readonly limit: Int, pub readonly size: Size = 0, is_grouped: Bool = false }
+  where limit >= 1
+
+pub fn Company.new(limit: Int) -> Company { Company { limit } }
+
+pub fn Company.is_full(self) -> Bool { @size >= @limit }
+
+fn Company.limit_with(self, group: Group?) -> Int { min(@limit, group?.size else @limit) }
 
 pub fn Company.admits(self, group: Group?) -> Bool {
-  if group is some(limit) { @is_grouped and @size < limit.size } else { not @is_grouped }
+  @size < @limit_with(group) and (@size == 0 or @is_grouped == (group is not none))
+}
+
+pub fn Company.add(edit self, group: Group?) {
+  @limit = @limit_with(group)
+  @size += 1
+  @is_grouped = group is not none
 }
