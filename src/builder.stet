@@ -4,17 +4,14 @@ import ./drafts { Fetch, Ready }
 import ./index { Index }
 import ./journal
 import ./memory { Memory }
+import ./pacing { Stalls }
 import ./planner { Count }
 import ./records { Key, Position }
 import ./retries { Attempt, Setback }
 import ./shop { Shop }
-import ./stalls { Stalls }
 
 pub shared port Recall = Memory { follow, recall, start_read, finish_read }
 pub shared port Stalled = Stalls { has, start_read, finish_read }
-
-// After a call of which the index took nothing. If it took a share, the pause is that much shorter.
-const pause_for_busy_index = 600ms
 
 pub data Builder { shop: Shop, index: Index, max_fetches: Count }
 
@@ -45,7 +42,7 @@ pub fn Builder.submit(self, ready: Ready) -> Report {
     @index.log("can't submit {writes.size.with_noun("entry", "entries")}: {e}")
     lost = Setback.lost_call(writes.size, index.loss_from(e))
     for write in writes { setbacks[write.id] = lost }
-    return Report { setbacks, pause: pause_for_busy_index }
+    return Report { setbacks, pause: pacing.index_pause(writes.size, writes.size) }
   }
 
   var confirmed = Set<Text>()
@@ -65,7 +62,7 @@ pub fn Builder.submit(self, ready: Ready) -> Report {
     @index.log("the index was too busy for {busy} of {writes.size} entries")
   }
 
-  Report { confirmed, setbacks, pause: pause_for_busy_index * busy / writes.size }
+  Report { confirmed, setbacks, pause: pacing.index_pause(busy, writes.size) }
 }
 
 // Each part is as new as `version`, whether it's remembered or read.
@@ -94,8 +91,8 @@ pub fn Builder.fetch(self, key: Key, version: Position, attempt: Attempt) -> Fet
   read = Recall.start_read(key)
   Stalled.start_read(key, Clock.monotonic())
   fetch = Fetch.fetched(@shop.fetch(key)) catch e {
-    if e is error.Error(failure) and failure.code == "429" {
-      :refused("{e}")
+    if e is error.Error(failure) and pacing.is_throttled(failure) {
+      :throttled("{e}")
     } else {
       :failed("{e}")
     }

@@ -5,11 +5,9 @@
 // given up, so a record that's only slow is still read just once.
 import ./entries { Part, Parts }
 import ./index { Write }
+import ./pacing
 import ./planner { Batch, Count }
 import ./records { Key, Position }
-
-// An edit may have to wait this long for a task, and again for its batch, and has 3 s in all.
-pub const patience = 750ms
 
 // Each read takes a connection. So a batch only makes up for this many that are overdue, and a task
 // that has more starts no other batch.
@@ -21,7 +19,7 @@ const refusals_before_pause = 4
 const pause_for_busy_shop = 150ms
 
 // A record is `skipped` if it's known to be slow. Its entries are then left to a retry.
-pub type Fetch = fetched(Part) | refused(reason: Text) | failed(reason: Text) | skipped
+pub type Fetch = fetched(Part) | throttled(reason: Text) | failed(reason: Text) | skipped
 
 type DraftId = Int
 
@@ -73,7 +71,7 @@ fn Draft.end_pause(edit self, now: MonotonicTime) {
   @refusals_in_a_row = 0
   if not replace(edit @has_new_answer, false) { return }
   @want_next(replace(edit @refused, Map()).keys())
-  if now - @last_handover < patience { return }
+  if not pacing.is_overdue(@last_handover, now) { return }
 
   // An edit to one of these entries has to wait for the batch, so those not begun are left for
   // later.
@@ -87,7 +85,7 @@ fn Draft.end_pause(edit self, now: MonotonicTime) {
 }
 
 fn Draft.overdue_reads(self, now: MonotonicTime) -> Int {
-  @running.count((_, start) => now - start >= patience)
+  @running.count((_, start) => pacing.is_overdue(start, now))
 }
 
 // Whether all that's left is to wait for overdue reads, if there are any.
@@ -98,7 +96,9 @@ fn Draft.is_quiet(self, now: MonotonicTime) -> Bool {
 // A batch with many hung reads takes long to become quiet, so it hands entries over as it goes.
 fn Draft.is_due(self, now: MonotonicTime) -> Bool {
   @is_quiet(now)
-    or (@paused_until is none and @overdue_reads(now) > 0 and now - @last_handover >= patience)
+    or (@paused_until is none
+      and @overdue_reads(now) > 0
+      and pacing.is_overdue(@last_handover, now))
 }
 
 fn Draft.is_waiting(self, id: Str) -> Bool {
@@ -204,7 +204,7 @@ pub fn Drafts.finish_read(edit self, job: Job, take fetch: Fetch, now: Monotonic
       draft.refusals_in_a_row = 0
       draft.has_new_answer = true
     }
-    :refused(reason) => {
+    :throttled(reason) => {
       draft.refused[job.key] = reason
       draft.refusals_in_a_row += 1
       if draft.refusals_in_a_row >= refusals_before_pause and draft.paused_until is none {

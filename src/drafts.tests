@@ -51,7 +51,7 @@ test "an overdue read holds back only the entries that need it" {
     else => none
   })
 
-  now = start + patience
+  now = start + pacing.overdue_after
   expect drafts.take_ready(now - 1ms) is none and not drafts.has_room(now - 1ms)
   expect drafts.take_ready(now)?.written() == ["b"] and drafts.has_room(now)
 
@@ -65,7 +65,7 @@ test "overdue reads make room for others, up to a limit" {
   drafts.add(Batch { version: 0, ids: List.filled_by(100, i => "{i}") }, now)
   for _ in 0..9 {
     started.push(drafts.start_all(now).size)
-    now = now + patience
+    now = now + pacing.overdue_after
   }
 
   expect started == [8, 8, 8, 8, 8, 8, 8, 2, 0] and not drafts.has_room(now)
@@ -84,7 +84,7 @@ test "each entry is handed over once, at its batch's version" (steps: List<Step>
         for id in ids { added.push((id, version)) }
         drafts.add(Batch { version, ids }, now)
       }
-      :wait => now = now + patience
+      :wait => now = now + pacing.overdue_after
       :answer(which, _) | :refuse(which) => if not running.is_empty() {
         job = running.remove(Int(which) % running.size)
         fetch: Fetch = match step {
@@ -113,12 +113,12 @@ test "a run of refusals pauses a batch, which asks again only if the shop has an
   start = Clock.monotonic()
   var drafts = Drafts(1)
   drafts.add(Batch { version: 0, ids: ["ok", "a", "b", "c", "d"] }, start)
-  _ = drafts.answer_all(start, key => if key.id == "ok" { found() } else { :refused("429") })
+  _ = drafts.answer_all(start, key => if key.id == "ok" { found() } else { :throttled("429") })
 
   var now = start + pause_for_busy_shop
   expect drafts.start_read(now - 1ms) is none and drafts.take_ready(now - 1ms) is none
   is_still_busy = each(false, true)
-  _ = drafts.answer_all(now, _ => if is_still_busy { :refused("429") } else { found() })
+  _ = drafts.answer_all(now, _ => if is_still_busy { :throttled("429") } else { found() })
 
   now = now + pause_for_busy_shop
   expect drafts.start_read(now) is none
@@ -134,7 +134,7 @@ test "a batch that a rate limit holds up leaves the entries that it hasn't begun
     var allowance = 2
     _ = drafts.answer_all(now, _ => {
       allowance -= 1
-      if allowance >= 0 { found() } else { :refused("429") }
+      if allowance >= 0 { found() } else { :throttled("429") }
     })
 
     now = now + pause_for_busy_shop

@@ -6,6 +6,7 @@ import system
 import web
 import ./entries { Update }
 import ./journal
+import ./pacing
 import ./records { Position }
 import ./retries { Loss }
 
@@ -79,7 +80,7 @@ fn verdict(version: Position, update: Update, outcome: Outcome) -> Verdict {
   }
 }
 
-// One entry can get a whole call refused, by its size, its id or text that a firewall dislikes.
+// One entry can make a whole call fail, by its size, its id or text that a firewall dislikes.
 table may_blame_an_entry(status: Int) -> Bool {
   401 or 404 or 408 or 429 => false  // These are about the caller, the address or the load.
   400..=500                => true
@@ -87,13 +88,11 @@ table may_blame_an_entry(status: Int) -> Bool {
 }
 
 pub fn loss_from(failure: error.Error) -> Loss {
-  match failure.code.to_int() {
-    some(429) => :throttled
+  if pacing.is_throttled(failure) { return :throttled }
 
-    // A gateway's 504 is an answer, and may come at once.
-    none if failure.cause is :timed_out => :timed_out
-    else => :failed
-  }
+  // A gateway's 504 is an answer, and may come at once.
+  has_status = failure.code.to_int() is not none
+  if failure.cause is :timed_out and not has_status { :timed_out } else { :failed }
 }
 
 // Returns a verdict for each write, in order.
@@ -114,8 +113,8 @@ pub fn Index.submit(self, version: Position, writes: [Write]) -> List<Verdict> {
 
     // Halving the call finds that entry, and gets the others through.
     if writes.size <= 1 {
-      refusal: Verdict = if status >= 500 { :busy } else { :rejected("status {status}") }
-      return List.filled(writes.size, refusal)
+      alone: Verdict = if status >= 500 { :busy } else { :rejected("status {status}") }
+      return List.filled(writes.size, alone)
     }
 
     middle = writes.size / 2

@@ -9,16 +9,14 @@ import ./builder { Builder, Recall, Stalled }
 import ./drafts { Drafts, Job, Ready }
 import ./index { Index, Role }
 import ./journal { Allowances, Journal }
-import ./lulls { Lull }
 import ./memory { Memory }
+import ./pacing { LatestLookup, Lull, Stalls }
 import ./planner { Batch, Planner, Policy }
 import ./records { Key }
 import ./retries { Attempt }
 import ./shop { Shop }
-import ./stalls { Stalls }
 import ./tally { Tally }
 import ./traces { Lookup, Trace }
-import ./turns { Turn }
 
 const poll_interval = 100ms
 const tick_interval = 50ms
@@ -53,7 +51,7 @@ shared port Plan = Planner {
 }
 
 // Each task that follows references has its own.
-shared port Turns = Turn { is_free, begin, end }
+shared port Latest = LatestLookup { allows_another, begin, end }
 
 // Each task that rebuilds entries has its own.
 shared port Drafting = Drafts { has_room, add, wants_read, start_read, finish_read, take_ready }
@@ -177,7 +175,7 @@ fn follow_references(shop: Shop, lanes: [Lane], attempt: Attempt) {
     any Plan.start_lookup(_, _) returned work { work is some((_, wanted)) and wanted == asked }
   }
 
-  with Turns = Turn() {
+  with Latest = LatestLookup() {
     tasks.workers(
       max_tasks: tasks.unlimited,
       () => replanned.wait_for_item(() => next_lookup(lanes, attempt)),
@@ -188,9 +186,9 @@ fn follow_references(shop: Shop, lanes: [Lane], attempt: Attempt) {
 
 fn next_lookup(lanes: [Lane], attempt: Attempt) -> (Key, Lookup)? {
   now = Clock.monotonic()
-  if not Turns.is_free(now) { return none }
+  if not Latest.allows_another(now) { return none }
   (changed, lookup) = try first_work(lanes, lane => Plan.start_lookup(lane, attempt))
-  Turns.begin(changed, now)
+  Latest.begin(changed, now)
   (changed, lookup)
 }
 
@@ -207,7 +205,7 @@ fn look_up(shop: Shop, changed: Key, lookup: Lookup) {
   }
 
   guard.cancel_cleanup()
-  Turns.end(changed)
+  Latest.end(changed)
   Plan.finish_lookup(changed, page, Clock.monotonic())
   replanned.wake_all()
 }

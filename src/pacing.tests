@@ -14,3 +14,26 @@ test "a brand is stalled from when a read is overdue, until one is answered or n
   stalls.finish_read(brand("a"), is_answered: false, now + 11s)
   expect not stalls.has(brand("a"), now + 11s)
 }
+
+test "a lull lasts 400 ms, and the next can't begin for as long again" {
+  start = Clock.monotonic()
+  var lull = Lull()
+  for step in 0..20 {
+    now = start + 100ms * step
+    lull.request(now)
+    expect lull.is_on(now) == (step % 8 < 4)
+  }
+}
+
+test "a task starts its next lookup once the last has ended or is overdue" {
+  now = Clock.monotonic()
+  var latest = LatestLookup()
+  latest.begin(brand("a"), now)
+  expect not latest.allows_another(now + 749ms) and latest.allows_another(now + 750ms)
+
+  latest.begin(brand("b"), now + 1s)
+  latest.end(brand("a"))
+  expect not latest.allows_another(now + 1s)
+  latest.end(brand("b"))
+  expect latest.allows_another(now + 1s)
+}
