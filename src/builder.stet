@@ -30,12 +30,12 @@ pub fn Builder.submit(self, ready: Ready) -> Report {
     }
   }
 
-  Ready { batch, writes, refused, failures } = ready
+  Ready { batch, writes, crowded_out, failures } = ready
   if failures.first() is some((key, reason)) {
     journal.write("can't fetch {key.kind} {key.id}, and {failures.size - 1} more: {reason}")
   }
 
-  var setbacks = Map.of(refused, id => (copy id, Setback.busy))
+  var setbacks = Map.of(crowded_out, id => (copy id, Setback.busy))
   if writes.is_empty() { return Report { setbacks } }
 
   verdicts = @index.submit(batch.version, writes) catch e {

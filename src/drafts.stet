@@ -2,21 +2,13 @@
 //
 // A batch's entries usually go to the index together. But once a read is overdue, only those that
 // need it go on waiting: the others go ahead, and the task can start another batch. The read isn't
-// given up, so a record that's only slow is still read just once.
+// given up, so a record that's only slow is still read just once. pacing.stet has the limits on
+// that, and on reads that get a 429.
 import ./entries { Part, Parts }
 import ./index { Write }
-import ./pacing
+import ./pacing { OpenReads, Throttle }
 import ./planner { Batch, Count }
 import ./records { Key, Position }
-
-// Each read takes a connection. So a batch only makes up for this many that are overdue, and a task
-// that has more starts no other batch.
-const max_overdue_reads = 50
-
-// So many 429s in a row are a rate limit, where fewer may be about those records. The pause lets
-// the shop's allowance build up again, so most of the time there's some for edits and the feed.
-const refusals_before_pause = 4
-const pause_for_busy_shop = 150ms
 
 // A record is `skipped` if it's known to be slow. Its entries are then left to a retry.
 pub type Fetch = fetched(Part) | throttled(reason: Text) | failed(reason: Text) | skipped
@@ -31,82 +23,128 @@ pub data Job { draft: DraftId, key: Key, version: Position }
 pub data Ready {
   batch: Batch,
   writes: List<Write>,
-  refused: List<Text>,  // the entries with a part that the shop was too busy for
+  crowded_out: List<Text>,  // the entries that the shop's rate limit kept from being read
   failures: List<(Key, Text)>,
+}
+
+// The records that a batch needs. Each is read once, unless it's throttled.
+type Needs {
+  known: Set<Key>,
+  pending: Set<Key>,  // those that are wanted or being read
+  wanted: Deque<Key>,
+}
+
+fn Needs.new(keys: [Key]) -> Needs {
+  Needs { known: Set.of(keys), pending: Set.of(keys), wanted: Deque.of(keys) }
+}
+
+fn Needs.want_next(edit self, key: Key) {
+  @pending.add(key)
+  @wanted.push_front(key)
+}
+
+// These go first, so that an entry doesn't wait for the later products of its batch.
+fn Needs.add_references(edit self, references: [Key]) {
+  for key in reverse references {
+    if @known.add(key) { @want_next(key) }
+  }
+}
+
+// Stops wanting any product, and returns the ids of those that were wanted.
+fn Needs.drop_products(edit self) -> List<Text> {
+  products = @wanted.filter(key => key.kind is :product)
+  for key in products { @pending.swap_remove(key) }
+  @wanted.retain(key => key.kind is not :product)
+  products.map(key => copy key.id)
 }
 
 // A batch whose parts are being read.
 type Draft {
   version: Position,
   ids: List<Text>,  // the entries that haven't gone ahead
+  last_handover: MonotonicTime,
+
+  needs: Needs,
   parts: Parts = Map(),
   failures: List<(Key, Text)> = [],
+  postponed: Set<Text> = Set(),  // the entries that it has left to a retry, with no product read
 
-  // Each record is read once, unless it's refused. It's pending while it's wanted or running.
-  known: Set<Key>,
-  pending: Set<Key>,
-  wanted: Deque<Key>,
-  running: Map<Key, MonotonicTime> = Map(),  // when each began
-
-  // A refused read is only tried again after a pause, and if the shop has answered some other one.
-  refused: Map<Key, Text> = Map(),
-  refusals_in_a_row: Size = 0,
-  paused_until: MonotonicTime? = none,
-  has_new_answer: Bool = false,
-
-  last_handover: MonotonicTime,
+  open_reads: OpenReads = OpenReads(),
+  throttle: Throttle = Throttle(),
 }
 
-fn Draft.want_next(edit self, keys: [Key]) {
-  for key in reverse keys {
-    @pending.add(key)
-    @wanted.push_front(key)
-  }
-}
+fn Draft.is_paused(self) -> Bool { @throttle.paused_until is not none }
 
-fn Draft.wants_read(self) -> Bool { not @wanted.is_empty() or @paused_until is not none }
+fn Draft.wants_read(self) -> Bool { not @needs.wanted.is_empty() or @is_paused() }
 
-fn Draft.end_pause(edit self, now: MonotonicTime) {
-  @paused_until = none
-  @refusals_in_a_row = 0
-  if not replace(edit @has_new_answer, false) { return }
-  @want_next(replace(edit @refused, Map()).keys())
-  if not pacing.is_overdue(@last_handover, now) { return }
-
-  // An edit to one of these entries has to wait for the batch, so those not begun are left for
-  // later.
-  for key in @wanted {
-    if key.kind is not :product { continue }
-    @pending.swap_remove(key)
-    @refused[key] = "the shop is too busy"
+fn Draft.start_read(edit self, max_fetches: Count, now: MonotonicTime) -> Key? {
+  if @throttle.paused_until is some(until) {
+    if now < until { return none }
+    if @throttle.end_pause() is some(throttled) {
+      for key in reverse throttled { @needs.want_next(key) }
+      @postpone_if_late(now)
+    }
   }
 
-  @wanted.retain(key => key.kind is not :product)
+  if not @open_reads.allows_another(max_fetches, now) { return none }
+  key = try @needs.wanted.pop_front()
+  @open_reads.begin(key, now)
+  key
 }
 
-fn Draft.overdue_reads(self, now: MonotonicTime) -> Int {
-  @running.count((_, start) => pacing.is_overdue(start, now))
+// An edit to one of its entries has to wait for the batch. So one that a rate limit has held up
+// only finishes the entries that it has begun.
+fn Draft.postpone_if_late(edit self, now: MonotonicTime) {
+  if pacing.is_handover_due(@last_handover, now) { @postponed.extend(@needs.drop_products()) }
+}
+
+fn Draft.finish_read(edit self, key: Key, take fetch: Fetch, now: MonotonicTime) {
+  @open_reads.end(key)
+  @needs.pending.swap_remove(key)
+  match take fetch {
+    :fetched(part) => {
+      if part is :found(record) { @needs.add_references(record.references) }
+      @parts[key] = part
+      @throttle.note_answer()
+    }
+    :throttled(reason) => @throttle.note_throttled(key, reason, now)
+    :failed(reason) => @failures.push((key, reason))
+    :skipped => {}
+  }
 }
 
 // Whether all that's left is to wait for overdue reads, if there are any.
 fn Draft.is_quiet(self, now: MonotonicTime) -> Bool {
-  not @wants_read() and @overdue_reads(now) == @running.size
+  not @wants_read() and @open_reads.count_overdue(now) == @open_reads.count()
 }
 
 // A batch with many hung reads takes long to become quiet, so it hands entries over as it goes.
 fn Draft.is_due(self, now: MonotonicTime) -> Bool {
   @is_quiet(now)
-    or (@paused_until is none
-      and @overdue_reads(now) > 0
-      and pacing.is_overdue(@last_handover, now))
+    or (not @is_paused()
+      and @open_reads.count_overdue(now) > 0
+      and pacing.is_handover_due(@last_handover, now))
 }
 
 fn Draft.is_waiting(self, id: Str) -> Bool {
-  not @pending.is_empty() and entries.needed(id, @parts).any(key => @pending.has(key))
+  not @needs.pending.is_empty() and entries.needed(id, @parts).any(key => @needs.pending.has(key))
 }
 
-fn Draft.needs_refused(self, id: Str) -> Bool {
-  not @refused.is_empty() and entries.needed(id, @parts).any(key => @refused.has(key))
+fn Draft.is_crowded_out(self, id: Str) -> Bool {
+  @postponed.has(id)
+    or (not @throttle.reads.is_empty()
+      and entries.needed(id, @parts).any(key => @throttle.reads.has(key)))
+}
+
+// Returns each record that it has given up on since the last call, with the reason.
+fn Draft.take_failures(edit self) -> List<(Key, Text)> {
+  var failures = replace(edit @failures, [])
+  for id in replace(edit @postponed, Set()) {
+    failures.push((records.product(id), "the shop is too busy"))
+  }
+
+  for key, reason in @throttle.take_reads() { failures.push((key, reason)) }
+  failures
 }
 
 fn Draft.take_ready(edit self, now: MonotonicTime) -> Ready? {
@@ -123,10 +161,8 @@ fn Draft.take_ready(edit self, now: MonotonicTime) -> Ready? {
   @ids = @ids.filter(id => @is_waiting(id))
   @last_handover = now
   writes = ids.filter_map(id => Write { id, update: try entries.assemble(id, @parts) })
-  refused = ids.filter(id => @needs_refused(id))
-  failures =
-    replace(edit @failures, []) + replace(edit @refused, Map()).map((key, reason) => (key, reason))
-  Ready { batch: Batch { version: @version, ids }, writes, refused, failures }
+  crowded_out = ids.filter(id => @is_crowded_out(id))
+  Ready { batch: Batch { version: @version, ids }, writes, crowded_out, failures: @take_failures() }
 }
 
 pub type Drafts { max_fetches: Count, open: Map<DraftId, Draft> = Map(), next_id: DraftId = 0 }
@@ -144,42 +180,26 @@ pub fn Drafts.new(max_fetches: Count) -> Drafts { Drafts { max_fetches } }
 // Whether the task is free for another batch.
 pub fn Drafts.has_room(self, now: MonotonicTime) -> Bool {
   @open.all((_, draft) => draft.is_quiet(now))
-    and @open.map((_, draft) => draft.running.size).sum() <= max_overdue_reads
+    and @open.map((_, draft) => draft.open_reads.count()).sum() <= pacing.max_overdue_reads
 }
 
 pub fn Drafts.add(edit self, take batch: Batch, now: MonotonicTime) {
   claim @open[old @next_id].version == (old batch).version
 
-  keys = batch.ids.map(id => records.product(id))
-  @open[@next_id] = Draft {
-    version: batch.version,
-    ids: batch.ids,
-    known: Set.of(keys),
-    pending: Set.of(keys),
-    wanted: Deque.of(keys),
-    last_handover: now,
-  }
-
+  needs = Needs(batch.ids.map(id => records.product(id)))
+  @open[@next_id] = Draft { version: batch.version, ids: batch.ids, last_handover: now, needs }
   @next_id += 1
 }
 
-// Whether a read is waiting for its turn, which may come just because time has passed.
+// Whether a read is waiting to start, which it may be able to just because time has passed.
 pub fn Drafts.wants_read(self) -> Bool { @open.any((_, draft) => draft.wants_read()) }
 
-// Returns a record to read now. Overdue reads don't count toward a batch's `max_fetches`.
+// Returns a record to read now.
 pub fn Drafts.start_read(edit self, now: MonotonicTime) -> Job? {
   claim if result is some(job) { job.version == @open[job.draft].version }
 
   for id, edit draft in @open {
-    if draft.paused_until is some(until) {
-      if now < until { continue }
-      draft.end_pause(now)
-    }
-
-    places_freed = min(draft.overdue_reads(now), max_overdue_reads)
-    if draft.running.size - places_freed >= @max_fetches { continue }
-    key = draft.wanted.pop_front() else continue
-    draft.running[key] = now
+    key = draft.start_read(@max_fetches, now) else continue
     return Job { draft: id, key, version: draft.version }
   }
 
@@ -189,32 +209,7 @@ pub fn Drafts.start_read(edit self, now: MonotonicTime) -> Job? {
 // Returns whether that leaves the job's batch with nothing to do but wait for overdue reads.
 pub fn Drafts.finish_read(edit self, job: Job, take fetch: Fetch, now: MonotonicTime) -> Bool {
   edit draft = @open[job.draft]
-  _ = draft.running.swap_remove(job.key) else panic("a read only ends once")
-  draft.pending.swap_remove(job.key)
-  match take fetch {
-    :fetched(part) => {
-      // These go first, so that an entry doesn't wait for the later products of its batch.
-      if part is :found(record) {
-        for key in reverse record.references {
-          if draft.known.add(key) { draft.want_next([key]) }
-        }
-      }
-
-      draft.parts[job.key] = part
-      draft.refusals_in_a_row = 0
-      draft.has_new_answer = true
-    }
-    :throttled(reason) => {
-      draft.refused[job.key] = reason
-      draft.refusals_in_a_row += 1
-      if draft.refusals_in_a_row >= refusals_before_pause and draft.paused_until is none {
-        draft.paused_until = now + pause_for_busy_shop
-      }
-    }
-    :failed(reason) => draft.failures.push((job.key, reason))
-    :skipped => {}
-  }
-
+  draft.finish_read(job.key, fetch, now)
   draft.is_quiet(now)
 }
 

@@ -71,7 +71,7 @@ test "overdue reads make room for others, up to a limit" {
   expect started == [8, 8, 8, 8, 8, 8, 8, 2, 0] and not drafts.has_room(now)
 }
 
-type Step = add(size: u8) | wait | answer(which: u8, brand: u8) | refuse(which: u8) | hand_over
+type Step = add(size: u8) | wait | answer(which: u8, brand: u8) | fail_read(which: u8) | hand_over
 
 test "each entry is handed over once, at its batch's version" (steps: List<Step>) {
   var drafts = Drafts(2), now = Clock.monotonic(), running = List<Job>()
@@ -85,7 +85,7 @@ test "each entry is handed over once, at its batch's version" (steps: List<Step>
         drafts.add(Batch { version, ids }, now)
       }
       :wait => now = now + pacing.overdue_after
-      :answer(which, _) | :refuse(which) => if not running.is_empty() {
+      :answer(which, _) | :fail_read(which) => if not running.is_empty() {
         job = running.remove(Int(which) % running.size)
         fetch: Fetch = match step {
           :answer(_, id) => found(if job.key.kind is :product { [brand("{id % 2}")] } else { [] })
@@ -109,22 +109,22 @@ test "each entry is handed over once, at its batch's version" (steps: List<Step>
   expect handed.sorted() == added.sorted() and drafts.open.is_empty()
 }
 
-test "a run of refusals pauses a batch, which asks again only if the shop has answered meanwhile" {
+test "a run of 429s pauses a batch, which asks again only if the shop has answered meanwhile" {
   start = Clock.monotonic()
   var drafts = Drafts(1)
   drafts.add(Batch { version: 0, ids: ["ok", "a", "b", "c", "d"] }, start)
   _ = drafts.answer_all(start, key => if key.id == "ok" { found() } else { :throttled("429") })
 
-  var now = start + pause_for_busy_shop
+  var now = start + pacing.shop_pause
   expect drafts.start_read(now - 1ms) is none and drafts.take_ready(now - 1ms) is none
   is_still_busy = each(false, true)
   _ = drafts.answer_all(now, _ => if is_still_busy { :throttled("429") } else { found() })
 
-  now = now + pause_for_busy_shop
+  now = now + pacing.shop_pause
   expect drafts.start_read(now) is none
-  ready = drafts.take_ready(now) else panic("it has given up on any that were refused")
-  expect ready.refused.size == ready.failures.size == if is_still_busy { 4 } else { 0 }
-  expect ready.writes.size + ready.refused.size == 5
+  ready = drafts.take_ready(now) else panic("it has given up on any that were throttled")
+  expect ready.crowded_out.size == ready.failures.size == if is_still_busy { 4 } else { 0 }
+  expect ready.writes.size + ready.crowded_out.size == 5
 }
 
 test "a batch that a rate limit holds up leaves the entries that it hasn't begun for later" {
@@ -137,9 +137,11 @@ test "a batch that a rate limit holds up leaves the entries that it hasn't begun
       if allowance >= 0 { found() } else { :throttled("429") }
     })
 
-    now = now + pause_for_busy_shop
+    now = now + pacing.shop_pause
   }
 
   ready = drafts.take_ready(now) else panic("it has gone on for long enough")
-  expect ready.writes.size == 10 and ready.refused.size == 90
+  expect ready.writes.size == 10 and ready.crowded_out.size == 90
+  expect ready.failures
+    == List.filled_by(90, i => (product("{i + 10}"), copy "the shop is too busy"))
 }

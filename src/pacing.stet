@@ -13,6 +13,40 @@ pub const overdue_after = 750ms
 
 pub fn is_overdue(start: MonotonicTime, now: MonotonicTime) -> Bool { now - start >= overdue_after }
 
+// How long a batch that's held up, by overdue reads or by a rate limit, may keep its entries. An
+// edit to one of them has to wait for the batch, so this comes out of the same 3 s.
+const max_handover_gap = 750ms
+
+pub fn is_handover_due(last_handover: MonotonicTime, now: MonotonicTime) -> Bool {
+  now - last_handover >= max_handover_gap
+}
+
+// Each read takes a connection. So a batch only makes up for this many that are overdue, and a task
+// that has more starts no other batch.
+pub const max_overdue_reads = 50
+
+// The reads that a batch has running, and when each began.
+pub type OpenReads { starts: Map<Key, MonotonicTime> = Map() }
+
+pub fn OpenReads.new() -> OpenReads { OpenReads {} }
+
+pub fn OpenReads.count(self) -> Size { @starts.size }
+
+pub fn OpenReads.count_overdue(self, now: MonotonicTime) -> Int {
+  @starts.count((_, start) => is_overdue(start, now))
+}
+
+// Overdue reads don't count toward `max_fetches`.
+pub fn OpenReads.allows_another(self, max_fetches: Int, now: MonotonicTime) -> Bool {
+  @count() - min(@count_overdue(now), max_overdue_reads) < max_fetches
+}
+
+pub fn OpenReads.begin(edit self, key: Key, now: MonotonicTime) { @starts[key] = now }
+
+pub fn OpenReads.end(edit self, key: Key) {
+  _ = @starts.swap_remove(key) else panic("a read only ends once")
+}
+
 // The lookup that a task began last, unless it has ended. A task makes one at a time, but doesn't
 // wait for one that's overdue.
 pub type LatestLookup { running: (Key, MonotonicTime)? = none }
@@ -62,6 +96,44 @@ pub fn Stalls.finish_read(edit self, key: Key, is_answered: Bool, now: Monotonic
 
 // Whether a service turned the call away with a 429.
 pub fn is_throttled(failure: error.Error) -> Bool { failure.code == "429" }
+
+// So many 429s in a row are a rate limit, where fewer may be about those records. The pause lets
+// the shop's allowance build up again, so most of the time there's some for edits and the feed.
+const throttles_before_pause = 4
+pub const shop_pause = 150ms
+
+// One batch's answer to the shop's 429s.
+pub type Throttle {
+  pub readonly reads: Map<Key, Text> = Map(),  // those that got one, and each one's reason
+  in_a_row: Size = 0,
+  pub readonly paused_until: MonotonicTime? = none,  // It stays set until `end_pause`.
+  has_new_answer: Bool = false,
+}
+
+pub fn Throttle.new() -> Throttle { Throttle {} }
+
+pub fn Throttle.note_answer(edit self) {
+  @in_a_row = 0
+  @has_new_answer = true
+}
+
+pub fn Throttle.note_throttled(edit self, key: Key, take reason: Text, now: MonotonicTime) {
+  @reads[key] = reason
+  @in_a_row += 1
+  if @in_a_row >= throttles_before_pause and @paused_until is none {
+    @paused_until = now + shop_pause
+  }
+}
+
+// Returns the reads to try again. There's no second try unless the shop has answered some other
+// read, or a shop that refuses everything would be asked without end.
+pub fn Throttle.end_pause(edit self) -> List<Key>? {
+  @paused_until = none
+  @in_a_row = 0
+  if replace(edit @has_new_answer, false) { @take_reads().keys() } else { none }
+}
+
+pub fn Throttle.take_reads(edit self) -> Map<Key, Text> { replace(edit @reads, Map()) }
 
 const longest_index_pause = 600ms
 

@@ -332,7 +332,7 @@ fn write_entries(builder: Builder, lanes: [Lane], attempt: Attempt, wanted: task
         replanned.wake_all()  // The shorter queue may let a cascade or the feed go on.
       }
       :submit(ready) => {
-        if lanes.has(:foreground) and not ready.refused.is_empty() {
+        if lanes.has(:foreground) and not ready.crowded_out.is_empty() {
           Lulls.request(Clock.monotonic())
         }
 
