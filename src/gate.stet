@@ -39,17 +39,18 @@ pub type Gate {
   windows: Map<Window, List<Position>> = Map(),
 
   // The changes that may be acknowledged, in the order that they became so.
-  pub readonly due: Deque<Position> = Deque(),
+  pub readonly due: List<Position> = [],
 
   added: ProofOnly<List<Position>> = proof_only([]),  // all that was ever in `unfinished`
   pub readonly finished: ProofOnly<List<Position>> = proof_only([]),  // all that `finish` was given
-  pub readonly acknowledged: ProofOnly<List<Position>> = proof_only([]),  // all that has left `due`
+  pub readonly handed_over: ProofOnly<List<Position>> = proof_only([]),  // all that has left `due`
 }
   // Only a change that has finished is due, and none that has is lost.
   claim every change in @due { @finished.has(change) }
+  claim every change in @handed_over { @finished.has(change) }
   claim every change, is_finished in @held { not is_finished or @finished.has(change) }
   claim every change in @finished {
-    @held.get(change) == true or @due.has(change) or @acknowledged.has(change)
+    @held.get(change) == true or @due.has(change) or @handed_over.has(change)
   }
 
   // Only `close_windows` ends a hold, and it knows of every change that may be a move.
@@ -65,7 +66,7 @@ pub type Gate {
   }
 
   claim every method except [finish] { @finished == old @finished }
-  claim every method except [forget_due] { @acknowledged == old @acknowledged }
+  claim every method except [take_due] { @handed_over == old @handed_over }
 
 // Whether the change is known as one that may be a move, and is held if it's to a category.
 pub spec fn Gate.has_noted(self, record: Key, change: Position) -> Bool {
@@ -147,7 +148,7 @@ pub fn Gate.finish(edit self, changes: [Position]) {
   for change in changes {
     @finished = proof_only(@finished + [change])
     _ = @unfinished.remove(change)
-    if @held.has(change) { @held[change] = true } else { @due.push_back(change) }
+    if @held.has(change) { @held[change] = true } else { @due.push(change) }
   }
 }
 
@@ -206,14 +207,12 @@ fn Gate.end_of_searches(self, window: Window, cursor: Position) -> Position? {
 
 fn Gate.let_go(edit self, change: Position) {
   is_finished = @held.swap_remove(change) else panic("a change has one window")
-  if is_finished { @due.push_back(change) }
+  if is_finished { @due.push(change) }
 }
 
-// Drops the first changes in `due`, once they've been passed on to be acknowledged.
-pub fn Gate.forget_due(edit self, count: Size) {
-  require count <= @due.size
-  claim @acknowledged == old @acknowledged + (old @due).items()[..count]
+pub fn Gate.take_due(edit self) -> List<Position> {
+  claim result == old @due and @due.is_empty() and @handed_over == old @handed_over + result
 
-  @acknowledged = proof_only(@acknowledged + @due.items()[..count])
-  for _ in 0..count { @due.pop_front() }
+  @handed_over = proof_only(@handed_over + @due)
+  replace(edit @due, [])
 }

@@ -1,7 +1,5 @@
 import ./records { brand, category, product }
 
-fn Gate.due_list(self) -> List<Position> { @due.map(change => change) }
-
 // Ends the search for a change, and reads the feed's head after it.
 fn Gate.search(edit self, change: Position, start: Position, end: Position) {
   @end_search([change], start)
@@ -12,7 +10,7 @@ fn Gate.search(edit self, change: Position, start: Position, end: Position) {
 // A window grows by one step at each check, so this checks until nothing more can happen.
 fn Gate.due_after(edit self, cursor: Position) -> List<Position> {
   for _ in 0..=cursor { @close_windows(cursor) }
-  @due_list()
+  @due
 }
 
 fn gate_with(changed: [Key]) -> Gate {
@@ -25,8 +23,7 @@ test "a change to a product or a brand is due as soon as it's finished" {
   var gate = gate_with([category("root"), product("a"), brand("acme")])
   gate.finish([3, 1, 2])
   expect gate.due_after(3) == [3, 2]
-  gate.forget_due(1)
-  expect gate.due_list() == [2]
+  expect gate.take_due() == [3, 2] and gate.due.is_empty()
 }
 
 test "a category's change waits for its own entries, and the products in its window alone" {

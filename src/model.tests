@@ -62,6 +62,7 @@ type World {
   feed_reply: FeedPage? = none,        // a page that's on its way to the worker
   lookups: List<(Key, Lookup)> = [],
   builds: List<Build> = [],
+  due: List<Int> = [],  // the changes that the planner has handed over, until they're acknowledged
   started: List<(Lane, Text)> = [],  // each entry that was put in a batch
   is_background_stalled: Bool = false,
   fill: FillRun? = none,
@@ -333,13 +334,12 @@ fn World.continue_build(edit self, is_failure: Bool) {
 }
 
 fn World.acknowledge(edit self) {
-  positions = @planner.next_acks(3) else return
-  for position in positions {
+  @due.append(@planner.take_due())
+  for _ in 0..min(3, @due.size) {
+    position = @due.remove(0)
     @check_is_current(position, @products)
     expect @acked.add(position)
   }
-
-  @planner.finish_acks(positions.size)
 }
 
 fn World.products_page(self, listing: Listing) -> ProductPage {
@@ -413,6 +413,7 @@ fn World.crash(edit self) {
   @feed_reply = none
   @lookups.clear()
   @builds.clear()
+  @due.clear()
   if @fill is not none { @fill = FillRun { start: @history.size } }
 }
 

@@ -123,9 +123,9 @@ pub type Planner {
   // The gate is told of exactly the changes that the ledger has given up as finished.
   claim @gate.finished == @ledger.taken
 
-  // Only the end of a batch confirms an entry, and only `finish_acks` drops a change that's due.
+  // Only the end of a batch confirms an entry, and only `take_due` gives up a change that's due.
   claim every method except [finish_batch] { @ledger.receipts == old @ledger.receipts }
-  claim every method except [finish_acks] { @gate.acknowledged == old @gate.acknowledged }
+  claim every method except [take_due] { @gate.handed_over == old @gate.handed_over }
 
 // Whether the change is in the burst, is held for its record's next cascade, or has had a job.
 spec fn Planner.has(self, key: Key?, change: Position) -> Bool {
@@ -478,22 +478,15 @@ pub fn Planner.finish_batch(
   }
 }
 
-// ## Acknowledging
+// ## Handing over
 
-// Returns the first changes that are due for this index, and keeps them until `finish_acks`.
-pub fn Planner.next_acks(edit self, max_count: Count) -> List<Position>? {
-  claim @ledger.finished.is_empty() and (result is none) == @gate.due.is_empty()
-  claim if result is some(positions) {
-    positions == @gate.due.items()[..min(max_count, @gate.due.size)]
-  }
+// Gives up the changes that are due for this index. The tally keeps them from then on, until
+// they're acknowledged.
+pub fn Planner.take_due(edit self) -> List<Position> {
+  claim @ledger.finished.is_empty() and @gate.due.is_empty()
+  claim @gate.handed_over == old @gate.handed_over + result
+  claim every change in result { @gate.finished.has(change) }
 
   @gate.finish(@ledger.take_finished())
-  if @gate.due.is_empty() { return none }
-  List.filled_by(min(max_count, @gate.due.size), at => @gate.due[at])
-}
-
-pub fn Planner.finish_acks(edit self, count: Size) {
-  claim @gate.acknowledged == old @gate.acknowledged + (old @gate.due).items()[..count]
-
-  @gate.forget_due(count)
+  @gate.take_due()
 }

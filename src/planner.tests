@@ -34,12 +34,11 @@ test "a burst rebuilds each product once, in batches" {
   first = planner.expect_batch(:foreground, ["a", "b"])
   _ = planner.expect_batch(:foreground, ["c"])
   expect planner.start_batch(:foreground, each(Attempt.all)) is none
-    and planner.next_acks(9) is none
+    and planner.take_due().is_empty()
 
   planner.confirm_all(first)
-  expect planner.next_acks(9) == [1, 3, 2]
-  planner.finish_acks(2)
-  expect planner.next_acks(9) == [2]
+  expect planner.take_due() == [1, 3, 2]
+  expect planner.take_due().is_empty()
 }
 
 test "an entry that changes while it's being rebuilt is rebuilt again, afterward" {
@@ -50,11 +49,11 @@ test "an entry that changes while it's being rebuilt is rebuilt again, afterward
   expect planner.start_batch(:foreground, each(Attempt.all)) is none
 
   planner.confirm_all(first)
-  expect planner.next_acks(9) == [1]
+  expect planner.take_due() == [1]
   second = planner.expect_batch(:foreground, ["a"])
   expect first.version == 1 and second.version == 2
   planner.confirm_all(second)
-  expect planner.next_acks(9) == [1, 2]
+  expect planner.take_due() == [2]
 }
 
 test "only the rejected entry of a batch is tried again" {
@@ -65,7 +64,7 @@ test "only the rejected entry of a batch is tried again" {
     Set.of(["b"]),
     Clock.monotonic(),
   )
-  expect planner.next_acks(9) == [2] and planner.start_batch(:foreground, each(Attempt.all)) is none
+  expect planner.take_due() == [2] and planner.start_batch(:foreground, each(Attempt.all)) is none
 
   planner.tick(Clock.monotonic() + 1s)
   expect planner.start_batch(:foreground, :retry) == Batch { version: 2, ids: ["a"] }
@@ -84,7 +83,7 @@ test "a change to another type of record is acknowledged with no rebuild" {
   var planner = Planner(policy)
   page = FeedPage { changes: [Change { position: 4, record: none }], head: 4 }
   expect planner.receive(page, Clock.monotonic())
-  expect planner.next_acks(9) == [4] and planner.next_read() == 4
+  expect planner.take_due() == [4] and planner.next_read() == 4
 }
 
 test "a feed that repeats itself, is out of order or goes backward is ignored" {
@@ -127,9 +126,9 @@ test "a small cascade stays in the foreground" {
   planner.change([brand("acme")])
   planner.answer(:foreground, brand("acme"), ["a", "b", "c"])
   planner.confirm_all(planner.expect_batch(:foreground, ["a", "b"]))
-  expect planner.next_acks(9) is none
+  expect planner.take_due().is_empty()
   planner.confirm_all(planner.expect_batch(:foreground, ["c"]))
-  expect planner.next_acks(9) == [1]
+  expect planner.take_due() == [1]
 }
 
 test "an edit overtakes a large cascade, even for one of its own entries" {
@@ -138,11 +137,11 @@ test "an edit overtakes a large cascade, even for one of its own entries" {
   planner.answer(:foreground, brand("acme"), ["a", "b", "c", "d"])
   planner.change([product("c")])
   planner.confirm_all(planner.expect_batch(:foreground, ["c"]))
-  expect planner.next_acks(9) == [2]
+  expect planner.take_due() == [2]
 
   planner.confirm_all(planner.expect_batch(:cascades, ["a", "b"]))
   planner.confirm_all(planner.expect_batch(:cascades, ["d"]))
-  expect planner.next_acks(9) == [2, 1]
+  expect planner.take_due() == [1]
 }
 
 test "a cascade is followed only as fast as it's rebuilt" {
@@ -174,7 +173,7 @@ test "an entry that two changes of a burst reach at different times is rebuilt o
   planner.answer(:foreground, category("tea"), ["a"])
   _ = planner.expect_batch(:foreground, ["z"])
   planner.change([])  // This read shows that nothing moved during the search.
-  expect planner.next_acks(9) == [2, 1]
+  expect planner.take_due() == [2, 1]
 }
 
 test "a record that changes during its cascade gets one more, for the entries that missed it" {
@@ -186,11 +185,11 @@ test "a record that changes during its cascade gets one more, for the entries th
   planner.change([brand("acme")])
   planner.answer(:foreground, brand("acme"), ["b"])
   planner.confirm_all(planner.expect_batch(:foreground, ["b"]))
-  expect planner.next_acks(9) == [1]
+  expect planner.take_due() == [1]
 
   planner.answer(:foreground, brand("acme"), ["a", "b"])
   planner.confirm_all(planner.expect_batch(:foreground, ["a"]))
-  expect planner.next_acks(9) == [1, 2, 3]
+  expect planner.take_due() == [2, 3]
     and planner.start_lookup(:foreground, each(Attempt.all)) is none
 }
 
@@ -200,7 +199,7 @@ test "a lookup that failed is asked again" {
   (changed, lookup) = planner.start_lookup(:foreground, :first) else panic("there's a lookup")
   planner.finish_lookup(changed, none, Clock.monotonic())
   expect planner.start_lookup(:foreground, each(Attempt.all)) is none
-    and planner.next_acks(9) is none
+    and planner.take_due().is_empty()
   planner.tick(Clock.monotonic() + 1s)
   expect planner.start_lookup(:foreground, :retry) == (changed, lookup)
 }
@@ -240,7 +239,7 @@ test "a cascade leaves an import if its record changes again, even once it has s
   planner.answer(:foreground, brand("0"), ["b"])
   planner.answer(:foreground, brand("0"), ["a", "b"])
   planner.confirm_all(planner.expect_batch(:foreground, ["b", "a"]))
-  expect planner.next_acks(9) == [1, 6]
+  expect planner.take_due() == [1, 6]
 }
 
 test "an import's change stays in the background if it's held behind another cascade" {
@@ -248,7 +247,7 @@ test "an import's change stays in the background if it's held behind another cas
   planner.change([brand("0")])
   planner.change(numbered(5, brand))
   planner.answer(:foreground, brand("0"), [])
-  expect planner.start_lookup(:foreground, :first) is none and planner.next_acks(9) == [1]
+  expect planner.start_lookup(:foreground, :first) is none and planner.take_due() == [1]
 }
 
 test "the feed is read behind an import of 200,000 records, and pauses at 250,000" {
@@ -301,7 +300,7 @@ test "an edit overtakes a fill, and its rebuild counts for the fill too" {
   planner.list(["a", "b", "c"])
   planner.change([product("b")])
   planner.confirm_all(planner.expect_batch(:foreground, ["b"]))
-  expect planner.next_acks(9) == [1] and planner.fill_progress().done == 1
+  expect planner.take_due() == [1] and planner.fill_progress().done == 1
   planner.confirm_all(planner.expect_batch(:fill, ["a", "c"]))
   expect planner.fill_progress() == Progress { done: 3, failing: 0, is_complete: true }
 }
@@ -314,7 +313,7 @@ test "a fill's rebuild doesn't count for a change that came during it" {
   planner.change([product("a")])
   expect planner.start_batch(:foreground, :first) is none
   planner.confirm_all(filled)
-  expect planner.fill_progress().is_complete and planner.next_acks(9) is none
+  expect planner.fill_progress().is_complete and planner.take_due().is_empty()
   expect planner.start_batch(:foreground, :first) == Batch { version: 1, ids: ["a"] }
 }
 
@@ -323,5 +322,5 @@ test "a fill doesn't wait behind an import for an entry that they share" {
   planner.change(numbered(5, product))
   planner.list(["4"])
   planner.confirm_all(planner.expect_batch(:fill, ["4"]))
-  expect planner.fill_progress().is_complete and planner.next_acks(9) == [5]
+  expect planner.fill_progress().is_complete and planner.take_due() == [5]
 }

@@ -46,8 +46,7 @@ shared port Plan = Planner {
   fill_progress,
   start_batch,
   finish_batch,
-  next_acks,
-  finish_acks,
+  take_due,
 }
 
 // Each task that follows references has its own.
@@ -72,6 +71,7 @@ pub fn run(live: Builder, next: Builder?, policy: Policy, max_remembered: Size, 
   claim never uses Shop.acknowledge except [acknowledge_changes]
   claim never uses Index.submit except [Builder.submit]
   claim never uses Trace.advance except [Planner.finish_lookup]
+  claim never uses Plan.take_due except [tally_due]
   claim never uses Shop.fetch except [Builder.fetch]
   claim never uses Shop.products except [list_products]
   claim never uses Log except [journal.write, Http]  // main's pool of connections is quiet.
@@ -357,21 +357,22 @@ fn submit(builder: Builder, ready: Ready) {
 }
 
 fn tally_changes(role: Role) {
-  // The tally is given just the changes that the planner has made due, before it drops them.
+  while replanned.wait_for_item(() => tally_due(role)) is :ok(_) { tallied.wake_all() }
+}
+
+// Moves the changes that are due for this index to the tally. Returns how many, if there were any.
+fn tally_due(role: Role) -> Size? {
+  // The tally is given just the changes that the planner has made due, and all of them.
   claim before Acks.add(counted, given) {
-    counted == role
-      and any Plan.next_acks(_) returned due { due is some(listed) and listed == given }
+    counted == role and last Plan.take_due() returned due and due == given
   }
 
-  claim before Plan.finish_acks(count) {
-    last Acks.add(_, given) returned _ and given.size == count
-  }
+  claim after Plan.take_due() returned due { due.is_empty() or Acks.add(role, due) returned _ }
 
-  while replanned.wait_for_item(() => Plan.next_acks(max_acks_per_call)) is :ok(positions) {
-    Acks.add(role, positions)
-    Plan.finish_acks(positions.size)
-    tallied.wake_all()
-  }
+  positions = Plan.take_due()
+  if positions.is_empty() { return none }
+  Acks.add(role, positions)
+  positions.size
 }
 
 fn acknowledge_changes(shop: Shop) {
