@@ -128,9 +128,9 @@ pub fn Gate.end_search(edit self, take changes: List<Position>, start: Position)
   @before_read.push(Search { changes, start })
 }
 
-pub fn Gate.start_read(edit self) { @during_read.append(replace(edit @before_read, [])) }
+pub fn Gate.start_feed_read(edit self) { @during_read.append(replace(edit @before_read, [])) }
 
-pub fn Gate.finish_read(edit self, head: Position) {
+pub fn Gate.finish_feed_read(edit self, head: Position) {
   for search in replace(edit @during_read, []) {
     for change in search.changes {
       edit known = @categories.get(change) else panic("a held change is remembered")

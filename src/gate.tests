@@ -3,8 +3,8 @@ import ./records { brand, category, product }
 // Ends the search for a change, and reads the feed's head after it.
 fn Gate.search(edit self, change: Position, start: Position, end: Position) {
   @end_search([change], start)
-  @start_read()
-  @finish_read(end)
+  @start_feed_read()
+  @finish_feed_read(end)
 }
 
 // A window grows by one step at each check, so this checks until nothing more can happen.
@@ -39,14 +39,14 @@ test "a category's change waits for its own entries, and the products in its win
 
 test "a window ends at the head of a read that began after the search" {
   var gate = gate_with([category("root")])
-  gate.start_read()
+  gate.start_feed_read()
   gate.end_search([1], start: 1)
   gate.finish([1])
-  gate.finish_read(1)
+  gate.finish_feed_read(1)
   expect gate.due_after(1).is_empty()
 
-  gate.start_read()
-  gate.finish_read(1)
+  gate.start_feed_read()
+  gate.finish_feed_read(1)
   expect gate.due_after(1) == [1]
 }
 

@@ -39,7 +39,7 @@ test "each entry has its own verdict" {
   ]
 }
 
-test "an entry that gets the whole call refused doesn't keep the others out" {
+test "an entry that makes the whole call fail doesn't keep the others out" {
   status: u16 = each(400, 413)
   stored = bulk_reply([`{"index":{"_id":"b","status":200}}`])
   var http = web.FakeHttp {

@@ -230,7 +230,7 @@ fn World.continue_read(edit self) {
     return @memory.follow(page)
   }
 
-  after = @planner.next_read() else return
+  after = @planner.start_feed_read() else return
   var changes = List<Change>()
   for at in after..@history.size {
     if changes.size < 3 and not @acked.has(at + 1) {

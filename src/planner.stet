@@ -49,14 +49,15 @@ pub data FeedPage { changes: List<Change>, head: Position }
 pub data Batch { version: Position, ids: List<Text> }
 
 // The search for the entries that refer to a changed brand or category. If the record changes
-// again, those changes are `held` until the search ends, so a busy record doesn't pile up searches.
+// again, those changes are `deferred` until the search ends, so a busy record doesn't pile up
+// searches.
 type Cascade {
   job: Position,
   trace: Trace,
   start: Position? = none,  // the feed's head when its first lookup was handed out
-  held: List<Position> = [],
-  origin: Lane,                  // the lane of the burst that it serves, or of the most urgent one
-  held_origin: Lane = :imports,  // the same for just the held changes
+  deferred: List<Position> = [],
+  origin: Lane,  // the lane of the burst that it serves, or of the most urgent one
+  deferred_origin: Lane = :imports,  // the same for just the deferred changes
 }
 
 // An import's cascades stay in its lane whatever their size, or they'd crowd out a large cascade.
@@ -127,11 +128,13 @@ pub type Planner {
   claim every method except [finish_batch] { @ledger.receipts == old @ledger.receipts }
   claim every method except [take_due] { @gate.handed_over == old @gate.handed_over }
 
-// Whether the change is in the burst, is held for its record's next cascade, or has had a job.
+// Whether the change is in the burst, is deferred for its record's next cascade, or has had a job.
 spec fn Planner.has(self, key: Key?, change: Position) -> Bool {
   @ledger.has(key, change)
     or (key is some(record) and @burst.has(record, change))
-    or (key is some(record) and @cascades.get(record) is some(cascade) and cascade.held.has(change))
+    or (key is some(record)
+      and @cascades.get(record) is some(cascade)
+      and cascade.deferred.has(change))
 }
 
 spec fn rebuilds_the_stale(rebuilds: Agenda, ledger: Ledger, fill: Fill) -> Bool {
@@ -145,9 +148,9 @@ pub fn Planner.new(policy: Policy) -> Planner { Planner { policy } }
 
 // ## Changes
 
-// Returns the position to read on from, or none if there's enough to do. The read has to start
-// after this call.
-pub fn Planner.next_read(edit self) -> Position? {
+// Returns the position to read the feed on from, or none if there's enough to do. The read has to
+// start after this call.
+pub fn Planner.start_feed_read(edit self) -> Position? {
   claim result is none or result == @cursor
 
   // A burst only counts once it's an import, or the pause could keep it from becoming one.
@@ -156,13 +159,13 @@ pub fn Planner.next_read(edit self) -> Position? {
   if @policy.lane_for_burst(burst_size) is :imports { imported += burst_size }
   if @rebuilds.backlog(:foreground) >= max_backlog or imported >= max_import_backlog { return none }
 
-  @gate.start_read()
+  @gate.start_feed_read()
   @cursor
 }
 
-// Takes the page that follows `next_read`. Returns false, and ignores the page, if the feed has
-// gone backward or is out of order, since versions that came from it could put old contents over
-// new.
+// Takes the page that follows `start_feed_read`. Returns false, and ignores the page, if the feed
+// has gone backward or is out of order, since versions that came from it could put old contents
+// over new.
 pub fn Planner.receive(edit self, page: FeedPage, now: MonotonicTime) -> Bool {
   claim result == (page.head >= old @head and is_in_order(page, old @cursor))
   claim @head == if result { page.head } else { old @head }
@@ -182,7 +185,7 @@ pub fn Planner.receive(edit self, page: FeedPage, now: MonotonicTime) -> Bool {
   if page.head < @head or not is_in_order(page, @cursor) { return false }
   @head = page.head
   @has_read_feed = true
-  @gate.finish_read(page.head)
+  @gate.finish_feed_read(page.head)
   for at, change in page.changes {
     invariant every key: Key?, position: Position {
       @has(key, position)
@@ -253,11 +256,11 @@ fn Planner.release(edit self, record: Key, take changes: List<Position>, lane: L
     mark(edit @ledger, edit @rebuilds, @fill, job, [record.id], lane)
     @ledger.finish_marking(job)
   } else if edit @cascades.get(record) is some(cascade) {
-    cascade.held.append(changes)
+    cascade.deferred.append(changes)
     if lane is :imports { return }
 
-    // These changes mustn't wait for an import, so the cascade that holds them leaves it.
-    cascade.held_origin = lane
+    // These changes mustn't wait for an import, so the cascade that defers them leaves it.
+    cascade.deferred_origin = lane
     if replace(edit cascade.origin, lane) is :imports {
       @lookups.add(record, cascade.lane(@policy))
     }
@@ -348,7 +351,9 @@ pub fn Planner.finish_lookup(edit self, changed: Key, answer: Page?, now: Monoto
     }
 
     @ledger.finish_marking(cascade.job, cascade.trace)
-    if not cascade.held.is_empty() { @release(changed, cascade.held, cascade.held_origin) }
+    if not cascade.deferred.is_empty() {
+      @release(changed, cascade.deferred, cascade.deferred_origin)
+    }
   } else {
     @cascades[changed] = cascade
     @lookups.add(changed, lane)

@@ -13,7 +13,7 @@ const without_imports = Policy { ..policy, import_size: 1_000_000 }
 fn Planner.change(edit self, changed: [Key]) {
   changes =
     List.filled_by(changed.size, i => Change { position: @cursor + i + 1, record: changed[i] })
-  expect @next_read() == @cursor
+  expect @start_feed_read() == @cursor
   expect @receive(FeedPage { changes, head: @cursor + changed.size }, Clock.monotonic())
   @tick(Clock.monotonic())
 }
@@ -83,7 +83,7 @@ test "a change to another type of record is acknowledged with no rebuild" {
   var planner = Planner(policy)
   page = FeedPage { changes: [Change { position: 4, record: none }], head: 4 }
   expect planner.receive(page, Clock.monotonic())
-  expect planner.take_due() == [4] and planner.next_read() == 4
+  expect planner.take_due() == [4] and planner.start_feed_read() == 4
 }
 
 test "a feed that repeats itself, is out of order or goes backward is ignored" {
@@ -92,15 +92,15 @@ test "a feed that repeats itself, is out of order or goes backward is ignored" {
   (positions, head): (List<Position>, Position) = each(([2], 9), ([4, 3], 9), ([4], 3), ([], 1))
   changes = positions.map(position => Change { position, record: product("c") })
   expect not planner.receive(FeedPage { changes, head }, Clock.monotonic())
-  expect planner.next_read() == 2 and planner.head == 2
+  expect planner.start_feed_read() == 2 and planner.head == 2
 }
 
 test "the feed isn't read while the foreground has a long backlog" {
   var planner = Planner(without_imports)
   planner.change(List.filled_by(max_backlog, i => product("{i}")))
-  expect planner.next_read() is none
+  expect planner.start_feed_read() is none
   _ = planner.start_batch(:foreground, :first)
-  expect planner.next_read() == max_backlog
+  expect planner.start_feed_read() == max_backlog
 }
 
 test "the feed is read however many entries wait for a retry" {
@@ -111,7 +111,7 @@ test "the feed is read however many entries wait for a retry" {
   }
 
   planner.tick(Clock.monotonic() + 1s)
-  expect planner.next_read() == max_backlog
+  expect planner.start_feed_read() == max_backlog
 }
 
 // Answers the lane's next lookup, which has to be about `target`.
@@ -242,7 +242,7 @@ test "a cascade leaves an import if its record changes again, even once it has s
   expect planner.take_due() == [1, 6]
 }
 
-test "an import's change stays in the background if it's held behind another cascade" {
+test "an import's change stays in the background if it's deferred behind another cascade" {
   var planner = Planner(policy)
   planner.change([brand("0")])
   planner.change(numbered(5, brand))
@@ -257,9 +257,9 @@ test "the feed is read behind an import of 200,000 records, and pauses at 250,00
   planner.change(numbered(200_000, id => Key { kind, id }))
   planner.change(numbered(49_999, category))
   planner.change([product("edited")])
-  expect planner.next_read() == 250_000
+  expect planner.start_feed_read() == 250_000
   planner.change(numbered(5, id => brand("more{id}")))
-  expect planner.next_read() is none
+  expect planner.start_feed_read() is none
 }
 
 test "no pause keeps a burst from becoming an import" {

@@ -36,7 +36,7 @@ const task_lanes: List<List<Lane>> = [
 ]
 
 shared port Plan = Planner {
-  next_read,
+  start_feed_read,
   receive,
   tick,
   start_lookup,
@@ -127,7 +127,7 @@ fn first_work<T: Owned>(lanes: [Lane], start: fn(Lane) -> T?) -> T? {
 fn read_feed(shop: Shop) {
   // The feed is read from where the planner asked, and the planner is given the shop's page.
   claim before Shop.changes_after(_, asked) {
-    any Plan.next_read() returned wanted { wanted == asked }
+    any Plan.start_feed_read() returned wanted { wanted == asked }
   }
 
   claim before Plan.receive(given, _) { last Shop.changes_after returned sent and given == sent }
@@ -138,7 +138,7 @@ fn read_feed(shop: Shop) {
   }
 
   var delays = backoff.Backoff.new(max_delay: longest_retry_delay)
-  while replanned.wait_for_item(() => Plan.next_read()) is :ok(position) {
+  while replanned.wait_for_item(() => Plan.start_feed_read()) is :ok(position) {
     page = shop.changes_after(position) catch e {
       journal.write("can't read the feed: {e}")
       _ = tasks.sleep(delays.next_delay())
@@ -276,14 +276,14 @@ fn rebuild_entries(builder: Builder, lanes: [Lane], attempt: Attempt) {
       () => write_entries(builder, lanes, attempt, wanted),
       () => tasks.workers(
         max_tasks: tasks.unlimited,
-        () => next_read(wanted, is_background: not lanes.has(:foreground)),
+        () => next_record(wanted, is_background: not lanes.has(:foreground)),
         job => read_part(builder, job, attempt, wanted),
       ),
     )
   }
 }
 
-fn next_read(wanted: tasks.Notify, is_background: Bool) -> tasks.Next<Job> {
+fn next_record(wanted: tasks.Notify, is_background: Bool) -> tasks.Next<Job> {
   while not tasks.is_canceled() {
     now = Clock.monotonic()
     may_read = not (is_background and Lulls.is_on(now))
