@@ -5,7 +5,6 @@ import ./index { Index }
 import ./journal
 import ./memory { Memory }
 import ./pacing { Stalls }
-import ./planner { Count }
 import ./records { Key, Position }
 import ./retries { Attempt, Setback }
 import ./shop { Shop }
@@ -13,7 +12,10 @@ import ./shop { Shop }
 pub shared port Recall = Memory { follow, recall, start_read, finish_read }
 pub shared port Stalled = Stalls { has, start_read, finish_read }
 
-pub data Builder { shop: Shop, index: Index, max_fetches: Count }
+pub data Builder { shop: Shop, index: Index }
+
+// Logs one of the index's failures.
+fn Builder.log(self, failure: LogLine) { journal.write(failure, @index.role) }
 
 pub data Report {
   confirmed: Set<Text> = Set(),          // the entries that are current in the index
@@ -39,7 +41,7 @@ pub fn Builder.submit(self, ready: Ready) -> Report {
   if writes.is_empty() { return Report { setbacks } }
 
   verdicts = @index.submit(batch.version, writes) catch e {
-    @index.log("can't submit {writes.size.with_noun("entry", "entries")}: {e}")
+    @log("can't submit {writes.size.with_noun("entry", "entries")}: {e}")
     lost = Setback.lost_call(writes.size, index.loss_from(e))
     for write in writes { setbacks[write.id] = lost }
     return Report { setbacks, pause: pacing.index_pause(writes.size, writes.size) }
@@ -51,7 +53,7 @@ pub fn Builder.submit(self, ready: Ready) -> Report {
       :current => confirmed.add(writes[at].id)
       :busy => setbacks[writes[at].id] = :busy
       :rejected(reason) => {
-        @index.log("the index rejected {writes[at].id}: {reason}")
+        @log("the index rejected {writes[at].id}: {reason}")
         setbacks[writes[at].id] = :rejected
       }
     }
@@ -59,7 +61,7 @@ pub fn Builder.submit(self, ready: Ready) -> Report {
 
   busy = verdicts.count(verdict => verdict is :busy)
   if busy > 0 {
-    @index.log("the index was too busy for {busy} of {writes.size} entries")
+    @log("the index was too busy for {busy} of {writes.size} entries")
   }
 
   Report { confirmed, setbacks, pause: pacing.index_pause(busy, writes.size) }

@@ -6,17 +6,13 @@ import ./planner { Batch }
 const product_json = `{"record":{"brand":"acme"}}`
 
 fn builder() -> Builder {
-  Builder {
-    shop: shop.at("https://shop.example"),
-    index: index.at("https://search.example"),
-    max_fetches: 1,
-  }
+  Builder { shop: shop.at("https://shop.example"), index: index.at("https://search.example") }
 }
 
 // Reads the batch's parts one at a time, and submits it.
 fn Builder.rebuild(self, batch: Batch) -> Report {
   now = Clock.monotonic()
-  var open = Drafts(@max_fetches)
+  var open = Drafts(max_fetches: 1)
   open.add(batch, now)
   while open.start_read(now) is some(job) {
     _ = open.finish_read(job, @fetch(job.key, job.version, :first), now)

@@ -5,7 +5,6 @@ import json { Json }
 import system
 import web
 import ./entries { Update }
-import ./journal
 import ./pacing
 import ./records { Position }
 import ./retries { Loss }
@@ -19,9 +18,6 @@ pub type Index { api: web.Client, pub readonly role: Role }
 pub fn at(url: Url, role: Role = :live) -> Index {
   Index { api: web.Client { site: web.site(url), timeout: 30s }, role }
 }
-
-// Logs one of this index's failures.
-pub fn Index.log(self, failure: LogLine) { journal.write(failure, @role) }
 
 pub data Write { id: Text, update: Update }
 

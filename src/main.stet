@@ -43,16 +43,16 @@ fn next_index(options: Options) -> Index? {
   index.at(url, :next) catch e { fail cli.invalid("feeder", "--next-index is malformed: {e}") }
 }
 
-fn connect(max_fetches: Count) -> Builder {
+fn connect() -> Builder {
   shop_url = settings.url("SHOP_URL") else fail error.bad_request("SHOP_URL isn't set")
   index_url = settings.url("INDEX_URL") else fail error.bad_request("INDEX_URL isn't set")
-  Builder { shop: shop.at(shop_url), index: index.at(index_url), max_fetches }
+  Builder { shop: shop.at(shop_url), index: index.at(index_url) }
 }
 
 fn main() -> u8 {
   options = cli.read<Options>("feeder") catch e { return cli.report(e) }
   second = next_index(options) catch e { return cli.report(e) }
-  live = connect(options.fetches) catch e { return io.report(2, "feeder: {e}") }
+  live = connect() catch e { return io.report(2, "feeder: {e}") }
   next = second.map(target => Builder { ..live, index: target })
   policy = Policy {
     timing: bursts.Timing { quiet_time: options.quiet_time, max_length: options.max_burst },
@@ -61,9 +61,11 @@ fn main() -> u8 {
     import_size: options.import_size,
   }
 
+  limits = worker.Limits { max_fetches: options.fetches, max_remembered: options.remember }
+
   // The worker logs its own failures, a line for each batch and not for each fetch.
   with Http = client.new_pool(quiet: true) {
-    worker.run(live, next, policy, max_remembered: options.remember, should_fill: options.fill)
+    worker.run(live, next, policy, limits, should_fill: options.fill)
   }
 
   0

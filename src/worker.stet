@@ -11,7 +11,7 @@ import ./index { Index, Role }
 import ./journal { Allowances, Journal }
 import ./memory { Memory }
 import ./pacing { LatestLookup, Lull, Stalls }
-import ./planner { Batch, Planner, Policy }
+import ./planner { Batch, Count, Planner, Policy }
 import ./records { Key }
 import ./retries { Attempt }
 import ./shop { Shop }
@@ -66,7 +66,10 @@ const replanned = tasks.Notify.new()
 // Woken whenever a change may have become due for every index.
 const tallied = tasks.Notify.new()
 
-pub fn run(live: Builder, next: Builder?, policy: Policy, max_remembered: Size, should_fill: Bool) {
+// How many records each batch may fetch at once, and each index may remember.
+pub data Limits { max_fetches: Count, max_remembered: Size }
+
+pub fn run(live: Builder, next: Builder?, policy: Policy, limits: Limits, should_fill: Bool) {
   // The claims on these functions can't be bypassed.
   claim never uses Shop.acknowledge except [acknowledge_changes]
   claim never uses Index.submit except [Builder.submit]
@@ -81,8 +84,8 @@ pub fn run(live: Builder, next: Builder?, policy: Policy, max_remembered: Size, 
 
   with Acks = Tally(has_next_index: next is not none), Lulls = Lull(), Journal = Allowances() {
     _ = tasks.all(
-      () => keep_current(live, policy, max_remembered, should_fill and next is none),
-      () => if next is some(builder) { keep_current(builder, policy, max_remembered, should_fill) },
+      () => keep_current(live, policy, limits, should_fill and next is none),
+      () => if next is some(builder) { keep_current(builder, policy, limits, should_fill) },
       () => acknowledge_changes(live.shop),
     )
   }
@@ -90,13 +93,15 @@ pub fn run(live: Builder, next: Builder?, policy: Policy, max_remembered: Size, 
 
 // The indexes share no task and no queue, so trouble with one can't hold up the other. Each even
 // reads the feed for itself, since a backlog pauses that, and so has a memory of its own.
-fn keep_current(builder: Builder, policy: Policy, max_remembered: Size, should_fill: Bool) {
-  with Plan = Planner(policy), Recall = Memory(max_remembered), Stalled = Stalls() {
+fn keep_current(builder: Builder, policy: Policy, limits: Limits, should_fill: Bool) {
+  with Plan = Planner(policy), Recall = Memory(limits.max_remembered), Stalled = Stalls() {
     _ = tasks.all(
       () => read_feed(builder.shop),
       () => keep_time(builder.index.role),
       () => for_each_task((lanes, attempt) => follow_references(builder.shop, lanes, attempt)),
-      () => for_each_task((lanes, attempt) => rebuild_entries(builder, lanes, attempt)),
+      () => for_each_task((lanes, attempt) => {
+        rebuild_entries(builder, lanes, attempt, limits.max_fetches)
+      }),
       () => tally_changes(builder.index.role),
       () => if should_fill { list_products(builder.shop) },
       () => if should_fill { report_fill() },
@@ -124,6 +129,20 @@ fn first_work<T: Owned>(lanes: [Lane], start: fn(Lane) -> T?) -> T? {
   none
 }
 
+// Spaces out the tries of a task that has only one call to make, and so repeats it until it works.
+unique type Retrier { delays: backoff.Backoff }
+
+fn Retrier.new() -> Retrier {
+  Retrier { delays: backoff.Backoff.new(max_delay: longest_retry_delay) }
+}
+
+fn Retrier.log_and_wait(edit self, failure: LogLine) {
+  journal.write(failure)
+  _ = tasks.sleep(@delays.next_delay())
+}
+
+fn Retrier.reset(edit self) { @delays.reset() }
+
 fn read_feed(shop: Shop) {
   // The feed is read from where the planner asked, and the planner is given the shop's page.
   claim before Shop.changes_after(_, asked) {
@@ -137,22 +156,20 @@ fn read_feed(shop: Shop) {
     last Plan.receive(taken, _) returned is_taken and is_taken and taken == given
   }
 
-  var delays = backoff.Backoff.new(max_delay: longest_retry_delay)
+  var retrier = Retrier()
   while replanned.wait_for_item(() => Plan.start_feed_read()) is :ok(position) {
     page = shop.changes_after(position) catch e {
-      journal.write("can't read the feed: {e}")
-      _ = tasks.sleep(delays.next_delay())
+      retrier.log_and_wait("can't read the feed: {e}")
       continue
     }
 
     if not Plan.receive(page, Clock.monotonic()) {
-      journal.write("the feed after {position} is out of order or has gone backward")
-      _ = tasks.sleep(delays.next_delay())
+      retrier.log_and_wait("the feed after {position} is out of order or has gone backward")
       continue
     }
 
     Recall.follow(page)
-    delays.reset()
+    retrier.reset()
     has_more = page.changes.last() is some(last) and last.position < page.head
     if not has_more { _ = tasks.sleep(poll_interval) }
   }
@@ -218,15 +235,14 @@ fn list_products(shop: Shop) {
 
   claim before Plan.finish_listing(given) { last Shop.products returned sent and given == sent }
 
-  var delays = backoff.Backoff.new(max_delay: longest_retry_delay)
+  var retrier = Retrier()
   while replanned.wait_for_item(() => Plan.next_listing()) is :ok(listing) {
     page = shop.products(listing) catch e {
-      journal.write("can't list the products: {e}")
-      _ = tasks.sleep(delays.next_delay())
+      retrier.log_and_wait("can't list the products: {e}")
       continue
     }
 
-    delays.reset()
+    retrier.reset()
     Plan.finish_listing(page)
     replanned.wake_all()
     if page.next is none { return }
@@ -268,10 +284,10 @@ fn print_report(line: Str) -> Printing {
   :printed
 }
 
-fn rebuild_entries(builder: Builder, lanes: [Lane], attempt: Attempt) {
+fn rebuild_entries(builder: Builder, lanes: [Lane], attempt: Attempt, max_fetches: Count) {
   // Woken whenever this task may have another record to read.
   wanted = tasks.Notify.new()
-  with Drafting = Drafts(builder.max_fetches) {
+  with Drafting = Drafts(max_fetches) {
     _ = tasks.all(
       () => write_entries(builder, lanes, attempt, wanted),
       () => tasks.workers(
@@ -385,15 +401,14 @@ fn acknowledge_changes(shop: Shop) {
     last Shop.acknowledge(_, sent) returned _ and sent.size == count
   }
 
-  var delays = backoff.Backoff.new(max_delay: longest_retry_delay)
+  var retrier = Retrier()
   while tallied.wait_for_item(() => Acks.first_due(max_acks_per_call)) is :ok(positions) {
     shop.acknowledge(positions) catch e {
-      journal.write("can't acknowledge {positions.size.with_noun("change", "changes")}: {e}")
-      _ = tasks.sleep(delays.next_delay())
+      retrier.log_and_wait("can't acknowledge {positions.size.with_noun("change", "changes")}: {e}")
       continue
     }
 
-    delays.reset()
+    retrier.reset()
     Acks.forget_due(positions.size)
   }
 }
