@@ -1,4 +1,4 @@
-// The worker's state for one index, and its decisions. The tasks in worker.stet ask it for work and
+// The worker's state for one index, and its decisions. The tasks in worker/ ask it for work and
 // tell it what happened. It uses no ports, and keeps nothing on disk: after a restart, the shop
 // delivers the changes that weren't acknowledged.
 import ./agenda { Agenda, Lane }
