@@ -5,7 +5,7 @@ import server/scenarios {
   FakeResponse, HostProcess, PeerResponse, Peers, becomes_true, checkpoint, peer_address,
   run_command, set_peer, start_command, wait,
 }
-import ./services { Limit, Row, Services }
+import ./services { Fault, Limit, Row, Services }
 
 with scenarios, Peers = Services()
 
@@ -224,29 +224,29 @@ test "a killed worker's late write doesn't bring back a deleted record" {
 
 test "a rejected entry holds back only its own changes, until it's accepted" {
   with_shop(() => {
-    Peers.refusals["mug"] = each(400, 429)
+    (status, complaint) = each((400, "rejected mug: "), (429, "too busy"))
+    Peers.set_fault("product/mug", :entry_status(status))
     worker = start_command("")
     _ = Peers.touch("brand/acme")
     edit_position = Peers.touch("product/kettle")
     wait(5s)
     expect Peers.acked.keys() == [edit_position]
     expect Peers.submitted.count(id => id == "kettle") == 1
-    expect worker.stderr()
-      .contains(if Peers.refusals["mug"] == 400 { "rejected mug: " } else { "too busy" })
+    expect worker.stderr().contains(complaint)
 
     // The brand's next change still reaches its other entries.
     _ = Peers.touch("brand/acme")
     wait(2s)
     expect Peers.current_parts("kettle").has("brand/acme") and Peers.acked.size == 1
 
-    Peers.refusals.clear()
+    Peers.clear_faults()
     settle(35s)
   })
 }
 
 test "an entry that a firewall blocks doesn't hold up the rest of its batch" {
   with_shop(() => {
-    Peers.blocked["mug"] = 403
+    Peers.set_fault("product/mug", :call_status(403))
     _ = start_command("")
     _ = Peers.touch("product/mug")
     other = Peers.touch("product/spade")
@@ -261,18 +261,22 @@ fn expect_only_blocked_entries_wait(status: Int, limit: Duration) {
   var others = Set<Int>()
   for i in 0..4 {
     change = Peers.save(Row { name: "product/{i}" })
-    if each(false, true) { Peers.blocked["{i}"] = status } else { others.add(change) }
+    if each(false, true) {
+      Peers.set_fault("product/{i}", :call_status(status))
+    } else {
+      others.add(change)
+    }
   }
 
   wait(limit)
   expect Peers.acked == others
 }
 
-test "whichever entries get a call refused, exactly the others are acknowledged" {
+test "whichever entries make a call fail, exactly the others are acknowledged" {
   set_time_limit(120s)
   with_shop(() => {
     expect_only_blocked_entries_wait(each(400, 403, 406, 413, 422, 500), limit: 1s)
-    Peers.blocked.clear()
+    Peers.clear_faults()
     settle()
   })
 }
@@ -302,7 +306,7 @@ test "an import that the index rejects doesn't hold up later changes" {
     Peers.fetch_ms = 1000
     _ = start_command("--batch-size 2 --fetches 1")
     for i in 0..100 {
-      Peers.refusals["{i}"] = 400
+      Peers.set_fault("product/{i}", :entry_status(400))
       _ = Peers.save(Row { name: "product/{i}" })
     }
 
@@ -312,27 +316,20 @@ test "an import that the index rejects doesn't hold up later changes" {
   })
 }
 
-type Trouble = rejected_write | busy_write | stalled_fetch | stalled_lookup
-
-// Makes changes whose work never succeeds, either many small ones or a few large cascades.
-fn start_trouble(trouble: Trouble, is_large: Bool) {
+// Gives this fault to a hundred records of a kind, which are spread over eight categories. Then it
+// changes either each of those records, or the categories, which makes large cascades.
+fn change_faulty_records(kind: Str, fault: Fault, is_large: Bool) {
   for i in 0..100 {
-    name = "{if trouble is :stalled_lookup { "category" } else { "product" }}/bad{i}"
-    match trouble {
-      :rejected_write => Peers.refusals["bad{i}"] = 400
-      :busy_write => Peers.refusals["bad{i}"] = 429
-      :stalled_fetch | :stalled_lookup => Peers.stalled.add(name)
-    }
-
+    name = "{kind}/bad{i}"
     group = "group{i % 8}"
     Peers.seed(
-      if trouble is :stalled_lookup {
-        Row { name, parent: group }
-      } else {
+      if kind == "product" {
         Row { name, categories: [group] }
+      } else {
+        Row { name, parent: group }
       }
     )
-
+    Peers.set_fault(name, fault)
     _ = if is_large { Peers.save(Row { name: "category/{group}" }) } else { Peers.touch(name) }
   }
 }
@@ -353,9 +350,14 @@ test "work that keeps failing doesn't slow an edit or a cascade of any size" {
     names: List<Text> = ["product/spade", "brand/delve", "brand/acme"]
     usual = names.map(name => time_to_acknowledge(name))
 
-    trouble = each(Trouble.all)
-    start_trouble(trouble, is_large: each(false, true))
-    wait(if trouble is :stalled_lookup { 9m } else { 2m })  // All of it has been tried by now.
+    (kind, fault, time_to_try_all): (Str, Fault, Duration) = each(
+      ("product", :entry_status(400), 2m),
+      ("product", :entry_status(429), 2m),
+      ("product", :hung_read, 2m),
+      ("category", :hung_read, 9m),
+    )
+    change_faulty_records(kind, fault, is_large: each(false, true))
+    wait(time_to_try_all)
     for at, name in names { expect time_to_acknowledge(name) <= usual[at] + 500ms }
   })
 }
@@ -587,7 +589,7 @@ test "every kind of change is acknowledged, in any lane, though edits outrun the
 
 test "a rejected entry only holds up a category if it changed during the search" {
   with_shop(() => {
-    Peers.refusals["spade"] = 400
+    Peers.set_fault("product/spade", :entry_status(400))
     Peers.lookup_ms = 1000
     _ = start_command("")
     rename = Peers.touch("category/home")
@@ -599,7 +601,7 @@ test "a rejected entry only holds up a category if it changed during the search"
     expect Peers.acked.has(rename) != is_held
     expect Peers.current_parts("kettle").has("category/home")
 
-    Peers.refusals.clear()
+    Peers.clear_faults()
     settle(35s)
   })
 }
@@ -742,7 +744,7 @@ test "any trouble with one index only delays acknowledgments, and the log says w
     if each(false, true) {
       set_peer(troubled, each(PeerResponse.down, :stall, :status(403), :status(503)))
     } else {
-      Peers.refusals["{troubled_prefix}kettle"] = each(400, 429)
+      Peers.set_fault("{troubled_prefix}product/kettle", :entry_status(each(400, 429)))
     }
 
     for name in ["product/kettle", "brand/acme", "category/home", "product/kettle"] {
@@ -758,7 +760,7 @@ test "any trouble with one index only delays acknowledgments, and the log says w
     }
 
     set_peer(troubled, :ok)
-    Peers.refusals.clear()
+    Peers.clear_faults()
     settle(1m)
   })
 }
@@ -848,12 +850,12 @@ test "a listed product that's gone when it's fetched is written as a deletion" {
 test "a fill reports a rejected entry every five seconds, and is only complete once it's accepted" {
   with_empty_shop(() => {
     seed_products(1200)
-    Peers.refusals["next/0007"] = 400
+    Peers.set_fault("next/product/0007", :entry_status(400))
     worker = start_with_next_index("--fill")
     wait(21s)
     expect worker.stdout() == "fill: 1199 done, 1 failing\n".repeat(4)
 
-    Peers.refusals.clear()
+    Peers.clear_faults()
     await_fill(worker, 1200, limit: 31s)
     reports = worker.stdout()
     wait(20s)
@@ -1208,60 +1210,51 @@ fn are_acknowledged(changes: [Int]) -> Bool { changes.all(change => Peers.acked.
 test "good edits are parted from one that fails their calls, whatever is already being rejected" {
   set_time_limit(120s)
   with_empty_shop(() => {
-    (rejected, good, is_hung, limit) =
-      each((0, 9, false, 33s), (1, 9, false, 33s), (50, 99, false, 1m), (50, 99, true, 4m))
+    (rejected, good, fault, limit): (Size, Size, Fault, Duration) = each(
+      (0, 9, :call_status(502), 33s),
+      (1, 9, :call_status(502), 33s),
+      (50, 99, :call_status(502), 1m),
+      (50, 99, :hung_call, 4m),
+    )
     _ = start_command("")
-    for i in 0..rejected { Peers.refusals["r{i}"] = 400 }
+    for i in 0..rejected { Peers.set_fault("product/r{i}", :entry_status(400)) }
     _ = save_products("r", rejected)
     wait(10s)
 
-    if is_hung { Peers.hanging.add("poison") } else { Peers.blocked["poison"] = 502 }
+    Peers.set_fault("product/poison", fault)
     _ = Peers.save(Row { name: "product/poison" })
     changes = save_products("g", good)
     expect becomes_true(limit, () => are_acknowledged(changes))
   })
 }
 
-// What the index does about an entry. A status of 0 drops the connection.
-type Fault = accepted | rejected(Refusal) | blocked(Blockage) | hung
-
-table Refusal | status: Int {
-  invalid     | 400
-  busy        | 429
-}
-
-table Blockage | status: Int {
-  dropped      | 0
-  forbidden    | 403
-  limited      | 429
-  bad_gateway  | 502
-}
-
-fn give_fault(id: Str, fault: Fault) {
-  match fault {
-    :accepted => {}
-    :rejected(refusal) => Peers.refusals[id] = refusal.status
-    :blocked(blockage) => Peers.blocked[id] = blockage.status
-    :hung => Peers.hanging.add(id)
-  }
+// The faults that an entry may be drawn with.
+table BadEntry | fault: Fault {
+  hung         | :hung_call
+  invalid      | :entry_status(400)
+  busy         | :entry_status(429)
+  dropped      | :call_status(0)
+  forbidden    | :call_status(403)
+  throttled    | :call_status(429)
+  bad_gateway  | :call_status(502)
 }
 
 test "every good entry is written in the end, whatever the others do" (
-  earlier: [Fault; 2],
-  burst: [Fault; 4],
+  earlier: [BadEntry?; 2],
+  burst: [BadEntry?; 4],
   is_repeated: Bool,
 ) {
   set_time_limit(120s)
   with_empty_shop(() => {
     _ = start_command("")
-    for i, fault in earlier { give_fault("e{i}", fault) }
+    for i, bad in earlier { Peers.set_fault("product/e{i}", bad?.fault) }
     _ = save_products("e", earlier.size)
     wait(10s)
 
     // The burst may keep coming, so that its entries are asked for together again and again.
-    for i, fault in burst { give_fault("b{i}", fault) }
+    for i, bad in burst { Peers.set_fault("product/b{i}", bad?.fault) }
     changes = save_products("b", burst.size + 4)
-    good = changes.filter(change => burst.get(change - changes[0]) is none | some(:accepted))
+    good = changes.filter(change => burst.get(change - changes[0]) is none | some(none))
     deadline = Clock.monotonic() + 10m
     while not becomes_true(2s, () => are_acknowledged(good)) {
       expect Clock.monotonic() < deadline
@@ -1270,47 +1263,41 @@ test "every good entry is written in the end, whatever the others do" (
   })
 }
 
-type Outage = rejections(Refusal) | index(status: Int) | shop(status: Int)
-
-// How many calls the worker made by 5, 30 and 90 s, before its retries were paced by what gets
-// through. It mustn't make more.
-fn old_call_counts(outage: Outage, products: Size) -> [Int; 3] {
-  match (outage, products) {
-    (:shop(_), _) => [5 * products, 7 * products, 9 * products]
-    (:index(_), 10) => [9, 33, 53]
-    (:index(_), 1000) => [31, 131, 369]
-    (:rejections(:busy), 1000) => [31, 82, 110]
-    (:rejections(:invalid), 1000) => [57, 79, 101]
+// The most calls that a service may get by 5, 30 and 90 s, if every product has this fault. Rests
+// that double from 250 ms allow 5, 7 and 9 tries. The index gets a call for each batch of a try,
+// and the batches get smaller while whole calls fail.
+fn max_calls(fault: Fault, products: Size) -> [Int; 3] {
+  match (fault, products) {
+    (:read_status(_), _) => [5 * products, 7 * products, 9 * products]
+    (:call_status(_), 10) => [9, 33, 53]
+    (:call_status(_), 1000) => [31, 131, 369]
+    (:entry_status(429), 1000) => [31, 82, 110]
+    (:entry_status(400), 1000) => [57, 79, 101]
     else => [5, 7, 9]
   }
 }
 
-test "a service that refuses everything gets no more calls than it used to" {
+test "retries don't speed up for a service that refuses everything" {
   set_time_limit(120s)
   with_empty_shop(() => {
     products = each(1, 10, 1000)
     seed_products(products)
-    outage: Outage = each(
-      :rejections(:busy),
-      :rejections(:invalid),
-      :index(429),
-      :index(503),
-      :shop(429),
-      :shop(500),
+    fault: Fault = each(
+      :entry_status(429),
+      :entry_status(400),
+      :call_status(429),
+      :call_status(503),
+      :read_status(429),
+      :read_status(500),
     )
-    ids = List.filled_by(products, i => i.zero_pad(4))
-    match outage {
-      :rejections(refusal) => for id in ids { Peers.refusals[id] = refusal.status }
-      :index(status) => set_peer("index", :status(status))
-      :shop(status) => for id in ids { Peers.unreadable["product/{id}"] = status }
-    }
+    for i in 0..products { Peers.set_fault("product/{i.zero_pad(4)}", fault) }
 
     since = checkpoint()
     _ = start_command("--fill")
     for at, pause in [5s, 25s, 60s] {
       wait(pause)
-      calls = since.outgoing_calls(if outage is :shop(_) { "GET /record" } else { "POST /_bulk" })
-      expect calls.size <= old_call_counts(outage, products)[at]
+      route = if fault is :read_status(_) { "GET /record" } else { "POST /_bulk" }
+      expect since.outgoing_calls(route).size <= max_calls(fault, products)[at]
     }
   })
 }
@@ -1326,7 +1313,7 @@ fn seed_branded_products(count: Size) {
 test "edits don't wait for another brand whose reads hang" {
   with_empty_shop(() => {
     seed_branded_products(600)
-    Peers.stalled.add("brand/7")
+    Peers.set_fault("brand/7", :hung_read)
     _ = start_command("")
     for i in 0..30 {
       _ = Peers.touch("product/{i * 20 + 7}")
@@ -1340,7 +1327,7 @@ test "an edit doesn't wait for earlier products whose own reads hang" {
   with_shop(() => {
     _ = start_command("")
     for name in ["product/kettle", "product/mug"] {
-      Peers.stalled.add(name)
+      Peers.set_fault(name, :hung_read)
       _ = Peers.touch(name)
       wait(1s)
     }
@@ -1353,11 +1340,11 @@ test "a fill's other entries don't wait for a brand whose reads hang" {
   set_time_limit(120s)
   with_empty_shop(() => {
     seed_branded_products(2000)
-    Peers.stalled.add("brand/7")
+    Peers.set_fault("brand/7", :hung_read)
     worker = start_command("--fill {each("", "--remember 0")}")
     expect becomes_true(3s, () => Peers.submitted.size == 1900)
 
-    Peers.stalled.clear()
+    Peers.clear_faults()
     await_fill(worker, 2000, limit: 15s)
     Peers.expect_full("")
   })
@@ -1365,7 +1352,7 @@ test "a fill's other entries don't wait for a brand whose reads hang" {
 
 test "a slow brand's product is written with it, and the rest of its burst doesn't wait" {
   with_shop(() => {
-    Peers.slow["brand/acme"] = 6s
+    Peers.set_fault("brand/acme", :slow_read(6s))
     _ = start_command("")
     slow = Peers.touch("product/kettle")
     other = Peers.save(Row { name: "product/plain" })
@@ -1378,11 +1365,11 @@ test "a slow brand's product is written with it, and the rest of its burst doesn
 
 test "a product that keeps changing is written once its brand's reads no longer hang" {
   with_shop(() => {
-    Peers.stalled.add("brand/acme")
+    Peers.set_fault("brand/acme", :hung_read)
     _ = start_command("--max-burst 100ms")
     change = Peers.touch("product/mug")
     wait(2s)
-    Peers.stalled.clear()
+    Peers.clear_faults()
     keep_changing(["product/mug"], 15s, () => Peers.acked.has(change))
   })
 }
@@ -1391,7 +1378,7 @@ test "a small cascade doesn't wait for records whose lookups hang" {
   with_shop(() => {
     _ = start_command("")
     for i in 0..each(1, 2, 5) {
-      Peers.stalled.add("brand/{i}")
+      Peers.set_fault("brand/{i}", :hung_read)
       _ = Peers.save(Row { name: "brand/{i}" })
     }
 
@@ -1400,21 +1387,17 @@ test "a small cascade doesn't wait for records whose lookups hang" {
   })
 }
 
-type Pace = prompt | slow | hung
+// How the shop answers for a record.
+table Pace | fault: Fault? {
+  prompt   | none
+  slow     | :slow_read(3s)
+  hung     | :hung_read
+}
+
 type Choice = Int where 0 <= it < 3
 
 // A product, with its own pace and one of three brands and of three categories.
 data Drawn { pace: Pace, brand: Choice, category: Choice, starts_burst: Bool }
-
-fn seed_at(pace: Pace, row: Row) {
-  match pace {
-    :prompt => {}
-    :slow => Peers.slow[row.name] = 3s
-    :hung => Peers.stalled.add(row.name)
-  }
-
-  Peers.seed(row)
-}
 
 test "an edit waits only for the records that its entry needs" (
   brands: [Pace; 3],
@@ -1425,9 +1408,11 @@ test "an edit waits only for the records that its entry needs" (
   set_time_limit(120s)
   with_empty_shop(() => {
     for i in 0..3 {
-      seed_at(brands[i], Row { name: "brand/{i}" })
-      seed_at(parents[i], Row { name: "category/parent{i}" })
+      Peers.seed(Row { name: "brand/{i}" })
+      Peers.seed(Row { name: "category/parent{i}" })
       Peers.seed(Row { name: "category/{i}", parent: "parent{i}" })
+      Peers.set_fault("brand/{i}", brands[i].fault)
+      Peers.set_fault("category/parent{i}", parents[i].fault)
     }
 
     _ = start_command(if is_imported { "--import-size 0" } else { "" })
@@ -1440,7 +1425,7 @@ test "an edit waits only for the records that its entry needs" (
         categories: ["{product.category}"],
       }
 
-      seed_at(product.pace, row)
+      Peers.set_fault(row.name, product.pace.fault)
       change = Peers.save(row)
       paces = [product.pace, brands[product.brand], parents[product.category]]
       if not paces.has(:hung) { slow.push(change) }
@@ -1460,7 +1445,7 @@ test "an edit is prompt behind more hung reads than a batch fetches at once" {
     for burst in 0..3 {
       wait(1s)
       for i in burst * 20..(burst + 1) * 20 {
-        Peers.stalled.add("{kind}/{i}")
+        Peers.set_fault("{kind}/{i}", :hung_read)
         _ = Peers.save(Row { name: "product/{i}", brand: "{i}" })
       }
 
@@ -1527,8 +1512,7 @@ test "any work behind any limit takes little longer than the limit allows" {
     limited = each(Limited.all)
     count = rate * 5
 
-    // An edit may wait for a cascade's first entries, which at the ticket's rate take half a
-    // second.
+    // An edit may wait for a cascade's first entries, so those are kept to half a second's worth.
     var options = "--cascade-size {rate / 2} "
     match limited {
       :entries => Peers.entry_limit = Limit(rate, burst)
@@ -1542,8 +1526,8 @@ test "any work behind any limit takes little longer than the limit allows" {
       }
     }
 
-    // The ticket gives 60 s to work that the limit allows in 25 s. This is allowed in 5 s.
-    // At two calls a second, an edit has always had to compete for one.
+    // Work that a limit allows in 25 s may take 60 s, so this 5 s of it may take 12 s. Edits aren't
+    // timed at a few bulk calls a second, since they have to compete for one.
     expect_brisk(each(Work.all), count, limit: 12s, options, has_edits: limited is not :bulk_calls)
   })
 }
@@ -1551,11 +1535,8 @@ test "any work behind any limit takes little longer than the limit allows" {
 test "entries that always get a 429 aren't taken for a limit, and aren't tried without a pause" {
   with_empty_shop(() => {
     seed_products(1000)
-    is_shop = each(false, true)
-    for i in 0..1000 by 20 {
-      id = i.zero_pad(4)
-      if is_shop { Peers.unreadable["product/{id}"] = 429 } else { Peers.refusals[id] = 429 }
-    }
+    fault: Fault = each(:entry_status(429), :read_status(429))
+    for i in 0..1000 by 20 { Peers.set_fault("product/{i.zero_pad(4)}", fault) }
 
     worker = start_command("--fill")
     wait(2s)
@@ -1579,8 +1560,11 @@ fn lines_about(worker: HostProcess, is_next_index: Bool) -> List<Text> {
 test "a next index that rejects a whole fill doesn't flood the log, or hide the live one's lines" {
   with_shop(() => {
     seed_products(500)
-    for i in 0..500 { Peers.refusals["next/{i.zero_pad(4)}"] = 400 }
-    Peers.refusals["kettle"] = 400
+    for i in 0..500 {
+      Peers.set_fault("next/product/{i.zero_pad(4)}", :entry_status(400))
+    }
+
+    Peers.set_fault("product/kettle", :entry_status(400))
     worker = start_with_next_index("--fill")
     _ = Peers.touch("product/kettle")
     wait(20s)
@@ -1592,16 +1576,16 @@ test "a next index that rejects a whole fill doesn't flood the log, or hide the 
 test "whatever keeps failing, each index gets at most ten lines in any second" {
   set_time_limit(120s)
   with_shop(() => {
-    trouble = each(0..4)
+    (prefixes, fault): (List<Text>, Fault) = each(
+      (["product", "next/product"], :entry_status(400)),
+      (["product", "next/product"], :conflict(99)),
+      (["product"], :read_status(500)),
+      (["brand"], :read_status(500)),
+    )
     for i in 0..60 {
       Peers.seed(Row { name: "product/{i}", brand: "{i}" })
       _ = Peers.save(Row { name: "brand/{i}" })
-      match trouble {
-        0 => for prefix in ["", "next/"] { Peers.refusals["{prefix}{i}"] = 400 }
-        1 => for prefix in ["", "next/"] { Peers.seed_entry("{prefix}{i}", version: 99) }
-        2 => Peers.unreadable["product/{i}"] = 500
-        else => Peers.unreadable["brand/{i}"] = 500
-      }
+      for prefix in prefixes { Peers.set_fault("{prefix}/{i}", fault) }
     }
 
     worker = start_with_next_index("--batch-size 1")
@@ -1619,11 +1603,11 @@ test "whatever keeps failing, each index gets at most ten lines in any second" {
 test "each line that's left out of the log is counted within a second, though no more come" {
   with_empty_shop(() => {
     count = each(10, 11, 100)
-    for i in 0..count { Peers.refusals["{i}"] = 400 }
+    for i in 0..count { Peers.set_fault("product/{i}", :entry_status(400)) }
     _ = save_products("", count)
     worker = start_command("")
     expect becomes_true(1s, () => Peers.submitted.size >= count)
-    Peers.refusals.clear()
+    Peers.clear_faults()
     failures = Peers.submitted.size
     wait(1100ms)
     lines = lines_about(worker, is_next_index: false)

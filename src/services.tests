@@ -17,6 +17,18 @@ pub data Row is Json {
 
 data Document is Json { product: Row, brand: Row?, categories: List<Row> }
 data Stored { version: Int, parts: List<Row> }  // A deleted entry has no parts.
+data Write { action: Text, id: Text, stored: Stored }
+
+// What a service does wrong about one record. The first four are an index's, about a product's
+// entry, and the rest are the shop's.
+pub type Fault =
+  | entry_status(Int)       // The entry gets this status, in a bulk call that works.
+  | conflict(version: Int)  // The entry gets a conflict that names this version.
+  | call_status(Int)        // Any bulk call that has the entry gets this status. 0 hangs up.
+  | hung_call               // Any bulk call that has the entry is never answered.
+  | read_status(Int)        // This status is sent in place of the record or its referrers.
+  | slow_read(Duration)     // The record takes this long to arrive, once it has been read.
+  | hung_read               // No call about the record is answered.
 
 // A bucket of tokens, which is full at first.
 pub type Limit { refill: BucketLimit, bucket: Bucket }
@@ -39,25 +51,19 @@ pub shared type Services {
   index: Map<Text, Stored> = Map(),
   pub has_next_index: Bool = false,  // An acknowledgment has to wait for that one too.
 
-  pub submitted: List<Text> = [],  // the id of each write that the index was sent
-  pub reads: Map<Text, Int> = Map(),  // how often the shop was asked for each record
-  pub listed: List<Text> = [],  // each record whose referrers the shop was asked for
-  pub pages_listed: Int = 0,  // how often it was asked for a page of products
+  pub submitted: List<Text> = [],             // the id of each write that the index was sent
+  pub reads: Map<Text, Int> = Map(),          // how often the shop was asked for each record
+  pub listed: List<Text> = [],                // each record whose referrers the shop was asked for
+  pub pages_listed: Int = 0,                  // how often it was asked for a page of products
   pub canned_pages: List<FakeResponse> = [],  // its next answers to that, from last to first
-  pub refusals: Map<Text, Int> = Map(),  // the status with which the index refuses an id
-  pub blocked: Map<Text, Int> = Map(),  // the status for a whole bulk call that has this id
-  pub hanging: Set<Text> = Set(),  // A bulk call that has one of these ids is never answered.
-  // the status that the shop sends in place of a record or its referrers
-  pub unreadable: Map<Text, Int> = Map(),
-  pub stalled: Set<Text> = Set(),  // the records about which the shop doesn't answer in time
-  pub fetch_ms: Int = 0,  // how long the shop takes to send a record, once it has read it
-  pub slow: Map<Text, Duration> = Map(),  // the same for just these records
-  pub lookup_ms: Int = 0,  // the same for a page of referrers
-  pub feed_ms: Int = 0,  // the same for just the next page of the feed
-  pub shop_limit: Limit? = none,  // on its calls, of every kind
+  faults: Map<Text, Fault> = Map(),
+  pub fetch_ms: Int = 0,           // how long the shop takes to send a record, once it has read it
+  pub lookup_ms: Int = 0,          // the same for a page of referrers
+  pub feed_ms: Int = 0,            // the same for just the next page of the feed
+  pub shop_limit: Limit? = none,   // on its calls, of every kind
   pub entry_limit: Limit? = none,  // on the index's entries, each of which may get a 429
-  pub call_limit: Limit? = none,  // on the index's calls
-  pub loses_reply: Bool = false,  // The index does its next call's work, and then hangs up.
+  pub call_limit: Limit? = none,   // on the index's calls
+  pub loses_reply: Bool = false,   // The index does its next call's work, and then hangs up.
 }
 
 pub fn Services.new() -> Services { Services {} }
@@ -81,6 +87,13 @@ pub fn Services.delete(edit self, name: Str) -> Int {
   @feed.push(name)
   @feed.size
 }
+
+// For the next index, the record's name has a prefix, as in "next/product/kettle".
+pub fn Services.set_fault(edit self, name: Str, fault: Fault?) {
+  if fault is some(given) { @faults[name] = given } else { @faults.swap_remove(name) }
+}
+
+pub fn Services.clear_faults(edit self) { @faults.clear() }
 
 pub fn Services.is_settled(self) -> Bool { @acked.size == @feed.size }
 
@@ -196,10 +209,27 @@ fn Services.acknowledge(edit self, position: Int) {
 
 // ## The index
 
+fn Services.fault_of(self, entry: Str) -> Fault? {
+  prefix = if entry.starts_with("next/") { "next/" } else { "" }
+  try @faults.get(prefix + product_of(entry))
+}
+
+// The answer to a whole bulk call, if one of its entries makes it fail.
+fn Services.call_failure(self, prefix: Str, writes: [Write]) -> FakeResponse? {
+  faults = writes.filter_map(write => @fault_of(prefix + write.id))
+  if faults.has(:hung_call) { return no_answer() }
+  for fault in faults {
+    if fault is :call_status(status) { return FakeResponse { status } }
+  }
+
+  none
+}
+
 // Returns the status for one write.
 fn Services.store(edit self, id: Str, take write: Stored) -> Int {
   @submitted.push(id)
-  if @refusals.get(id) is some(status) { return status }
+  if @fault_of(id) is some(:entry_status(status)) { return status }
+  if @fault_of(id) is some(:conflict(_)) { return 409 }
   if not admits(edit @entry_limit) { return 429 }
   if @index.get(id) is some(stored) {
     if stored.version >= write.version { return 409 }
@@ -216,8 +246,8 @@ fn Services.store(edit self, id: Str, take write: Stored) -> Int {
   200
 }
 
-fn Services.bulk(edit self, prefix: Str, body: Str) -> Text fails json.Error {
-  var lines = Deque.of(body.lines()), items = List<Text>()
+fn parse_bulk(body: Str) -> List<Write> fails json.Error {
+  var lines = Deque.of(body.lines()), writes = List<Write>()
   while lines.pop_front() is some(line) {
     header = json.parse(line)
     action = if header.at("delete").has_value() { "delete" } else { "index" }
@@ -233,11 +263,28 @@ fn Services.bulk(edit self, prefix: Str, body: Str) -> Text fails json.Error {
     }
 
     version = header.at(action).at("version").int()
-    status = @store(prefix + id, Stored { version, parts })
+    writes.push(Write { action, id, stored: Stored { version, parts } })
+  }
+
+  writes
+}
+
+fn Services.bulk(edit self, prefix: Str, writes: [Write]) -> Text {
+  var items = List<Text>()
+  for write in writes {
+    Write { action, id, stored } = write
+    entry = prefix + id
+    status = @store(entry, stored)
     var outcome = json.object().put("_id", id).put("status", status)
     if status == 409 {
-      reason = "[{id}]: version conflict, current version [{@index[prefix + id].version}] "
-        + "is higher or equal to the one provided [{version}]"
+      current = if @fault_of(entry) is some(:conflict(named)) {
+        named
+      } else {
+        @index[entry].version
+      }
+
+      reason = "[{id}]: version conflict, current version [{current}] "
+        + "is higher or equal to the one provided [{stored.version}]"
       outcome = outcome.object("error", json.object().put("reason", reason))
     }
 
@@ -247,13 +294,17 @@ fn Services.bulk(edit self, prefix: Str, body: Str) -> Text fails json.Error {
   json.object().raw_list("items", items).finish()
 }
 
+// The worker has given up on the call long before this comes.
+fn no_answer() -> FakeResponse { FakeResponse { status: 504, delay_ms: 60_000 } }
+
 pub Services is Peers {
   fn respond(edit self, request: PeerRequest) -> FakeResponse {
     name = "{request.query.get("kind") else ""}/{request.query.get("id") else ""}"
     after = request.query.get("after") else ""
     edit limit = if request.peer == "shop" { @shop_limit } else { @call_limit }
     if not admits(edit limit) { return FakeResponse { status: 429 } }
-    if @stalled.has(name) { return FakeResponse { status: 504, delay_ms: 60_000 } }
+    fault = copy @faults.get(name)
+    if fault is some(:hung_read) { return no_answer() }
 
     match request.route {
       ["GET", "changes"] => FakeResponse {
@@ -266,15 +317,15 @@ pub Services is Peers {
       }
       ["GET", "referrers"] => {
         @listed.push(name)
-        if @unreadable.get(name) is some(status) { return FakeResponse { status } }
+        if fault is some(:read_status(status)) { return FakeResponse { status } }
         FakeResponse { body: @referrers(name, after), delay_ms: @lookup_ms }
       }
       ["GET", "record"] => {
         @reads.increment(name)
-        if @unreadable.get(name) is some(status) { return FakeResponse { status } }
+        if fault is some(:read_status(status)) { return FakeResponse { status } }
         FakeResponse {
           body: json.object().put("record", copy @rows.get(name)).finish(),
-          delay_ms: @slow.get(name)?.ms() else @fetch_ms,
+          delay_ms: if fault is some(:slow_read(delay)) { delay.ms() } else { @fetch_ms },
         }
       }
       ["POST", "acks"] => {
@@ -286,19 +337,11 @@ pub Services is Peers {
       }
       ["POST", "_bulk"] => {
         prefix = if request.peer == "next" { "next/" } else { "" }
-        if @hanging.any(id => request.body.contains(json.quote(id))) {
-          return FakeResponse { status: 504, delay_ms: 60_000 }
-        }
-
-        for entry, status in @blocked {
-          if entry.strip_prefix(prefix) is some(id) and request.body.contains(json.quote(id)) {
-            return FakeResponse { status }
-          }
-        }
-
+        writes = parse_bulk(request.body) catch e { panic("the bulk call is malformed") }
+        if @call_failure(prefix, writes) is some(failure) { return failure }
         FakeResponse {
           status: if replace(edit @loses_reply, false) { 0 } else { 200 },
-          body: @bulk(prefix, request.body) catch e { panic("the bulk call is malformed") },
+          body: @bulk(prefix, writes),
         }
       }
       else => FakeResponse { status: 404 }
