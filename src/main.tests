@@ -1,38 +1,17 @@
-// These tests run the real main on a simulated network and clock, against the fakes in
-// services.tests, which check the rules at every call.
+// The scenes for the whole program.
 import tasks
 import server/scenarios {
   FakeResponse, HostProcess, PeerResponse, Peers, becomes_true, checkpoint, peer_address,
   run_command, set_peer, start_command, wait,
 }
-import ./services { Fault, Limit, Row, Services }
+import ./scenes/services { Fault, Limit, Row, Services }
+import ./scenes/steps {
+  are_acknowledged, await_acks, await_fill, expect_rearranged, is_filled, keep_changing,
+  rearrange_shop, save_products, seed_products, settle, start_with_next_index, time_to_acknowledge,
+  with_empty_shop, with_shop,
+}
 
 with scenarios, Peers = Services()
-
-// The shop starts with a kettle and a mug from Acme, and a spade. Tea is a part of home.
-fn with_shop(scene: fn()) {
-  for row in [
-    Row { name: "brand/acme" },
-    Row { name: "brand/delve" },
-    Row { name: "category/home" },
-    Row { name: "category/tea", parent: "home" },
-    Row { name: "category/garden" },
-    Row { name: "product/kettle", brand: "acme", categories: ["tea"] },
-    Row { name: "product/mug", brand: "acme" },
-    Row { name: "product/spade", brand: "delve", categories: ["garden"] },
-  ] {
-    Peers.seed(row)
-  }
-
-  with_empty_shop(scene)
-}
-
-fn with_empty_shop(scene: fn()) {
-  settings: [Str] = ["SHOP_URL={peer_address("shop")}", "INDEX_URL={peer_address("index")}"]
-  scenarios.run(main, autostart: false, settings: settings, scene)
-}
-
-fn settle(limit: Duration = 5s) { expect becomes_true(limit, () => Peers.is_settled()) }
 
 test "a change rebuilds the entries that refer to its record, and no others" {
   with_shop(() => {
@@ -291,7 +270,7 @@ test "retries go back to large batches after an outage" {
   with_shop(() => {
     _ = start_command("")
     set_peer("index", :status(503))
-    for i in 0..100 { _ = Peers.save(Row { name: "product/{i}" }) }
+    _ = save_products("", 100)
     wait(10s)
     since = checkpoint()
     set_peer("index", :ok)
@@ -312,7 +291,7 @@ test "an import that the index rejects doesn't hold up later changes" {
 
     wait(2m)
     later = Peers.touch(each("brand/delve", "product/spade"))
-    expect becomes_true(5s, () => Peers.acked.has(later))
+    await_acks([later], limit: 5s)
   })
 }
 
@@ -332,13 +311,6 @@ fn change_faulty_records(kind: Str, fault: Fault, is_large: Bool) {
     Peers.set_fault(name, fault)
     _ = if is_large { Peers.save(Row { name: "category/{group}" }) } else { Peers.touch(name) }
   }
-}
-
-fn time_to_acknowledge(name: Str) -> Duration {
-  start = Clock.monotonic()
-  change = Peers.touch(name)
-  expect becomes_true(20s, () => Peers.acked.has(change))
-  Clock.monotonic() - start
 }
 
 test "work that keeps failing doesn't slow an edit or a cascade of any size" {
@@ -364,10 +336,7 @@ test "work that keeps failing doesn't slow an edit or a cascade of any size" {
 
 test "an edit is acknowledged promptly during a large cascade" {
   with_shop(() => {
-    for i in 0..200 {
-      Peers.seed(Row { name: "product/{i.zero_pad(3)}", brand: "acme" })
-    }
-
+    seed_products(200)
     Peers.fetch_ms = 200
     _ = start_command("--batch-size 5 --fetches 2 --cascade-size 10")
     cascade = Peers.touch("brand/acme")
@@ -375,7 +344,7 @@ test "an edit is acknowledged promptly during a large cascade" {
 
     // These are another brand's product, a small cascade, and one of the large cascade's entries.
     small = Peers.touch(each("product/spade", "category/garden", "product/mug"))
-    expect becomes_true(1500ms, () => Peers.acked.has(small))
+    await_acks([small], limit: 1500ms)
     expect not Peers.acked.has(cascade) and Peers.submitted.size < 100
 
     settle(1m)
@@ -402,7 +371,7 @@ test "edits are acknowledged promptly during several large cascades, which share
 
     for name in ["product/spade", "category/garden", "product/299"] {
       small = Peers.touch(name)
-      expect becomes_true(1500ms, () => Peers.acked.has(small))
+      await_acks([small], limit: 1500ms)
     }
 
     expect not cascades.any(cascade => Peers.acked.has(cascade)) and Peers.submitted.size < 100
@@ -423,7 +392,7 @@ fn start_slow_worker() {
 test "an edit doesn't wait for an import of products, even if its own is waiting in it" {
   with_shop(() => {
     start_slow_worker()
-    for i in 0..200 { _ = Peers.save(Row { name: "product/{i}" }) }
+    _ = save_products("", 200)
     wait(1s)
     expect not Peers.submitted.has("199")
     expect time_to_acknowledge("product/199") <= 1500ms and Peers.acked.size < 50
@@ -489,7 +458,7 @@ test "an import and a large cascade don't wait for each other, even if they shar
     wait(1s)
     head_start = Peers.submitted.size
     changes = short.map(name => Peers.touch(name))
-    expect becomes_true(8s, () => changes.all(change => Peers.acked.has(change)))
+    await_acks(changes, limit: 8s)
     expect Peers.submitted.size < head_start + 160
     settle(1m)
   })
@@ -514,7 +483,7 @@ test "a category's change waits for a product that moves between its branches" {
     Peers.seed(Row { name: "product/moved", categories: ["b"] })
     _ = start_command("")
     rename = rename_root_and_move(Row { name: "product/moved", categories: ["a"] })
-    expect becomes_true(20s, () => Peers.acked.has(rename))
+    await_acks([rename], limit: 20s)
     expect Peers.submitted == ["moved"] and Peers.current_parts("moved").has("category/root")
   })
 }
@@ -528,21 +497,10 @@ test "a category's change waits for a subcategory that moves between its branche
 
     _ = start_command("")
     rename = rename_root_and_move(Row { name: "category/moved", parent: "a" })
-    expect becomes_true(2m, () => Peers.acked.has(rename))
+    await_acks([rename], limit: 2m)
     expect Peers.submitted.size == 300
     for i in 0..300 { expect Peers.current_parts("{i}").has("category/root") }
   })
-}
-
-// Changes these records in turn, one every 100 ms, until `is_done`.
-fn keep_changing(names: [Text], limit: Duration, is_done: fn() -> Bool) {
-  for step in 0..limit.ms() / 100 {
-    if is_done() { return }
-    _ = Peers.touch(names[step % names.size])
-    wait(100ms)
-  }
-
-  expect is_done()
 }
 
 test "categories that change during each other's searches are acknowledged while changes go on" {
@@ -555,7 +513,7 @@ test "categories that change during each other's searches are acknowledged while
     renames.append(names.map(name => Peers.touch(name)))
 
     busy: List<Text> = if each(false, true) { names } else { ["product/mug"] }
-    keep_changing(busy, 20s, () => renames.all(rename => Peers.acked.has(rename)))
+    keep_changing(busy, 20s, () => are_acknowledged(renames))
   })
 }
 
@@ -583,7 +541,7 @@ test "every kind of change is acknowledged, in any lane, though edits outrun the
     // These are a product, small cascades, and cascades of several pages that reach the busy ones.
     names = ["product/spade", "brand/delve", "category/garden", "brand/acme", "category/home"]
     changes = names.map(name => Peers.touch(name))
-    keep_changing(busy, 1m, () => changes.all(change => Peers.acked.has(change)))
+    keep_changing(busy, 1m, () => are_acknowledged(changes))
   })
 }
 
@@ -613,30 +571,6 @@ test "an entry's parts are fetched at the same time" {
     _ = Peers.save(Row { name: "product/mug", brand: "acme", categories: ["home", "garden"] })
     settle(5s)  // One after another, the four fetches would take 8 s.
   })
-}
-
-// Makes two bursts of changes, the second while the first is being rebuilt.
-fn rearrange_shop() {
-  Peers.fetch_ms = 100
-  Peers.seed(Row { name: "product/pot", brand: "acme", categories: ["tea"] })
-  _ = Peers.touch("brand/acme")
-  _ = Peers.save(Row { name: "category/garden", parent: "home" })
-  wait(600ms)
-  _ = Peers.delete("product/kettle")
-  _ = Peers.touch("category/home")
-  _ = Peers.save(Row { name: "product/mug", brand: "delve" })
-  _ = Peers.delete("brand/acme")
-  _ = Peers.delete("category/tea")
-  wait(1500ms)
-}
-
-fn expect_rearranged(prefix: Str = "") {
-  settle(3m)
-  expect Peers.current_parts("{prefix}pot") == ["product/pot"]
-  expect Peers.current_parts("{prefix}kettle").is_empty()
-  expect Peers.current_parts("{prefix}mug") == ["product/mug", "brand/delve"]
-  expect Peers.current_parts("{prefix}spade")
-    == ["product/spade", "brand/delve", "category/garden", "category/home"]
 }
 
 test "whatever fails, the index comes to match the shop" {
@@ -689,11 +623,6 @@ test "an outage is logged, and loses and acknowledges nothing" {
 }
 
 // ## A next index
-
-fn start_with_next_index(options: Str = "") -> HostProcess {
-  Peers.has_next_index = true
-  start_command("--next-index {peer_address("next")} {options}")
-}
 
 // For either index: its peer, the prefix of its entries, and the prefix of the other one's.
 fn either_index() -> (Str, Str, Str) { each(("index", "", "next/"), ("next", "next/", "")) }
@@ -776,19 +705,6 @@ test "whatever fails, both indexes come to match the shop" {
 }
 
 // ## A fill
-
-fn seed_products(count: Size) {
-  for i in 0..count {
-    Peers.seed(Row { name: "product/{i.zero_pad(4)}", brand: "acme" })
-  }
-}
-
-fn is_filled(worker: HostProcess) -> Bool { worker.stdout().contains("fill complete") }
-
-fn await_fill(worker: HostProcess, count: Size, limit: Duration = 5s) {
-  expect becomes_true(limit, () => is_filled(worker))
-  expect worker.stdout().lines().last() == "fill complete: {count} products"
-}
 
 test "a fill writes each entry once and says so once, and the worker runs on" {
   with_empty_shop(() => {
@@ -1201,12 +1117,6 @@ test "a conflict with the worker's own write, whose reply was lost, counts as cu
 
 // ## Entries that make whole calls fail
 
-fn save_products(prefix: Str, count: Size) -> List<Int> {
-  List.filled_by(count, i => Peers.save(Row { name: "product/{prefix}{i}" }))
-}
-
-fn are_acknowledged(changes: [Int]) -> Bool { changes.all(change => Peers.acked.has(change)) }
-
 test "good edits are parted from one that fails their calls, whatever is already being rejected" {
   set_time_limit(120s)
   with_empty_shop(() => {
@@ -1224,7 +1134,7 @@ test "good edits are parted from one that fails their calls, whatever is already
     Peers.set_fault("product/poison", fault)
     _ = Peers.save(Row { name: "product/poison" })
     changes = save_products("g", good)
-    expect becomes_true(limit, () => are_acknowledged(changes))
+    await_acks(changes, limit)
   })
 }
 
@@ -1356,8 +1266,8 @@ test "a slow brand's product is written with it, and the rest of its burst doesn
     _ = start_command("")
     slow = Peers.touch("product/kettle")
     other = Peers.save(Row { name: "product/plain" })
-    expect becomes_true(3s, () => Peers.acked.has(other))
-    expect becomes_true(6s, () => Peers.acked.has(slow))
+    await_acks([other], limit: 3s)
+    await_acks([slow], limit: 6s)
     expect Peers.current_parts("kettle").has("brand/acme")
     expect Peers.submitted == ["plain", "kettle"] and Peers.reads.all((_, count) => count == 1)
   })
@@ -1433,8 +1343,8 @@ test "an edit waits only for the records that its entry needs" (
     }
 
     prompt.push(Peers.save(Row { name: "product/plain" }))
-    expect becomes_true(3s, () => are_acknowledged(prompt))
-    expect becomes_true(12s, () => are_acknowledged(slow))
+    await_acks(prompt, limit: 3s)
+    await_acks(slow, limit: 12s)
   })
 }
 

@@ -1,4 +1,4 @@
-// A fake shop and two fake indexes for the scenes in main.tests. They're one value, so that the
+// A fake shop and two fake indexes for the scenes. They're one value, so that the
 // rules about what the worker may send can be checked at every call.
 //
 // An entry is named by its id in the live index, and like "next/kettle" in the next one.
@@ -56,7 +56,9 @@ pub shared type Services {
   pub listed: List<Text> = [],                // each record whose referrers the shop was asked for
   pub pages_listed: Int = 0,                  // how often it was asked for a page of products
   pub canned_pages: List<FakeResponse> = [],  // its next answers to that, from last to first
-  faults: Map<Text, Fault> = Map(),
+
+  faults: Map<Text, Fault> = Map(),  // by the name that `set_fault` was given
+
   pub fetch_ms: Int = 0,           // how long the shop takes to send a record, once it has read it
   pub lookup_ms: Int = 0,          // the same for a page of referrers
   pub feed_ms: Int = 0,            // the same for just the next page of the feed
