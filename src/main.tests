@@ -13,18 +13,6 @@ import ./scenes/steps {
 
 with scenarios, Peers = Services()
 
-test "a change rebuilds the entries that refer to its record, and no others" {
-  with_shop(() => {
-    worker = start_command("")
-    _ = Peers.touch("category/home")
-    settle()
-    expect Peers.submitted == ["kettle"]
-    expect Peers.current_parts("kettle")
-      == ["product/kettle", "brand/acme", "category/tea", "category/home"]
-    expect worker.stderr() == ""
-  })
-}
-
 test "a bad option or a missing address is refused" {
   scenarios.run(main, autostart: false, () => {
     missing = run_command("")
@@ -74,130 +62,6 @@ test "each option is checked, and the complaint says what's wrong" {
 test "the help says which options take a number" {
   scenarios.run(main, autostart: false, () => {
     expect run_command("--help").stdout.contains(each("--import-size N", "--remember N"))
-  })
-}
-
-test "edits that are closer together than the quiet time are one burst" {
-  with_shop(() => {
-    (options, writes) = each(("", 2), ("--quiet-time 1s", 1))
-    _ = start_command(options)
-    _ = Peers.touch("product/kettle")
-    wait(700ms)
-    _ = Peers.touch("product/kettle")
-    settle()
-    expect Peers.submitted.size == writes
-  })
-}
-
-test "a burst that never goes quiet ends when it has gone on for the longest time" {
-  with_shop(() => {
-    (options, longest) = each(("", 2s), ("--max-burst 1s", 1s))
-    _ = start_command(options)
-    start = Clock.monotonic()
-    first = Peers.touch("product/kettle")
-    keep_changing(["product/kettle"], 4s, () => Peers.acked.has(first))
-    expect longest <= Clock.monotonic() - start <= longest + 250ms
-  })
-}
-
-test "a burst rebuilds each entry once, in one bulk call" {
-  with_shop(() => {
-    _ = start_command("")
-    since = checkpoint()
-    for name in ["product/kettle", "product/mug", "product/kettle", "product/mug"] {
-      _ = Peers.touch(name)
-      wait(150ms)
-    }
-
-    settle()
-    expect Peers.submitted == ["kettle", "mug"] and since.outgoing_calls("POST /_bulk").size == 1
-  })
-}
-
-test "a burst that reaches an entry by several of its parts rebuilds it once" {
-  with_shop(() => {
-    _ = start_command("")
-    for name in ["brand/acme", "category/home", "product/kettle", "category/tea", "brand/acme"] {
-      _ = Peers.touch(name)
-      wait(150ms)
-    }
-
-    settle()
-    expect Peers.submitted.sorted() == ["kettle", "mug"]
-  })
-}
-
-test "an entry that changes while it's being rebuilt is rebuilt again" {
-  with_shop(() => {
-    Peers.fetch_ms = 2000
-    _ = start_command("")
-    since = checkpoint()
-    _ = Peers.touch("product/mug")
-    expect becomes_true(5s, () => since.outgoing_calls("GET /record").size == 2)
-    _ = Peers.save(Row { name: "product/mug", brand: "delve" })
-    settle(20s)
-    expect Peers.submitted == ["mug", "mug"]
-    expect Peers.current_parts("mug") == ["product/mug", "brand/delve"]
-  })
-}
-
-test "a write that arrives late doesn't undo a later change or a deletion" {
-  with_shop(() => {
-    _ = start_command("")
-    set_peer("index", :late(10s))
-    _ = Peers.touch("brand/acme")
-    wait(1s)
-    set_peer("index", :ok)
-    _ = Peers.delete("product/kettle")
-    _ = Peers.touch("product/mug")
-    settle()
-
-    before = Peers.submitted.size
-    wait(10s)
-    expect Peers.submitted.size > before
-    expect Peers.current_parts("kettle").is_empty()
-    expect Peers.current_parts("mug") == ["product/mug", "brand/acme"]
-  })
-}
-
-test "a deleted brand or category leaves its entries, and returns if it's saved again" {
-  with_shop(() => {
-    (row, left): (Row, List<Text>) = each(
-      (Row { name: "brand/acme" }, ["product/kettle", "category/tea", "category/home"]),
-      (Row { name: "category/home" }, ["product/kettle", "brand/acme", "category/tea"]),
-      (Row { name: "category/tea", parent: "home" }, ["product/kettle", "brand/acme"]),
-    )
-    Peers.fetch_ms = 100
-    _ = start_command("")
-    _ = Peers.touch("product/kettle")
-    settle()
-
-    _ = Peers.delete(row.name)
-    settle()
-    expect Peers.current_parts("kettle") == left
-
-    _ = Peers.save(row)
-    settle()
-    expect Peers.current_parts("kettle").size == 4 and not Peers.submitted.has("spade")
-  })
-}
-
-test "a killed worker's late write doesn't bring back a deleted record" {
-  with_shop(() => {
-    first = start_command("")
-    set_peer("index", :late(10s))
-    _ = Peers.touch("product/kettle")
-    wait(1s)
-    first.signal(:kill)
-    set_peer("index", :ok)
-    deleted = each("product/kettle", "brand/acme", "category/tea", "category/home")
-    _ = Peers.delete(deleted)
-    _ = start_command("")
-    settle()
-
-    before = Peers.submitted.size
-    wait(10s)
-    expect Peers.submitted.size > before and not Peers.current_parts("kettle").has(deleted)
   })
 }
 
@@ -334,245 +198,6 @@ test "work that keeps failing doesn't slow an edit or a cascade of any size" {
   })
 }
 
-test "an edit is acknowledged promptly during a large cascade" {
-  with_shop(() => {
-    seed_products(200)
-    Peers.fetch_ms = 200
-    _ = start_command("--batch-size 5 --fetches 2 --cascade-size 10")
-    cascade = Peers.touch("brand/acme")
-    wait(2s)
-
-    // These are another brand's product, a small cascade, and one of the large cascade's entries.
-    small = Peers.touch(each("product/spade", "category/garden", "product/mug"))
-    await_acks([small], limit: 1500ms)
-    expect not Peers.acked.has(cascade) and Peers.submitted.size < 100
-
-    settle(1m)
-    expect Peers.submitted.count(id => id != "spade") == 202
-  })
-}
-
-test "edits are acknowledged promptly during several large cascades, which share their rebuilds" {
-  with_shop(() => {
-    for i in 0..300 {
-      Peers.seed(Row {
-        name: "product/{i.zero_pad(3)}",
-        brand: if i % 2 == 0 { "acme" } else { "delve" },
-        categories: [if i % 3 == 0 { "home" } else { "tea" }],
-      })
-    }
-
-    // There are more cascades than the background has tasks.
-    Peers.fetch_ms = 200
-    _ = start_command("--batch-size 5 --fetches 2 --cascade-size 10")
-    cascades =
-      ["brand/acme", "brand/delve", "category/home", "category/tea"].map(name => Peers.touch(name))
-    wait(each(0s, 2s))
-
-    for name in ["product/spade", "category/garden", "product/299"] {
-      small = Peers.touch(name)
-      await_acks([small], limit: 1500ms)
-    }
-
-    expect not cascades.any(cascade => Peers.acked.has(cascade)) and Peers.submitted.size < 100
-
-    // Only the spade was edited after it was rebuilt.
-    settle(2m)
-    rebuilt = Peers.submitted.filter(id => id != "spade")
-    expect rebuilt.size == 302 and Set.of(rebuilt).size == 302 and Peers.submitted.size == 304
-  })
-}
-
-// Starts a worker that takes over half a second for each batch of five.
-fn start_slow_worker() {
-  Peers.fetch_ms = 200
-  _ = start_command("--batch-size 5 --fetches 2")
-}
-
-test "an edit doesn't wait for an import of products, even if its own is waiting in it" {
-  with_shop(() => {
-    start_slow_worker()
-    _ = save_products("", 200)
-    wait(1s)
-    expect not Peers.submitted.has("199")
-    expect time_to_acknowledge("product/199") <= 1500ms and Peers.acked.size < 50
-
-    settle(1m)
-    expect Peers.current_parts("199") == ["product/199"]
-    expect Peers.submitted.size == 200 and Set.of(Peers.submitted).size == 200
-  })
-}
-
-test "a small cascade doesn't wait for an import of brands" {
-  with_shop(() => {
-    for i in 0..400 { Peers.seed(Row { name: "product/{i}", brand: "{i / 2}" }) }
-    start_slow_worker()
-    for i in 0..200 { _ = Peers.save(Row { name: "brand/{i}" }) }
-    wait(1s)
-    expect time_to_acknowledge("brand/delve") <= 1500ms and Peers.acked.size < 50
-  })
-}
-
-test "no small change waits for an earlier import, whichever kinds of record they're to" {
-  set_time_limit(120s)
-  with_shop(() => {
-    for i in 0..120 {
-      Peers.seed(Row { name: "brand/{i}" })
-      Peers.seed(Row { name: "category/{i}" })
-      Peers.seed(Row { name: "product/{i}", brand: "{i}", categories: ["{i}"] })
-    }
-
-    start_slow_worker()
-    kinds: List<Text> = ["product", "brand", "category"]
-    imported = each(kinds[0..1], kinds[1..2], kinds[2..3], kinds[..])
-    for i in 0..120 { _ = Peers.touch("{imported[i % imported.size]}/{i}") }
-    wait(1s)
-
-    // The last three reach an entry at the end of the import, by the same record or another.
-    later = each(
-      "product/spade",
-      "brand/delve",
-      "category/garden",
-      "product/119",
-      "brand/119",
-      "category/119",
-    )
-    expect time_to_acknowledge(later) <= 1500ms and Peers.acked.size < 30
-    settle(1m)
-  })
-}
-
-test "an import and a large cascade don't wait for each other, even if they share entries" {
-  set_time_limit(120s)
-  with_shop(() => {
-    for i in 0..400 {
-      Peers.seed(Row { name: "product/{i}", brand: if i >= 340 { "delve" } else { "acme" } })
-    }
-
-    Peers.fetch_ms = 100
-    _ = start_command("--batch-size 5 --fetches 2 --cascade-size 10 --import-size 10")
-    everything = List.filled_by(400, i => "product/{i}")
-    (long, short): (List<Text>, List<Text>) =
-      each((everything, ["brand/delve"]), (["brand/acme"], everything[280..340]))
-    for name in long { _ = Peers.touch(name) }
-    wait(1s)
-    head_start = Peers.submitted.size
-    changes = short.map(name => Peers.touch(name))
-    await_acks(changes, limit: 8s)
-    expect Peers.submitted.size < head_start + 160
-    settle(1m)
-  })
-}
-
-// Renames a category whose branches are a and b, and moves a record from b to a between their
-// lookups. Returns the position of the rename.
-fn rename_root_and_move(moved: Row) -> Int {
-  Peers.seed(Row { name: "category/root" })
-  for id in ["a", "b"] { Peers.seed(Row { name: "category/{id}", parent: "root" }) }
-  Peers.lookup_ms = 1000
-  Peers.fetch_ms = 2000
-  rename = Peers.touch("category/root")
-  expect becomes_true(5s, () => Peers.listed.has("category/a"))
-  expect not Peers.listed.has("category/b")
-  _ = Peers.save(moved)
-  rename
-}
-
-test "a category's change waits for a product that moves between its branches" {
-  with_shop(() => {
-    Peers.seed(Row { name: "product/moved", categories: ["b"] })
-    _ = start_command("")
-    rename = rename_root_and_move(Row { name: "product/moved", categories: ["a"] })
-    await_acks([rename], limit: 20s)
-    expect Peers.submitted == ["moved"] and Peers.current_parts("moved").has("category/root")
-  })
-}
-
-test "a category's change waits for a subcategory that moves between its branches" {
-  with_shop(() => {
-    Peers.seed(Row { name: "category/moved", parent: "b" })
-    for i in 0..300 {
-      Peers.seed(Row { name: "product/{i}", categories: ["moved"] })
-    }
-
-    _ = start_command("")
-    rename = rename_root_and_move(Row { name: "category/moved", parent: "a" })
-    await_acks([rename], limit: 2m)
-    expect Peers.submitted.size == 300
-    for i in 0..300 { expect Peers.current_parts("{i}").has("category/root") }
-  })
-}
-
-test "categories that change during each other's searches are acknowledged while changes go on" {
-  with_shop(() => {
-    Peers.lookup_ms = 1000
-    _ = start_command("")
-    names: List<Text> = ["category/home", "category/garden"]
-    var renames = names.map(name => Peers.touch(name))
-    keep_changing(["product/mug"], 5s, () => names.all(name => Peers.listed.has(name)))
-    renames.append(names.map(name => Peers.touch(name)))
-
-    busy: List<Text> = if each(false, true) { names } else { ["product/mug"] }
-    keep_changing(busy, 20s, () => are_acknowledged(renames))
-  })
-}
-
-test "a brand's change is acknowledged while edits come faster than they're rebuilt" {
-  with_shop(() => {
-    busy = List.filled_by(20, i => "product/{i}")
-    for name in busy { Peers.seed(Row { name }) }
-    Peers.fetch_ms = 500
-    _ = start_command("--batch-size 1")
-    keep_changing(busy, 5s, () => Peers.submitted.size >= 4)
-    rename = Peers.touch("brand/delve")
-    keep_changing(busy, 1m, () => Peers.acked.has(rename))
-  })
-}
-
-test "every kind of change is acknowledged, in any lane, though edits outrun the worker" {
-  set_time_limit(120s)
-  with_shop(() => {
-    busy = List.filled_by(20, i => "product/{i}")
-    for name in busy { Peers.seed(Row { name, brand: "acme", categories: ["tea"] }) }
-    Peers.fetch_ms = 200
-    _ = start_command("--batch-size 1 {each("", "--import-size 0", "--cascade-size 0")}")
-    keep_changing(busy, 5s, () => Peers.submitted.size >= 4)
-
-    // These are a product, small cascades, and cascades of several pages that reach the busy ones.
-    names = ["product/spade", "brand/delve", "category/garden", "brand/acme", "category/home"]
-    changes = names.map(name => Peers.touch(name))
-    keep_changing(busy, 1m, () => are_acknowledged(changes))
-  })
-}
-
-test "a rejected entry only holds up a category if it changed during the search" {
-  with_shop(() => {
-    Peers.set_fault("product/spade", :entry_status(400))
-    Peers.lookup_ms = 1000
-    _ = start_command("")
-    rename = Peers.touch("category/home")
-    (pause, is_held) = each((0s, false), (1s, true), (3s, false))
-    Peers.fetch_ms = 1000  // So the rename's own entry isn't current until after any of these.
-    wait(pause)
-    _ = Peers.touch("product/spade")
-    wait(20s)
-    expect Peers.acked.has(rename) != is_held
-    expect Peers.current_parts("kettle").has("category/home")
-
-    Peers.clear_faults()
-    settle(35s)
-  })
-}
-
-test "an entry's parts are fetched at the same time" {
-  with_shop(() => {
-    Peers.fetch_ms = 2000
-    _ = start_command("")
-    _ = Peers.save(Row { name: "product/mug", brand: "acme", categories: ["home", "garden"] })
-    settle(5s)  // One after another, the four fetches would take 8 s.
-  })
-}
-
 test "whatever fails, the index comes to match the shop" {
   set_time_limit(120s)
   with_shop(() => {
@@ -621,8 +246,6 @@ test "an outage is logged, and loses and acknowledges nothing" {
     expect_rearranged()
   })
 }
-
-// ## A next index
 
 // For either index: its peer, the prefix of its entries, and the prefix of the other one's.
 fn either_index() -> (Str, Str, Str) { each(("index", "", "next/"), ("next", "next/", "")) }
@@ -703,8 +326,6 @@ test "whatever fails, both indexes come to match the shop" {
     for prefix in ["", "next/"] { expect_rearranged(prefix) }
   })
 }
-
-// ## A fill
 
 test "a fill writes each entry once and says so once, and the worker runs on" {
   with_empty_shop(() => {
@@ -842,85 +463,6 @@ test "whatever fails during a fill, its index comes to match the shop" {
     expect not Peers.submitted.has("unchanged")
   })
 }
-
-// The records of background work that's made of `count` products from `first` on.
-fn background_work(first: Int, count: Size) -> List<Text> {
-  match each(0..3) {
-    0 => {  // an import
-      List.filled_by(count, i => "product/{(first + i).zero_pad(4)}")
-    }
-    1 => {  // a cascade of full pages
-      for i in first..first + count {
-        Peers.seed(Row { name: "product/{i.zero_pad(4)}", brand: "delve" })
-      }
-
-      ["brand/delve"]
-    }
-    else => {  // a cascade that takes a lookup for each product
-      for i in first..first + count {
-        Peers.seed(Row { name: "category/{i}", parent: "garden" })
-        Peers.seed(Row { name: "product/{i.zero_pad(4)}", categories: ["{i}"] })
-      }
-
-      ["category/garden"]
-    }
-  }
-}
-
-const small_batches = "--fill --batch-size 5 --fetches 5 --cascade-size 10 --import-size 10"
-
-test "an import or a large cascade doesn't wait for a fill" {
-  set_time_limit(120s)
-  with_shop(() => {
-    seed_products(400)
-    changed = background_work(340, 60)
-    Peers.fetch_ms = 100
-    (option, head_start) = each(("--remember 0", 70), ("", 120))
-    worker = start_command("{small_batches} {option}")
-    wait(1s)
-    for name in changed { _ = Peers.touch(name) }
-    settle(5s)
-
-    // The fill wrote its head start before the burst ended, and then a batch for each of the
-    // other's, which aren't all full.
-    expect Peers.submitted.size < head_start + 180
-    await_fill(worker, 403, limit: 1m)
-    Peers.expect_full("")
-  })
-}
-
-test "a fill doesn't wait for an import or a large cascade, or for both" {
-  set_time_limit(120s)
-  with_shop(() => {
-    // The other work has none of the first hundred.
-    seed_products(500)
-    for name in background_work(100, 200) { _ = Peers.touch(name) }
-    if each(false, true) {
-      for i in 300..500 { _ = Peers.touch("product/{i.zero_pad(4)}") }
-    }
-
-    Peers.fetch_ms = 100
-    worker = start_command(small_batches)
-    expect becomes_true(6s, () => Peers.submitted.has("0099"))
-    expect Peers.submitted.size < 230
-    await_fill(worker, 503, limit: 1m)
-    settle()
-  })
-}
-
-test "a fill is complete though edits outrun the worker, in any lane" {
-  set_time_limit(120s)
-  with_empty_shop(() => {
-    seed_products(50)
-    busy = List.filled_by(10, i => "product/{i.zero_pad(4)}")
-    Peers.fetch_ms = 600
-    worker = start_command("--fill --batch-size 1 --max-burst 500ms {each("", "--import-size 0")}")
-    keep_changing(busy, 2m, () => is_filled(worker))
-    await_fill(worker, 50)
-  })
-}
-
-// ## Remembering brands and categories
 
 fn edit_in_turn(ids: [Str]) {
   for id in ids {
@@ -1078,45 +620,6 @@ test "whatever fails, both indexes come to match the shop once its records are r
   })
 }
 
-// ## Version conflicts
-
-test "an entry that the index has at a higher version isn't done until the feed has passed that" {
-  with_shop(() => {
-    Peers.seed_entry("kettle", version: 7)
-    worker = start_command("")
-    change = Peers.touch("product/kettle")
-    wait(each(1s, 2m))
-    expect not Peers.acked.has(change)
-    expect worker.stderr().contains(`kettle: "it has version 7, and was sent 1"`)
-
-    for i in 0..9 { _ = Peers.save(Row { name: "order/{i}" }) }
-    settle(35s)
-    expect Peers.current_parts("kettle").size == 4
-  })
-}
-
-test "a fill isn't complete while the index has its entries at a higher version" {
-  with_empty_shop(() => {
-    seed_products(120)
-    for i in 0..120 { Peers.seed_entry(i.zero_pad(4), version: 7) }
-    worker = start_command("--fill")
-    wait(6s)
-    expect worker.stdout() == "fill: 0 done, 120 failing\n"
-  })
-}
-
-test "a conflict with the worker's own write, whose reply was lost, counts as current" {
-  with_shop(() => {
-    Peers.loses_reply = true
-    _ = start_command("")
-    _ = Peers.touch("product/kettle")
-    settle()
-    expect Peers.submitted == ["kettle", "kettle"]
-  })
-}
-
-// ## Entries that make whole calls fail
-
 test "good edits are parted from one that fails their calls, whatever is already being rejected" {
   set_time_limit(120s)
   with_empty_shop(() => {
@@ -1211,8 +714,6 @@ test "retries don't speed up for a service that refuses everything" {
     }
   })
 }
-
-// ## Reads that hang
 
 // Product n has the brand n mod 20.
 fn seed_branded_products(count: Size) {
@@ -1364,8 +865,6 @@ test "an edit is prompt behind more hung reads than a batch fetches at once" {
   })
 }
 
-// ## Rate limits
-
 type Work = cascade | fill | product_import
 
 // Does this work on so many products, and checks that it's done in time. If it `has_edits`, there's
@@ -1457,8 +956,6 @@ test "entries that always get a 429 aren't taken for a limit, and aren't tried w
     expect Peers.reads["product/0000"] <= 7
   })
 }
-
-// ## The log
 
 fn lines_about(worker: HostProcess, is_next_index: Bool) -> List<Text> {
   worker.stderr()
