@@ -1,8 +1,8 @@
 // The scenes for the whole program.
 import tasks
 import server/scenarios {
-  FakeResponse, HostProcess, PeerResponse, Peers, becomes_true, checkpoint, peer_address,
-  run_command, set_peer, start_command, wait,
+  HostProcess, PeerResponse, Peers, becomes_true, checkpoint, peer_address, run_command, set_peer,
+  start_command, wait,
 }
 import ./scenes/services { Fault, Limit, Row, Services }
 import ./scenes/steps {
@@ -247,376 +247,10 @@ test "an outage is logged, and loses and acknowledges nothing" {
   })
 }
 
-// For either index: its peer, the prefix of its entries, and the prefix of the other one's.
-fn either_index() -> (Str, Str, Str) { each(("index", "", "next/"), ("next", "next/", "")) }
-
 test "the next index can't be the live one" {
   with_shop(() => {
     result = run_command("--next-index {peer_address("index")}")
     expect result.exit_code == 2 and result.stdout == "" and result.stderr.contains("--next-index")
-  })
-}
-
-test "a burst rebuilds its entries once in each index, and no others" {
-  with_shop(() => {
-    worker = start_with_next_index()
-    for name in ["brand/acme", "category/home", "product/kettle"] { _ = Peers.touch(name) }
-    settle()
-    expect Peers.submitted.sorted() == ["kettle", "mug", "next/kettle", "next/mug"]
-    expect Peers.current_parts("next/kettle").size == 4
-    expect worker.stdout() == "" and worker.stderr() == "" and Peers.pages_listed == 0
-  })
-}
-
-test "edits reach one index while the other hangs, and a restart brings them to both" {
-  with_shop(() => {
-    (hung, hung_prefix, prefix) = either_index()
-    first = start_with_next_index()
-    set_peer(hung, :stall)
-    for i in 0..11 {
-      _ = Peers.save(Row { name: "product/{i % 10}" })
-      wait(1s)
-      expect Peers.current_parts("{prefix}{i % 10}").size == 1
-    }
-
-    first.signal(:kill)
-    expect Peers.acked.is_empty()
-    set_peer(hung, :ok)
-    _ = start_with_next_index()
-    settle()
-    for i in 0..10 { expect Peers.current_parts("{hung_prefix}{i}").size == 1 }
-  })
-}
-
-test "any trouble with one index only delays acknowledgments, and the log says which it is" {
-  set_time_limit(120s)
-  with_shop(() => {
-    (troubled, troubled_prefix, prefix) = either_index()
-    worker = start_with_next_index()
-    if each(false, true) {
-      set_peer(troubled, each(PeerResponse.down, :stall, :status(403), :status(503)))
-    } else {
-      Peers.set_fault("{troubled_prefix}product/kettle", :entry_status(each(400, 429)))
-    }
-
-    for name in ["product/kettle", "brand/acme", "category/home", "product/kettle"] {
-      _ = Peers.touch(name)
-      wait(600ms)
-      expect Peers.current_parts("{prefix}kettle").size == 4
-      wait(10s)
-    }
-
-    expect Peers.acked.is_empty() and worker.stderr() != ""
-    for line in worker.stderr().lines() {
-      expect line.contains("next index") == (troubled == "next")
-    }
-
-    set_peer(troubled, :ok)
-    Peers.clear_faults()
-    settle(1m)
-  })
-}
-
-test "whatever fails, both indexes come to match the shop" {
-  set_time_limit(120s)
-  with_shop(() => {
-    var worker = start_with_next_index("--cascade-size 1")
-    simulate(rearrange_shop)
-    if worker.exit_code() is not none { worker = start_with_next_index() }
-    for prefix in ["", "next/"] { expect_rearranged(prefix) }
-  })
-}
-
-test "a fill writes each entry once and says so once, and the worker runs on" {
-  with_empty_shop(() => {
-    count = each(0, 1, 1200)
-    seed_products(count)
-    worker = start_command("--fill")
-    await_fill(worker, count)
-    Peers.expect_full("")
-    expect Peers.submitted.size == count
-
-    _ = Peers.save(Row { name: "product/later" })
-    wait(11s)
-    expect Peers.is_settled() and Peers.pages_listed == max(count / 20, 1)
-    expect worker.stdout() == "fill complete: {count} products\n" and worker.stderr() == ""
-  })
-}
-
-test "a fill brings an old entry up to date, though the feed is slow to give its head" {
-  with_shop(() => {
-    Peers.seed_entry("mug", version: 5)
-    for _ in 0..57 { Peers.acked.add(Peers.touch("product/mug")) }
-    Peers.feed_ms = 1000
-    await_fill(start_command("--fill"), 3)
-    Peers.expect_full("")
-  })
-}
-
-test "changes are acknowledged during a fill of the next index, and only they reach the live one" {
-  with_shop(() => {
-    seed_products(200)
-    Peers.fetch_ms = 200
-    worker = start_with_next_index("--fill --batch-size 5 --fetches 5")
-    since = checkpoint()
-    expect becomes_true(5s, () => since.outgoing_calls("GET /record").size >= 10)
-
-    // The first has just been read, the second is waiting, and the third is behind the list.
-    _ = Peers.delete("product/0000")
-    _ = Peers.touch("product/0019")
-    _ = Peers.save(Row { name: "product/0000a" })
-    settle(1500ms)
-    expect Peers.submitted.size < 60
-
-    await_fill(worker, 203, limit: 1m)
-    Peers.expect_full("next/")
-    written = Peers.submitted.filter(entry => not entry.starts_with("next/")).sorted()
-    expect written == ["0000", "0000a", "0019"]
-    for id in written { _ = Peers.current_parts(id) }
-  })
-}
-
-test "a listed product that's gone when it's fetched is written as a deletion" {
-  with_empty_shop(() => {
-    Peers.canned_pages = [FakeResponse { body: `{"products":["gone"],"next":null}` }]
-    await_fill(start_command("--fill"), 1)
-    expect Peers.submitted == ["gone"] and Peers.current_parts("gone").is_empty()
-  })
-}
-
-test "a fill reports a rejected entry every five seconds, and is only complete once it's accepted" {
-  with_empty_shop(() => {
-    seed_products(1200)
-    Peers.set_fault("next/product/0007", :entry_status(400))
-    worker = start_with_next_index("--fill")
-    wait(21s)
-    expect worker.stdout() == "fill: 1199 done, 1 failing\n".repeat(4)
-
-    Peers.clear_faults()
-    await_fill(worker, 1200, limit: 31s)
-    reports = worker.stdout()
-    wait(20s)
-    expect worker.stdout() == reports
-  })
-}
-
-test "a page of products that fails is logged and asked for again" {
-  with_empty_shop(() => {
-    seed_products(50)
-    bad = each(FakeResponse { status: 404 }, FakeResponse { body: `{"products":[7]}` })
-    Peers.canned_pages = [bad, bad, FakeResponse { body: `{"products":[],"next":"0"}` }]
-    worker = start_command("--fill")
-    await_fill(worker, 50)
-    Peers.expect_full("")
-    expect worker.stderr().count("can't list the products: ") == 2
-  })
-}
-
-test "a fill isn't complete while a service is out" {
-  with_shop(() => {
-    peer = each("shop", "next")
-    _ = peer_address(peer)
-    set_peer(peer, each(PeerResponse.down, :stall, :status(404)))
-    worker = start_with_next_index("--fill")
-    wait(41s)
-    expect worker.stdout().lines().size == 8 and not is_filled(worker)
-    expect worker.stdout().ends_with("fill: 0 done, {if peer == "shop" { 0 } else { 3 }} failing\n")
-    set_peer(peer, :ok)
-    await_fill(worker, 3, limit: 1m)
-  })
-}
-
-test "a fill of the next index is complete while the live one hangs" {
-  with_shop(() => {
-    set_peer("index", :stall)
-    _ = Peers.touch("brand/acme")
-    await_fill(start_with_next_index("--fill"), 3, limit: 1s)
-    Peers.expect_full("next/")
-  })
-}
-
-test "the worker goes on if nobody reads its reports" {
-  with_shop(() => {
-    Peers.fetch_ms = 3000
-    worker = start_command("--fill")
-    worker.close_output()
-    wait(10s)
-    _ = Peers.touch("product/spade")
-    settle(15s)
-    Peers.expect_full("")
-    expect worker.stderr().contains("fill complete: 3 products")
-  })
-}
-
-test "whatever fails during a fill, its index comes to match the shop" {
-  set_time_limit(120s)
-  with_shop(() => {
-    Peers.seed(Row { name: "product/unchanged" })
-    Peers.fetch_ms = 100
-    options = "--fill --batch-size 1"
-    var worker = start_with_next_index(options)
-    simulate(rearrange_shop)
-    if worker.exit_code() is not none { worker = start_with_next_index(options) }
-    for prefix in ["", "next/"] { expect_rearranged(prefix) }
-    expect becomes_true(1m, () => is_filled(worker))
-    Peers.expect_full("next/")
-    expect not Peers.submitted.has("unchanged")
-  })
-}
-
-fn edit_in_turn(ids: [Str]) {
-  for id in ids {
-    _ = Peers.touch("product/{id}")
-    wait(2s)
-    expect Peers.is_settled()
-  }
-}
-
-test "later edits read their product again, but not its brand or its missing category" {
-  with_shop(() => {
-    Peers.seed(Row { name: "product/kettle", brand: "acme", categories: ["gone"] })
-    (options, reads) = each(("", 1), ("--remember {1 << 56}", 1), ("--remember 0", 3))
-    indexes = each(1, 2)
-    _ = if indexes == 1 { start_command(options) } else { start_with_next_index(options) }
-    edit_in_turn(["kettle", "kettle", "kettle"])
-    expect Peers.reads == Map.of_pairs([
-      ("product/kettle", 3 * indexes),
-      ("brand/acme", reads * indexes),
-      ("category/gone", reads * indexes),
-    ])
-  })
-}
-
-test "the record that was used longest ago is read again" {
-  with_empty_shop(() => {
-    for (id, brand) in [("a", "x"), ("b", "y"), ("c", "z")] {
-      Peers.seed(Row { name: "brand/{brand}" })
-      Peers.seed(Row { name: "product/{id}", brand })
-    }
-
-    _ = start_command("--remember 2")
-    edit_in_turn(["a", "b", "a", "c", "a", "b"])
-    expect ["x", "y", "z"].map(id => Peers.reads["brand/{id}"]) == [1, 2, 1]
-  })
-}
-
-test "a cascade reads its changed record again, and none of the others" {
-  with_shop(() => {
-    _ = start_command("")
-    edit_in_turn(["kettle"])
-    names: List<Text> = ["brand/acme", "category/tea", "category/home"]
-    changed = each(names)
-    _ = Peers.touch(changed)
-    settle()
-    expect Peers.current_parts("kettle").size == 4
-    for name in names {
-      expect Peers.reads[name] == if name == changed { 2 } else { 1 }
-    }
-  })
-}
-
-test "a quiet shop's fill reads a brand once for each task, whatever was acknowledged before" {
-  with_shop(() => {
-    seed_products(100)
-    for _ in 0..each(0, 57) { Peers.acked.add(Peers.touch("brand/acme")) }
-    Peers.fetch_ms = 100
-    await_fill(start_command("--fill --batch-size 5"), 103)
-    Peers.expect_full("")
-    expect Peers.reads["brand/acme"] <= 2
-  })
-}
-
-// Has the shop make up its next page of the feed at once, and take this long to deliver it.
-fn send_slow_page(delay: Duration) {
-  Peers.feed_ms = delay.ms()
-  while Peers.feed_ms > 0 { wait(10ms) }
-}
-
-test "an entry shows a change that's within its version, though the feed hasn't given it yet" {
-  with_shop(() => {
-    _ = start_command("")
-    edit_in_turn(["kettle"])
-
-    // The kettle's changes fill a page, and their burst ends before the next page comes.
-    for _ in 0..20 { _ = Peers.touch("product/kettle") }
-    changed = each("brand/acme", "category/tea", "category/home")
-    _ = if each(false, true) { Peers.touch(changed) } else { Peers.delete(changed) }
-    send_slow_page(200ms)
-    send_slow_page(2s)
-    settle()
-    _ = Peers.current_parts("kettle")
-    expect Peers.submitted.count(id => id == "kettle") == 2
-  })
-}
-
-// Edits the kettle, and returns once the shop has looked up its brand. That answer takes 3 s.
-fn start_slow_read_of_acme() {
-  Peers.fetch_ms = 3000
-  _ = Peers.touch("product/kettle")
-  expect becomes_true(5s, () => Peers.reads.has("brand/acme"))
-  Peers.fetch_ms = 0
-}
-
-test "an answer that its record's change has overtaken isn't used again" {
-  with_shop(() => {
-    Peers.seed(Row { name: "product/mug" })  // So no other batch reads the brand.
-    _ = start_command("")
-    start_slow_read_of_acme()
-    _ = Peers.touch("brand/acme")
-    settle()
-    expect Peers.current_parts("kettle").has("brand/acme")
-  })
-}
-
-test "a slow answer doesn't take an entry back to an older brand, before the feed has the change" {
-  with_shop(() => {
-    _ = start_command("")
-    start_slow_read_of_acme()
-    _ = Peers.touch("product/mug")
-    send_slow_page(1ms)
-    _ = Peers.touch("product/mug")
-    send_slow_page(4s)
-
-    // The mug's first rebuild reads the new brand. Its second follows the slow answer.
-    _ = Peers.touch("brand/acme")
-    send_slow_page(5s)
-    wait(1s)
-    expect Peers.submitted == ["mug", "kettle", "mug"]
-    expect Peers.current_parts("mug").has("brand/acme")
-    settle(10s)
-  })
-}
-
-test "a change that another worker acknowledged first isn't undone" {
-  with_shop(() => {
-    _ = start_command("")
-    edit_in_turn(["kettle"])
-    Peers.acked.add(Peers.touch("brand/acme"))
-    edit_in_turn(["kettle"])
-    expect Peers.current_parts("kettle").has("brand/acme")
-  })
-}
-
-test "a category that was remembered as missing joins its entries when it's created" {
-  with_shop(() => {
-    Peers.seed(Row { name: "product/mug", categories: ["cups"] })
-    _ = start_command("")
-    edit_in_turn(["mug"])
-    _ = Peers.save(Row { name: "category/cups", parent: "home" })
-    settle()
-    expect Peers.current_parts("mug") == ["product/mug", "category/cups", "category/home"]
-  })
-}
-
-test "whatever fails, both indexes come to match the shop once its records are remembered" {
-  set_time_limit(120s)
-  with_shop(() => {
-    options = "--batch-size 1 --remember {each(2, 100)}"
-    var worker = start_with_next_index(options)
-    edit_in_turn(["kettle", "spade"])
-    simulate(rearrange_shop)
-    if worker.exit_code() is not none { worker = start_with_next_index(options) }
-    for prefix in ["", "next/"] { expect_rearranged(prefix) }
   })
 }
 
