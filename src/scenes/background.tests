@@ -144,20 +144,21 @@ test "an import and a large cascade don't wait for each other, even if they shar
 
 // ## Fills
 
+// A cascade of a brand has full pages. That of a category takes a lookup for each product.
+type Background = product_import | brand_cascade | category_cascade
+
 // The records of background work that's made of `count` products from `first` on.
 fn background_work(first: Int, count: Size) -> List<Text> {
-  match each(0..3) {
-    0 => {  // an import
-      List.filled_by(count, i => "product/{(first + i).zero_pad(4)}")
-    }
-    1 => {  // a cascade of full pages
+  match each(Background.all) {
+    :product_import => List.filled_by(count, i => "product/{(first + i).zero_pad(4)}")
+    :brand_cascade => {
       for i in first..first + count {
         Peers.seed(Row { name: "product/{i.zero_pad(4)}", brand: "delve" })
       }
 
       ["brand/delve"]
     }
-    else => {  // a cascade that takes a lookup for each product
+    :category_cascade => {
       for i in first..first + count {
         Peers.seed(Row { name: "category/{i}", parent: "garden" })
         Peers.seed(Row { name: "product/{i.zero_pad(4)}", categories: ["{i}"] })
