@@ -35,11 +35,7 @@ async def rename_brand(shop):
 
 
 async def reprice_everything(shop):
-    for n in range(PRODUCTS):
-        key = ("product", f"{n:07}")
-        shop.records[key]["cents"] = n
-        shop.feed.append(key)
-
+    shop.reprice(PRODUCTS)
     seconds = await seconds_until(lambda: len(shop.acked) == len(shop.feed))
     assert [document["product"]["cents"] for document in documents(shop)] == list(range(PRODUCTS))
     print(f"backlog of {PRODUCTS}: {seconds:.1f} s")

@@ -8,11 +8,10 @@ import sys
 import time
 
 sys.dont_write_bytecode = True
-from harness import running_worker, seconds_until
+from harness import await_fill, next_index, next_report, running_worker, seconds_until
 from services import Services
 
 PRODUCTS = int(os.environ.get("PRODUCTS", 20_000))
-NEXT_INDEX = ("--next-index", os.environ["URL"] + "/next")
 
 
 class WatchedShop(Services):
@@ -33,14 +32,10 @@ def products_of(shop):
     return {id: record for (kind, id), record in shop.records.items() if kind == "product"}
 
 
-async def next_report(worker):
-    return (await asyncio.wait_for(asyncio.to_thread(worker.stdout.readline), 30)).decode()
-
-
 async def fill_with_changes():
     shop = WatchedShop(PRODUCTS)
     shop.delay = 0.01
-    async with running_worker(shop, "--fill", *NEXT_INDEX, stdout=subprocess.PIPE) as worker:
+    async with running_worker(shop, "--fill", *next_index(), stdout=subprocess.PIPE) as worker:
         start = time.monotonic()
         await seconds_until(lambda: shop.feed)
         shop.change(("product", f"{PRODUCTS - 1:07}"), {"name": "Edited"})
@@ -52,10 +47,8 @@ async def fill_with_changes():
         report = await next_report(worker)
         assert re.fullmatch(r"fill: \d+ done, 0 failing\n", report), report
         shop.delay = 0
-        while report.startswith("fill: "):
-            report = await next_report(worker)
+        await await_fill(worker, PRODUCTS)
 
-        assert report == f"fill complete: {PRODUCTS} products\n", report
         assert products_in(shop.next_index) == products_of(shop)
         assert sorted(shop.index) == ["0000000a", "0000250", f"{PRODUCTS - 1:07}"]
         print(f"fill of {PRODUCTS}: {time.monotonic() - start:.1f} s, and changes in it: {delay:.2f} s")
@@ -68,7 +61,7 @@ async def backlog_behind_a_hung_index():
     for n in range(12_000):
         shop.change(("product", str(n)), {"cents": n})
 
-    async with running_worker(shop, "--import-size", "20000", *NEXT_INDEX):
+    async with running_worker(shop, "--import-size", "20000", *next_index()):
         await seconds_until(lambda: len(shop.index) == 12_000)
         shop.change(("product", "spade"), {"name": "Spade"})
         delay = await seconds_until(lambda: "spade" in shop.index)
@@ -77,7 +70,7 @@ async def backlog_behind_a_hung_index():
         print(f"an edit while the next index hangs: {delay:.2f} s")
 
     shop.hung.clear()
-    async with running_worker(shop, *NEXT_INDEX):
+    async with running_worker(shop, *next_index()):
         await seconds_until(lambda: len(shop.acked) == len(shop.feed))
         assert products_in(shop.index) == products_in(shop.next_index) == products_of(shop)
 

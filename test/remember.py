@@ -7,12 +7,11 @@ import sys
 import time
 
 sys.dont_write_bytecode = True
-from harness import running_worker, seconds_until
+from harness import await_fill, next_index, running_worker, seconds_until
 from services import Services
 
 PRODUCTS = int(os.environ.get("PRODUCTS", 20_000))
 DELAY = float(os.environ.get("DELAY", 0))  # the seconds that each reply takes
-NEXT_INDEX = ("--next-index", os.environ["URL"] + "/next")
 
 
 def new_shop():
@@ -39,12 +38,10 @@ def other_reads(shop, reads_per_product):
 async def fill(*options):
     shop = new_shop()
     async with running_worker(shop, "--fill", *options, stdout=subprocess.PIPE) as worker:
-        start, report = time.monotonic(), b"fill: "
-        while report.startswith(b"fill: "):
-            report = await asyncio.wait_for(asyncio.to_thread(worker.stdout.readline), 30)
+        start = time.monotonic()
+        await await_fill(worker, PRODUCTS)
         seconds = time.monotonic() - start
 
-    assert report.decode() == f"fill complete: {PRODUCTS} products\n", report
     reads = other_reads(shop, 1)
     print(" ".join(["--fill", *options]) + f": {reads} other reads, {seconds:.1f} s")
     return shop.index, reads
@@ -55,10 +52,7 @@ async def edit_everything(*options):
     indexes = [shop.index, shop.next_index] if options else [shop.index]
     async with running_worker(shop, *options):
         await asyncio.sleep(0.5)
-        for n in range(PRODUCTS):
-            key = ("product", f"{n:07}")
-            shop.records[key]["cents"] = n
-            shop.feed.append(key)
+        shop.reprice(PRODUCTS)
         await seconds_until(lambda: len(shop.acked) == PRODUCTS)
 
     for index in indexes:
@@ -76,7 +70,7 @@ async def main():
     assert len(entries) == PRODUCTS and entries == plain_entries
 
     await edit_everything()
-    await edit_everything(*NEXT_INDEX)
+    await edit_everything(*next_index())
 
 
 asyncio.run(main())

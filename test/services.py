@@ -80,6 +80,12 @@ class Services:
         self.feed.append(key)
         return len(self.feed)
 
+    def reprice(self, products):
+        """Changes each of the numbered products, so that its price is its number."""
+        for n in range(products):
+            key = ("product", f"{n:07}")
+            self.change(key, self.records[key] | {"cents": n})
+
     def changes(self, after, limit):
         self.read_to = after
         found = []

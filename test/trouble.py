@@ -8,10 +8,9 @@ import sys
 import time
 
 sys.dont_write_bytecode = True
-from harness import running_worker, seconds_until
+from harness import PORT, next_index, running_worker, seconds_until
 from services import Bucket, Services
 
-PORT = int(os.environ["PORT"])
 QUIET = {"stdout": subprocess.DEVNULL, "stderr": subprocess.DEVNULL}
 
 
@@ -45,7 +44,7 @@ async def cascade_to_a_limited_index(port):
 async def import_from_a_limited_shop(port):
     shop = Services(5000)
     shop.shop_limit = Bucket(200, 20)
-    shop.feed = [("product", f"{n:07}") for n in range(5000)]
+    shop.reprice(5000)
     async with running_worker(shop, port=port, **QUIET):
         await seconds_until(lambda: shop.index)
         await edit_until(shop, "an import from a limited shop", lambda: count_products(shop.index) == 5000, 60)
@@ -71,7 +70,7 @@ async def rejected_fill_with_a_slow_log(port):
             log.extend(pipe.raw.read(1000) or b"")
             await asyncio.sleep(0.1)
 
-    options = ("--fill", "--next-index", f"http://127.0.0.1:{port}/next")
+    options = ("--fill", *next_index(port))
     async with running_worker(shop, *options, port=port, stdout=subprocess.DEVNULL, stderr=subprocess.PIPE) as worker:
         reader, end = asyncio.create_task(read_slowly(worker.stderr)), time.monotonic() + 15
         await edit_until(shop, "a rejected fill with a slow log", lambda: time.monotonic() > end, 30)
